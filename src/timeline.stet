@@ -1,0 +1,78 @@
+// Who has held a thermostat, and when. Its life is cut into periods that each have one holder, and
+// a reading belongs to whoever held it for the whole of the time that the reading covers.
+import server/store
+
+// Each case has an account's id. A landlord holds a thermostat only while the home is vacant.
+pub type Holder = nobody | installer(Text) | landlord(Text) | resident(Text)
+
+pub fn Holder.is_account(self, account: Str) -> Bool {
+  match self {
+    :nobody => false
+    :installer(id) | :landlord(id) | :resident(id) => id == account
+  }
+}
+
+// A stretch of time that includes `from`, but not `until`.
+pub data Span { from: Moment, until: Moment }
+
+pub fn Span.contains(self, inner: Span) -> Bool { @from <= inner.from and inner.until <= @until }
+
+// Why a period ended.
+pub type Ending = commissioned | signed_off | claimed | moved_out | landlord_changed
+
+pub data Period { holder: Holder, span: Span, ending: Ending }
+
+pub type Timeline {
+  pub readonly past: List<Period> = [],
+  pub readonly holder: Holder = :nobody,
+  pub readonly since: Moment,
+  pub readonly measured_until: Moment,  // No stored reading ends later than this.
+}
+  // Periods never overlap.
+  claim every period in @past { period.span.until <= @since }
+  // allow(slow-guard): A thermostat changes hands a few dozen times in its life.
+  claim every later in 0..@past.size {
+    every earlier in 0..later { @past[earlier].span.until <= @past[later].span.from }
+  }
+
+pub Timeline is store.Row
+
+pub fn Timeline.new(now: Moment) -> Timeline { Timeline { since: now, measured_until: now } }
+
+// Whether all of `span` is inside one of this account's own periods.
+pub spec fn Timeline.belongs_to(self, account: Str, span: Span) -> Bool {
+  (@holder.is_account(account) and @since <= span.from) or any period in @past {
+    period.holder.is_account(account)
+      and period.span.from <= span.from
+      and span.until <= period.span.until
+  }
+}
+
+pub proof fn no_time_belongs_to_two(timeline: Timeline, one: Str, other: Str, span: Span) {
+  require span.from < span.until
+  claim if timeline.belongs_to(one, span) and timeline.belongs_to(other, span) { one == other }
+}
+
+// The times whose readings this account may see, oldest first.
+pub fn Timeline.spans_of(self, account: Str) -> List<Span> {
+  claim every span in result { @belongs_to(account, span) }
+
+  var spans = @past.filter(period => period.holder.is_account(account)).map(period => period.span)
+  if @holder.is_account(account) { spans.push(Span { from: @since, until: @measured_until }) }
+  spans
+}
+
+pub fn Timeline.note_reading(edit self, until: Moment) {
+  @measured_until = max(@measured_until, until)
+}
+
+pub fn Timeline.pass_to(edit self, take next: Holder, ending: Ending, now: Moment) {
+  // The next holder gets nothing from before now, and no reading that's already stored, even if
+  // the clock has been set back.
+  claim @since >= now and @since >= @measured_until
+
+  until = max(@since, now)
+  @past.push(Period { holder: @holder, span: Span { from: @since, until }, ending })
+  @holder = next
+  @since = max(until, @measured_until)
+}

@@ -1,0 +1,23 @@
+fn at(hour: Int) -> Moment { Moment.epoch() + 1h * hour }
+
+fn hours(from: Int, until: Int) -> Span { Span { from: at(from), until: at(until) } }
+
+test "someone who comes back has both of their stays, and not the time between" {
+  var timeline = Timeline(at(0))
+  timeline.pass_to(:resident("ann"), :claimed, at(1))
+  timeline.pass_to(:landlord("lee"), :moved_out, at(3))
+  timeline.pass_to(:resident("ann"), :claimed, at(6))
+  timeline.note_reading(at(8))
+  expect timeline.spans_of("ann") == [hours(1, 3), hours(6, 8)]
+  expect timeline.spans_of("lee") == [hours(3, 6)]
+  expect timeline.spans_of("").is_empty()
+}
+
+test "a clock that's set back gives the next resident none of the last one's readings" {
+  var timeline = Timeline(at(0))
+  timeline.pass_to(:resident("ann"), :claimed, at(2))
+  timeline.note_reading(at(9))
+  timeline.pass_to(:resident("bo"), :moved_out, at(each(1, 5)))
+  timeline.note_reading(at(10))
+  expect timeline.spans_of("bo") == [hours(9, 10)]
+}
