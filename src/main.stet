@@ -12,10 +12,12 @@ import ./access
 import ./routes/accounts
 import ./routes/registry
 import ./state { database }
+import ./routes/device
 
 fn add_routes(edit router: http.Router<Text>) {
   accounts.add_routes(edit router)
   registry.add_routes(edit router)
+  device.add_routes(edit router)
   router.health("/healthz", () => true)
 }
 

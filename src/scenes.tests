@@ -1,6 +1,7 @@
 // Steps that the tests of the routes share. They run the real server on a simulated network, disk
 // and clock.
-import server/scenarios { TestClient, anonymous, as_user }
+import json
+import server/scenarios { Reply, TestClient, anonymous, as_user }
 import ./main
 
 pub fn with_server(scene: fn()) {
@@ -16,3 +17,17 @@ pub fn log_in(name: Str) -> TestClient {
   as_user(name)
     .with_login(anonymous().post("/login", "name={name}&password={name}+password", :form))
 }
+
+// A thermostat, with its path in the API and a client that has its key.
+pub data Home { path: Text, device: TestClient, operator: TestClient }
+
+pub fn registered(serial: Str) -> Home {
+  operator = log_in("operator")
+  reply = operator.post("/operator/thermostats", json.object().put("serial", serial).finish())
+  Home { path: "/thermostats/{reply.text_at("id")}", device: with_key(serial, reply), operator }
+}
+
+pub fn with_key(name: Str, reply: Reply) -> TestClient { as_user(name).with_login(reply, "key") }
+
+// Has the thermostat show a new code, and reads it off the screen.
+pub fn Home.code(self) -> Text { @device.post("/device/code", "").text_at("code") }

@@ -1,14 +1,16 @@
 // The stored data, and the rules that every change to it has to pass.
 import error
+import server/http { Staff }
 import server/saved_state { Tx }
 import server/store
 import ./thermostat { Thermostat }
 
-pub data ThermostatIndexes { serial: store.Index<Text> }
+pub data ThermostatIndexes { serial: store.Index<Text>, device: store.Index<Text> }
 
 pub ThermostatIndexes is store.Indexes<Text, Thermostat> {
   fn add_keys(edit self, _id: Text, unit: Thermostat) {
     @serial.add_unique(unit.serial.upper_ascii())
+    @device.add_unique(unit.device)
   }
 }
 
@@ -26,11 +28,36 @@ pub State is saved_state.Stored {
   fn rules(_before: State, _after: State, edit _tx: Tx) {}
 }
 
-pub fn State.register(edit self, id: Str, serial: thermostat.Serial) {
-  unit = Thermostat(serial)
+// ## Ways to a thermostat
+// The tables are private, and each of these checks its own kind of caller.
+
+pub fn State.register(edit self, _operator: Staff<Text>, id: Str, take unit: Thermostat) {
   if @thermostats.has_conflict(id, unit) {
     fail error.conflict("That serial number is already registered.", code: "serial_taken")
   }
 
   @thermostats.insert(id, unit)
+}
+
+pub fn State.change_as_operator(
+  edit self,
+  _operator: Staff<Text>,
+  id: Str,
+  change: fn(edit Thermostat) fails error.Error,
+) {
+  var unit = error.found(@thermostats.get(id))
+  change(edit unit)
+  @thermostats.put(id, unit)
+}
+
+pub fn State.change_as_device(edit self, tx: Tx, change: fn(edit Thermostat)) {
+  (id, found) = @of_device(tx.user_id)
+  var unit = found
+  change(edit unit)
+  @thermostats.put(id, unit)
+}
+
+fn State.of_device(self, caller_id: Str) -> (Text, Thermostat) {
+  @thermostats.find(it => it.device, caller_id)
+    else fail error.forbidden("That isn't a thermostat's key.", code: "not_a_device")
 }
