@@ -1,0 +1,49 @@
+// The settings that belong to a household, and what they tell the equipment to do.
+import json { Json }
+import time { TimeOfDay }
+import ./equipment { Celsius, Equipment }
+
+pub type Target = Celsius where 5 <= it <= 35
+pub type Mode = off | heat | cool
+
+// A target overrides the schedule until it's cleared.
+pub data Controls { mode: Mode, target: Target? = none }
+pub Controls is Json
+
+pub data Step { at: TimeOfDay, target: Target }
+
+// It repeats each day, in the home's local time.
+pub type Schedule = List<Step>
+  where it.size <= 48 and every i in 1..it.size { it[i - 1].at < it[i].at },
+    "must have at most 48 steps, in order of time"
+
+pub data Comfort { controls: Controls, schedule: Schedule = [] }
+pub Comfort is Json
+
+fn Comfort.target_at(self, clock: TimeOfDay) -> Target? {
+  // Before the day's first step, yesterday's last one still applies.
+  @controls.target
+    else @schedule.last_where(step => step.at <= clock)?.target
+    else @schedule.last()?.target
+}
+
+pub data Setpoints { heat_to: Celsius, cool_to: Celsius? = none }
+
+// Cooling stops this far above the frost temperature, so that the two don't fight.
+const deadband: Celsius = 2.0
+
+pub fn Comfort.setpoints(self, fitted: Equipment, clock: TimeOfDay) -> Setpoints {
+  claim result.heat_to >= fitted.frost_protection
+  claim if result.cool_to is some(cool_to) { cool_to > result.heat_to and fitted.wiring.can_cool() }
+
+  frost: Celsius = fitted.frost_protection
+  target: Celsius = @target_at(clock) else return Setpoints { heat_to: frost }
+  match @controls.mode {
+    :heat => Setpoints { heat_to: max(target, frost) }
+    :cool if fitted.wiring.can_cool() => Setpoints {
+      heat_to: frost,
+      cool_to: max(target, frost + deadband),
+    }
+    :cool | :off => Setpoints { heat_to: frost }
+  }
+}
