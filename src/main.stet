@@ -13,11 +13,15 @@ import ./routes/accounts
 import ./routes/registry
 import ./state { database }
 import ./routes/device
+import ./routes/installing
+import ./routes/views
 
 fn add_routes(edit router: http.Router<Text>) {
   accounts.add_routes(edit router)
   registry.add_routes(edit router)
   device.add_routes(edit router)
+  installing.add_routes(edit router)
+  views.add_routes(edit router)
   router.health("/healthz", () => true)
 }
 

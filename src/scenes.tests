@@ -19,15 +19,43 @@ pub fn log_in(name: Str) -> TestClient {
 }
 
 // A thermostat, with its path in the API and a client that has its key.
-pub data Home { path: Text, device: TestClient, operator: TestClient }
+pub data Home { serial: Text, path: Text, device: TestClient, operator: TestClient }
 
 pub fn registered(serial: Str) -> Home {
   operator = log_in("operator")
   reply = operator.post("/operator/thermostats", json.object().put("serial", serial).finish())
-  Home { path: "/thermostats/{reply.text_at("id")}", device: with_key(serial, reply), operator }
+  Home {
+    serial,
+    path: "/thermostats/{reply.text_at("id")}",
+    device: with_key(serial, reply),
+    operator,
+  }
 }
 
 pub fn with_key(name: Str, reply: Reply) -> TestClient { as_user(name).with_login(reply, "key") }
 
 // Has the thermostat show a new code, and reads it off the screen.
 pub fn Home.code(self) -> Text { @device.post("/device/code", "").text_at("code") }
+
+pub const boiler =
+  `{"wiring":{"system":"conventional","terminals":["r","w"]},"frost_protection":7.0}`
+
+pub const heat_pump =
+  `{"wiring":{"system":"heat_pump","terminals":["r","y","ob"]},"frost_protection":8.5}`
+
+pub fn installation(code: Str) -> Text {
+  `{"time_zone":"Europe/Berlin","code":"` + code + `","equipment":` + boiler + "}"
+}
+
+pub fn Home.installer(self, name: Str) -> TestClient {
+  installer = sign_up(name)
+  expect @operator.put("/operator/installers/{name}", `{"approved":true}`).status() == 204
+  installer
+}
+
+// Returns the installer, who hasn't signed off yet.
+pub fn Home.commission(self) -> TestClient {
+  installer = @installer("{@serial}-installer")
+  expect installer.post("/installations", installation(@code())).status() == 201
+  installer
+}

@@ -4,13 +4,20 @@ import server/http { Staff }
 import server/saved_state { Tx }
 import server/store
 import ./thermostat { Thermostat }
+import ./access { Action, Actor }
+import ./codes
 
-pub data ThermostatIndexes { serial: store.Index<Text>, device: store.Index<Text> }
+pub data ThermostatIndexes {
+  serial: store.Index<Text>,
+  device: store.Index<Text>,
+  code: store.Index<Text>,
+}
 
 pub ThermostatIndexes is store.Indexes<Text, Thermostat> {
   fn add_keys(edit self, _id: Text, unit: Thermostat) {
     @serial.add_unique(unit.serial.upper_ascii())
     @device.add_unique(unit.device)
+    if unit.code is some(code) { @code.add_unique(code.hash) }
   }
 }
 
@@ -30,6 +37,41 @@ pub State is saved_state.Stored {
 
 // ## Ways to a thermostat
 // The tables are private, and each of these checks its own kind of caller.
+
+pub fn State.find(self, actor: Actor, id: Str, action: Action) -> Thermostat {
+  unit = error.found(@thermostats.get(id))
+  actor.permit(unit, action)
+  unit
+}
+
+pub fn State.change(
+  edit self,
+  tx: Tx,
+  id: Str,
+  action: Action,
+  change: fn(edit Thermostat) fails error.Error,
+) {
+  var unit = @find(access.writer(tx), id, action)
+  change(edit unit)
+  @thermostats.put(id, unit)
+}
+
+// Changes whichever thermostat is showing this code. Returns its id, and what `change` returned.
+pub fn State.change_by_code<R: Owned>(
+  edit self,
+  tx: Tx,
+  typed: Str,
+  change: fn(edit Thermostat) -> R fails error.Error,
+) -> (Text, R) {
+  hash = codes.hash(typed)
+  wrong_code = error.forbidden("No thermostat is showing that code.", code: "wrong_code")
+  (id, found) = @thermostats.find(it => it.code, hash) else fail wrong_code
+  var unit = found
+  if not unit.use_code(hash, tx.now) { fail wrong_code }
+  outcome = change(edit unit)
+  @thermostats.put(id, unit)
+  (id, outcome)
+}
 
 pub fn State.register(edit self, _operator: Staff<Text>, id: Str, take unit: Thermostat) {
   if @thermostats.has_conflict(id, unit) {

@@ -1,20 +1,45 @@
 // One thermostat, and every way in which it changes hands.
+import error
+import tzdata
 import server/store
 import ./codes { ScreenCode }
+import ./equipment { Equipment }
+import ./timeline { Ending, Holder, Timeline }
 
 pub type Serial = Text
   where 1 <= it.size <= 64 and it.bytes.all(c => c.is_letter() or c.is_digit() or c == '-'),
     "must be 1 to 64 letters, digits or hyphens"
 
+pub type ZoneName = Text
+  where tzdata.tzif(it) is not none, "must be an IANA time zone, such as Europe/Berlin"
+
+pub type Status = uncommissioned | installing | vacant | occupied
+
 pub type Thermostat {
   pub readonly serial: Serial,
   pub readonly device: Text,  // the caller id of the thermostat's own key
   pub readonly code: ScreenCode? = none,
+  pub readonly time_zone: Text = "UTC",
+  pub readonly equipment: Equipment? = none,  // none until it's commissioned
+  pub readonly timeline: Timeline,
 }
 
 pub Thermostat is store.Row
 
-pub fn Thermostat.new(serial: Serial, device: Str) -> Thermostat { Thermostat { serial, device } }
+pub fn Thermostat.new(serial: Serial, device: Str, now: Moment) -> Thermostat {
+  Thermostat { serial, device, timeline: Timeline(now) }
+}
+
+pub fn Thermostat.status(self) -> Status {
+  match @timeline.holder {
+    :nobody if @equipment is none => :uncommissioned
+    :nobody | :landlord(_) => :vacant
+    :installer(_) => :installing
+    :resident(_) => :occupied
+  }
+}
+
+// ## The device
 
 // A code that was fetched with the old key ends with it.
 pub fn Thermostat.replace_key(edit self, device: Str) {
@@ -23,3 +48,45 @@ pub fn Thermostat.replace_key(edit self, device: Str) {
 }
 
 pub fn Thermostat.show(edit self, take code: ScreenCode) { @code = code }
+
+// A code works once. Returns false unless this is the hash of the one on the screen now.
+pub fn Thermostat.use_code(edit self, hash: Str, now: Moment) -> Bool {
+  claim result == ((old @code) is some(shown) and shown.hash == hash and now < shown.expires_at)
+  claim if result { @code is none }
+
+  is_on_screen = @code is some(code) and code.hash == hash and now < code.expires_at
+  if is_on_screen { @code = none }
+  is_on_screen
+}
+
+// ## Installing
+
+pub fn Thermostat.commission(
+  edit self,
+  installer: Str,
+  time_zone: ZoneName,
+  fitted: Equipment,
+  now: Moment,
+) {
+  if @status() is not :uncommissioned {
+    fail error.conflict("This thermostat is already commissioned.", code: "commissioned")
+  }
+
+  @time_zone = time_zone
+  @equipment = fitted
+  @hand_over(:installer(installer), :commissioned, now)
+}
+
+pub fn Thermostat.set_equipment(edit self, fitted: Equipment) { @equipment = fitted }
+
+// ## Changing hands
+
+// Every handover goes through here.
+fn Thermostat.hand_over(edit self, take next: Holder, ending: Ending, now: Moment) {
+  @timeline.pass_to(next, ending, now)
+  @code = none
+}
+
+pub fn Thermostat.vacate(edit self, ending: Ending, now: Moment) {
+  @hand_over(:nobody, ending, now)
+}

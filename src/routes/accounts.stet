@@ -1,6 +1,8 @@
 // Signing up and logging in.
+import error
 import server/http { Anyone, NoLimit, Request, Response, SignedIn }
 import server/members
+import server/saved_state { Tx }
 import server/verbs { Verbs }
 import /src/state { database }
 
@@ -25,4 +27,9 @@ fn log_in(_: Anyone<NoLimit>, request: Request) -> Response {
 
 fn log_out(caller: SignedIn<Text>, request: Request) -> Response {
   members.log_out(request, caller, database)
+}
+
+pub fn named(tx: Tx, name: Str) -> members.Member {
+  tx.members.by_name(name)
+    else fail error.new(404, "Nobody has that name.", code: "no_such_account")
 }

@@ -25,7 +25,7 @@ fn register(operator: Staff<Text>, request: Request, new: NewThermostat) -> Resp
   key = auth.new_prefixed_token("device_")
   database.write(request, operator, (state, tx) => {
     device = issue_key(edit tx, operator, id, key)
-    state.register(operator, id, Thermostat(new.serial, device))
+    state.register(operator, id, Thermostat(new.serial, device, tx.now))
     http.json_of(201, Registered { id }).with_token("key", key)
   })
 }

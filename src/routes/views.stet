@@ -1,0 +1,45 @@
+// A thermostat as each caller may see it.
+import json { Json }
+import server/http { Request, SignedIn }
+import server/verbs { Verbs }
+import /src/access { Action, Actor, Role }
+import /src/equipment { Equipment }
+import /src/state { State, database }
+import /src/thermostat { Status }
+
+pub fn add_routes(edit router: http.Router<Text>) { router.read("GET /thermostats/:id", show) }
+
+pub data View {
+  id: Text,
+  serial: Text,
+  roles: List<Role>,
+  may: List<Action>,
+  status: Status? = none,
+  time_zone: Text? = none,
+  equipment: Equipment? = none,
+}
+
+pub View is Json
+
+pub fn of(saved: State, actor: Actor, id: Str) -> View {
+  unit = saved.find(actor, id, :see)
+  var view = View {
+    id,
+    serial: unit.serial,
+    roles: Role.all.filter(role => actor.has_role(unit, role)),
+    may: Action.all.filter(action => actor.is_allowed(unit, action)),
+  }
+
+  if actor.is_allowed(unit, :see_status) {
+    view.status = unit.status()
+    view.time_zone = unit.time_zone
+    view.equipment = unit.equipment
+  }
+
+  view
+}
+
+fn show(caller: SignedIn<Text>, request: Request, id: Str) -> View {
+  actor = access.reader(caller)
+  database.read(request, state => of(state, actor, id))
+}
