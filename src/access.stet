@@ -23,14 +23,15 @@ pub fn writer(tx: Tx) -> Actor { Actor { id: tx.user_id, rank: tx.role, now: tx.
 
 fn Actor.is_installer(self) -> Bool { @rank >= installer_rank }
 
-pub type Role = installer | former_holder
+pub type Role = installer | resident | former_holder
 
-pub type Action = see | see_status | set_equipment | sign_off
+pub type Action = see | see_status | set_equipment | sign_off | move_out
 
 table may(role: Role, action: Action) -> Bool {
-  _          | :see => true
+  _          | :see                     => true
   :installer | :see_status or :set_equipment or :sign_off => true
-  _          | _    => false
+  :resident  | :see_status or :move_out => true
+  _          | _                        => false
 }
 
 // One person may have several roles, such as a former resident who is now a guest.
@@ -38,6 +39,7 @@ pub fn Actor.has_role(self, unit: Thermostat, role: Role) -> Bool {
   holder = unit.timeline.holder
   match role {
     :installer => holder is :installer(id) and id == @id and @is_installer()
+    :resident => holder is :resident(id) and id == @id
     :former_holder => unit.timeline.past.any(period => period.holder.is_account(@id))
   }
 }

@@ -15,6 +15,7 @@ import ./state { database }
 import ./routes/device
 import ./routes/installing
 import ./routes/views
+import ./routes/claims
 
 fn add_routes(edit router: http.Router<Text>) {
   accounts.add_routes(edit router)
@@ -22,6 +23,7 @@ fn add_routes(edit router: http.Router<Text>) {
   device.add_routes(edit router)
   installing.add_routes(edit router)
   views.add_routes(edit router)
+  claims.add_routes(edit router)
   router.health("/healthz", () => true)
 }
 

@@ -59,3 +59,13 @@ pub fn Home.commission(self) -> TestClient {
   expect installer.post("/installations", installation(@code())).status() == 201
   installer
 }
+
+pub fn enter_code(person: TestClient, code: Str) -> Reply {
+  person.post("/claims", json.object().put("code", code).finish())
+}
+
+pub fn Home.move_in(self, name: Str) -> TestClient {
+  resident = sign_up(name)
+  expect enter_code(resident, @code()).text_at("outcome") == "moved_in"
+  resident
+}

@@ -11,6 +11,7 @@ pub data ThermostatIndexes {
   serial: store.Index<Text>,
   device: store.Index<Text>,
   code: store.Index<Text>,
+  party: store.Index<Text>,
 }
 
 pub ThermostatIndexes is store.Indexes<Text, Thermostat> {
@@ -18,6 +19,7 @@ pub ThermostatIndexes is store.Indexes<Text, Thermostat> {
     @serial.add_unique(unit.serial.upper_ascii())
     @device.add_unique(unit.device)
     if unit.code is some(code) { @code.add_unique(code.hash) }
+    for id in unit.parties() { @party.add(id) }
   }
 }
 
@@ -42,6 +44,13 @@ pub fn State.find(self, actor: Actor, id: Str, action: Action) -> Thermostat {
   unit = error.found(@thermostats.get(id))
   actor.permit(unit, action)
   unit
+}
+
+// A page of the ids of the thermostats in which the actor has a role.
+pub fn State.list(self, actor: Actor, cursor: Str, limit: Int) -> store.Page<Text> {
+  @thermostats.all_with_key(it => it.party, actor.id).page(cursor, limit, (id, unit) => {
+    if actor.is_allowed(unit, :see) { some(copy id) } else { none }
+  })
 }
 
 pub fn State.change(

@@ -39,6 +39,13 @@ pub fn Thermostat.status(self) -> Status {
   }
 }
 
+// Every caller who may have a role here.
+pub fn Thermostat.parties(self) -> Set<Text> {
+  var ids = Set.of(@timeline.past.filter_map(period => period.holder.account()))
+  if @timeline.holder.account() is some(id) { ids.add(id) }
+  ids
+}
+
 // ## The device
 
 // A code that was fetched with the old key ends with it.
@@ -89,4 +96,20 @@ fn Thermostat.hand_over(edit self, take next: Holder, ending: Ending, now: Momen
 
 pub fn Thermostat.vacate(edit self, ending: Ending, now: Moment) {
   @hand_over(:nobody, ending, now)
+}
+
+pub type ClaimOutcome = moved_in | reconnected
+
+// Decides what it means that this account has entered the code on the screen.
+pub fn Thermostat.take_claim(edit self, account: Str, now: Moment) -> ClaimOutcome {
+  match @status() {
+    :uncommissioned =>
+      fail error.conflict("An installer has to commission it first.", code: "uncommissioned")
+    :installing | :vacant => {
+      @hand_over(:resident(account), :claimed, now)
+      :moved_in
+    }
+    :occupied if @timeline.holder.is_account(account) => :reconnected
+    :occupied => fail error.conflict("Someone else lives here.", code: "occupied")
+  }
 }

@@ -5,12 +5,14 @@ import server/store
 // Each case has an account's id. A landlord holds a thermostat only while the home is vacant.
 pub type Holder = nobody | installer(Text) | landlord(Text) | resident(Text)
 
-pub fn Holder.is_account(self, account: Str) -> Bool {
+pub fn Holder.account(self) -> Text? {
   match self {
-    :nobody => false
-    :installer(id) | :landlord(id) | :resident(id) => id == account
+    :nobody => none
+    :installer(id) | :landlord(id) | :resident(id) => id
   }
 }
+
+pub fn Holder.is_account(self, account: Str) -> Bool { @account() is some(id) and id == account }
 
 // A stretch of time that includes `from`, but not `until`.
 pub data Span { from: Moment, until: Moment }

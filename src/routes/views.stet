@@ -7,7 +7,10 @@ import /src/equipment { Equipment }
 import /src/state { State, database }
 import /src/thermostat { Status }
 
-pub fn add_routes(edit router: http.Router<Text>) { router.read("GET /thermostats/:id", show) }
+pub fn add_routes(edit router: http.Router<Text>) {
+  router.read("GET /thermostats", list)
+  router.read("GET /thermostats/:id", show)
+}
 
 pub data View {
   id: Text,
@@ -42,4 +45,16 @@ pub fn of(saved: State, actor: Actor, id: Str) -> View {
 fn show(caller: SignedIn<Text>, request: Request, id: Str) -> View {
   actor = access.reader(caller)
   database.read(request, state => of(state, actor, id))
+}
+
+type PageSize = Int where 1 <= it <= 200
+data Wanted is http.Query { cursor: Text = "", limit: PageSize = 50 }
+data Listed is Json { thermostats: List<View>, next: Text? }
+
+fn list(caller: SignedIn<Text>, request: Request, wanted: Wanted) -> Listed {
+  actor = access.reader(caller)
+  database.read(request, state => {
+    page = state.list(actor, wanted.cursor, wanted.limit)
+    Listed { thermostats: page.items.map(id => of(state, actor, id)), next: page.next }
+  })
 }
