@@ -25,13 +25,21 @@ fn Actor.is_installer(self) -> Bool { @rank >= installer_rank }
 
 pub type Role = installer | resident | former_holder
 
-pub type Action = see | see_status | set_equipment | sign_off | move_out
+pub type Action =
+  | see
+  | see_status
+  | set_temperature
+  | set_schedule
+  | set_equipment
+  | sign_off
+  | move_out
 
 table may(role: Role, action: Action) -> Bool {
-  _          | :see                     => true
-  :installer | :see_status or :set_equipment or :sign_off => true
-  :resident  | :see_status or :move_out => true
-  _          | _                        => false
+  _                       | :see                              => true
+  :installer              | :see_status or :set_equipment or :sign_off => true
+  :installer or :resident | :set_temperature or :set_schedule => true
+  :resident               | :see_status or :move_out          => true
+  _                       | _                                 => false
 }
 
 // One person may have several roles, such as a former resident who is now a guest.

@@ -16,6 +16,7 @@ import ./routes/device
 import ./routes/installing
 import ./routes/views
 import ./routes/claims
+import ./routes/controls
 
 fn add_routes(edit router: http.Router<Text>) {
   accounts.add_routes(edit router)
@@ -24,6 +25,7 @@ fn add_routes(edit router: http.Router<Text>) {
   installing.add_routes(edit router)
   views.add_routes(edit router)
   claims.add_routes(edit router)
+  controls.add_routes(edit router)
   router.health("/healthz", () => true)
 }
 

@@ -69,3 +69,10 @@ pub fn Home.move_in(self, name: Str) -> TestClient {
   expect enter_code(resident, @code()).text_at("outcome") == "moved_in"
   resident
 }
+
+// Asks for 23.5 degrees, and returns the reply's status.
+pub fn Home.turn_up(self, person: TestClient) -> Int {
+  person.put("{@path}/controls", `{"mode":"heat","target":23.5}`).status()
+}
+
+pub fn Home.heats_to(self) -> Text { @device.get("/device/settings").json_at("setpoints.heat_to") }

@@ -1,6 +1,6 @@
 // The stored data, and the rules that every change to it has to pass.
 import error
-import server/http { Staff }
+import server/http { SignedIn, Staff }
 import server/saved_state { Tx }
 import server/store
 import ./thermostat { Thermostat }
@@ -107,6 +107,8 @@ pub fn State.change_as_device(edit self, tx: Tx, change: fn(edit Thermostat)) {
   change(edit unit)
   @thermostats.put(id, unit)
 }
+
+pub fn State.find_as_device(self, device: SignedIn<Text>) -> Thermostat { @of_device(device.id).1 }
 
 fn State.of_device(self, caller_id: Str) -> (Text, Thermostat) {
   @thermostats.find(it => it.device, caller_id)

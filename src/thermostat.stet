@@ -1,10 +1,13 @@
 // One thermostat, and every way in which it changes hands.
 import error
 import tzdata
+import zone { Zone }
 import server/store
 import ./codes { ScreenCode }
 import ./equipment { Equipment }
 import ./timeline { Ending, Holder, Timeline }
+import ./comfort { Controls, Schedule }
+import ./household { Household, default_comfort }
 
 pub type Serial = Text
   where 1 <= it.size <= 64 and it.bytes.all(c => c.is_letter() or c.is_digit() or c == '-'),
@@ -22,6 +25,7 @@ pub type Thermostat {
   pub readonly time_zone: Text = "UTC",
   pub readonly equipment: Equipment? = none,  // none until it's commissioned
   pub readonly timeline: Timeline,
+  pub readonly household: Household = Household { comfort: default_comfort(:nobody) },
 }
 
 pub Thermostat is store.Row
@@ -37,6 +41,14 @@ pub fn Thermostat.status(self) -> Status {
     :installer(_) => :installing
     :resident(_) => :occupied
   }
+}
+
+pub fn Thermostat.local_zone(self) -> Zone {
+  tzdata.load(@time_zone) else panic("the time zone was checked at commissioning")
+}
+
+pub fn not_commissioned() -> error.Error {
+  error.conflict("An installer has to commission it first.", code: "uncommissioned")
 }
 
 // Every caller who may have a role here.
@@ -86,11 +98,26 @@ pub fn Thermostat.commission(
 
 pub fn Thermostat.set_equipment(edit self, fitted: Equipment) { @equipment = fitted }
 
+// ## Comfort
+
+pub fn Thermostat.set_controls(edit self, controls: Controls) {
+  if controls.mode is :cool and not (@equipment is some(fitted) and fitted.wiring.can_cool()) {
+    fail error.conflict("This thermostat isn't wired for cooling.", code: "cannot_cool")
+  }
+
+  @household.comfort.controls = controls
+}
+
+pub fn Thermostat.set_schedule(edit self, schedule: Schedule) {
+  @household.comfort.schedule = schedule
+}
+
 // ## Changing hands
 
 // Every handover goes through here.
 fn Thermostat.hand_over(edit self, take next: Holder, ending: Ending, now: Moment) {
   @timeline.pass_to(next, ending, now)
+  @household = Household { comfort: default_comfort(@timeline.holder) }
   @code = none
 }
 
@@ -103,8 +130,7 @@ pub type ClaimOutcome = moved_in | reconnected
 // Decides what it means that this account has entered the code on the screen.
 pub fn Thermostat.take_claim(edit self, account: Str, now: Moment) -> ClaimOutcome {
   match @status() {
-    :uncommissioned =>
-      fail error.conflict("An installer has to commission it first.", code: "uncommissioned")
+    :uncommissioned => fail not_commissioned()
     :installing | :vacant => {
       @hand_over(:resident(account), :claimed, now)
       :moved_in

@@ -4,10 +4,14 @@ import server/http { Request, Response, SignedIn }
 import server/verbs { Verbs }
 import /src/codes { ScreenCode }
 import /src/state { database }
+import /src/comfort { Setpoints }
+import /src/equipment { Equipment }
+import /src/thermostat
 
 pub fn add_routes(edit router: http.Router<Text>) {
   router.with(http.Options { caller_kinds: ["team_key"] }, group => {
     group.write("POST /device/code", show_code)
+    group.read("GET /device/settings", send_settings)
   })
 }
 
@@ -21,4 +25,24 @@ fn show_code(device: SignedIn<Text>, request: Request) -> Response {
     tx.mark_response_secret()
     http.json_of(201, ShownCode { code, expires_at })
   })
+}
+
+// `period` goes up at each handover, which tells the thermostat to erase what it has kept locally.
+data Settings is Json { period: Int, equipment: Equipment, setpoints: Setpoints }
+
+fn settings_at(unit: thermostat.Thermostat, now: Moment) -> Settings {
+  claim if unit.equipment is some(installed) {
+    succeeds
+      and result.equipment == installed
+      and result.setpoints.heat_to >= installed.frost_protection
+  }
+
+  fitted = unit.equipment else fail thermostat.not_commissioned()
+  setpoints = unit.household.comfort.setpoints(fitted, unit.local_zone().to_local(now).time)
+  Settings { period: unit.timeline.past.size, equipment: fitted, setpoints }
+}
+
+fn send_settings(device: SignedIn<Text>, request: Request) -> Settings {
+  now = Clock.now()
+  database.read(request, state => settings_at(state.find_as_device(device), now))
 }

@@ -6,6 +6,7 @@ import /src/access { Action, Actor, Role }
 import /src/equipment { Equipment }
 import /src/state { State, database }
 import /src/thermostat { Status }
+import /src/comfort { Comfort }
 
 pub fn add_routes(edit router: http.Router<Text>) {
   router.read("GET /thermostats", list)
@@ -20,6 +21,7 @@ pub data View {
   status: Status? = none,
   time_zone: Text? = none,
   equipment: Equipment? = none,
+  comfort: Comfort? = none,
 }
 
 pub View is Json
@@ -39,6 +41,7 @@ pub fn of(saved: State, actor: Actor, id: Str) -> View {
     view.equipment = unit.equipment
   }
 
+  if actor.is_allowed(unit, :set_temperature) { view.comfort = unit.household.comfort }
   view
 }
 
