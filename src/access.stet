@@ -23,7 +23,7 @@ pub fn writer(tx: Tx) -> Actor { Actor { id: tx.user_id, rank: tx.role, now: tx.
 
 fn Actor.is_installer(self) -> Bool { @rank >= installer_rank }
 
-pub type Role = installer | resident | former_holder
+pub type Role = installer | landlord | landlord_of_vacant_home | resident | former_holder
 
 pub type Action =
   | see
@@ -32,14 +32,19 @@ pub type Action =
   | set_schedule
   | set_equipment
   | sign_off
+  | name_landlord
   | move_out
 
-table may(role: Role, action: Action) -> Bool {
-  _                       | :see                              => true
-  :installer              | :see_status or :set_equipment or :sign_off => true
-  :installer or :resident | :set_temperature or :set_schedule => true
-  :resident               | :see_status or :move_out          => true
-  _                       | _                                 => false
+table may(action: Action, role: Role) -> Bool {
+  :see             | _                                    => true
+  :see_status      | :installer or :landlord or :resident => true
+  :set_temperature | :installer or :landlord_of_vacant_home or :resident => true
+  :set_schedule    | :installer or :landlord_of_vacant_home or :resident => true
+  :set_equipment   | :installer                           => true
+  :sign_off        | :installer                           => true
+  :name_landlord   | :installer or :landlord              => true
+  :move_out        | :resident                            => true
+  _                | _                                    => false
 }
 
 // One person may have several roles, such as a former resident who is now a guest.
@@ -47,13 +52,19 @@ pub fn Actor.has_role(self, unit: Thermostat, role: Role) -> Bool {
   holder = unit.timeline.holder
   match role {
     :installer => holder is :installer(id) and id == @id and @is_installer()
+    :landlord => unit.is_landlord(@id)
+    :landlord_of_vacant_home => holder is :landlord(id) and id == @id
     :resident => holder is :resident(id) and id == @id
     :former_holder => unit.timeline.past.any(period => period.holder.is_account(@id))
   }
 }
 
 pub fn Actor.is_allowed(self, unit: Thermostat, action: Action) -> Bool {
-  Role.all.any(role => may(role, action) and @has_role(unit, role))
+  claim if unit.landlord == some(@id) and action is (:set_temperature | :set_schedule) {
+    result == (unit.status() is :vacant)
+  }
+
+  Role.all.any(role => may(action, role) and @has_role(unit, role))
 }
 
 // A stranger gets 404, as if the thermostat didn't exist.

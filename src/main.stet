@@ -17,6 +17,7 @@ import ./routes/installing
 import ./routes/views
 import ./routes/claims
 import ./routes/controls
+import ./routes/landlords
 
 fn add_routes(edit router: http.Router<Text>) {
   accounts.add_routes(edit router)
@@ -26,6 +27,7 @@ fn add_routes(edit router: http.Router<Text>) {
   views.add_routes(edit router)
   claims.add_routes(edit router)
   controls.add_routes(edit router)
+  landlords.add_routes(edit router)
   router.health("/healthz", () => true)
 }
 

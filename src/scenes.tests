@@ -76,3 +76,14 @@ pub fn Home.turn_up(self, person: TestClient) -> Int {
 }
 
 pub fn Home.heats_to(self) -> Text { @device.get("/device/settings").json_at("setpoints.heat_to") }
+
+pub fn named(name: Str) -> Text { json.object().put("name", name).finish() }
+
+// Returns a vacant home and its landlord.
+pub fn rental(serial: Str) -> (Home, TestClient) {
+  home = registered(serial)
+  (installer, landlord) = (home.commission(), sign_up("{serial}-landlord"))
+  expect installer.put("{home.path}/landlord", named("{serial}-landlord")).status() == 204
+  expect installer.post("{home.path}/sign-off", "").status() == 204
+  (home, landlord)
+}

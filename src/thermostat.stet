@@ -24,8 +24,18 @@ pub type Thermostat {
   pub readonly code: ScreenCode? = none,
   pub readonly time_zone: Text = "UTC",
   pub readonly equipment: Equipment? = none,  // none until it's commissioned
+  pub readonly landlord: Text? = none,
   pub readonly timeline: Timeline,
   pub readonly household: Household = Household { comfort: default_comfort(:nobody) },
+}
+  claim fits(@timeline.holder, @landlord)
+
+// The landlord holds a thermostat whenever the home is vacant, and in no other way.
+fn fits(holder: Holder, landlord: Text?) -> Bool {
+  match holder {
+    :nobody | :landlord(_) => landlord == holder.account()
+    :installer(_) | :resident(_) => landlord != holder.account()
+  }
 }
 
 pub Thermostat is store.Row
@@ -51,10 +61,15 @@ pub fn not_commissioned() -> error.Error {
   error.conflict("An installer has to commission it first.", code: "uncommissioned")
 }
 
+pub fn Thermostat.is_landlord(self, account: Str) -> Bool {
+  @landlord is some(id) and id == account
+}
+
 // Every caller who may have a role here.
 pub fn Thermostat.parties(self) -> Set<Text> {
   var ids = Set.of(@timeline.past.filter_map(period => period.holder.account()))
   if @timeline.holder.account() is some(id) { ids.add(id) }
+  if @landlord is some(id) { ids.add(id) }
   ids
 }
 
@@ -93,7 +108,7 @@ pub fn Thermostat.commission(
 
   @time_zone = time_zone
   @equipment = fitted
-  @hand_over(:installer(installer), :commissioned, now)
+  @hand_over(:installer(installer), none, :commissioned, now)
 }
 
 pub fn Thermostat.set_equipment(edit self, fitted: Equipment) { @equipment = fitted }
@@ -115,24 +130,53 @@ pub fn Thermostat.set_schedule(edit self, schedule: Schedule) {
 // ## Changing hands
 
 // Every handover goes through here.
-fn Thermostat.hand_over(edit self, take next: Holder, ending: Ending, now: Moment) {
+fn Thermostat.hand_over(edit self, next: Holder, landlord: Text?, ending: Ending, now: Moment) {
+  proved require fits(next, landlord)
+
   @timeline.pass_to(next, ending, now)
-  @household = Household { comfort: default_comfort(@timeline.holder) }
+  @landlord = landlord
+  @household = Household { comfort: default_comfort(next) }
   @code = none
 }
 
+fn vacant_under(landlord: Text?) -> Holder {
+  if landlord is some(id) { :landlord(id) } else { :nobody }
+}
+
 pub fn Thermostat.vacate(edit self, ending: Ending, now: Moment) {
-  @hand_over(:nobody, ending, now)
+  @hand_over(vacant_under(@landlord), @landlord, ending, now)
+}
+
+pub fn Thermostat.set_landlord(edit self, landlord: Text?, now: Moment) {
+  if landlord == @landlord { return }
+  match @status() {
+    :uncommissioned => fail not_commissioned()
+    :vacant => @hand_over(vacant_under(landlord), landlord, :landlord_changed, now)
+    :installing | :occupied => {
+      if landlord is some(id) and @timeline.holder.is_account(id) {
+        fail error.conflict("The resident or installer can't be the landlord.", code: "is_holder")
+      }
+
+      @landlord = landlord
+    }
+  }
+}
+
+fn Thermostat.refuse_landlord(self, account: Str) {
+  if @is_landlord(account) {
+    fail error.conflict("The landlord can't have another role here.", code: "is_landlord")
+  }
 }
 
 pub type ClaimOutcome = moved_in | reconnected
 
 // Decides what it means that this account has entered the code on the screen.
 pub fn Thermostat.take_claim(edit self, account: Str, now: Moment) -> ClaimOutcome {
+  @refuse_landlord(account)
   match @status() {
     :uncommissioned => fail not_commissioned()
     :installing | :vacant => {
-      @hand_over(:resident(account), :claimed, now)
+      @hand_over(:resident(account), @landlord, :claimed, now)
       :moved_in
     }
     :occupied if @timeline.holder.is_account(account) => :reconnected
