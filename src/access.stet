@@ -4,6 +4,7 @@ import error
 import server/http { SignedIn }
 import server/saved_state { Tx }
 import ./thermostat { Thermostat }
+import ./household { Integration }
 
 // An account's rank is what the server library calls its role. Ordinary accounts have rank 0.
 pub const installer_rank = 1
@@ -23,7 +24,15 @@ pub fn writer(tx: Tx) -> Actor { Actor { id: tx.user_id, rank: tx.role, now: tx.
 
 fn Actor.is_installer(self) -> Bool { @rank >= installer_rank }
 
-pub type Role = installer | landlord | landlord_of_vacant_home | resident | former_holder
+pub type Role =
+  | installer
+  | landlord
+  | landlord_of_vacant_home
+  | resident
+  | guest
+  | control_integration
+  | usage_integration
+  | former_holder
 
 pub type Action =
   | see
@@ -33,30 +42,55 @@ pub type Action =
   | set_equipment
   | sign_off
   | name_landlord
+  | share
   | move_out
 
 table may(action: Action, role: Role) -> Bool {
-  :see             | _                                    => true
-  :see_status      | :installer or :landlord or :resident => true
+  :see             | _                              => true
+  :see_status      | :installer or :landlord or :resident or :guest => true
   :set_temperature | :installer or :landlord_of_vacant_home or :resident => true
+  :set_temperature | :guest or :control_integration => true
   :set_schedule    | :installer or :landlord_of_vacant_home or :resident => true
-  :set_equipment   | :installer                           => true
-  :sign_off        | :installer                           => true
-  :name_landlord   | :installer or :landlord              => true
-  :move_out        | :resident                            => true
-  _                | _                                    => false
+  :set_equipment   | :installer                     => true
+  :sign_off        | :installer                     => true
+  :name_landlord   | :installer or :landlord        => true
+  :share           | :resident                      => true
+  :move_out        | :resident                      => true
+  _                | _                              => false
 }
 
 // One person may have several roles, such as a former resident who is now a guest.
 pub fn Actor.has_role(self, unit: Thermostat, role: Role) -> Bool {
+  // A landlord has no other rights, even if they were a guest before they bought the home.
+  if unit.is_landlord(@id) and role is not (:landlord | :landlord_of_vacant_home | :former_holder) {
+    return false
+  }
+
   holder = unit.timeline.holder
   match role {
     :installer => holder is :installer(id) and id == @id and @is_installer()
     :landlord => unit.is_landlord(@id)
     :landlord_of_vacant_home => holder is :landlord(id) and id == @id
     :resident => holder is :resident(id) and id == @id
+    :guest => unit.household.guests.any(guest => guest.id == @id)
+    :control_integration => @integration_in(unit)?.may_control == true
+    :usage_integration => @integration_in(unit)?.may_read_usage == true
     :former_holder => unit.timeline.past.any(period => period.holder.is_account(@id))
   }
+}
+
+fn Actor.integration_in(self, unit: Thermostat) -> Integration? {
+  unit.household.integrations.first_where(integration => caller_of_key(integration.id) == @id)
+}
+
+// Every caller who may have a role, for the index that lists each one's thermostats.
+pub fn parties(unit: Thermostat) -> Set<Text> {
+  var ids = Set.of(unit.timeline.past.filter_map(period => period.holder.account()))
+  if unit.timeline.holder.account() is some(id) { ids.add(id) }
+  if unit.landlord is some(id) { ids.add(id) }
+  for guest in unit.household.guests { ids.add(guest.id) }
+  for integration in unit.household.integrations { ids.add(caller_of_key(integration.id)) }
+  ids
 }
 
 pub fn Actor.is_allowed(self, unit: Thermostat, action: Action) -> Bool {

@@ -1,9 +1,23 @@
 // Everything that lasts for only one period. A handover replaces the whole record, so a field
 // that's added here is wiped at each move without anyone having to remember it.
+import json { Json }
 import ./comfort { Comfort, Controls }
 import ./timeline { Holder }
 
-pub data Household { comfort: Comfort }
+pub data Household {
+  comfort: Comfort,
+  guests: List<Person> = [],
+  integrations: List<Integration> = [],
+}
+
+pub data Person { id: Text, name: Text }
+pub Person is Json
+
+pub type Label = Text where 1 <= it.size <= 200
+
+// Its id is that of its API key.
+pub data Integration { id: Text, label: Label, may_control: Bool, may_read_usage: Bool }
+pub Integration is Json
 
 // A resident starts with a warm home, and an empty one is only kept from freezing.
 pub fn default_comfort(holder: Holder) -> Comfort {

@@ -18,16 +18,23 @@ import ./routes/views
 import ./routes/claims
 import ./routes/controls
 import ./routes/landlords
+import ./routes/sharing
 
 fn add_routes(edit router: http.Router<Text>) {
   accounts.add_routes(edit router)
   registry.add_routes(edit router)
   device.add_routes(edit router)
   installing.add_routes(edit router)
-  views.add_routes(edit router)
   claims.add_routes(edit router)
-  controls.add_routes(edit router)
   landlords.add_routes(edit router)
+  sharing.add_routes(edit router)
+
+  // An integration's key works on these routes, as well as a person's session.
+  router.with(http.Options { caller_kinds: ["_", "team_key"] }, group => {
+    views.add_routes(edit group)
+    controls.add_routes(edit group)
+  })
+
   router.health("/healthz", () => true)
 }
 

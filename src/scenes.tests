@@ -87,3 +87,15 @@ pub fn rental(serial: Str) -> (Home, TestClient) {
   expect installer.post("{home.path}/sign-off", "").status() == 204
   (home, landlord)
 }
+
+pub fn Home.invite(self, resident: TestClient, name: Str) -> TestClient {
+  guest = sign_up(name)
+  expect resident.post("{@path}/guests", named(name)).status() == 201
+  guest
+}
+
+pub fn Home.connect(self, resident: TestClient, permission: Str) -> TestClient {
+  label = "{@serial}-{permission}"
+  form = json.object().put("label", label).put(permission, true).finish()
+  with_key(label, resident.post("{@path}/integrations", form))
+}

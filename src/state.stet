@@ -1,5 +1,6 @@
 // The stored data, and the rules that every change to it has to pass.
 import error
+import server/api_keys
 import server/http { SignedIn, Staff }
 import server/saved_state { Tx }
 import server/store
@@ -19,7 +20,7 @@ pub ThermostatIndexes is store.Indexes<Text, Thermostat> {
     @serial.add_unique(unit.serial.upper_ascii())
     @device.add_unique(unit.device)
     if unit.code is some(code) { @code.add_unique(code.hash) }
-    for id in unit.parties() { @party.add(id) }
+    for id in access.parties(unit) { @party.add(id) }
   }
 }
 
@@ -31,8 +32,22 @@ pub State is store.Tables
 
 pub const database = saved_state.Database<State>.new()
 
+// Whom the server library counts as the owner of the keys of this thermostat's integrations.
+pub fn integration_team(id: Str) -> Text { "integrations:{id}" }
+
 pub State is saved_state.Stored {
   keeps_members = true
+
+  // An integration has no role after a handover. This stops its key from signing in as well.
+  fn add_to_change(before: State, edit after: State, edit tx: Tx) {
+    _ = after.thermostats.all_changes(before.thermostats, (id, was, now) => {
+      if was?.timeline.past.size != now?.timeline.past.size {
+        api_keys.revoke_team_keys(edit tx, integration_team(id))
+      }
+
+      true
+    })
+  }
 
   fn rules(_before: State, _after: State, edit _tx: Tx) {}
 }

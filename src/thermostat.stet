@@ -7,7 +7,7 @@ import ./codes { ScreenCode }
 import ./equipment { Equipment }
 import ./timeline { Ending, Holder, Timeline }
 import ./comfort { Controls, Schedule }
-import ./household { Household, default_comfort }
+import ./household { Household, Integration, Person, default_comfort }
 
 pub type Serial = Text
   where 1 <= it.size <= 64 and it.bytes.all(c => c.is_letter() or c.is_digit() or c == '-'),
@@ -65,14 +65,6 @@ pub fn Thermostat.is_landlord(self, account: Str) -> Bool {
   @landlord is some(id) and id == account
 }
 
-// Every caller who may have a role here.
-pub fn Thermostat.parties(self) -> Set<Text> {
-  var ids = Set.of(@timeline.past.filter_map(period => period.holder.account()))
-  if @timeline.holder.account() is some(id) { ids.add(id) }
-  if @landlord is some(id) { ids.add(id) }
-  ids
-}
-
 // ## The device
 
 // A code that was fetched with the old key ends with it.
@@ -125,6 +117,32 @@ pub fn Thermostat.set_controls(edit self, controls: Controls) {
 
 pub fn Thermostat.set_schedule(edit self, schedule: Schedule) {
   @household.comfort.schedule = schedule
+}
+
+// ## Sharing
+
+const max_guests = 50
+
+pub fn Thermostat.add_guest(edit self, guest: Person) {
+  @refuse_landlord(guest.id)
+  if @household.guests.any(other => other.id == guest.id) { return }
+  if @household.guests.size >= max_guests {
+    fail error.conflict("This household has too many guests.", code: "too_many_guests")
+  }
+
+  @household.guests.push(guest)
+}
+
+pub fn Thermostat.remove_guest(edit self, id: Str) {
+  _ = @household.guests.remove(error.found(@household.guests.find_where(guest => guest.id == id)))
+}
+
+pub fn Thermostat.connect(edit self, integration: Integration) {
+  @household.integrations.push(integration)
+}
+
+pub fn Thermostat.disconnect(edit self, id: Str) {
+  @household.integrations.retain(integration => integration.id != id)
 }
 
 // ## Changing hands

@@ -5,6 +5,7 @@ import server/members
 import server/saved_state { Tx }
 import server/verbs { Verbs }
 import /src/state { database }
+import /src/household { Person }
 
 pub fn add_routes(edit router: http.Router<Text>) {
   router.write("POST /logout", log_out)
@@ -33,3 +34,5 @@ pub fn named(tx: Tx, name: Str) -> members.Member {
   tx.members.by_name(name)
     else fail error.new(404, "Nobody has that name.", code: "no_such_account")
 }
+
+pub fn person(member: members.Member) -> Person { Person { id: member.id, name: member.name } }

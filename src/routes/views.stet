@@ -7,6 +7,7 @@ import /src/equipment { Equipment }
 import /src/state { State, database }
 import /src/thermostat { Status }
 import /src/comfort { Comfort }
+import /src/household { Integration, Person }
 
 pub fn add_routes(edit router: http.Router<Text>) {
   router.read("GET /thermostats", list)
@@ -22,6 +23,8 @@ pub data View {
   time_zone: Text? = none,
   equipment: Equipment? = none,
   comfort: Comfort? = none,
+  guests: List<Person>? = none,
+  integrations: List<Integration>? = none,
 }
 
 pub View is Json
@@ -42,6 +45,11 @@ pub fn of(saved: State, actor: Actor, id: Str) -> View {
   }
 
   if actor.is_allowed(unit, :set_temperature) { view.comfort = unit.household.comfort }
+  if actor.is_allowed(unit, :share) {
+    view.guests = unit.household.guests
+    view.integrations = unit.household.integrations
+  }
+
   view
 }
 
