@@ -26,6 +26,7 @@ fn Actor.is_installer(self) -> Bool { @rank >= installer_rank }
 
 pub type Role =
   | installer
+  | visiting_installer
   | landlord
   | landlord_of_vacant_home
   | resident
@@ -41,22 +42,25 @@ pub type Action =
   | set_schedule
   | set_equipment
   | sign_off
+  | book_visit
   | name_landlord
   | share
   | move_out
 
 table may(action: Action, role: Role) -> Bool {
-  :see             | _                              => true
-  :see_status      | :installer or :landlord or :resident or :guest => true
+  :see             | _                                     => true
+  :see_status      | :installer or :visiting_installer     => true
+  :see_status      | :landlord or :resident or :guest      => true
   :set_temperature | :installer or :landlord_of_vacant_home or :resident => true
-  :set_temperature | :guest or :control_integration => true
+  :set_temperature | :guest or :control_integration        => true
   :set_schedule    | :installer or :landlord_of_vacant_home or :resident => true
-  :set_equipment   | :installer                     => true
-  :sign_off        | :installer                     => true
-  :name_landlord   | :installer or :landlord        => true
-  :share           | :resident                      => true
-  :move_out        | :resident                      => true
-  _                | _                              => false
+  :set_equipment   | :installer or :visiting_installer     => true
+  :sign_off        | :installer                            => true
+  :book_visit      | :landlord_of_vacant_home or :resident => true
+  :name_landlord   | :installer or :landlord               => true
+  :share           | :resident                             => true
+  :move_out        | :resident                             => true
+  _                | _                                     => false
 }
 
 // One person may have several roles, such as a former resident who is now a guest.
@@ -69,6 +73,10 @@ pub fn Actor.has_role(self, unit: Thermostat, role: Role) -> Bool {
   holder = unit.timeline.holder
   match role {
     :installer => holder is :installer(id) and id == @id and @is_installer()
+    :visiting_installer => unit.household.visit is some(visit)
+      and visit.installer.id == @id
+      and @now < visit.until
+      and @is_installer()
     :landlord => unit.is_landlord(@id)
     :landlord_of_vacant_home => holder is :landlord(id) and id == @id
     :resident => holder is :resident(id) and id == @id
@@ -88,6 +96,7 @@ pub fn parties(unit: Thermostat) -> Set<Text> {
   var ids = Set.of(unit.timeline.past.filter_map(period => period.holder.account()))
   if unit.timeline.holder.account() is some(id) { ids.add(id) }
   if unit.landlord is some(id) { ids.add(id) }
+  if unit.household.visit is some(visit) { ids.add(visit.installer.id) }
   for guest in unit.household.guests { ids.add(guest.id) }
   for integration in unit.household.integrations { ids.add(caller_of_key(integration.id)) }
   ids

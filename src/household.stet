@@ -8,7 +8,12 @@ pub data Household {
   comfort: Comfort,
   guests: List<Person> = [],
   integrations: List<Integration> = [],
+  visit: Visit? = none,
 }
+
+// An installer who has been let in to service the equipment.
+pub data Visit { installer: Person, until: Moment }
+pub Visit is Json
 
 pub data Person { id: Text, name: Text }
 pub Person is Json

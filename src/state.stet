@@ -2,6 +2,7 @@
 import error
 import server/api_keys
 import server/http { SignedIn, Staff }
+import server/jobs
 import server/saved_state { Tx }
 import server/store
 import ./thermostat { Thermostat }
@@ -13,6 +14,7 @@ pub data ThermostatIndexes {
   device: store.Index<Text>,
   code: store.Index<Text>,
   party: store.Index<Text>,
+  sign_off: store.Due,
 }
 
 pub ThermostatIndexes is store.Indexes<Text, Thermostat> {
@@ -21,6 +23,7 @@ pub ThermostatIndexes is store.Indexes<Text, Thermostat> {
     @device.add_unique(unit.device)
     if unit.code is some(code) { @code.add_unique(code.hash) }
     for id in access.parties(unit) { @party.add(id) }
+    @sign_off.add(unit.sign_off_due())
   }
 }
 
@@ -128,4 +131,18 @@ pub fn State.find_as_device(self, device: SignedIn<Text>) -> Thermostat { @of_de
 fn State.of_device(self, caller_id: Str) -> (Text, Thermostat) {
   @thermostats.find(it => it.device, caller_id)
     else fail error.forbidden("That isn't a thermostat's key.", code: "not_a_device")
+}
+
+// Runs until the server stops.
+pub fn sign_off_overdue_installations() {
+  jobs.when_due(
+    database,
+    state => state.thermostats.times(it => it.sign_off),
+    (state, tx, id) => {
+      var unit = state.thermostats.get(id) else panic("a row that's due is there")
+      if unit.status() is not :installing { panic("only an installation falls due") }
+      unit.vacate(:signed_off, tx.now)
+      state.thermostats.put(id, unit)
+    },
+  )
 }

@@ -7,7 +7,7 @@ import ./codes { ScreenCode }
 import ./equipment { Equipment }
 import ./timeline { Ending, Holder, Timeline }
 import ./comfort { Controls, Schedule }
-import ./household { Household, Integration, Person, default_comfort }
+import ./household { Household, Integration, Person, Visit, default_comfort }
 
 pub type Serial = Text
   where 1 <= it.size <= 64 and it.bytes.all(c => c.is_letter() or c.is_digit() or c == '-'),
@@ -104,6 +104,21 @@ pub fn Thermostat.commission(
 }
 
 pub fn Thermostat.set_equipment(edit self, fitted: Equipment) { @equipment = fitted }
+
+// How long an installer has for an installation or a visit.
+pub const working_time = 24h
+
+// An installer who never signs off mustn't go on watching the home.
+pub fn Thermostat.sign_off_due(self) -> Moment? {
+  if @timeline.holder is :installer(_) { @timeline.since + working_time } else { none }
+}
+
+pub fn Thermostat.book_visit(edit self, visit: Visit) {
+  @refuse_landlord(visit.installer.id)
+  @household.visit = visit
+}
+
+pub fn Thermostat.cancel_visit(edit self) { @household.visit = none }
 
 // ## Comfort
 

@@ -6,17 +6,21 @@ import server/members
 import server/verbs { HasRole, Verbs }
 import /src/access { installer_rank }
 import /src/equipment { Equipment }
-import /src/state { database }
+import /src/state { database, sign_off_overdue_installations }
 import /src/thermostat { ZoneName }
 import ./accounts
 import ./claims
 import ./views
+import /src/household { Visit }
 
 pub fn add_routes(edit router: http.Router<Text>) {
   router.write("PUT /operator/installers/:name", approve)
   router.write("POST /installations", commission)
   router.write("PUT /thermostats/:id/equipment", set_equipment)
   router.write("POST /thermostats/:id/sign-off", sign_off)
+  router.write("PUT /thermostats/:id/visit", book_visit)
+  router.write("DELETE /thermostats/:id/visit", cancel_visit)
+  router.background(() => sign_off_overdue_installations())
 }
 
 data Approval is Json { approved: Bool }
@@ -62,6 +66,28 @@ fn set_equipment(caller: SignedIn<Text>, request: Request, id: Str, fitted: Equi
 fn sign_off(caller: SignedIn<Text>, request: Request, id: Str) -> Response {
   database.write(request, caller, (state, tx) => {
     state.change(tx, id, :sign_off, unit => unit.vacate(:signed_off, tx.now))
+    http.empty(204)
+  })
+}
+
+data Booking is Json { name: Text }
+
+fn book_visit(caller: SignedIn<Text>, request: Request, id: Str, booking: Booking) -> Response {
+  database.write(request, caller, (state, tx) => {
+    installer = accounts.named(tx, booking.name)
+    if installer.role < installer_rank {
+      fail error.conflict("That isn't an approved installer.", code: "not_an_installer")
+    }
+
+    visit = Visit { installer: accounts.person(installer), until: tx.now + thermostat.working_time }
+    state.change(tx, id, :book_visit, unit => unit.book_visit(visit))
+    http.json_of(200, visit)
+  })
+}
+
+fn cancel_visit(caller: SignedIn<Text>, request: Request, id: Str) -> Response {
+  database.write(request, caller, (state, tx) => {
+    state.change(tx, id, :book_visit, unit => unit.cancel_visit())
     http.empty(204)
   })
 }

@@ -1,5 +1,7 @@
 import server/scenarios { wait }
-import /src/scenes { boiler, heat_pump, installation, registered, sign_up, with_server }
+import /src/scenes {
+  boiler, heat_pump, installation, named, registered, rental, sign_up, with_server,
+}
 
 with scenarios
 
@@ -43,5 +45,41 @@ test "an installer who loses approval loses the work in hand" {
       == 204
     expect ivy.put("{home.path}/equipment", heat_pump).status() == 404
     expect home.operator.put("/operator/installers/operator", withdrawn).status() == 409
+  })
+}
+
+test "an installation that's never signed off ends after a day" {
+  with_server(() => {
+    home = registered("T-1")
+    ivy = home.commission()
+    wait(23h)
+    expect home.turn_up(ivy) == 204
+    wait(62m)
+    expect home.turn_up(ivy) == 403
+    expect home.heats_to() == "7.0"
+  })
+}
+
+test "a visiting installer can change the equipment until the visit ends" {
+  ending = each("canceled", "expired", "moved out")
+  with_server(() => {
+    (home, lee) = rental("T-1")
+    (ann, vic) = (home.move_in("ann"), home.installer("vic"))
+    expect lee.put("{home.path}/visit", named("vic")).status() == 403
+    expect ann.put("{home.path}/visit", named("ann")).text_at("error") == "not_an_installer"
+    expect ann.put("{home.path}/visit", named("vic")).status() == 200
+    expect vic.get("/thermostats").int_at("thermostats.size") == 1
+    expect vic.put("{home.path}/equipment", heat_pump).status() == 204
+    expect home.turn_up(vic) == 403
+
+    match ending {
+      "canceled" => expect ann.delete("{home.path}/visit").status() == 204
+      "expired" => wait(24h)
+      else => expect ann.post("{home.path}/move-out", "").status() == 204
+    }
+
+    expect vic.put("{home.path}/equipment", boiler).status() == 404
+    expect vic.get("/thermostats").int_at("thermostats.size") == 0
+    expect lee.get(home.path).json_at("equipment") == heat_pump
   })
 }

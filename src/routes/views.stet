@@ -7,7 +7,7 @@ import /src/equipment { Equipment }
 import /src/state { State, database }
 import /src/thermostat { Status }
 import /src/comfort { Comfort }
-import /src/household { Integration, Person }
+import /src/household { Integration, Person, Visit }
 
 pub fn add_routes(edit router: http.Router<Text>) {
   router.read("GET /thermostats", list)
@@ -23,6 +23,7 @@ pub data View {
   time_zone: Text? = none,
   equipment: Equipment? = none,
   comfort: Comfort? = none,
+  visit: Visit? = none,
   guests: List<Person>? = none,
   integrations: List<Integration>? = none,
 }
@@ -45,6 +46,7 @@ pub fn of(saved: State, actor: Actor, id: Str) -> View {
   }
 
   if actor.is_allowed(unit, :set_temperature) { view.comfort = unit.household.comfort }
+  if actor.is_allowed(unit, :book_visit) { view.visit = unit.household.visit }
   if actor.is_allowed(unit, :share) {
     view.guests = unit.household.guests
     view.integrations = unit.household.integrations
