@@ -3,6 +3,7 @@
 import json
 import server/scenarios { Reply, TestClient, anonymous, as_user }
 import ./main
+import ./usage { Reading, RunSeconds }
 
 pub fn with_server(scene: fn()) {
   settings = ["OPERATOR_NAME=operator", "OPERATOR_PASSWORD=operator password"]
@@ -98,4 +99,12 @@ pub fn Home.connect(self, resident: TestClient, permission: Str) -> TestClient {
   label = "{@serial}-{permission}"
   form = json.object().put("label", label).put(permission, true).finish()
   with_key(label, resident.post("{@path}/integrations", form))
+}
+
+pub fn reading(from: Moment, length: Duration, heating_seconds: RunSeconds) -> Reading {
+  Reading { from, until: from + length, temperature: 20.0, heating_seconds }
+}
+
+pub fn Home.upload(self, readings: List<Reading>) -> Reply {
+  @device.post("/device/readings", json.object().put("readings", readings).finish())
 }

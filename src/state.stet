@@ -8,6 +8,7 @@ import server/store
 import ./thermostat { Thermostat }
 import ./access { Action, Actor }
 import ./codes
+import ./usage { Reading }
 
 pub data ThermostatIndexes {
   serial: store.Index<Text>,
@@ -29,6 +30,9 @@ pub ThermostatIndexes is store.Indexes<Text, Thermostat> {
 
 pub type State {
   thermostats: store.Table<Text, Thermostat, store.InMemory, ThermostatIndexes> = store.Table(),
+
+  // By thermostat and start. A reading has no owner of its own, since its time decides that.
+  readings: store.Table<(Text, Moment), Reading, store.OnDisk> = store.Table(),
 }
 
 pub State is store.Tables
@@ -145,4 +149,37 @@ pub fn sign_off_overdue_installations() {
       state.thermostats.put(id, unit)
     },
   )
+}
+
+// ## Readings
+
+// They may come late, out of order or twice.
+pub fn State.record(edit self, tx: Tx, batch: [Reading]) {
+  (id, found) = @of_device(tx.user_id)
+  var unit = found
+  for position, reading in batch {
+    if @readings.get((id, reading.from)) == some(reading) { continue }
+    if @refusal(id, unit, reading, tx.now) is some(refusal) {
+      fail error.with_field(refusal, "readings[{position}]")
+    }
+
+    unit.note_reading(reading.until)
+    @readings.insert((id, reading.from), reading)
+  }
+
+  @thermostats.put(id, unit)
+}
+
+fn State.refusal(self, id: Str, unit: Thermostat, reading: Reading, now: Moment) -> error.Error? {
+  // A reading that's dated ahead could fall in the next household's stay.
+  if reading.from < unit.timeline.start() or reading.until > now {
+    return error.conflict("A reading must lie between registration and now.", code: "wrong_clock")
+  }
+
+  nearest = @readings.all().under(id).before((id, reading.until)).reversed().limit(1).values()
+  if nearest.any(other => other.until > reading.from) {
+    return error.conflict("Another reading covers some of that time.", code: "overlap")
+  }
+
+  none
 }

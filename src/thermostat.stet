@@ -75,6 +75,8 @@ pub fn Thermostat.replace_key(edit self, device: Str) {
 
 pub fn Thermostat.show(edit self, take code: ScreenCode) { @code = code }
 
+pub fn Thermostat.note_reading(edit self, until: Moment) { @timeline.note_reading(until) }
+
 // A code works once. Returns false unless this is the hash of the one on the screen now.
 pub fn Thermostat.use_code(edit self, hash: Str, now: Moment) -> Bool {
   claim result == ((old @code) is some(shown) and shown.hash == hash and now < shown.expires_at)

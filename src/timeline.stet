@@ -41,6 +41,8 @@ pub Timeline is store.Row
 
 pub fn Timeline.new(now: Moment) -> Timeline { Timeline { since: now, measured_until: now } }
 
+pub fn Timeline.start(self) -> Moment { @past.first()?.span.from else @since }
+
 // Whether all of `span` is inside one of this account's own periods.
 pub spec fn Timeline.belongs_to(self, account: Str, span: Span) -> Bool {
   (@holder.is_account(account) and @since <= span.from) or any period in @past {

@@ -7,11 +7,15 @@ import /src/state { database }
 import /src/comfort { Setpoints }
 import /src/equipment { Equipment }
 import /src/thermostat
+import /src/usage { Reading }
 
 pub fn add_routes(edit router: http.Router<Text>) {
   router.with(http.Options { caller_kinds: ["team_key"] }, group => {
     group.write("POST /device/code", show_code)
     group.read("GET /device/settings", send_settings)
+
+    // allow(mass-assignment): The thermostat measures every field of a Reading.
+    group.write("POST /device/readings", upload)
   })
 }
 
@@ -45,4 +49,14 @@ fn settings_at(unit: thermostat.Thermostat, now: Moment) -> Settings {
 fn send_settings(device: SignedIn<Text>, request: Request) -> Settings {
   now = Clock.now()
   database.read(request, state => settings_at(state.find_as_device(device), now))
+}
+
+type Readings = List<Reading> where 1 <= it.size <= 300
+data Batch is Json { readings: Readings }
+
+fn upload(device: SignedIn<Text>, request: Request, batch: Batch) -> Response {
+  database.write(request, device, (state, tx) => {
+    state.record(tx, batch.readings)
+    http.empty(204)
+  })
 }

@@ -1,5 +1,5 @@
-import server/scenarios { count_files_containing }
-import /src/scenes { log_in, registered, with_server }
+import server/scenarios { count_files_containing, wait }
+import /src/scenes { log_in, reading, registered, with_server }
 
 with scenarios
 
@@ -12,5 +12,31 @@ test "only a thermostat gets a code, which is new each time and is never saved" 
     expect shown.is_time_near("expires_at", 10m)
     expect count_files_containing(shown.text_at("code")) == 0
     expect home.code() != shown.text_at("code")
+  })
+}
+
+test "readings may repeat or come out of order, but may not overlap or be misdated" {
+  with_server(() => {
+    home = registered("T-1")
+    start = Clock.now() + 1m
+    wait(1h)
+    (first, second) = (reading(start, 10m, 60), reading(start + 10m, 10m, 60))
+    expect home.upload([second, first, second]).status() == 204
+    expect home.upload([first]).status() == 204
+
+    for clash in [
+      reading(start, 10m, 61),
+      reading(start + 19m, 5m, 0),
+      reading(start - 30s, 30m, 0),
+    ] {
+      expect home.upload([clash]).text_at("error") == "overlap"
+    }
+
+    expect home.upload([reading(start - 1h, 10m, 0)]).text_at("error") == "wrong_clock"
+    refused = home.upload([reading(start + 20m, 10m, 1), reading(start + 55m, 10m, 0)])
+    expect refused.text_at("error") == "wrong_clock" and refused.text_at("field") == "readings[1]"
+
+    // None of the refused batch was saved, or this would overlap it.
+    expect home.upload([reading(start + 20m, 10m, 2)]).status() == 204
   })
 }
