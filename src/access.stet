@@ -5,6 +5,7 @@ import server/http { SignedIn }
 import server/saved_state { Tx }
 import ./thermostat { Thermostat }
 import ./household { Integration }
+import ./timeline { Span }
 
 // An account's rank is what the server library calls its role. Ordinary accounts have rank 0.
 pub const installer_rank = 1
@@ -38,6 +39,7 @@ pub type Role =
 pub type Action =
   | see
   | see_status
+  | read_history
   | set_temperature
   | set_schedule
   | set_equipment
@@ -51,6 +53,8 @@ table may(action: Action, role: Role) -> Bool {
   :see             | _                                     => true
   :see_status      | :installer or :visiting_installer     => true
   :see_status      | :landlord or :resident or :guest      => true
+  :read_history    | :installer or :landlord or :resident  => true
+  :read_history    | :former_holder or :usage_integration  => true
   :set_temperature | :installer or :landlord_of_vacant_home or :resident => true
   :set_temperature | :guest or :control_integration        => true
   :set_schedule    | :installer or :landlord_of_vacant_home or :resident => true
@@ -117,4 +121,22 @@ pub fn Actor.permit(self, unit: Thermostat, action: Action) {
   if @is_allowed(unit, action) { return }
   if not @is_allowed(unit, :see) { fail error.not_found() }
   fail error.forbidden("You may not do that with this thermostat now.", code: "not_allowed")
+}
+
+// Whether all of `span` is in one of the actor's own periods. An integration has only the current
+// one, and not its resident's earlier ones.
+pub spec fn Actor.owns(self, unit: Thermostat, span: Span) -> Bool {
+  if @has_role(unit, :usage_integration) {
+    unit.timeline.is_current(span)
+  } else {
+    unit.timeline.belongs_to(@id, span)
+  }
+}
+
+// The times whose readings the actor may see, oldest first.
+pub fn Actor.own_spans(self, unit: Thermostat) -> List<Span> {
+  claim every span in result { @owns(unit, span) }
+
+  if @has_role(unit, :usage_integration) { return [unit.timeline.current_span()] }
+  unit.timeline.spans_of(@id)
 }

@@ -20,6 +20,7 @@ import ./routes/claims
 import ./routes/controls
 import ./routes/landlords
 import ./routes/sharing
+import ./routes/history
 
 fn add_routes(edit router: http.Router<Text>) {
   accounts.add_routes(edit router)
@@ -34,6 +35,7 @@ fn add_routes(edit router: http.Router<Text>) {
   router.with(http.Options { caller_kinds: ["_", "team_key"] }, group => {
     views.add_routes(edit group)
     controls.add_routes(edit group)
+    history.add_routes(edit group)
   })
 
   router.health("/healthz", () => true)

@@ -1,7 +1,7 @@
 // Steps that the tests of the routes share. They run the real server on a simulated network, disk
 // and clock.
 import json
-import server/scenarios { Reply, TestClient, anonymous, as_user }
+import server/scenarios { Reply, TestClient, anonymous, as_user, wait }
 import ./main
 import ./usage { Reading, RunSeconds }
 
@@ -107,4 +107,27 @@ pub fn reading(from: Moment, length: Duration, heating_seconds: RunSeconds) -> R
 
 pub fn Home.upload(self, readings: List<Reading>) -> Reply {
   @device.post("/device/readings", json.object().put("readings", readings).finish())
+}
+
+// Lets two minutes pass, in one of which the heating runs for this long.
+pub fn Home.heat_for(self, seconds: RunSeconds) {
+  start = Clock.now() + 30s
+  wait(2m)
+  expect @upload([reading(start, 1m, seconds)]).status() == 204
+}
+
+// The seconds of heating in this person's readings, which their daily and monthly totals must
+// match.
+pub fn Home.heating_seen_by(self, person: TestClient) -> Int {
+  seen = heating_in(person.get("{@path}/readings"), "readings")
+  for per in ["day", "month"] {
+    totals = person.get("{@path}/usage?per={per}&from=2027-03-01&through=2027-03-31")
+    expect heating_in(totals, "totals") == seen
+  }
+
+  seen
+}
+
+fn heating_in(reply: Reply, list: Str) -> Int {
+  List.filled_by(reply.int_at("{list}.size"), i => reply.int_at("{list}.{i}.heating_seconds")).sum()
 }

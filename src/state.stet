@@ -9,6 +9,7 @@ import ./thermostat { Thermostat }
 import ./access { Action, Actor }
 import ./codes
 import ./usage { Reading }
+import ./timeline { Span }
 
 pub data ThermostatIndexes {
   serial: store.Index<Text>,
@@ -182,4 +183,30 @@ fn State.refusal(self, id: Str, unit: Thermostat, reading: Reading, now: Moment)
   }
 
   none
+}
+
+// The actor's own readings that begin within `starts`, oldest first.
+pub fn State.readings_for(self, actor: Actor, id: Str, starts: Span, limit: Int) -> List<Reading> {
+  claim if succeeds {
+    @thermostats.row(id) is some(stored) and every reading in result {
+      actor.owns(stored, Span { from: reading.from, until: reading.until })
+        and any at: Moment { @readings.row((id, at)) == some(reading) }
+    }
+  }
+
+  unit = @find(actor, id, :read_history)
+  var found = List<Reading>()
+  for own in actor.own_spans(unit) {
+    (from, until) = (max(own.from, starts.from), min(own.until, starts.until))
+    if from >= until { continue }
+    for row in @readings.all().under(id).from((id, from)).before((id, until)) {
+      if found.size >= limit { return found }
+
+      // A reading that runs past a handover mixes two households, so neither gets it.
+      reading = row.value()
+      if own.from <= reading.from and reading.until <= own.until { found.push(reading) }
+    }
+  }
+
+  found
 }

@@ -17,8 +17,6 @@ pub fn Holder.is_account(self, account: Str) -> Bool { @account() is some(id) an
 // A stretch of time that includes `from`, but not `until`.
 pub data Span { from: Moment, until: Moment }
 
-pub fn Span.contains(self, inner: Span) -> Bool { @from <= inner.from and inner.until <= @until }
-
 // Why a period ended.
 pub type Ending = commissioned | signed_off | claimed | moved_out | landlord_changed
 
@@ -43,9 +41,11 @@ pub fn Timeline.new(now: Moment) -> Timeline { Timeline { since: now, measured_u
 
 pub fn Timeline.start(self) -> Moment { @past.first()?.span.from else @since }
 
+pub spec fn Timeline.is_current(self, span: Span) -> Bool { @since <= span.from }
+
 // Whether all of `span` is inside one of this account's own periods.
 pub spec fn Timeline.belongs_to(self, account: Str, span: Span) -> Bool {
-  (@holder.is_account(account) and @since <= span.from) or any period in @past {
+  (@holder.is_account(account) and @is_current(span)) or any period in @past {
     period.holder.is_account(account)
       and period.span.from <= span.from
       and span.until <= period.span.until
@@ -57,12 +57,14 @@ pub proof fn no_time_belongs_to_two(timeline: Timeline, one: Str, other: Str, sp
   claim if timeline.belongs_to(one, span) and timeline.belongs_to(other, span) { one == other }
 }
 
+pub fn Timeline.current_span(self) -> Span { Span { from: @since, until: @measured_until } }
+
 // The times whose readings this account may see, oldest first.
 pub fn Timeline.spans_of(self, account: Str) -> List<Span> {
   claim every span in result { @belongs_to(account, span) }
 
   var spans = @past.filter(period => period.holder.is_account(account)).map(period => period.span)
-  if @holder.is_account(account) { spans.push(Span { from: @since, until: @measured_until }) }
+  if @holder.is_account(account) { spans.push(@current_span()) }
   spans
 }
 

@@ -1,5 +1,6 @@
-// What a thermostat measures.
+// What a thermostat measures, and totals of it.
 import json { Json }
+import time { Date }
 import ./equipment { Celsius }
 
 pub type RoomTemperature = Celsius where -60 <= it <= 100
@@ -16,6 +17,44 @@ pub data Reading {
     "must cover from a minute to an hour, and no less than the equipment ran for"
 
 pub Reading is Json
+
+pub type Unit = day | month
+
+// The first date of the day or month after the one that `date` is in, or `end` if that's sooner.
+pub fn Unit.next_start(self, date: Date, end: Date) -> Date {
+  following = match self {
+    :day => date.plus_days(1)
+    :month => date.year_month().first_day().plus_months(1)
+  }
+
+  if following is some(next) and next < end { next } else { end }
+}
+
+pub data Total { from: Date, measured_seconds: Int, heating_seconds: Int, cooling_seconds: Int }
+pub Total is Json
+
+pub fn total(from: Date, readings: [Reading]) -> Total {
+  Total {
+    from,
+    measured_seconds: readings.sum(reading => (reading.until - reading.from).seconds()),
+    heating_seconds: readings.sum(reading => reading.heating_seconds),
+    cooling_seconds: readings.sum(reading => reading.cooling_seconds),
+  }
+}
+
+test "a total adds up each column" {
+  (from, date) = (Moment.epoch(), time.date(Moment.epoch()))
+  reading = Reading {
+    from,
+    until: from + 5m,
+    temperature: 20.0,
+    heating_seconds: 7,
+    cooling_seconds: 2,
+  }
+
+  expect total(date, [reading, reading])
+    == Total { from: date, measured_seconds: 600, heating_seconds: 14, cooling_seconds: 4 }
+}
 
 test "a reading has to be possible" {
   sound = `{"from":"2027-01-01T10:00:00Z","until":"2027-01-01T10:05:00Z",`

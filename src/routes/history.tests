@@ -1,0 +1,99 @@
+import server/scenarios { day, move_clock, wait }
+import /src/scenes { enter_code, log_in, named, reading, registered, rental, sign_up, with_server }
+
+with scenarios
+
+test "a day and a month with a move in them are divided among their holders" {
+  with_server(() => {
+    home = registered("T-1")
+    (ivy, lee) = (home.commission(), sign_up("lee"))
+    expect ivy.put("{home.path}/landlord", named("lee")).status() == 204
+    home.heat_for(1)
+    expect ivy.post("{home.path}/sign-off", "").status() == 204
+    home.heat_for(2)
+    ann = home.move_in("ann")
+    home.heat_for(4)
+    expect ann.post("{home.path}/move-out", "").status() == 204
+    home.heat_for(8)
+    bo = home.move_in("bo")
+    home.heat_for(16)
+
+    expect [ivy, lee, ann, bo].map(person => home.heating_seen_by(person)) == [1, 10, 4, 16]
+    expect lee.get("{home.path}/periods").int_at("periods.size") == 2
+    expect ann.get("{home.path}/periods").text_at("periods.0.ending") == "moved_out"
+    expect home.invite(bo, "gus").get("{home.path}/readings").status() == 403
+    expect home.operator.get("{home.path}/readings").status() == 404
+
+    expect bo.post("{home.path}/guests", named("ann")).status() == 201
+    expect home.heating_seen_by(ann) == 4
+  })
+}
+
+test "a late reading goes to whoever lived there then, and one that spans a move goes to nobody" {
+  with_server(() => {
+    (home, lee) = rental("T-1")
+    ann = home.move_in("ann")
+    start = Clock.now()
+    wait(15m)
+    expect ann.post("{home.path}/move-out", "").status() == 204
+    bo = home.move_in("bo")
+    wait(16m)
+    late = [reading(start, 10m, 1), reading(start + 10m, 10m, 2), reading(start + 20m, 10m, 4)]
+    expect home.upload(copy late[..]).status() == 204
+    expect [ann, lee, bo].map(person => home.heating_seen_by(person)) == [1, 0, 4]
+  })
+}
+
+test "an integration reads only the stay in which it was connected" {
+  with_server(() => {
+    (home, _) = rental("T-1")
+    ann = home.move_in("ann")
+    home.heat_for(1)
+    expect ann.post("{home.path}/move-out", "").status() == 204
+    expect enter_code(ann, home.code()).text_at("outcome") == "moved_in"
+    (meter, speaker) = (home.connect(ann, "may_read_usage"), home.connect(ann, "may_control"))
+    home.heat_for(2)
+    expect home.heating_seen_by(ann) == 3 and home.heating_seen_by(meter) == 2
+    expect speaker.get("{home.path}/readings").status() == 403
+  })
+}
+
+test "totals follow the home's calendar through a clock change, and readings come in pages" {
+  with_server(() => {
+    (home, _) = rental("T-1")
+    _ = home.move_in("ann")
+    move_clock(32 * day)
+    ann = log_in("ann")
+    start = time.parse("2027-03-28T00:00:00+01:00") else panic("that's a time")
+    expect home.upload(List.filled_by(100, hour => reading(start + 1h * hour, 1h, 1))).status()
+      == 204
+
+    range = "from=2027-03-01&through=2027-04-30"
+    days = ann.get("{home.path}/usage?{range}")
+    expect days.text_at("totals.0.from") == "2027-03-28"
+    expect List.filled_by(5, i => days.int_at("totals.{i}.heating_seconds")) == [23, 24, 24, 24, 5]
+    months = ann.get("{home.path}/usage?per=month&{range}")
+    expect List.filled_by(2, i => months.int_at("totals.{i}.heating_seconds")) == [95, 5]
+
+    first = ann.get("{home.path}/readings?limit=50")
+    second = ann.get("{home.path}/readings?limit=50&from={first.text_at("next")}")
+    expect second.text_at("readings.0.from") == first.text_at("readings.49.until")
+    expect second.int_at("readings.size") == 50 and not second.contains("next")
+  })
+}
+
+test "a range has to be in order, and a year at most" {
+  with_server(() => {
+    (home, lee) = rental("T-1")
+    for (from, through, status) in [
+      ("2027-03-02", "2027-03-01", 400),
+      ("2027-01-01", "2028-01-02", 400),
+      ("2027-01-01", "2028-01-01", 200),
+      ("0000-01-01", "0000-01-01", 200),
+      ("9999-12-01", "9999-12-30", 200),
+      ("9999-12-01", "9999-12-31", 400),
+    ] {
+      expect lee.get("{home.path}/usage?per=month&from={from}&through={through}").status() == status
+    }
+  })
+}
