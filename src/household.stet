@@ -9,6 +9,7 @@ pub data Household {
   guests: List<Person> = [],
   integrations: List<Integration> = [],
   visit: Visit? = none,
+  reset_at: Moment? = none,
 }
 
 // An installer who has been let in to service the equipment.

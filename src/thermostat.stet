@@ -77,6 +77,18 @@ pub fn Thermostat.show(edit self, take code: ScreenCode) { @code = code }
 
 pub fn Thermostat.note_reading(edit self, until: Moment) { @timeline.note_reading(until) }
 
+// Anyone in the home can press reset, so it says nothing about who lives there. It clears what
+// could have been set at the wall anyway.
+pub fn Thermostat.reset(edit self, now: Moment) {
+  claim @timeline == old @timeline and @equipment == old @equipment
+  claim @household.guests == old @household.guests
+  claim @household.integrations == old @household.integrations
+
+  @household.comfort = default_comfort(@timeline.holder)
+  @household.reset_at = now
+  @code = none
+}
+
 // A code works once. Returns false unless this is the hash of the one on the screen now.
 pub fn Thermostat.use_code(edit self, hash: Str, now: Moment) -> Bool {
   claim result == ((old @code) is some(shown) and shown.hash == hash and now < shown.expires_at)

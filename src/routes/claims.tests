@@ -1,6 +1,6 @@
 import tasks
 import server/scenarios { wait }
-import /src/scenes { boiler, enter_code, registered, sign_up, with_server }
+import /src/scenes { boiler, enter_code, registered, rental, sign_up, with_server }
 
 with scenarios
 
@@ -64,5 +64,26 @@ test "when two people enter one code at once, only one moves in" {
     statuses =
       simulate(only: [], () => tasks.map(people, person => enter_code(person, code).status()))
     expect statuses.sorted() == [200, 403]
+  })
+}
+
+test "a reset clears the comfort settings, but isn't a move" {
+  with_server(() => {
+    (home, lee) = rental("T-1")
+    ann = home.move_in("ann")
+    (gus, speaker) = (home.invite(ann, "gus"), home.connect(ann, "may_control"))
+    expect home.turn_up(ann) == 204
+    home.heat_for(1)
+
+    expect home.device.post("/device/reset", "").status() == 204
+    expect home.heats_to() == "19.0"
+    expect ann.get(home.path).is_time_near("reset_at", 0s)
+    expect home.device.get("/device/settings").json_at("equipment") == boiler
+    expect [ann, gus, speaker, lee].map(person => home.turn_up(person)) == [204, 204, 204, 403]
+
+    expect enter_code(ann, home.code()).text_at("outcome") == "reconnected"
+    home.heat_for(2)
+    expect home.heating_seen_by(ann) == 3
+    expect ann.get("{home.path}/periods").int_at("periods.size") == 1
   })
 }

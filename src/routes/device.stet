@@ -13,6 +13,7 @@ pub fn add_routes(edit router: http.Router<Text>) {
   router.with(http.Options { caller_kinds: ["team_key"] }, group => {
     group.write("POST /device/code", show_code)
     group.read("GET /device/settings", send_settings)
+    group.write("POST /device/reset", report_reset)
 
     // allow(mass-assignment): The thermostat measures every field of a Reading.
     group.write("POST /device/readings", upload)
@@ -57,6 +58,13 @@ data Batch is Json { readings: Readings }
 fn upload(device: SignedIn<Text>, request: Request, batch: Batch) -> Response {
   database.write(request, device, (state, tx) => {
     state.record(tx, batch.readings)
+    http.empty(204)
+  })
+}
+
+fn report_reset(device: SignedIn<Text>, request: Request) -> Response {
+  database.write(request, device, (state, tx) => {
+    state.change_as_device(tx, unit => unit.reset(tx.now))
     http.empty(204)
   })
 }

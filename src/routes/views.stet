@@ -23,6 +23,7 @@ pub data View {
   time_zone: Text? = none,
   equipment: Equipment? = none,
   comfort: Comfort? = none,
+  reset_at: Moment? = none,
   visit: Visit? = none,
   guests: List<Person>? = none,
   integrations: List<Integration>? = none,
@@ -45,7 +46,11 @@ pub fn of(saved: State, actor: Actor, id: Str) -> View {
     view.equipment = unit.equipment
   }
 
-  if actor.is_allowed(unit, :set_temperature) { view.comfort = unit.household.comfort }
+  if actor.is_allowed(unit, :set_temperature) {
+    view.comfort = unit.household.comfort
+    view.reset_at = unit.household.reset_at
+  }
+
   if actor.is_allowed(unit, :book_visit) { view.visit = unit.household.visit }
   if actor.is_allowed(unit, :share) {
     view.guests = unit.household.guests
