@@ -6,6 +6,7 @@ import server/saved_state { Tx }
 import ./thermostat { Thermostat }
 import ./household { Integration }
 import ./timeline { Span }
+import ./dispute { Dispute }
 
 // An account's rank is what the server library calls its role. Ordinary accounts have rank 0.
 pub const installer_rank = 1
@@ -34,6 +35,7 @@ pub type Role =
   | guest
   | control_integration
   | usage_integration
+  | disputant
   | former_holder
 
 pub type Action =
@@ -48,29 +50,34 @@ pub type Action =
   | name_landlord
   | share
   | move_out
+  | report_vacancy
+  | withdraw_dispute
 
 table may(action: Action, role: Role) -> Bool {
-  :see             | _                                     => true
-  :see_status      | :installer or :visiting_installer     => true
-  :see_status      | :landlord or :resident or :guest      => true
-  :read_history    | :installer or :landlord or :resident  => true
-  :read_history    | :former_holder or :usage_integration  => true
-  :set_temperature | :installer or :landlord_of_vacant_home or :resident => true
-  :set_temperature | :guest or :control_integration        => true
-  :set_schedule    | :installer or :landlord_of_vacant_home or :resident => true
-  :set_equipment   | :installer or :visiting_installer     => true
-  :sign_off        | :installer                            => true
-  :book_visit      | :landlord_of_vacant_home or :resident => true
-  :name_landlord   | :installer or :landlord               => true
-  :share           | :resident                             => true
-  :move_out        | :resident                             => true
-  _                | _                                     => false
+  :see              | _                                     => true
+  :see_status       | :installer or :visiting_installer     => true
+  :see_status       | :landlord or :resident or :guest      => true
+  :read_history     | :installer or :landlord or :resident  => true
+  :read_history     | :former_holder or :usage_integration  => true
+  :set_temperature  | :installer or :landlord_of_vacant_home or :resident => true
+  :set_temperature  | :guest or :control_integration        => true
+  :set_schedule     | :installer or :landlord_of_vacant_home or :resident => true
+  :set_equipment    | :installer or :visiting_installer     => true
+  :sign_off         | :installer                            => true
+  :book_visit       | :landlord_of_vacant_home or :resident => true
+  :name_landlord    | :installer or :landlord               => true
+  :share            | :resident                             => true
+  :move_out         | :resident                             => true
+  :report_vacancy   | :landlord                             => true
+  :withdraw_dispute | :disputant                            => true
+  _                 | _                                     => false
 }
 
 // One person may have several roles, such as a former resident who is now a guest.
 pub fn Actor.has_role(self, unit: Thermostat, role: Role) -> Bool {
   // A landlord has no other rights, even if they were a guest before they bought the home.
-  if unit.is_landlord(@id) and role is not (:landlord | :landlord_of_vacant_home | :former_holder) {
+  if unit.is_landlord(@id)
+      and role is not (:landlord | :landlord_of_vacant_home | :disputant | :former_holder) {
     return false
   }
 
@@ -87,6 +94,7 @@ pub fn Actor.has_role(self, unit: Thermostat, role: Role) -> Bool {
     :guest => unit.household.guests.any(guest => guest.id == @id)
     :control_integration => @integration_in(unit)?.may_control == true
     :usage_integration => @integration_in(unit)?.may_read_usage == true
+    :disputant => unit.timeline.disputes.any(open => open.account == @id)
     :former_holder => unit.timeline.past.any(period => period.holder.is_account(@id))
   }
 }
@@ -101,6 +109,7 @@ pub fn parties(unit: Thermostat) -> Set<Text> {
   if unit.timeline.holder.account() is some(id) { ids.add(id) }
   if unit.landlord is some(id) { ids.add(id) }
   if unit.household.visit is some(visit) { ids.add(visit.installer.id) }
+  for open in unit.timeline.disputes { ids.add(open.account) }
   for guest in unit.household.guests { ids.add(guest.id) }
   for integration in unit.household.integrations { ids.add(caller_of_key(integration.id)) }
   ids
@@ -121,6 +130,11 @@ pub fn Actor.permit(self, unit: Thermostat, action: Action) {
   if @is_allowed(unit, action) { return }
   if not @is_allowed(unit, :see) { fail error.not_found() }
   fail error.forbidden("You may not do that with this thermostat now.", code: "not_allowed")
+}
+
+// The resident sees every dispute of their stay, and anyone else sees only their own.
+pub fn Actor.visible_disputes(self, unit: Thermostat) -> List<Dispute> {
+  unit.timeline.disputes.filter(open => open.account == @id or @has_role(unit, :resident))
 }
 
 // Whether all of `span` is in one of the actor's own periods. An integration has only the current

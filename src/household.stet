@@ -10,6 +10,7 @@ pub data Household {
   integrations: List<Integration> = [],
   visit: Visit? = none,
   reset_at: Moment? = none,
+  reconnected_at: Moment? = none,  // when the resident last showed that they were at the screen
 }
 
 // An installer who has been let in to service the equipment.

@@ -21,6 +21,7 @@ import ./routes/controls
 import ./routes/landlords
 import ./routes/sharing
 import ./routes/history
+import ./routes/disputes
 
 fn add_routes(edit router: http.Router<Text>) {
   accounts.add_routes(edit router)
@@ -38,6 +39,7 @@ fn add_routes(edit router: http.Router<Text>) {
     history.add_routes(edit group)
   })
 
+  disputes.add_routes(edit router)
   router.health("/healthz", () => true)
 }
 

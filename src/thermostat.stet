@@ -8,6 +8,7 @@ import ./equipment { Equipment }
 import ./timeline { Ending, Holder, Timeline }
 import ./comfort { Controls, Schedule }
 import ./household { Household, Integration, Person, Visit, default_comfort }
+import ./dispute { Dispute }
 
 pub type Serial = Text
   where 1 <= it.size <= 64 and it.bytes.all(c => c.is_letter() or c.is_digit() or c == '-'),
@@ -215,10 +216,20 @@ fn Thermostat.refuse_landlord(self, account: Str) {
   }
 }
 
-pub type ClaimOutcome = moved_in | reconnected
+pub type ClaimOutcome = moved_in | reconnected | disputed
 
-// Decides what it means that this account has entered the code on the screen.
-pub fn Thermostat.take_claim(edit self, account: Str, now: Moment) -> ClaimOutcome {
+// Decides what it means that someone has entered the code on the screen. `entered` says who and
+// when, and is kept only if someone else is the resident.
+pub fn Thermostat.take_claim(edit self, entered: Dispute) -> ClaimOutcome {
+  claim if succeeds {
+    match old @timeline.holder {
+      :resident(id) => @timeline.holder == old @timeline.holder
+        and result == if id == entered.account { :reconnected } else { :disputed }
+      else => result == :moved_in and @timeline.holder == :resident(entered.account)
+    }
+  }
+
+  Dispute { account, opened_at: now, .. } = entered
   @refuse_landlord(account)
   match @status() {
     :uncommissioned => fail not_commissioned()
@@ -226,7 +237,44 @@ pub fn Thermostat.take_claim(edit self, account: Str, now: Moment) -> ClaimOutco
       @hand_over(:resident(account), @landlord, :claimed, now)
       :moved_in
     }
-    :occupied if @timeline.holder.is_account(account) => :reconnected
-    :occupied => fail error.conflict("Someone else lives here.", code: "occupied")
+    :occupied if @timeline.holder.is_account(account) => {
+      @household.reconnected_at = now
+      @timeline.close_disputes(open => open.kind is :vacancy_report)
+      :reconnected
+    }
+    :occupied => {
+      @open_dispute(entered)
+      :disputed
+    }
   }
+}
+
+// ## Disputes
+
+const max_disputes = 20
+
+// A repeat leaves the first one standing.
+pub fn Thermostat.open_dispute(edit self, opened: Dispute) {
+  if @status() is not :occupied {
+    fail error.conflict("Nobody is recorded as living here.", code: "not_occupied")
+  }
+
+  if @timeline.disputes.any(open => open.account == opened.account and open.kind == opened.kind) {
+    return
+  }
+
+  if @timeline.disputes.size >= max_disputes {
+    fail error.conflict("Too many disputes are open here.", code: "too_many_disputes")
+  }
+
+  @timeline.open_dispute(opened)
+}
+
+fn Thermostat.find_dispute(self, id: Str) -> Dispute {
+  @timeline.disputes.first_where(open => open.id == id) else fail error.not_found()
+}
+
+pub fn Thermostat.withdraw(edit self, id: Str, account: Str) {
+  if @find_dispute(id).account != account { fail error.not_found() }
+  @timeline.close_disputes(open => open.id == id)
 }

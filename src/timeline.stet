@@ -1,6 +1,7 @@
 // Who has held a thermostat, and when. Its life is cut into periods that each have one holder, and
 // a reading belongs to whoever held it for the whole of the time that the reading covers.
 import server/store
+import ./dispute { Dispute }
 
 // Each case has an account's id. A landlord holds a thermostat only while the home is vacant.
 pub type Holder = nobody | installer(Text) | landlord(Text) | resident(Text)
@@ -26,7 +27,8 @@ pub type Timeline {
   pub readonly past: List<Period> = [],
   pub readonly holder: Holder = :nobody,
   pub readonly since: Moment,
-  pub readonly measured_until: Moment,  // No stored reading ends later than this.
+  pub readonly measured_until: Moment,        // No stored reading ends later than this.
+  pub readonly disputes: List<Dispute> = [],  // the open ones
 }
   // Periods never overlap.
   claim every period in @past { period.span.until <= @since }
@@ -41,7 +43,10 @@ pub fn Timeline.new(now: Moment) -> Timeline { Timeline { since: now, measured_u
 
 pub fn Timeline.start(self) -> Moment { @past.first()?.span.from else @since }
 
-pub spec fn Timeline.is_current(self, span: Span) -> Bool { @since <= span.from }
+// Once a dispute opens, another household may be living there, so later readings are held back.
+pub spec fn Timeline.is_current(self, span: Span) -> Bool {
+  @since <= span.from and every open in @disputes { span.until <= open.opened_at }
+}
 
 // Whether all of `span` is inside one of this account's own periods.
 pub spec fn Timeline.belongs_to(self, account: Str, span: Span) -> Bool {
@@ -57,7 +62,18 @@ pub proof fn no_time_belongs_to_two(timeline: Timeline, one: Str, other: Str, sp
   claim if timeline.belongs_to(one, span) and timeline.belongs_to(other, span) { one == other }
 }
 
-pub fn Timeline.current_span(self) -> Span { Span { from: @since, until: @measured_until } }
+fn Timeline.undisputed_until(self, latest: Moment) -> Moment {
+  claim result <= latest and every open in @disputes { result <= open.opened_at }
+
+  earliest = @disputes.map(open => open.opened_at).min() else return latest
+  min(earliest, latest)
+}
+
+pub fn Timeline.current_span(self) -> Span {
+  claim @is_current(result)
+
+  Span { from: @since, until: @undisputed_until(@measured_until) }
+}
 
 // The times whose readings this account may see, oldest first.
 pub fn Timeline.spans_of(self, account: Str) -> List<Span> {
@@ -72,13 +88,21 @@ pub fn Timeline.note_reading(edit self, until: Moment) {
   @measured_until = max(@measured_until, until)
 }
 
+pub fn Timeline.open_dispute(edit self, opened: Dispute) { @disputes.push(opened) }
+
+pub fn Timeline.close_disputes(edit self, is_closed: pure fn(Dispute) -> Bool) {
+  @disputes.retain(open => not is_closed(open))
+}
+
 pub fn Timeline.pass_to(edit self, take next: Holder, ending: Ending, now: Moment) {
   // The next holder gets nothing from before now, and no reading that's already stored, even if
   // the clock has been set back.
   claim @since >= now and @since >= @measured_until
 
-  until = max(@since, now)
+  // Nobody knows who lived there while it was disputed, so that time is left out of both periods.
+  until = max(@since, @undisputed_until(now))
   @past.push(Period { holder: @holder, span: Span { from: @since, until }, ending })
   @holder = next
+  @disputes = []
   @since = max(until, @measured_until)
 }

@@ -8,6 +8,7 @@ import /src/access
 import /src/state { database }
 import /src/thermostat { ClaimOutcome }
 import ./views { View }
+import ./disputes
 
 pub fn add_routes(edit router: http.Router<Text>) {
   router.write("POST /claims", make_claim)
@@ -20,8 +21,8 @@ data Claimed is Json { outcome: ClaimOutcome, thermostat: View }
 fn make_claim(caller: SignedIn<Text>, request: Request, form: Claim) -> Response {
   limiting_guesses(caller, () => {
     database.write(request, caller, (state, tx) => {
-      (id, outcome) =
-        state.change_by_code(tx, form.code, unit => unit.take_claim(tx.user_id, tx.now))
+      entered = disputes.draft(tx, :rival_claim)
+      (id, outcome) = state.change_by_code(tx, form.code, unit => unit.take_claim(entered))
       http.json_of(200, Claimed { outcome, thermostat: views.of(state, access.writer(tx), id) })
     })
   })

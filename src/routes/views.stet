@@ -8,6 +8,7 @@ import /src/state { State, database }
 import /src/thermostat { Status }
 import /src/comfort { Comfort }
 import /src/household { Integration, Person, Visit }
+import /src/dispute { Dispute }
 
 pub fn add_routes(edit router: http.Router<Text>) {
   router.read("GET /thermostats", list)
@@ -19,6 +20,7 @@ pub data View {
   serial: Text,
   roles: List<Role>,
   may: List<Action>,
+  disputes: List<Dispute>,
   status: Status? = none,
   time_zone: Text? = none,
   equipment: Equipment? = none,
@@ -38,6 +40,7 @@ pub fn of(saved: State, actor: Actor, id: Str) -> View {
     serial: unit.serial,
     roles: Role.all.filter(role => actor.has_role(unit, role)),
     may: Action.all.filter(action => actor.is_allowed(unit, action)),
+    disputes: actor.visible_disputes(unit),
   }
 
   if actor.is_allowed(unit, :see_status) {
