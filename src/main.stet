@@ -22,6 +22,7 @@ import ./routes/landlords
 import ./routes/sharing
 import ./routes/history
 import ./routes/disputes
+import ./routes/rulings
 
 fn add_routes(edit router: http.Router<Text>) {
   accounts.add_routes(edit router)
@@ -40,6 +41,7 @@ fn add_routes(edit router: http.Router<Text>) {
   })
 
   disputes.add_routes(edit router)
+  rulings.add_routes(edit router)
   router.health("/healthz", () => true)
 }
 

@@ -16,6 +16,7 @@ pub data ThermostatIndexes {
   device: store.Index<Text>,
   code: store.Index<Text>,
   party: store.Index<Text>,
+  disputed_since: store.Index<Moment>,
   sign_off: store.Due,
 }
 
@@ -25,6 +26,7 @@ pub ThermostatIndexes is store.Indexes<Text, Thermostat> {
     @device.add_unique(unit.device)
     if unit.code is some(code) { @code.add_unique(code.hash) }
     for id in access.parties(unit) { @party.add(id) }
+    if unit.timeline.disputes.first() is some(open) { @disputed_since.add(open.opened_at) }
     @sign_off.add(unit.sign_off_due())
   }
 }
@@ -111,6 +113,22 @@ pub fn State.register(edit self, _operator: Staff<Text>, id: Str, take unit: The
   }
 
   @thermostats.insert(id, unit)
+}
+
+pub fn State.find_by_serial(self, _operator: Staff<Text>, serial: Str) -> (Text, Thermostat) {
+  error.found(@thermostats.find(it => it.serial, serial.upper_ascii()))
+}
+
+// Those that have waited longest come first.
+pub fn State.list_disputed(
+  self,
+  _operator: Staff<Text>,
+  cursor: Str,
+  limit: Int,
+) -> store.Page<(Text, Thermostat)> {
+  @thermostats
+    .all_by(it => it.disputed_since)
+    .page(cursor, limit, (id, unit) => (copy id, copy unit))
 }
 
 pub fn State.change_as_operator(

@@ -276,5 +276,31 @@ fn Thermostat.find_dispute(self, id: Str) -> Dispute {
 
 pub fn Thermostat.withdraw(edit self, id: Str, account: Str) {
   if @find_dispute(id).account != account { fail error.not_found() }
+  @dismiss(id)
+}
+
+pub fn Thermostat.dismiss(edit self, id: Str) {
+  _ = @find_dispute(id)
   @timeline.close_disputes(open => open.id == id)
+}
+
+// Ends the stay, and with it any other dispute of that stay.
+pub fn Thermostat.uphold(edit self, id: Str, ending: Ending, now: Moment) {
+  upheld = @find_dispute(id)
+  match upheld.kind {
+    :vacancy_report => @vacate(ending, now)
+    :rival_claim => {
+      @refuse_landlord(upheld.account)  // They may have bought the home since they claimed it.
+      @hand_over(:resident(upheld.account), @landlord, ending, now)
+    }
+  }
+}
+
+// Someone who is leaving doesn't get to choose between claimants.
+pub fn Thermostat.concede(edit self, id: Str, now: Moment) {
+  if @timeline.disputes.count(open => open.kind is :rival_claim) > 1 {
+    fail error.conflict("The operator has to decide between the claims.", code: "several_claims")
+  }
+
+  @uphold(id, :conceded, now)
 }

@@ -19,7 +19,14 @@ pub fn Holder.is_account(self, account: Str) -> Bool { @account() is some(id) an
 pub data Span { from: Moment, until: Moment }
 
 // Why a period ended.
-pub type Ending = commissioned | signed_off | claimed | moved_out | landlord_changed
+pub type Ending =
+  | commissioned
+  | signed_off
+  | claimed
+  | moved_out
+  | conceded
+  | overruled
+  | landlord_changed
 
 pub data Period { holder: Holder, span: Span, ending: Ending }
 

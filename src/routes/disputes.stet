@@ -11,6 +11,7 @@ import ./views
 pub fn add_routes(edit router: http.Router<Text>) {
   router.write("POST /thermostats/:id/vacancy-reports", report_vacancy)
   router.write("DELETE /thermostats/:id/disputes/:dispute_id", withdraw)
+  router.write("POST /thermostats/:id/disputes/:dispute_id/concession", concede)
 }
 
 // The dispute that the caller would open now.
@@ -36,6 +37,13 @@ fn report_vacancy(caller: SignedIn<Text>, request: Request, id: Str) -> Response
 fn withdraw(caller: SignedIn<Text>, request: Request, id: Str, dispute_id: Str) -> Response {
   database.write(request, caller, (state, tx) => {
     state.change(tx, id, :withdraw_dispute, unit => unit.withdraw(dispute_id, tx.user_id))
+    http.empty(204)
+  })
+}
+
+fn concede(caller: SignedIn<Text>, request: Request, id: Str, dispute_id: Str) -> Response {
+  database.write(request, caller, (state, tx) => {
+    state.change(tx, id, :move_out, unit => unit.concede(dispute_id, tx.now))
     http.empty(204)
   })
 }

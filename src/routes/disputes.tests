@@ -1,5 +1,7 @@
+import json
+import tasks
 import server/scenarios { TestClient, day, move_clock }
-import /src/scenes { Home, enter_code, log_in, rental, sign_up, with_server }
+import /src/scenes { Home, boiler, enter_code, log_in, named, rental, sign_up, with_server }
 
 with scenarios
 
@@ -59,5 +61,102 @@ test "a landlord's report doesn't make a home vacant, and the resident's code an
     left = enter_code(ann, home.code())
     expect left.int_at("thermostat.disputes.size") == 1
     expect left.text_at("thermostat.disputes.0.kind") == "rival_claim"
+  })
+}
+
+fn rule(home: Home, path: Str, upheld: Bool) -> Int {
+  home.operator.post("/operator{path}/ruling", json.object().put("upheld", upheld).finish())
+    .status()
+}
+
+test "a claim that wins is a move, and neither household gets the disputed readings" {
+  ending = each("conceded", "overruled")
+  with_server(() => {
+    (home, lee) = rental("T-1")
+    (ann, bo) = (home.move_in("ann"), sign_up("bo"))
+    (gus, speaker) = (home.invite(ann, "gus"), home.connect(ann, "may_control"))
+    home.heat_for(1)
+    path = contest(home, bo)
+    home.heat_for(2)
+    for other in [bo, lee, gus] {
+      expect other.post("{path}/concession", "").status() == 403
+      expect other.post("/operator{path}/ruling", `{"upheld":true}`).status() == 403
+    }
+
+    status = if ending == "conceded" {
+      ann.post("{path}/concession", "").status()
+    } else {
+      rule(home, path, true)
+    }
+
+    expect status == 204
+    home.heat_for(4)
+    expect [ann, lee, bo].map(person => home.heating_seen_by(person)) == [1, 0, 4]
+    expect [ann, gus, speaker, bo].map(person => home.turn_up(person)) == [403, 404, 401, 204]
+    expect ann.get("{home.path}/periods").text_at("periods.0.ending") == ending
+    expect bo.get(home.path).json_at("equipment") == boiler
+  })
+}
+
+test "the operator sees the evidence, and decides between claims" {
+  with_server(() => {
+    (home, _) = rental("T-1")
+    (ann, bo, cy) = (home.move_in("ann"), sign_up("bo"), sign_up("cy"))
+    expect home.device.post("/device/reset", "").status() == 204
+    (first, second) = (contest(home, bo), contest(home, cy))
+    home.heat_for(1)
+    expect enter_code(ann, home.code()).status() == 200
+    expect ann.post("{first}/concession", "").text_at("error") == "several_claims"
+
+    queue = home.operator.get("/operator/disputes")
+    expect queue.text_at("thermostats.0.holder") == "ann"
+    expect queue.contains("reset_at") and queue.contains("reconnected_at")
+    expect queue.json_at("thermostats.0") == home.operator.get("/operator/serials/t-1").body
+
+    expect [rule(home, first, false), rule(home, second, false), rule(home, first, true)]
+      == [204, 204, 404]
+    expect home.heating_seen_by(ann) == 1 and home.turn_up(bo) == 404
+    expect home.operator.get("/operator/disputes").int_at("thermostats.size") == 0
+  })
+}
+
+test "an upheld report makes the home vacant, and ends the other disputes" {
+  with_server(() => {
+    (home, lee) = rental("T-1")
+    (ann, bo) = (home.move_in("ann"), sign_up("bo"))
+    rival = contest(home, bo)
+    home.heat_for(1)
+    report = lee.post("{home.path}/vacancy-reports", "").text_at("disputes.0.id")
+    expect rule(home, "{home.path}/disputes/{report}", true) == 204
+    expect home.turn_up(lee) == 204 and rule(home, rival, true) == 404
+    expect home.heating_seen_by(ann) == 0 and home.heating_seen_by(lee) == 0
+  })
+}
+
+test "a claimant who has become the landlord can't win" {
+  with_server(() => {
+    (home, lee) = rental("T-1")
+    _ = home.move_in("ann")
+    path = contest(home, sign_up("bo"))
+    expect lee.put("{home.path}/landlord", named("bo")).status() == 204
+    expect rule(home, path, true) == 409
+  })
+}
+
+test "when a dispute is conceded, withdrawn and dismissed at once, only one of those happens" {
+  with_server(() => {
+    (home, _) = rental("T-1")
+    (ann, bo) = (home.move_in("ann"), sign_up("bo"))
+    path = contest(home, bo)
+    calls = [
+      ann.new_request("POST", "{path}/concession", ""),
+      bo.new_request("DELETE", path, ""),
+      home.operator.new_request("POST", "/operator{path}/ruling", `{"upheld":false}`),
+    ]
+
+    statuses = simulate(only: [], () => tasks.map(calls, call => call.send().status()))
+    expect statuses.count(status => status == 204) == 1
+    expect [ann, bo].map(person => home.turn_up(person))
+      == if statuses[0] == 204 { [403, 204] } else { [204, 404] }
   })
 }

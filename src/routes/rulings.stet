@@ -1,0 +1,82 @@
+// The operator's queue of disputes, and their rulings. The operator sees no readings or comfort
+// settings.
+import json { Json }
+import server/http { Request, Response, Staff }
+import server/members
+import server/verbs { Verbs }
+import /src/dispute { Dispute }
+import /src/state { database }
+import /src/thermostat { Status, Thermostat }
+
+pub fn add_routes(edit router: http.Router<Text>) {
+  router.read("GET /operator/disputes", list_disputed)
+  router.read("GET /operator/serials/:serial", look_up)
+  router.write("POST /operator/thermostats/:id/disputes/:dispute_id/ruling", rule)
+}
+
+data Record is Json {
+  id: Text,
+  serial: Text,
+  status: Status,
+  holder: Text?,
+  held_since: Moment,
+  landlord: Text?,
+  reset_at: Moment?,
+  reconnected_at: Moment?,
+  disputes: List<Dispute>,
+}
+
+fn record_of(id: Str, unit: Thermostat, people: members.Members) -> Record {
+  Record {
+    id,
+    serial: unit.serial,
+    status: unit.status(),
+    holder: name_of(people, unit.timeline.holder.account()),
+    held_since: unit.timeline.since,
+    landlord: name_of(people, unit.landlord),
+    reset_at: unit.household.reset_at,
+    reconnected_at: unit.household.reconnected_at,
+    disputes: unit.timeline.disputes,
+  }
+}
+
+fn name_of(people: members.Members, account: Text?) -> Text? { people.get(try account)?.name }
+
+data Wanted is http.Query { cursor: Text = "" }
+data Disputed is Json { thermostats: List<Record>, next: Text? }
+
+fn list_disputed(operator: Staff<Text>, request: Request, wanted: Wanted) -> Disputed {
+  page = database.read(request, state => state.list_disputed(operator, wanted.cursor, 50))
+  people = database.members()
+  Disputed {
+    thermostats: page.items.map(((id, unit)) => record_of(id, unit, people)),
+    next: page.next,
+  }
+}
+
+fn look_up(operator: Staff<Text>, request: Request, serial: Str) -> Record {
+  (id, unit) = database.read(request, state => state.find_by_serial(operator, serial))
+  record_of(id, unit, database.members())
+}
+
+data Ruling is Json { upheld: Bool }
+
+fn rule(
+  operator: Staff<Text>,
+  request: Request,
+  id: Str,
+  dispute_id: Str,
+  ruling: Ruling,
+) -> Response {
+  database.write(request, operator, (state, tx) => {
+    state.change_as_operator(operator, id, unit => {
+      if ruling.upheld {
+        unit.uphold(dispute_id, :overruled, tx.now)
+      } else {
+        unit.dismiss(dispute_id)
+      }
+    })
+
+    http.empty(204)
+  })
+}
