@@ -111,5 +111,5 @@ pub fn Timeline.pass_to(edit self, take next: Holder, ending: Ending, now: Momen
   @past.push(Period { holder: @holder, span: Span { from: @since, until }, ending })
   @holder = next
   @disputes = []
-  @since = max(until, @measured_until)
+  @since = max(max(@since, now), @measured_until)
 }

@@ -1,7 +1,9 @@
 import json
 import tasks
-import server/scenarios { TestClient, day, move_clock }
-import /src/scenes { Home, boiler, enter_code, log_in, named, rental, sign_up, with_server }
+import server/scenarios { TestClient, day, move_clock, wait }
+import /src/scenes {
+  Home, boiler, enter_code, log_in, named, reading, rental, sign_up, with_server,
+}
 
 with scenarios
 
@@ -95,6 +97,19 @@ test "a claim that wins is a move, and neither household gets the disputed readi
     expect [ann, gus, speaker, bo].map(person => home.turn_up(person)) == [403, 404, 401, 204]
     expect ann.get("{home.path}/periods").text_at("periods.0.ending") == ending
     expect bo.get(home.path).json_at("equipment") == boiler
+  })
+}
+
+test "a disputed reading that arrives after the ruling goes to nobody" {
+  with_server(() => {
+    (home, _) = rental("T-1")
+    (ann, bo) = (home.move_in("ann"), sign_up("bo"))
+    path = contest(home, bo)
+    late = reading(Clock.now() + 1m, 5m, 1)
+    wait(10m)
+    expect rule(home, path, true) == 204
+    expect home.upload([late]).status() == 204
+    expect home.heating_seen_by(ann) == 0 and home.heating_seen_by(bo) == 0
   })
 }
 
