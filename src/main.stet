@@ -1,4 +1,12 @@
 // A service that passes a thermostat among installers, landlords and successive residents.
+//
+// Start reading at thermostat.stet, which has the ways that one changes hands. NOTES.md lists the
+// rules that must always hold, and this is where they're enforced:
+// - Nobody sees another's readings: the claims on `State.readings_for` and in timeline.stet.
+// - Equipment survives a handover and the household doesn't, a landlord controls only a vacant
+//   home, and nobody ends another's stay: rules.stet, for every change.
+// - The home doesn't freeze: the claims on `Comfort.setpoints` and `settings_at`.
+// - A claim needs the code on the screen: `State.change_by_code`.
 
 import cores
 import settings

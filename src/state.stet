@@ -10,6 +10,9 @@ import ./access { Action, Actor }
 import ./codes
 import ./usage { Reading }
 import ./timeline { Span }
+import ./rules {
+  is_handover, keeps_equipment, keeps_history, limits_landlord, protects_stay, wipes_household,
+}
 
 pub data ThermostatIndexes {
   serial: store.Index<Text>,
@@ -50,8 +53,8 @@ pub State is saved_state.Stored {
 
   // An integration has no role after a handover. This stops its key from signing in as well.
   fn add_to_change(before: State, edit after: State, edit tx: Tx) {
-    _ = after.thermostats.all_changes(before.thermostats, (id, was, now) => {
-      if was?.timeline.past.size != now?.timeline.past.size {
+    _ = after.thermostats.all_changes(before.thermostats, (id, old_row, new_row) => {
+      if old_row is some(was) and new_row is some(unit) and is_handover(was, unit) {
         api_keys.revoke_team_keys(edit tx, integration_team(id))
       }
 
@@ -59,7 +62,52 @@ pub State is saved_state.Stored {
     })
   }
 
-  fn rules(_before: State, _after: State, edit _tx: Tx) {}
+  // Each is proved for every route and job, and is also checked before a change is saved.
+  fn rules(before: State, after: State, edit tx: Tx) {
+    State { thermostats, readings } = after  // A new table won't compile until it's listed here.
+    (caller, now, is_operator) = (copy tx.user_id, tx.now, tx.role >= access.operator_rank)
+
+    equipment = after.all_edits(before, (was, unit) => keeps_equipment(was, unit, caller))
+    kept_equipment = tx.keeps_rule("only an installer changes the equipment", equipment)
+    proved require kept_equipment
+
+    wiped = after.all_edits(before, (was, unit) => wipes_household(was, unit))
+    kept_wiped = tx.keeps_rule("a handover wipes the household", wiped)
+    proved require kept_wiped
+
+    landlord = after.all_edits(before, (was, unit) => limits_landlord(was, unit, caller))
+    kept_landlord = tx.keeps_rule("a landlord controls only a vacant home", landlord)
+    proved require kept_landlord
+
+    stay = after.all_edits(before, (was, unit) => protects_stay(was, unit, caller, is_operator))
+    kept_stay = tx.keeps_rule("only its resident or a ruling ends a stay", stay)
+    proved require kept_stay
+
+    history = after.all_edits(before, (was, unit) => keeps_history(was, unit, now))
+    kept_history = tx.keeps_rule("history is never given to someone else", history)
+    proved require kept_history
+
+    kept_readings =
+      tx.keeps_rule("a reading never changes", readings.all_old_rows(before.readings, _ => false))
+    proved require kept_readings
+
+    // The rule about history relies on this one.
+    noted = readings.all_changes(before.readings, ((id, _), _, new_row) => {
+      reading = new_row else return true
+      thermostats.get(id) is some(unit) and reading.until <= unit.timeline.measured_until
+    })
+
+    kept_noted = tx.keeps_rule("a timeline knows of its latest reading", noted)
+    proved require kept_noted
+  }
+}
+
+// Whether no thermostat was removed, and each one that was edited passes `rule`.
+fn State.all_edits(self, before: State, rule: fn(Thermostat, Thermostat) -> Bool) -> Bool {
+  @thermostats.all_changes(before.thermostats, (_, old_row, new_row) => {
+    was = old_row else return true
+    new_row is some(unit) and rule(was, unit)
+  })
 }
 
 // ## Ways to a thermostat
@@ -133,10 +181,11 @@ pub fn State.list_disputed(
 
 pub fn State.change_as_operator(
   edit self,
-  _operator: Staff<Text>,
+  tx: Tx,
   id: Str,
   change: fn(edit Thermostat) fails error.Error,
 ) {
+  if tx.role < access.operator_rank { fail error.forbidden() }
   var unit = error.found(@thermostats.get(id))
   change(edit unit)
   @thermostats.put(id, unit)
@@ -144,6 +193,7 @@ pub fn State.change_as_operator(
 
 pub fn State.change_as_device(edit self, tx: Tx, change: fn(edit Thermostat)) {
   (id, found) = @of_device(tx.user_id)
+  if found.is_landlord(tx.user_id) { panic("a key and an account never share an id") }
   var unit = found
   change(edit unit)
   @thermostats.put(id, unit)
@@ -177,6 +227,14 @@ pub fn State.record(edit self, tx: Tx, batch: [Reading]) {
   (id, found) = @of_device(tx.user_id)
   var unit = found
   for position, reading in batch {
+    invariant every key: (Text, Moment) {
+      @readings.row(key) == (old @readings).row(key)
+        or ((old @readings).row(key) is none
+          and key.0 == id
+          and @readings.row(key) is some(added)
+          and added.until <= unit.timeline.measured_until)
+    }
+
     if @readings.get((id, reading.from)) == some(reading) { continue }
     if @refusal(id, unit, reading, tx.now) is some(refusal) {
       fail error.with_field(refusal, "readings[{position}]")

@@ -43,7 +43,7 @@ fn correct_landlord(
   new: NewLandlord,
 ) -> Response {
   database.write(request, operator, (state, tx) => {
-    state.change_as_operator(operator, id, unit => unit.set_landlord(new.account(tx), tx.now))
+    state.change_as_operator(tx, id, unit => unit.set_landlord(new.account(tx), tx.now))
     http.empty(204)
   })
 }

@@ -34,7 +34,7 @@ fn replace_key(operator: Staff<Text>, request: Request, id: Str) -> Response {
   key = auth.new_prefixed_token("device_")
   database.write(request, operator, (state, tx) => {
     device = issue_key(edit tx, operator, id, key)
-    state.change_as_operator(operator, id, unit => unit.replace_key(device))
+    state.change_as_operator(tx, id, unit => unit.replace_key(device))
     http.json_of(201, Registered { id }).with_token("key", key)
   })
 }

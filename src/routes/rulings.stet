@@ -69,7 +69,7 @@ fn rule(
   ruling: Ruling,
 ) -> Response {
   database.write(request, operator, (state, tx) => {
-    state.change_as_operator(operator, id, unit => {
+    state.change_as_operator(tx, id, unit => {
       if ruling.upheld {
         unit.uphold(dispute_id, :overruled, tx.now)
       } else {
