@@ -28,7 +28,7 @@ pub fn registered(serial: Str) -> Home {
   Home {
     serial,
     path: "/thermostats/{reply.text_at("id")}",
-    device: with_key(serial, reply),
+    device: with_key("{serial}-device", reply),
     operator,
   }
 }
@@ -130,4 +130,11 @@ pub fn Home.heating_seen_by(self, person: TestClient) -> Int {
 
 fn heating_in(reply: Reply, list: Str) -> Int {
   List.filled_by(reply.int_at("{list}.size"), i => reply.int_at("{list}.{i}.heating_seconds")).sum()
+}
+
+// Returns the path of the dispute that this person's claim opens.
+pub fn Home.contest(self, person: TestClient) -> Text {
+  reply = enter_code(person, @code())
+  expect reply.text_at("outcome") == "disputed"
+  "{@path}/disputes/{reply.text_at("thermostat.disputes.0.id")}"
 }

@@ -1,25 +1,18 @@
 import json
 import tasks
-import server/scenarios { TestClient, day, move_clock, wait }
+import server/scenarios { day, move_clock, wait }
 import /src/scenes {
   Home, boiler, enter_code, log_in, named, reading, rental, sign_up, with_server,
 }
 
 with scenarios
 
-// Returns the path of the dispute that this person's claim opens.
-fn contest(home: Home, person: TestClient) -> Text {
-  reply = enter_code(person, home.code())
-  expect reply.text_at("outcome") == "disputed"
-  "{home.path}/disputes/{reply.text_at("thermostat.disputes.0.id")}"
-}
-
 test "a claim on an occupied home gains nothing, even after a reset and a long silence" {
   with_server(() => {
     (home, lee) = rental("T-1")
     (ann, bo) = (home.move_in("ann"), sign_up("bo"))
     expect home.device.post("/device/reset", "").status() == 204
-    expect contest(home, bo) == contest(home, bo)
+    expect home.contest(bo) == home.contest(bo)
     expect ann.get(home.path).text_at("disputes.0.name") == "bo"
     expect lee.get(home.path).int_at("disputes.size") == 0
     expect bo.get("/thermostats").json_at("thermostats.0.may") == `["see","withdraw_dispute"]`
@@ -35,9 +28,9 @@ test "readings are held back during a dispute, and released when it's withdrawn"
     (ann, bo, cy) = (home.move_in("ann"), sign_up("bo"), sign_up("cy"))
     meter = home.connect(ann, "may_read_usage")
     home.heat_for(1)
-    first = contest(home, bo)
+    first = home.contest(bo)
     home.heat_for(2)
-    second = contest(home, cy)
+    second = home.contest(cy)
     home.heat_for(4)
     expect home.heating_seen_by(ann) == 1 and home.heating_seen_by(meter) == 1
     expect ann.delete(first).status() == 403 and cy.delete(first).status() == 404
@@ -59,7 +52,7 @@ test "a landlord's report doesn't make a home vacant, and the resident's code an
     expect home.turn_up(lee) == 403
 
     // Both of them can reach the screen, so Ann's code doesn't answer Bo's.
-    _ = contest(home, sign_up("bo"))
+    _ = home.contest(sign_up("bo"))
     left = enter_code(ann, home.code())
     expect left.int_at("thermostat.disputes.size") == 1
     expect left.text_at("thermostat.disputes.0.kind") == "rival_claim"
@@ -78,7 +71,7 @@ test "a claim that wins is a move, and neither household gets the disputed readi
     (ann, bo) = (home.move_in("ann"), sign_up("bo"))
     (gus, speaker) = (home.invite(ann, "gus"), home.connect(ann, "may_control"))
     home.heat_for(1)
-    path = contest(home, bo)
+    path = home.contest(bo)
     home.heat_for(2)
     for other in [bo, lee, gus] {
       expect other.post("{path}/concession", "").status() == 403
@@ -104,7 +97,7 @@ test "a disputed reading that arrives after the ruling goes to nobody" {
   with_server(() => {
     (home, _) = rental("T-1")
     (ann, bo) = (home.move_in("ann"), sign_up("bo"))
-    path = contest(home, bo)
+    path = home.contest(bo)
     late = reading(Clock.now() + 1m, 5m, 1)
     wait(10m)
     expect rule(home, path, true) == 204
@@ -118,7 +111,7 @@ test "the operator sees the evidence, and decides between claims" {
     (home, _) = rental("T-1")
     (ann, bo, cy) = (home.move_in("ann"), sign_up("bo"), sign_up("cy"))
     expect home.device.post("/device/reset", "").status() == 204
-    (first, second) = (contest(home, bo), contest(home, cy))
+    (first, second) = (home.contest(bo), home.contest(cy))
     home.heat_for(1)
     expect enter_code(ann, home.code()).status() == 200
     expect ann.post("{first}/concession", "").text_at("error") == "several_claims"
@@ -139,7 +132,7 @@ test "an upheld report makes the home vacant, and ends the other disputes" {
   with_server(() => {
     (home, lee) = rental("T-1")
     (ann, bo) = (home.move_in("ann"), sign_up("bo"))
-    rival = contest(home, bo)
+    rival = home.contest(bo)
     home.heat_for(1)
     report = lee.post("{home.path}/vacancy-reports", "").text_at("disputes.0.id")
     expect rule(home, "{home.path}/disputes/{report}", true) == 204
@@ -152,7 +145,7 @@ test "a claimant who has become the landlord can't win" {
   with_server(() => {
     (home, lee) = rental("T-1")
     _ = home.move_in("ann")
-    path = contest(home, sign_up("bo"))
+    path = home.contest(sign_up("bo"))
     expect lee.put("{home.path}/landlord", named("bo")).status() == 204
     expect rule(home, path, true) == 409
   })
@@ -162,7 +155,7 @@ test "when a dispute is conceded, withdrawn and dismissed at once, only one of t
   with_server(() => {
     (home, _) = rental("T-1")
     (ann, bo) = (home.move_in("ann"), sign_up("bo"))
-    path = contest(home, bo)
+    path = home.contest(bo)
     calls = [
       ann.new_request("POST", "{path}/concession", ""),
       bo.new_request("DELETE", path, ""),

@@ -56,19 +56,26 @@ fn list_readings(
   })
 }
 
-data WantedTotals is http.Query { per: Unit = :day, from: Date, through: Date }
+data WantedTotals is http.Query { per: Unit = :day, from: Date?, through: Date? }
 data Totals is Json { totals: List<Total> }
 
-fn list_totals(caller: SignedIn<Text>, request: Request, id: Str, wanted: WantedTotals) -> Totals {
-  if not (0 <= time.days_between(wanted.from, wanted.through) < 366) {
+// Returns the first date, and the one after the last. The default is this month so far.
+fn WantedTotals.dates(self, today: Date) -> (Date, Date) {
+  last = @through else today
+  first = @from else last.year_month().first_day()
+  if not (0 <= time.days_between(first, last) < 366) {
     fail error.bad_request("Ask for 1 to 366 days.", code: "bad_range")
   }
 
-  end = error.check_field("through", wanted.through.plus_days(1), "is too late")
+  (first, error.check_field("through", last.plus_days(1), "is too late"))
+}
+
+fn list_totals(caller: SignedIn<Text>, request: Request, id: Str, wanted: WantedTotals) -> Totals {
   actor = access.reader(caller)
   database.read(request, state => {
     local = state.find(actor, id, :read_history).local_zone()
-    var totals = List<Total>(), first = wanted.from
+    (start, end) = wanted.dates(local.to_local(actor.now).date)
+    var totals = List<Total>(), first = start
     while first < end {
       next = wanted.per.next_start(first, end)
       starts = Span { from: local.start_of_day(first), until: local.start_of_day(next) }

@@ -74,6 +74,7 @@ test "totals follow the home's calendar through a clock change, and readings com
     expect List.filled_by(5, i => days.int_at("totals.{i}.heating_seconds")) == [23, 24, 24, 24, 5]
     months = ann.get("{home.path}/usage?per=month&{range}")
     expect List.filled_by(2, i => months.int_at("totals.{i}.heating_seconds")) == [95, 5]
+    expect ann.get("{home.path}/usage").json_at("totals") == "[{days.json_at("totals.4")}]"
 
     first = ann.get("{home.path}/readings?limit=50")
     second = ann.get("{home.path}/readings?limit=50&from={first.text_at("next")}")
