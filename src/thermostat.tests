@@ -1,0 +1,118 @@
+// Generated histories of one rented home, run on the server and on a plain model of README.md's
+// rules. The model has no times: it labels each reading with its owner as the reading is taken.
+import server/scenarios { TestClient, kill, move_clock, start }
+import ./scenes { Home, boiler, enter_code, reading, rental, sign_up, with_server }
+import ./usage { Reading, RunSeconds }
+
+type Who = ann | bo | cy | landlord
+type Answer = concede | withdraw | uphold | dismiss
+
+// `contest` enters the screen code, or for the landlord reports the home vacant.
+type Event = contest(Who) | answer(Answer, is_oldest: Bool) | move_out | reset | upload | crash
+type Events = List<Event> where 6 <= it.size <= 12
+
+// Each reading has its own bit in `heating_seconds`, so a total says exactly which ones are in it.
+data Open { by: Who, path: Text, readings_since: Int = 0 }
+
+data Model {
+  holder: Who = :landlord,
+  current: Int = 0,
+  earlier: [Int; 4] = [0; 4],
+  disputes: List<Open> = [],
+}
+
+fn Model.seen_by(self, who: Who) -> Int {
+  held_back = @disputes.first()?.readings_since else 0
+  @earlier[Int(who)] + if who == @holder { @current - held_back } else { 0 }
+}
+
+fn Model.pass_to(edit self, next: Who) {
+  @earlier[Int(@holder)] = @seen_by(@holder)
+  self = Model { holder: next, earlier: @earlier }
+}
+
+fn contest(edit model: Model, home: Home, person: TestClient, who: Who) {
+  if who is :landlord {
+    status = person.post("{home.path}/vacancy-reports", "").status()
+    expect status == if model.holder is :landlord { 409 } else { 201 }
+  } else {
+    expect enter_code(person, home.code()).status() == 200
+  }
+
+  if who == model.holder {
+    model.disputes.retain(open => open.by is not :landlord)
+  } else if model.holder is :landlord {
+    model.pass_to(who)
+  } else if not model.disputes.any(open => open.by == who) {
+    id = person.get(home.path).text_at("disputes.0.id")
+    model.disputes.push(Open { by: who, path: "{home.path}/disputes/{id}" })
+  }
+}
+
+fn settle(edit model: Model, home: Home, people: [TestClient], open: Open, answer: Answer) {
+  reply = match answer {
+    :concede => people[Int(model.holder)].post("{open.path}/concession", "")
+    :withdraw => people[Int(open.by)].delete(open.path)
+    :uphold => home.operator.post("/operator{open.path}/ruling", `{"upheld":true}`)
+    :dismiss => home.operator.post("/operator{open.path}/ruling", `{"upheld":false}`)
+  }
+
+  is_refused = answer is :concede and model.disputes.count(other => other.by is not :landlord) > 1
+  expect reply.status() == if is_refused { 409 } else { 204 }
+  if is_refused { return }
+  match answer {
+    :concede | :uphold => model.pass_to(open.by)
+    :withdraw | :dismiss => model.disputes.retain(other => other.by != open.by)
+  }
+}
+
+test "controls and history are divided as in a plain model" (events: Events) with scenarios {
+  set_time_limit(5m)
+  with_server(() => {
+    (home, lee) = rental("T-1")
+    people = [home.move_in("ann"), sign_up("bo"), sign_up("cy"), lee]
+    var model = Model { holder: :ann }
+    var unsent = List<Reading>()
+    var has_held = Set.of([Int(Who.ann), Int(Who.landlord)])
+    for number, event in events + [Event.upload][..] {
+      match event {
+        :contest(who) => contest(edit model, home, people[Int(who)], who)
+        :answer(answer, is_oldest) => {
+          chosen = if is_oldest { model.disputes.first() } else { model.disputes.last() }
+          if chosen is some(open) { settle(edit model, home, people, copy open, answer) }
+        }
+        :move_out => if model.holder is not :landlord {
+          expect people[Int(model.holder)].post("{home.path}/move-out", "").status() == 204
+          model.pass_to(:landlord)
+        }
+        :reset => expect home.device.post("/device/reset", "").status() == 204
+        :upload => if not unsent.is_empty() {
+          expect home.upload(replace(edit unsent, [])).status() == 204
+        }
+        :crash => {
+          kill()
+          start([])
+        }
+      }
+
+      has_held.add(Int(model.holder))
+      missing = unsent.sum(late => late.heating_seconds)
+      for who in Who.all {
+        person = people[Int(who)]
+        expect (home.turn_up(person) == 204) == (who == model.holder)
+        if has_held.has(Int(who)) {
+          expect home.heating_seen_by(person) == (model.seen_by(who) & ~missing)
+        }
+      }
+
+      if number == events.size { break }
+      bit = 1 << number
+      unsent.push(reading(Clock.now() + 1m, 40m, RunSeconds(bit)))
+      move_clock(42m)
+      model.current += bit
+      for edit open in model.disputes { open.readings_since += bit }
+    }
+
+    expect home.device.get("/device/settings").json_at("equipment") == boiler
+  })
+}
