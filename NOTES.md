@@ -21,3 +21,30 @@
 5. Nobody ends my stay by resetting the thermostat or entering its code. Only I can end it, or the
    operator in ruling on a dispute.
 6. Nobody claims a thermostat without the code that's on its screen now.
+
+## Other rules
+- A screen code lasts ten minutes, and ends at its use, a newer code, a reset or a handover. An
+  account may have 20 tries refused in an hour.
+- A stranger to a thermostat gets 404, and someone with the wrong role gets 403.
+- After a handover or a reset, an occupied home heats to 19 °C, and any other has only frost
+  protection.
+- Frost protection is 4 to 12 °C, and a target is 5 to 35 °C. Cooling stops 2 °C above the frost
+  temperature.
+- Wiring has to be able to heat, by `w`, or by `y` on a heat pump. Cooling takes `y`, or `ob` on a
+  heat pump.
+- The time zone is set once, at commissioning. Schedules and totals use it.
+- An installation ends at sign-off, at the first claim or after 24 hours. A visit lasts 24 hours, and
+  gives no controls or history.
+- The landlord of an occupied home sees only its status and equipment. They can't be its resident,
+  guest or installer, so one who moves in first gives up being the landlord.
+- Changing the landlord of a vacant home is a handover. Nobody has to accept being named a landlord
+  or a guest.
+- When the resident enters the screen code, that dismisses a vacancy report, but not a rival claim.
+- A resident can't concede while two claims are open. When a stay ends, its other disputes lapse, and
+  those claimants have to enter a new code.
+- A reading covers a minute to an hour, between registration and now, and overlaps no other. An exact
+  repeat is ignored. One bad reading refuses its whole batch.
+- A reading counts toward the local day on which it begins. A day or month with none is left out.
+- The limits are 300 readings in a batch, 366 days in a usage request, 48 steps in a schedule, and 50
+  guests, 50 integrations and 20 open disputes in a stay. After 1,000 periods, only the operator can
+  change the landlord.

@@ -2,3 +2,111 @@
 
 An HTTP service that passes a thermostat among installers, landlords and successive residents, and
 divides its controls and history at each move.
+
+A thermostat's life is cut into **periods**, each with one holder: the installer, a resident, or the
+landlord while the home is vacant. The holder has the controls, and keeps that period's history
+afterward.
+
+| What happens | Who holds it next | Mode, target and schedule | Guests, integrations and visits | Wiring and frost protection |
+|-|-|-|-|-|
+| **Moving in:** someone enters the screen code, and there's no resident | They do | Wiped | Ended | Kept |
+| **Moving out:** the resident says so | The landlord, if any | Wiped | Ended | Kept |
+| **A reset,** after which the resident may enter the code again | No change | Wiped | Kept | Kept |
+| **A dispute:** someone else enters the code, or the landlord reports the home vacant | No change | Kept | Kept | Kept |
+
+A dispute becomes a move if the resident concedes it or the service's operator upholds it. Readings
+are held back while it's open. They go to the resident if it's withdrawn or dismissed, and to nobody
+if the stay ends. A reading that spans a handover goes to nobody too.
+
+## Running it
+
+    stet build
+    OPERATOR_NAME=operator OPERATOR_PASSWORD='a long password' tmp/main
+
+Those two settings create the operator's account. It listens at `HOST` and `PORT` (127.0.0.1:8080),
+and keeps its data in `DATA` (data/). Before other machines call it, set `HOSTS` to its names, and
+put TLS in front of it.
+
+This takes a thermostat from the factory to its first resident, with curl and jq:
+
+```sh
+api() { curl -s -X "$2" "127.0.0.1:8080$3" -H "Authorization: Bearer $1" ${4:+--json} ${4:+"$4"}; }
+token() { curl -s "127.0.0.1:8080/$1" -d "name=$2&password=a+long+password" | jq -r .token; }
+code() { api "$device" POST /device/code | jq '{code}'; }
+
+operator=$(token login operator); ivy=$(token join ivy); ann=$(token join ann)
+device=$(api "$operator" POST /operator/thermostats '{"serial":"T-1"}' | jq -r .key)
+api "$operator" PUT /operator/installers/ivy '{"approved":true}'
+
+id=$(api "$ivy" POST /installations "$(code | jq '. + {time_zone: "Europe/Berlin", equipment:
+  {wiring: {system: "conventional", terminals: ["r", "w"]}, frost_protection: 7}}')" | jq -r .id)
+
+api "$ann" POST /claims "$(code)" | jq .outcome           # "moved_in"
+api "$ann" PUT "/thermostats/$id/controls" '{"mode":"off"}'
+api "$device" GET /device/settings | jq .setpoints        # It still heats to 7 °C.
+```
+
+## API
+Bodies are JSON, temperatures are in °C to one decimal place, and times are RFC 3339. Send a session
+token or a key as a bearer token. A refusal has an `error` code and a `message`. A write can be
+retried under an `Idempotency-Key` header. Below, `…` stands for `/thermostats/:id`.
+
+| Route | Who | Body or query |
+|-|-|-|
+| `POST /join`, `/login`, `/logout` | Anyone | `name`, `password` |
+| `GET /thermostats`, `GET …` | Anyone with a role there. `may` lists what they can do | `cursor`, `limit` |
+| `POST /claims` | Any account | `code`. The `outcome` is `moved_in`, `reconnected` or `disputed` |
+| `POST …/move-out` | Resident | |
+| `PUT …/controls` | Holder, guest, integration | `mode` (`off`, `heat` or `cool`), and a `target` to override the schedule |
+| `PUT …/schedule` | Holder | `steps`, each with `at` (as in `07:00`) and `target` |
+| `GET …/periods` | Present or former holder | |
+| `GET …/readings` | The same, or integration | `from`, `limit`. Pass `next` as `from` for more |
+| `GET …/usage` | The same | `per` (`day` or `month`), and the dates `from` and `through`, by default this month |
+| `POST …/guests`, `DELETE …/guests/:id` | Resident | `name` |
+| `POST …/integrations`, `DELETE …/integrations/:id` | Resident | `label`, `may_control`, `may_read_usage`, and `password` if they logged in over ten minutes ago. Returns a `key` |
+| `PUT …/landlord` | Installer, landlord | `name`, or null for none |
+| `POST …/vacancy-reports` | Landlord | |
+| `POST …/disputes/:id/concession` | Resident | |
+| `DELETE …/disputes/:id` | Whoever opened it | |
+| `POST /installations` | Approved installer | `code`, `time_zone`, `equipment` |
+| `PUT …/equipment` | Installer, visiting installer | `wiring`, `frost_protection` |
+| `POST …/sign-off` | Installer | |
+| `PUT …/visit`, `DELETE …/visit` | Resident, landlord of a vacant home | The installer's `name` |
+| `POST /device/code`, `POST /device/reset` | Thermostat | |
+| `GET /device/settings` | Thermostat, which polls it and erases its local data when `period` changes | |
+| `POST /device/readings` | Thermostat | `readings`, each with `from`, `until`, `temperature`, `heating_seconds`, `cooling_seconds` |
+| `POST /operator/thermostats` | Operator | `serial`. Returns the thermostat's `key` |
+| `POST /operator…/key` | Operator | Replaces that key |
+| `PUT /operator/installers/:name` | Operator | `approved` |
+| `PUT /operator…/landlord` | Operator | `name` |
+| `GET /operator/disputes`, `GET /operator/serials/:serial` | Operator | `cursor` |
+| `POST /operator…/disputes/:id/ruling` | Operator | `upheld` |
+| `GET /healthz` | Anyone | |
+
+A wiring's `system` is `conventional` or `heat_pump`. Its `terminals` are any of `r`, `rc`, `c`, `w`,
+`w2`, `y`, `y2`, `g`, `ob` and `aux`.
+
+## What's proved
+- The one function that gives out readings returns only that thermostat's, and only those wholly
+  inside the caller's own periods, or for an integration the current one. No time belongs to two
+  accounts. That it leaves none of yours out, and how they're added up, is only tested.
+- A commissioned thermostat is never told to heat to less than its frost temperature.
+- Entering a code never displaces a resident.
+- The check of a screen code accepts only the latest one, before it expires, and once. That each
+  claim goes through that check is only tested.
+
+These are proved for every route and job, and are checked again before each change is saved:
+- No handover or reset changes the wiring or frost protection. Only the installer, or one who was
+  booked for a visit, can. That their approval and their 24 hours are enforced is only tested.
+- A handover leaves no guest, integration, visit, comfort setting or screen code behind. That the
+  integrations' keys also stop signing in is only tested.
+- The landlord's account can't change the comfort settings or the equipment of a home that isn't
+  vacant.
+- A stay is ended only by its resident, or by the operator while it's disputed.
+- Readings and finished periods never change. A new period starts no earlier than its handover, or
+  than the end of any stored reading.
+
+The rest is only tested, including the other permissions, how a dispute is settled, races, and
+crashes and disk faults during a handover. The proofs trust the server library's sign-in and store.
+The service trusts the operator, and a thermostat's clock. It knows accounts and not people, so it
+can't tell that a second account is the landlord's.
