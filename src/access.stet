@@ -140,11 +140,11 @@ pub fn Actor.visible_disputes(self, unit: Thermostat) -> List<Dispute> {
 // Whether all of `span` is in one of the actor's own periods. An integration has only the current
 // one, and not its resident's earlier ones.
 pub spec fn Actor.owns(self, unit: Thermostat, span: Span) -> Bool {
-  if @has_role(unit, :usage_integration) {
-    unit.timeline.is_current(span)
-  } else {
-    unit.timeline.belongs_to(@id, span)
+  is_connected = any integration in unit.household.integrations {
+    integration.may_read_usage and caller_of_key(integration.id) == @id
   }
+
+  unit.timeline.belongs_to(@id, span) or (is_connected and unit.timeline.is_current(span))
 }
 
 // The times whose readings the actor may see, oldest first.

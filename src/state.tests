@@ -92,3 +92,12 @@ test "a reading can't be removed" {
   expect "a reading never changes"
     == broken_in(let_home(), "key:1", state => state.readings.remove(("t", at(0))))
 }
+
+test "a stay has at most 50 guests and 20 open disputes" {
+  var home = let_home()
+  for i in 0..50 { home.add_guest(Person { id: "{i}", name: "guest" }) }
+  expect home.add_guest(Person { id: "50", name: "guest" }) fails error.Error { status: 409, .. }
+
+  for i in 0..20 { home.open_dispute(claim_by("{i}", 3)) }
+  expect home.open_dispute(claim_by("20", 3)) fails error.Error { status: 409, .. }
+}
