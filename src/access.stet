@@ -120,6 +120,17 @@ pub fn Actor.is_allowed(self, unit: Thermostat, action: Action) -> Bool {
     result == (unit.status() is :vacant)
   }
 
+  // The rules in rules.stet would all hold if everyone were refused.
+  claim if unit.timeline.holder == :resident(@id)
+      and action is (:read_history | :set_temperature | :set_schedule | :share | :move_out) {
+    result
+  }
+
+  claim if action is :read_history
+      and unit.timeline.past.any(period => period.holder.is_account(@id)) {
+    result
+  }
+
   Role.all.any(role => may(action, role) and @has_role(unit, role))
 }
 

@@ -3,17 +3,37 @@
 import ./household { Household }
 import ./thermostat { Thermostat }
 
+// Who is making a change, and when. A job's id is "", which is nobody's.
+pub data Author { id: Text, is_approved_installer: Bool, is_operator: Bool, now: Moment }
+
+fn Author.is_resident(self, unit: Thermostat) -> Bool {
+  unit.timeline.holder is :resident(id) and id == @id
+}
+
+fn Author.is_installer(self, unit: Thermostat) -> Bool {
+  unit.timeline.holder is :installer(id) and id == @id and @is_approved_installer
+}
+
+fn Author.is_landlord(self, unit: Thermostat) -> Bool { unit.landlord is some(id) and id == @id }
+
+fn Author.has_vacant_home(self, unit: Thermostat) -> Bool {
+  unit.timeline.holder is :landlord(id) and id == @id
+}
+
 pub fn is_handover(before: Thermostat, after: Thermostat) -> Bool {
   after.timeline.holder != before.timeline.holder
     or after.timeline.past.size != before.timeline.past.size
 }
 
-pub fn keeps_equipment(before: Thermostat, after: Thermostat, caller: Str) -> Bool {
-  is_installer = (before.timeline.holder is :installer(id) and id == caller)
-    or (before.household.visit is some(visit) and visit.installer.id == caller)
-  before.equipment is none
-    or after.equipment == before.equipment
-    or (is_installer and after.equipment is not none and not is_handover(before, after))
+pub fn keeps_equipment(before: Thermostat, after: Thermostat, by: Author) -> Bool {
+  if before.equipment is none or after.equipment == before.equipment { return true }
+  is_visiting = before.household.visit is some(visit)
+    and visit.installer.id == by.id
+    and by.now < visit.until
+    and by.is_approved_installer
+  (by.is_installer(before) or is_visiting)
+    and after.equipment is not none
+    and not is_handover(before, after)
 }
 
 pub fn wipes_household(before: Thermostat, after: Thermostat) -> Bool {
@@ -21,25 +41,51 @@ pub fn wipes_household(before: Thermostat, after: Thermostat) -> Bool {
   not is_handover(before, after) or (after.household == fresh and after.code is none)
 }
 
-pub fn limits_landlord(before: Thermostat, after: Thermostat, caller: Str) -> Bool {
-  is_landlord = before.landlord is some(id) and id == caller
-  if not is_landlord or before.timeline.holder is :landlord(_) { return true }
+pub fn limits_landlord(before: Thermostat, after: Thermostat, by: Author) -> Bool {
+  if not by.is_landlord(before) or before.timeline.holder is :landlord(_) { return true }
 
   // `protects_stay` says who may make a handover.
   is_handover(before, after)
     or (after.household.comfort == before.household.comfort and after.equipment == before.equipment)
 }
 
-pub fn protects_stay(
-  before: Thermostat,
-  after: Thermostat,
-  caller: Str,
-  is_operator: Bool,
-) -> Bool {
-  :resident(resident) = before.timeline.holder else return true
-  not is_handover(before, after)
-    or resident == caller
-    or (is_operator and not before.timeline.disputes.is_empty())
+// At a handover, `wipes_household` applies in place of this rule and the next two.
+pub fn limits_comfort(before: Thermostat, after: Thermostat, by: Author) -> Bool {
+  (home, comfort) = (before.household, after.household.comfort)
+  if is_handover(before, after) or comfort == home.comfort { return true }
+  if by.is_resident(before) or by.is_installer(before) or by.has_vacant_home(before) { return true }
+
+  is_reset = by.id == before.device and comfort == household.default_comfort(before.timeline.holder)
+  is_invited = home.guests.any(guest => guest.id == by.id)
+    or home.integrations.any(
+      integration => integration.may_control and "key:{integration.id}" == by.id
+    )
+  is_reset or (is_invited and comfort.schedule == home.comfort.schedule)
+}
+
+pub fn limits_sharing(before: Thermostat, after: Thermostat, by: Author) -> Bool {
+  is_handover(before, after)
+    or by.is_resident(before)
+    or (after.household.guests == before.household.guests
+      and after.household.integrations == before.household.integrations)
+}
+
+pub fn limits_visits(before: Thermostat, after: Thermostat, by: Author) -> Bool {
+  if is_handover(before, after) or after.household.visit == before.household.visit { return true }
+  if after.household.visit is some(visit) and visit.until > by.now + 24h { return false }
+  by.is_resident(before) or by.has_vacant_home(before)
+}
+
+pub fn protects_landlord(before: Thermostat, after: Thermostat, by: Author) -> Bool {
+  after.landlord == before.landlord
+    or by.is_installer(before)
+    or by.is_landlord(before)
+    or by.is_operator
+}
+
+pub fn protects_stay(before: Thermostat, after: Thermostat, by: Author) -> Bool {
+  if before.timeline.holder is not :resident(_) or not is_handover(before, after) { return true }
+  by.is_resident(before) or (by.is_operator and not before.timeline.disputes.is_empty())
 }
 
 // A period that has ended stays as it was, and a new one begins after every stored reading.

@@ -11,7 +11,8 @@ import ./codes
 import ./usage { Reading }
 import ./timeline { Span }
 import ./rules {
-  is_handover, keeps_equipment, keeps_history, limits_landlord, protects_stay, wipes_household,
+  Author, is_handover, keeps_equipment, keeps_history, limits_comfort, limits_landlord,
+  limits_sharing, limits_visits, protects_landlord, protects_stay, wipes_household,
 }
 
 pub data ThermostatIndexes {
@@ -65,9 +66,14 @@ pub State is saved_state.Stored {
   // Each is proved for every route and job, and is also checked before a change is saved.
   fn rules(before: State, after: State, edit tx: Tx) {
     State { thermostats, readings } = after  // A new table won't compile until it's listed here.
-    (caller, now, is_operator) = (copy tx.user_id, tx.now, tx.role >= access.operator_rank)
+    by = Author {
+      id: tx.user_id,
+      is_approved_installer: tx.role >= access.installer_rank,
+      is_operator: tx.role >= access.operator_rank,
+      now: tx.now,
+    }
 
-    equipment = after.all_edits(before, (was, unit) => keeps_equipment(was, unit, caller))
+    equipment = after.all_edits(before, (was, unit) => keeps_equipment(was, unit, by))
     kept_equipment = tx.keeps_rule("only an installer changes the equipment", equipment)
     proved require kept_equipment
 
@@ -75,15 +81,31 @@ pub State is saved_state.Stored {
     kept_wiped = tx.keeps_rule("a handover wipes the household", wiped)
     proved require kept_wiped
 
-    landlord = after.all_edits(before, (was, unit) => limits_landlord(was, unit, caller))
+    landlord = after.all_edits(before, (was, unit) => limits_landlord(was, unit, by))
     kept_landlord = tx.keeps_rule("a landlord controls only a vacant home", landlord)
     proved require kept_landlord
 
-    stay = after.all_edits(before, (was, unit) => protects_stay(was, unit, caller, is_operator))
+    comfort = after.all_edits(before, (was, unit) => limits_comfort(was, unit, by))
+    kept_comfort = tx.keeps_rule("only the present household has the controls", comfort)
+    proved require kept_comfort
+
+    sharing = after.all_edits(before, (was, unit) => limits_sharing(was, unit, by))
+    kept_sharing = tx.keeps_rule("only the resident changes guests and integrations", sharing)
+    proved require kept_sharing
+
+    visits = after.all_edits(before, (was, unit) => limits_visits(was, unit, by))
+    kept_visits = tx.keeps_rule("only whoever has the home books a visit, for a day", visits)
+    proved require kept_visits
+
+    naming = after.all_edits(before, (was, unit) => protects_landlord(was, unit, by))
+    kept_naming = tx.keeps_rule("only the installer, landlord or operator names a landlord", naming)
+    proved require kept_naming
+
+    stay = after.all_edits(before, (was, unit) => protects_stay(was, unit, by))
     kept_stay = tx.keeps_rule("only its resident or a ruling ends a stay", stay)
     proved require kept_stay
 
-    history = after.all_edits(before, (was, unit) => keeps_history(was, unit, now))
+    history = after.all_edits(before, (was, unit) => keeps_history(was, unit, by.now))
     kept_history = tx.keeps_rule("history is never given to someone else", history)
     proved require kept_history
 
@@ -193,6 +215,7 @@ pub fn State.change_as_operator(
 
 pub fn State.change_as_device(edit self, tx: Tx, change: fn(edit Thermostat)) {
   (id, found) = @of_device(tx.user_id)
+  if found.device != tx.user_id { panic("the index finds a key's own thermostat") }
   if found.is_landlord(tx.user_id) { panic("a key and an account never share an id") }
   var unit = found
   change(edit unit)

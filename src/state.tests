@@ -1,9 +1,10 @@
 // These break each rule on purpose. No route does, so nothing else would notice a weakened rule.
 import json
-import ./comfort { Controls }
+import time
+import ./comfort { Controls, Schedule, Step }
 import ./dispute { Dispute }
 import ./equipment { Equipment }
-import ./household { Person, Visit }
+import ./household { Integration, Label, Person, Visit }
 import ./scenes { boiler, heat_pump, reading }
 
 fn at(hour: Int) -> Moment { Moment.epoch() + 1h * hour }
@@ -12,14 +13,45 @@ fn claim_by(name: Str, hour: Int) -> Dispute {
   Dispute { id: name, kind: :rival_claim, account: name, name, opened_at: at(hour) }
 }
 
-// Ann rents from Lee, and has booked Vic for a visit.
-fn let_home() -> Thermostat {
+fn person(name: Str) -> Person { Person { id: name, name } }
+
+fn integration(id: Label, may_control: Bool) -> Integration {
+  Integration { id, label: id, may_control, may_read_usage: not may_control }
+}
+
+// Ivy is installing it for Lee.
+fn new_home() -> Thermostat {
   var unit = Thermostat("T-1", "key:1", at(0))
   unit.commission("ivy", "UTC", json.decode<Equipment>(boiler), at(1))
   unit.set_landlord("lee", at(1))
-  _ = unit.take_claim(claim_by("ann", 2))
-  unit.book_visit(Visit { installer: Person { id: "vic", name: "vic" }, until: at(24) })
   unit
+}
+
+// Fay has left, and so have her guest Eve and her integration.
+fn vacant_home() -> Thermostat {
+  var unit = new_home()
+  _ = unit.take_claim(claim_by("fay", 1))
+  unit.add_guest(person("eve"))
+  unit.connect(integration("ended", true))
+  unit.vacate(:moved_out, at(2))
+  unit
+}
+
+// Ann rents from Lee. She has a guest and two integrations, and has booked Vic for a visit.
+fn let_home() -> Thermostat {
+  var unit = vacant_home()
+  _ = unit.take_claim(claim_by("ann", 2))
+  unit.add_guest(person("gus"))
+  unit.connect(integration("speaker", true))
+  unit.connect(integration("meter", false))
+  unit.book_visit(Visit { installer: person("vic"), until: at(24) })
+  unit
+}
+
+table rank_of(caller: Str) -> Int {
+  "operator"     => access.operator_rank
+  "ivy" or "vic" => access.installer_rank
+  else           => 0
 }
 
 // Returns the rule that's broken if `caller` makes this edit at hour 9, or else "".
@@ -27,8 +59,7 @@ fn broken_in(unit: Thermostat, caller: Str, change: fn(edit State)) -> Text {
   var before = State {}
   before.thermostats.put("t", unit)
   before.readings.put(("t", at(0)), reading(at(0), 5m, 0))
-  rank = if caller == "operator" { access.operator_rank } else { 0 }
-  var after = copy before, tx = saved_state.fake_tx(caller, at(9), rank)
+  var after = copy before, tx = saved_state.fake_tx(caller, at(9), rank_of(caller))
   change(edit after)
   saved_state.run_rules(before, after, edit tx)
   if tx.broken_rule is some(broken) { "{broken.text()}" } else { "" }
@@ -38,17 +69,84 @@ fn broken(unit: Thermostat, caller: Str, change: fn(edit Thermostat)) -> Text {
   broken_in(unit, caller, state => expect state.thermostats.update("t", row => change(edit row)))
 }
 
+// The last two are a stranger and a job.
+const everyone: List<Text> = [
+  "ivy", "vic", "lee", "fay", "eve", "ann", "gus", "bo", "cy", "key:ended", "key:speaker",
+  "key:meter", "key:1", "operator", "zed", "",
+]
+
+// The callers whom the rules let make this edit.
+fn who_may(unit: Thermostat, change: fn(edit Thermostat)) -> List<Text> {
+  everyone.filter(caller => broken(unit, caller, change) == "")
+}
+
 test "only an installer changes the equipment, and never in a handover" {
   (rule, fitted) = ("only an installer changes the equipment", json.decode<Equipment>(heat_pump))
   expect broken(let_home(), "vic", unit => unit.set_equipment(fitted)) == ""
   expect broken(let_home(), "ann", unit => unit.set_equipment(fitted)) == rule
 
+  // Ivy may do each of these, but not both at once.
+  expect rule == broken(new_home(), "ivy", unit => {
+    unit.set_equipment(fitted)
+    unit.vacate(:signed_off, at(9))
+  })
+
   var own_visit = let_home()
-  own_visit.book_visit(Visit { installer: Person { id: "ann", name: "ann" }, until: at(24) })
+  own_visit.book_visit(Visit { installer: person("ann"), until: at(24) })
   expect rule == broken(own_visit, "ann", unit => {
     unit.set_equipment(fitted)
     unit.vacate(:moved_out, at(9))
   })
+}
+
+test "a visit gives nothing once it's over, or without approval" {
+  fitted = json.decode<Equipment>(heat_pump)
+  var home = let_home()
+  expect who_may(new_home(), unit => unit.set_equipment(fitted)) == ["ivy"]
+  expect who_may(home, unit => unit.set_equipment(fitted)) == ["vic"]
+
+  (name, hour) = each(("vic", 9), ("zed", 24))
+  home.book_visit(Visit { installer: person(name), until: at(hour) })
+  expect who_may(home, unit => unit.set_equipment(fitted)).is_empty()
+}
+
+test "the controls belong to the present household" {
+  warm = Controls { mode: :heat, target: 25.0 }
+  expect who_may(new_home(), unit => unit.set_controls(warm)) == ["ivy"]
+  expect who_may(vacant_home(), unit => unit.set_controls(warm)) == ["lee"]
+
+  var home = let_home()
+  expect who_may(home, unit => unit.set_controls(warm)) == ["ann", "gus", "key:speaker"]
+  mornings: Schedule = [Step { at: json.decode<time.TimeOfDay>(`"07:00"`), target: 21.0 }]
+  expect who_may(home, unit => unit.set_schedule(mornings)) == ["ann"]
+
+  home.set_schedule(mornings)
+  expect who_may(home, unit => unit.reset(at(9))) == ["ann", "key:1"]
+}
+
+test "only the resident changes guests and integrations" {
+  expect who_may(let_home(), unit => unit.add_guest(person("eve"))) == ["ann"]
+  expect who_may(let_home(), unit => unit.remove_guest("gus")) == ["ann"]
+  expect who_may(let_home(), unit => unit.connect(integration("ended", true))) == ["ann"]
+  expect who_may(let_home(), unit => unit.disconnect("meter")) == ["ann"]
+  expect who_may(vacant_home(), unit => unit.add_guest(person("eve"))).is_empty()
+}
+
+test "a visit is booked by whoever has the home, and for a day at most" {
+  visit = Visit { installer: person("ivy"), until: at(9 + 24) }
+  expect who_may(vacant_home(), unit => unit.book_visit(visit)) == ["lee"]
+  expect who_may(let_home(), unit => unit.book_visit(visit)) == ["ann"]
+  expect who_may(let_home(), unit => unit.cancel_visit()) == ["ann"]
+  expect who_may(let_home(), unit => unit.book_visit(Visit { ..visit, until: at(9 + 25) }))
+    .is_empty()
+}
+
+test "a landlord is named by the installer, the last landlord or the operator" {
+  expect who_may(new_home(), unit => unit.set_landlord("zed", at(9))) == ["ivy", "lee", "operator"]
+  for home in [vacant_home(), let_home()] {
+    expect who_may(home, unit => unit.set_landlord("zed", at(9))) == ["lee", "operator"]
+    expect who_may(home, unit => unit.set_landlord(none, at(9))) == ["lee", "operator"]
+  }
 }
 
 test "a guest can't be carried over a handover" {
@@ -95,6 +193,7 @@ test "a reading can't be removed" {
 
 test "a stay has at most 50 guests and 20 open disputes" {
   var home = let_home()
+  home.remove_guest("gus")
   for i in 0..50 { home.add_guest(Person { id: "{i}", name: "guest" }) }
   expect home.add_guest(Person { id: "50", name: "guest" }) fails error.Error { status: 409, .. }
 
