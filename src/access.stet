@@ -143,6 +143,11 @@ pub fn Actor.permit(self, unit: Thermostat, action: Action) {
   fail error.forbidden("You may not do that with this thermostat now.", code: "not_allowed")
 }
 
+// An installer has no role in a thermostat until they've commissioned it.
+pub fn Actor.permit_commissioning(self) {
+  if not @is_installer() { fail error.forbidden() }
+}
+
 // The resident sees every dispute of their stay, and anyone else sees only their own.
 pub fn Actor.visible_disputes(self, unit: Thermostat) -> List<Dispute> {
   unit.timeline.disputes.filter(open => open.account == @id or @has_role(unit, :resident))

@@ -88,6 +88,56 @@ pub fn protects_stay(before: Thermostat, after: Thermostat, by: Author) -> Bool 
   by.is_resident(before) or (by.is_operator and not before.timeline.disputes.is_empty())
 }
 
+// `protects_stay` says who may end a stay, and this says who holds the thermostat afterward.
+pub fn passes_stay_on(before: Thermostat, after: Thermostat, by: Author) -> Bool {
+  if before.timeline.holder is not :resident(_) or not is_handover(before, after) { return true }
+  if after.landlord != before.landlord { return false }
+
+  disputes = before.timeline.disputes
+  match after.timeline.holder {
+    :resident(next) => disputes.any(open => open.kind is :rival_claim and open.account == next)
+      and (by.is_operator or disputes.count(open => open.kind is :rival_claim) <= 1)
+    :nobody | :landlord(_) =>
+      by.is_resident(before) or disputes.any(open => open.kind is :vacancy_report)
+    :installer(_) => false
+  }
+}
+
+// Any handover wipes the settings, so one that ends no stay needs a reason too.
+pub fn limits_other_handovers(before: Thermostat, after: Thermostat, by: Author) -> Bool {
+  if not is_handover(before, after) { return true }
+  match (before.timeline.holder, after.timeline.holder) {
+    (:resident(_), _) => true
+    (_, :resident(_)) => by.is_resident(after) and after.landlord == before.landlord
+    (_, :installer(_)) => by.is_installer(after) and before.equipment is none
+    (:installer(_), _) => by.is_installer(before) or by.now >= before.timeline.since + 24h
+    else => after.landlord != before.landlord
+  }
+}
+
+// Opening a dispute holds back the resident's readings, and lets the operator end their stay.
+pub fn limits_opening(before: Thermostat, after: Thermostat, by: Author) -> Bool {
+  if is_handover(before, after) { return after.timeline.disputes.is_empty() }
+  may_dispute = before.timeline.holder is :resident(_) and not by.is_resident(before)
+  after.timeline.disputes.all(open => {
+    before.timeline.disputes.has(open)
+      or (may_dispute
+        and open.account == by.id
+        and open.opened_at == by.now
+        and (open.kind is :vacancy_report) == by.is_landlord(before))
+  })
+}
+
+// Closing a dispute releases the readings that it held back. One that lapses at a handover releases
+// none, by `keeps_history`.
+pub fn limits_closing(before: Thermostat, after: Thermostat, by: Author) -> Bool {
+  is_handover(before, after) or by.is_operator or before.timeline.disputes.all(open => {
+    after.timeline.disputes.has(open)
+      or open.account == by.id
+      or (open.kind is :vacancy_report and by.is_resident(before))
+  })
+}
+
 // A period that has ended stays as it was, and a new one begins after every stored reading.
 pub fn keeps_history(before: Thermostat, after: Thermostat, now: Moment) -> Bool {
   (earlier, later) = (before.timeline, after.timeline)

@@ -11,8 +11,9 @@ import ./codes
 import ./usage { Reading }
 import ./timeline { Span }
 import ./rules {
-  Author, is_handover, keeps_equipment, keeps_history, limits_comfort, limits_landlord,
-  limits_sharing, limits_visits, protects_landlord, protects_stay, wipes_household,
+  Author, is_handover, keeps_equipment, keeps_history, limits_closing, limits_comfort,
+  limits_landlord, limits_opening, limits_other_handovers, limits_sharing, limits_visits,
+  passes_stay_on, protects_landlord, protects_stay, wipes_household,
 }
 
 pub data ThermostatIndexes {
@@ -104,6 +105,23 @@ pub State is saved_state.Stored {
     stay = after.all_edits(before, (was, unit) => protects_stay(was, unit, by))
     kept_stay = tx.keeps_rule("only its resident or a ruling ends a stay", stay)
     proved require kept_stay
+
+    successor = after.all_edits(before, (was, unit) => passes_stay_on(was, unit, by))
+    kept_successor =
+      tx.keeps_rule("a stay passes to its claimant, or leaves the home vacant", successor)
+    proved require kept_successor
+
+    handovers = after.all_edits(before, (was, unit) => limits_other_handovers(was, unit, by))
+    kept_handovers = tx.keeps_rule("no other period ends without a reason", handovers)
+    proved require kept_handovers
+
+    opening = after.all_edits(before, (was, unit) => limits_opening(was, unit, by))
+    kept_opening = tx.keeps_rule("a dispute is opened now, in the caller's own name", opening)
+    proved require kept_opening
+
+    closing = after.all_edits(before, (was, unit) => limits_closing(was, unit, by))
+    kept_closing = tx.keeps_rule("a dispute is closed only by those who may", closing)
+    proved require kept_closing
 
     history = after.all_edits(before, (was, unit) => keeps_history(was, unit, by.now))
     kept_history = tx.keeps_rule("history is never given to someone else", history)
@@ -237,6 +255,7 @@ pub fn sign_off_overdue_installations() {
     (state, tx, id) => {
       var unit = state.thermostats.get(id) else panic("a row that's due is there")
       if unit.status() is not :installing { panic("only an installation falls due") }
+      if unit.sign_off_due() is some(due) and tx.now < due { return }  // The clock was set back.
       unit.vacate(:signed_off, tx.now)
       state.thermostats.put(id, unit)
     },

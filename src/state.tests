@@ -13,6 +13,10 @@ fn claim_by(name: Str, hour: Int) -> Dispute {
   Dispute { id: name, kind: :rival_claim, account: name, name, opened_at: at(hour) }
 }
 
+fn report_by(name: Str, hour: Int) -> Dispute {
+  Dispute { ..claim_by(name, hour), kind: :vacancy_report }
+}
+
 fn person(name: Str) -> Person { Person { id: name, name } }
 
 fn integration(id: Label, may_control: Bool) -> Integration {
@@ -170,7 +174,61 @@ test "a landlord can't end a stay, and the operator needs a dispute" {
   expect broken(home, "operator", unit => unit.vacate(:overruled, at(9))) == rule
   home.open_dispute(claim_by("bo", 3))
   expect broken(home, "lee", unit => unit.vacate(:overruled, at(9))) == rule
-  expect broken(home, "operator", unit => unit.vacate(:overruled, at(9))) == ""
+  expect broken(home, "operator", unit => unit.uphold("bo", :overruled, at(9))) == ""
+}
+
+test "a stay passes only to someone who has disputed it" {
+  var home = let_home()
+  home.open_dispute(claim_by("bo", 3))
+  expect who_may(home, unit => unit.uphold("bo", :conceded, at(9))) == ["ann", "operator"]
+  expect who_may(home, unit => unit.vacate(:overruled, at(9))) == ["ann"]
+  expect [] == who_may(home, unit => {
+    unit.open_dispute(claim_by("zed", 9))
+    unit.uphold("zed", :overruled, at(9))
+  })
+
+  home.open_dispute(claim_by("cy", 3))
+  home.open_dispute(report_by("lee", 3))
+  expect who_may(home, unit => unit.uphold("cy", :conceded, at(9))) == ["operator"]
+  expect who_may(home, unit => unit.uphold("lee", :overruled, at(9))) == ["ann", "operator"]
+  expect [] == who_may(home, unit => {
+    unit.set_landlord("zed", at(9))
+    unit.uphold("lee", :overruled, at(9))
+  })
+}
+
+test "an installation or a vacancy doesn't end without a reason" {
+  expect who_may(new_home(), unit => unit.vacate(:signed_off, at(9))) == ["ivy"]
+  expect who_may(vacant_home(), unit => unit.vacate(:moved_out, at(9))).is_empty()
+  expect who_may(vacant_home(), unit => _ = unit.take_claim(claim_by("bo", 9))) == ["bo"]
+
+  (boxed, fitted) = (Thermostat("T-1", "key:1", at(0)), json.decode<Equipment>(boiler))
+  expect who_may(boxed, unit => unit.commission("ivy", "UTC", fitted, at(9))) == ["ivy"]
+  expect who_may(boxed, unit => unit.commission("zed", "UTC", fitted, at(9))).is_empty()
+}
+
+test "a dispute can't be opened for someone else, or be backdated" {
+  expect who_may(let_home(), unit => unit.open_dispute(claim_by("bo", 9))) == ["bo"]
+  expect who_may(let_home(), unit => unit.open_dispute(report_by("lee", 9))) == ["lee"]
+  for wrong in [
+    claim_by("bo", 8),
+    claim_by("bo", 10),
+    claim_by("ann", 9),
+    claim_by("lee", 9),
+    report_by("bo", 9),
+  ] {
+    expect who_may(let_home(), unit => unit.open_dispute(wrong)).is_empty()
+  }
+}
+
+test "the resident can't close a rival claim" {
+  var home = let_home()
+  for open in [claim_by("bo", 3), claim_by("cy", 3), report_by("lee", 3)] {
+    home.open_dispute(open)
+  }
+
+  expect who_may(home, unit => unit.dismiss("bo")) == ["bo", "operator"]
+  expect who_may(home, unit => unit.dismiss("lee")) == ["lee", "ann", "operator"]
 }
 
 test "a handover can't be dated earlier or later" {

@@ -274,18 +274,40 @@ fn Thermostat.find_dispute(self, id: Str) -> Dispute {
   @timeline.disputes.first_where(open => open.id == id) else fail error.not_found()
 }
 
+// A rival claim is won by its claimant. A vacancy report is won by whoever is the landlord by then.
+spec fn Thermostat.went_to_winner(self, before: Thermostat, id: Str) -> Bool {
+  any open in before.timeline.disputes {
+    open.id == id and match open.kind {
+      :rival_claim => @timeline.holder == :resident(open.account)
+      :vacancy_report =>
+        @timeline.holder is (:nobody | :landlord(_)) and @landlord == before.landlord
+    }
+  }
+}
+
 pub fn Thermostat.withdraw(edit self, id: Str, account: Str) {
   if @find_dispute(id).account != account { fail error.not_found() }
-  @dismiss(id)
+  @timeline.close_disputes(open => open.id == id and open.account == account)
 }
 
 pub fn Thermostat.dismiss(edit self, id: Str) {
+  claim succeeds == (old @timeline.disputes).any(open => open.id == id)
+  claim if succeeds {
+    @timeline.holder == old @timeline.holder
+      and @timeline.disputes == (old @timeline.disputes).filter(open => open.id != id)
+  }
+
   _ = @find_dispute(id)
   @timeline.close_disputes(open => open.id == id)
 }
 
 // Ends the stay, and with it any other dispute of that stay.
 pub fn Thermostat.uphold(edit self, id: Str, ending: Ending, now: Moment) {
+  claim if succeeds { @went_to_winner(old self, id) }
+  claim if (old @timeline.disputes).first_where(open => open.id == id) is some(chosen) {
+    fails == (chosen.kind is :rival_claim and old @landlord == some(chosen.account))
+  }
+
   upheld = @find_dispute(id)
   match upheld.kind {
     :vacancy_report => @vacate(ending, now)
@@ -298,6 +320,8 @@ pub fn Thermostat.uphold(edit self, id: Str, ending: Ending, now: Moment) {
 
 // Someone who is leaving doesn't get to choose between claimants.
 pub fn Thermostat.concede(edit self, id: Str, now: Moment) {
+  claim if succeeds { @went_to_winner(old self, id) }
+
   if @timeline.disputes.count(open => open.kind is :rival_claim) > 1 {
     fail error.conflict("The operator has to decide between the claims.", code: "several_claims")
   }

@@ -37,6 +37,8 @@ pub type Timeline {
   pub readonly measured_until: Moment,        // No stored reading ends later than this.
   pub readonly disputes: List<Dispute> = [],  // the open ones
 }
+  // Only a stay can be disputed.
+  claim @disputes.is_empty() or @holder is :resident(_)
   // Periods never overlap.
   claim every period in @past { period.span.until <= @since }
   // allow(slow-guard): A thermostat changes hands a few dozen times in its life.
@@ -95,7 +97,11 @@ pub fn Timeline.note_reading(edit self, until: Moment) {
   @measured_until = max(@measured_until, until)
 }
 
-pub fn Timeline.open_dispute(edit self, opened: Dispute) { @disputes.push(opened) }
+pub fn Timeline.open_dispute(edit self, opened: Dispute) {
+  proved require @holder is :resident(_)
+
+  @disputes.push(opened)
+}
 
 pub fn Timeline.close_disputes(edit self, is_closed: pure fn(Dispute) -> Bool) {
   @disputes.retain(open => not is_closed(open))

@@ -47,6 +47,7 @@ fn commission(
 ) -> Response {
   claims.limiting_guesses(installer.caller, () => {
     database.write(request, installer.caller, (state, tx) => {
+      access.writer(tx).permit_commissioning()
       (id, _) = state.change_by_code(tx, form.code, unit => {
         unit.commission(tx.user_id, form.time_zone, form.equipment, tx.now)
       })

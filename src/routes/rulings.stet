@@ -68,6 +68,9 @@ fn rule(
   dispute_id: Str,
   ruling: Ruling,
 ) -> Response {
+  claim before Thermostat.uphold(_, chosen, _, _) { ruling.upheld and chosen == dispute_id }
+  claim before Thermostat.dismiss(_, chosen) { not ruling.upheld and chosen == dispute_id }
+
   database.write(request, operator, (state, tx) => {
     state.change_as_operator(tx, id, unit => {
       if ruling.upheld {
