@@ -3,10 +3,10 @@
 // Start reading at thermostat.stet, which has the ways that one changes hands. NOTES.md lists the
 // rules that must always hold, and this is where they're enforced:
 // - Nobody sees another's readings: the claims on `State.readings_for` and in timeline.stet.
-// - Equipment survives a handover and the household doesn't, a landlord controls only a vacant
-//   home, and nobody ends another's stay: rules.stet, for every change.
+// - Equipment survives a handover and the household doesn't, each caller has only their own
+//   period's controls, and nobody ends another's stay or dispute: rules.stet, for every change.
 // - The home doesn't freeze: the claims on `Comfort.setpoints` and `settings_at`.
-// - A claim needs the code on the screen: `State.change_by_code`.
+// - A claim needs the code on the screen: `rules.needs_code`, and the claims in this file.
 
 import cores
 import settings
@@ -20,7 +20,9 @@ import server/saved_state_disk
 import ./access
 import ./routes/accounts
 import ./routes/registry
-import ./state { database }
+import ./state { State, database }
+import ./thermostat { Thermostat }
+import ./timeline { Timeline }
 import ./routes/device
 import ./routes/installing
 import ./routes/views
@@ -31,6 +33,25 @@ import ./routes/sharing
 import ./routes/history
 import ./routes/disputes
 import ./routes/rulings
+
+// Nobody takes over a home that has no resident, or opens a rival claim, until the same change has
+// checked a code.
+claim before Timeline.pass_to(held, next, _, _) inside State.change,
+  State.change_by_code,
+  State.change_as_operator,
+  State.sign_off_overdue {
+    held.holder is :resident(_)
+      or next is (:nobody | :landlord(_))
+      or last Thermostat.use_code returned true
+  }
+
+claim before Timeline.open_dispute(_, opened) inside State.change, State.change_by_code {
+  opened.kind is :vacancy_report or last Thermostat.use_code returned true
+}
+
+// That code is the one in the request, by the claims on the functions that are listed here.
+claim never uses Thermostat.use_code except [State.change_by_code]
+claim never uses State.change_by_code except [claims.make_claim, installing.commission]
 
 fn add_routes(edit router: http.Router<Text>) {
   accounts.add_routes(edit router)

@@ -138,6 +138,39 @@ pub fn limits_closing(before: Thermostat, after: Thermostat, by: Author) -> Bool
   })
 }
 
+// A rule can't see what was typed. The claims in main.stet say that it was this code.
+pub fn needs_code(before: Thermostat, after: Thermostat, by: Author) -> Bool {
+  if before.code is some(shown) and by.now < shown.expires_at and after.code is none { return true }
+
+  (earlier, later) = (before.timeline, after.timeline)
+  if is_handover(before, after) {
+    // Whoever wins a dispute entered a code to open it.
+    return earlier.holder is :resident(_) or later.holder is (:nobody | :landlord(_))
+  }
+
+  opens_no_claim =
+    later.disputes.all(open => open.kind is :vacancy_report or earlier.disputes.has(open))
+  answers_no_report = by.is_operator
+    or earlier.disputes.all(open => open.account == by.id or later.disputes.has(open))
+  opens_no_claim and answers_no_report
+}
+
+// Whoever could choose a code, or swap in their own key, could claim a home from anywhere.
+pub fn protects_code(before: Thermostat, after: Thermostat, by: Author) -> Bool {
+  if after.device != before.device { return by.is_operator and after.code is none }
+  shown = after.code else return true
+  after.code == before.code or (by.id == before.device and shown.expires_at <= by.now + 10m)
+}
+
+// The other rules are about edits, so a new row could get round them all.
+pub fn is_blank(unit: Thermostat) -> Bool {
+  unit.timeline.holder is :nobody
+    and unit.timeline.past.is_empty()
+    and unit.code is none
+    and unit.equipment is none
+    and unit.household == Household { comfort: household.default_comfort(:nobody) }
+}
+
 // A period that has ended stays as it was, and a new one begins after every stored reading.
 pub fn keeps_history(before: Thermostat, after: Thermostat, now: Moment) -> Bool {
   (earlier, later) = (before.timeline, after.timeline)

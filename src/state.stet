@@ -11,9 +11,9 @@ import ./codes
 import ./usage { Reading }
 import ./timeline { Span }
 import ./rules {
-  Author, is_handover, keeps_equipment, keeps_history, limits_closing, limits_comfort,
+  Author, is_blank, is_handover, keeps_equipment, keeps_history, limits_closing, limits_comfort,
   limits_landlord, limits_opening, limits_other_handovers, limits_sharing, limits_visits,
-  passes_stay_on, protects_landlord, protects_stay, wipes_household,
+  needs_code, passes_stay_on, protects_code, protects_landlord, protects_stay, wipes_household,
 }
 
 pub data ThermostatIndexes {
@@ -123,6 +123,21 @@ pub State is saved_state.Stored {
     kept_closing = tx.keeps_rule("a dispute is closed only by those who may", closing)
     proved require kept_closing
 
+    entry = after.all_edits(before, (was, unit) => needs_code(was, unit, by))
+    kept_entry = tx.keeps_rule("a claim uses up the code on the screen", entry)
+    proved require kept_entry
+
+    screen = after.all_edits(before, (was, unit) => protects_code(was, unit, by))
+    kept_screen = tx.keeps_rule("only the thermostat gets a code, for ten minutes", screen)
+    proved require kept_screen
+
+    blank = thermostats.all_changes(before.thermostats, (_, old_row, new_row) => {
+      old_row is not none or (new_row is some(unit) and is_blank(unit))
+    })
+
+    kept_blank = tx.keeps_rule("a new thermostat is nobody's", blank)
+    proved require kept_blank
+
     history = after.all_edits(before, (was, unit) => keeps_history(was, unit, by.now))
     kept_history = tx.keeps_rule("history is never given to someone else", history)
     proved require kept_history
@@ -185,6 +200,13 @@ pub fn State.change_by_code<R: Owned>(
   typed: Str,
   change: fn(edit Thermostat) -> R fails error.Error,
 ) -> (Text, R) {
+  claim if succeeds {
+    (old @thermostats).row(result.0)?.code is some(shown)
+      and shown.hash == codes.hash(typed)
+      and tx.now < shown.expires_at
+      and @thermostats.differs_only_at(old @thermostats, result.0)
+  }
+
   hash = codes.hash(typed)
   wrong_code = error.forbidden("No thermostat is showing that code.", code: "wrong_code")
   (id, found) = @thermostats.find(it => it.code, hash) else fail wrong_code
@@ -252,14 +274,16 @@ pub fn sign_off_overdue_installations() {
   jobs.when_due(
     database,
     state => state.thermostats.times(it => it.sign_off),
-    (state, tx, id) => {
-      var unit = state.thermostats.get(id) else panic("a row that's due is there")
-      if unit.status() is not :installing { panic("only an installation falls due") }
-      if unit.sign_off_due() is some(due) and tx.now < due { return }  // The clock was set back.
-      unit.vacate(:signed_off, tx.now)
-      state.thermostats.put(id, unit)
-    },
+    (state, tx, id) => state.sign_off_overdue(id, tx.now),
   )
+}
+
+fn State.sign_off_overdue(edit self, id: Str, now: Moment) {
+  var unit = @thermostats.get(id) else panic("a row that's due is there")
+  due = unit.sign_off_due() else panic("only an installation falls due")
+  if now < due { return }  // The clock was set back, so the job will try again.
+  unit.vacate(:signed_off, now)
+  @thermostats.put(id, unit)
 }
 
 // ## Readings

@@ -1,6 +1,7 @@
 // These break each rule on purpose. No route does, so nothing else would notice a weakened rule.
 import json
 import time
+import ./codes { ScreenCode }
 import ./comfort { Controls, Schedule, Step }
 import ./dispute { Dispute }
 import ./equipment { Equipment }
@@ -58,10 +59,18 @@ table rank_of(caller: Str) -> Int {
   else           => 0
 }
 
-// Returns the rule that's broken if `caller` makes this edit at hour 9, or else "".
-fn broken_in(unit: Thermostat, caller: Str, change: fn(edit State)) -> Text {
+// Returns the rule that's broken if `caller` makes this edit at hour 9, or else "". There's a code
+// on the screen, with `code_left` still to run.
+fn broken_in(
+  unit: Thermostat,
+  caller: Str,
+  change: fn(edit State),
+  code_left: Duration = 5m,
+) -> Text {
   var before = State {}
-  before.thermostats.put("t", unit)
+  var showing = copy unit
+  showing.show(ScreenCode { hash: "shown", expires_at: at(9) + code_left })
+  before.thermostats.put("t", showing)
   before.readings.put(("t", at(0)), reading(at(0), 5m, 0))
   var after = copy before, tx = saved_state.fake_tx(caller, at(9), rank_of(caller))
   change(edit after)
@@ -69,8 +78,18 @@ fn broken_in(unit: Thermostat, caller: Str, change: fn(edit State)) -> Text {
   if tx.broken_rule is some(broken) { "{broken.text()}" } else { "" }
 }
 
-fn broken(unit: Thermostat, caller: Str, change: fn(edit Thermostat)) -> Text {
-  broken_in(unit, caller, state => expect state.thermostats.update("t", row => change(edit row)))
+fn broken(
+  unit: Thermostat,
+  caller: Str,
+  change: fn(edit Thermostat),
+  code_left: Duration = 5m,
+) -> Text {
+  broken_in(
+    unit,
+    caller,
+    state => expect state.thermostats.update("t", row => change(edit row)),
+    code_left,
+  )
 }
 
 // The last two are a stranger and a job.
@@ -82,6 +101,13 @@ const everyone: List<Text> = [
 // The callers whom the rules let make this edit.
 fn who_may(unit: Thermostat, change: fn(edit Thermostat)) -> List<Text> {
   everyone.filter(caller => broken(unit, caller, change) == "")
+}
+
+fn who_may_with_code(unit: Thermostat, change: fn(edit Thermostat)) -> List<Text> {
+  who_may(unit, row => {
+    expect row.use_code("shown", at(9))
+    change(edit row)
+  })
 }
 
 test "only an installer changes the equipment, and never in a handover" {
@@ -200,16 +226,16 @@ test "a stay passes only to someone who has disputed it" {
 test "an installation or a vacancy doesn't end without a reason" {
   expect who_may(new_home(), unit => unit.vacate(:signed_off, at(9))) == ["ivy"]
   expect who_may(vacant_home(), unit => unit.vacate(:moved_out, at(9))).is_empty()
-  expect who_may(vacant_home(), unit => _ = unit.take_claim(claim_by("bo", 9))) == ["bo"]
+  expect who_may_with_code(vacant_home(), unit => _ = unit.take_claim(claim_by("bo", 9))) == ["bo"]
 
   (boxed, fitted) = (Thermostat("T-1", "key:1", at(0)), json.decode<Equipment>(boiler))
-  expect who_may(boxed, unit => unit.commission("ivy", "UTC", fitted, at(9))) == ["ivy"]
-  expect who_may(boxed, unit => unit.commission("zed", "UTC", fitted, at(9))).is_empty()
+  expect who_may_with_code(boxed, unit => unit.commission("ivy", "UTC", fitted, at(9))) == ["ivy"]
+  expect who_may_with_code(boxed, unit => unit.commission("zed", "UTC", fitted, at(9))).is_empty()
 }
 
 test "a dispute can't be opened for someone else, or be backdated" {
-  expect who_may(let_home(), unit => unit.open_dispute(claim_by("bo", 9))) == ["bo"]
-  expect who_may(let_home(), unit => unit.open_dispute(report_by("lee", 9))) == ["lee"]
+  expect who_may_with_code(let_home(), unit => unit.open_dispute(claim_by("bo", 9))) == ["bo"]
+  expect who_may_with_code(let_home(), unit => unit.open_dispute(report_by("lee", 9))) == ["lee"]
   for wrong in [
     claim_by("bo", 8),
     claim_by("bo", 10),
@@ -217,7 +243,7 @@ test "a dispute can't be opened for someone else, or be backdated" {
     claim_by("lee", 9),
     report_by("bo", 9),
   ] {
-    expect who_may(let_home(), unit => unit.open_dispute(wrong)).is_empty()
+    expect who_may_with_code(let_home(), unit => unit.open_dispute(wrong)).is_empty()
   }
 }
 
@@ -227,8 +253,33 @@ test "the resident can't close a rival claim" {
     home.open_dispute(open)
   }
 
-  expect who_may(home, unit => unit.dismiss("bo")) == ["bo", "operator"]
-  expect who_may(home, unit => unit.dismiss("lee")) == ["lee", "ann", "operator"]
+  expect who_may_with_code(home, unit => unit.dismiss("bo")) == ["bo", "operator"]
+  expect who_may_with_code(home, unit => unit.dismiss("lee")) == ["lee", "ann", "operator"]
+}
+
+test "moving in, commissioning, a rival claim and answering a report each take a code" {
+  rule = "a claim uses up the code on the screen"
+  expect broken(vacant_home(), "bo", unit => _ = unit.take_claim(claim_by("bo", 9)), 0s) == rule
+  (boxed, fitted) = (Thermostat("T-1", "key:1", at(0)), json.decode<Equipment>(boiler))
+  expect broken(boxed, "ivy", unit => unit.commission("ivy", "UTC", fitted, at(9)), 0s) == rule
+
+  var home = let_home()
+  expect broken(home, "bo", unit => unit.open_dispute(claim_by("bo", 9))) == rule
+  home.open_dispute(report_by("lee", 3))
+  expect broken(home, "ann", unit => unit.dismiss("lee")) == rule
+}
+
+test "only the thermostat gets a code, and only the operator replaces its key" {
+  code = ScreenCode { hash: "next", expires_at: at(9) + 10m }
+  expect who_may(let_home(), unit => unit.show(code)) == ["key:1"]
+  expect who_may(let_home(), unit => unit.show(ScreenCode { ..code, expires_at: at(9) + 11m }))
+    .is_empty()
+  expect who_may(let_home(), unit => unit.replace_key("key:2")) == ["operator"]
+}
+
+test "a thermostat can't be registered with a resident" {
+  expect "a new thermostat is nobody's"
+    == broken_in(let_home(), "operator", state => state.thermostats.insert("u", let_home()))
 }
 
 test "a handover can't be dated earlier or later" {

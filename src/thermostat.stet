@@ -229,6 +229,11 @@ pub fn Thermostat.take_claim(edit self, entered: Dispute) -> ClaimOutcome {
     }
   }
 
+  claim if (old self).status() is (:installing | :vacant)
+      and old @landlord != some(entered.account) {
+    succeeds
+  }
+
   Dispute { account, opened_at: now, .. } = entered
   @refuse_landlord(account)
   match @status() {

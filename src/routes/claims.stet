@@ -5,7 +5,7 @@ import server/http { Request, Response, SignedIn }
 import server/rate
 import server/verbs { Verbs }
 import /src/access
-import /src/state { database }
+import /src/state { State, database }
 import /src/thermostat { ClaimOutcome }
 import ./views { View }
 import ./disputes
@@ -19,6 +19,8 @@ data Claim is Json { code: Text }
 data Claimed is Json { outcome: ClaimOutcome, thermostat: View }
 
 fn make_claim(caller: SignedIn<Text>, request: Request, form: Claim) -> Response {
+  claim before State.change_by_code(typed: entered) { entered == form.code }
+
   limiting_guesses(caller, () => {
     database.write(request, caller, (state, tx) => {
       entered = disputes.draft(tx, :rival_claim)

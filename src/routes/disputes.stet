@@ -16,6 +16,8 @@ pub fn add_routes(edit router: http.Router<Text>) {
 
 // The dispute that the caller would open now.
 pub fn draft(tx: Tx, kind: Kind) -> Dispute {
+  claim result.kind == kind
+
   member = tx.members.get(tx.user_id) else panic("only a member's session reaches these routes")
   Dispute {
     id: codec.hex(Random.bytes(16)),
@@ -28,8 +30,7 @@ pub fn draft(tx: Tx, kind: Kind) -> Dispute {
 
 fn report_vacancy(caller: SignedIn<Text>, request: Request, id: Str) -> Response {
   database.write(request, caller, (state, tx) => {
-    report = draft(tx, :vacancy_report)
-    state.change(tx, id, :report_vacancy, unit => unit.open_dispute(report))
+    state.change(tx, id, :report_vacancy, unit => unit.open_dispute(draft(tx, :vacancy_report)))
     http.json_of(201, views.of(state, access.writer(tx), id))
   })
 }

@@ -6,7 +6,7 @@ import server/members
 import server/verbs { HasRole, Verbs }
 import /src/access { installer_rank }
 import /src/equipment { Equipment }
-import /src/state { database, sign_off_overdue_installations }
+import /src/state { State, database, sign_off_overdue_installations }
 import /src/thermostat { ZoneName }
 import ./accounts
 import ./claims
@@ -45,6 +45,8 @@ fn commission(
   request: Request,
   form: Installation,
 ) -> Response {
+  claim before State.change_by_code(typed: entered) { entered == form.code }
+
   claims.limiting_guesses(installer.caller, () => {
     database.write(request, installer.caller, (state, tx) => {
       access.writer(tx).permit_commissioning()
