@@ -171,10 +171,12 @@ pub fn is_blank(unit: Thermostat) -> Bool {
     and unit.household == Household { comfort: household.default_comfort(:nobody) }
 }
 
-// A period that has ended stays as it was, and a new one begins after every stored reading.
+// A period that has ended stays as it was. At a handover, the next one begins now, or after every
+// stored reading if the clock was set back. The last one runs up to that, or to its first dispute.
 pub fn keeps_history(before: Thermostat, after: Thermostat, now: Moment) -> Bool {
   (earlier, later) = (before.timeline, after.timeline)
-  if later.measured_until < earlier.measured_until { return false }
+  latest = max(now, earlier.measured_until)
+  if not (earlier.measured_until <= later.measured_until <= latest) { return false }
   if not is_handover(before, after) {
     return later.past == earlier.past and later.since == earlier.since
   }
@@ -184,7 +186,9 @@ pub fn keeps_history(before: Thermostat, after: Thermostat, now: Moment) -> Bool
   ended = later.past[count]
   ended.holder == earlier.holder
     and ended.span.from == earlier.since
-    and ended.span.until <= max(earlier.since, now)
+    and ended.span.until <= later.since
     and earlier.disputes.all(open => ended.span.until <= max(earlier.since, open.opened_at))
-    and later.since >= max(now, earlier.measured_until)
+    and (ended.span.until == later.since
+      or earlier.disputes.any(open => open.opened_at <= ended.span.until))
+    and later.since == max(earlier.since, latest)
 }

@@ -139,7 +139,7 @@ pub State is saved_state.Stored {
     proved require kept_blank
 
     history = after.all_edits(before, (was, unit) => keeps_history(was, unit, by.now))
-    kept_history = tx.keeps_rule("history is never given to someone else", history)
+    kept_history = tx.keeps_rule("history is never lost or given to someone else", history)
     proved require kept_history
 
     kept_readings =
@@ -291,8 +291,10 @@ fn State.sign_off_overdue(edit self, id: Str, now: Moment) {
 // They may come late, out of order or twice.
 pub fn State.record(edit self, tx: Tx, batch: [Reading]) {
   (id, found) = @of_device(tx.user_id)
+  spec latest = max(found.timeline.measured_until, tx.now)
   var unit = found
   for position, reading in batch {
+    invariant unit.timeline.measured_until <= latest
     invariant every key: (Text, Moment) {
       @readings.row(key) == (old @readings).row(key)
         or ((old @readings).row(key) is none

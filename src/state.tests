@@ -284,8 +284,19 @@ test "a thermostat can't be registered with a resident" {
 
 test "a handover can't be dated earlier or later" {
   when = at(each(8, 10))
-  rule = "history is never given to someone else"
+  rule = "history is never lost or given to someone else"
   expect broken(let_home(), "ann", unit => unit.vacate(:moved_out, when)) == rule
+}
+
+test "a period can't be cut short at either end" {
+  rule = "history is never lost or given to someone else"
+  expect rule == broken(let_home(), "ann", unit => {
+    unit.open_dispute(claim_by("bo", 5))
+    unit.vacate(:moved_out, at(9))
+  })
+
+  // This would put off the start of the next one.
+  expect rule == broken(let_home(), "key:1", unit => unit.note_reading(at(10)))
 }
 
 test "a thermostat can't be removed, or given a reading that its timeline doesn't know of" {

@@ -73,6 +73,7 @@ pub proof fn no_time_belongs_to_two(timeline: Timeline, one: Str, other: Str, sp
 
 fn Timeline.undisputed_until(self, latest: Moment) -> Moment {
   claim result <= latest and every open in @disputes { result <= open.opened_at }
+  claim result == latest or any open in @disputes { result == open.opened_at }
 
   earliest = @disputes.map(open => open.opened_at).min() else return latest
   min(earliest, latest)
@@ -112,10 +113,21 @@ pub fn Timeline.pass_to(edit self, take next: Holder, ending: Ending, now: Momen
   // the clock has been set back.
   claim @since >= now and @since >= @measured_until
 
+  // Nobody loses a reading that they could see, or one from their time that's yet to be uploaded.
+  claim every account: Text {
+    every span: Span {
+      if (old self).belongs_to(account, span) and span.until <= max(now, @measured_until) {
+        @belongs_to(account, span)
+      }
+    }
+  }
+
+  handover = max(max(@since, now), @measured_until)
+
   // Nobody knows who lived there while it was disputed, so that time is left out of both periods.
-  until = max(@since, @undisputed_until(now))
+  until = max(@since, @undisputed_until(handover))
   @past.push(Period { holder: @holder, span: Span { from: @since, until }, ending })
   @holder = next
   @disputes = []
-  @since = max(max(@since, now), @measured_until)
+  @since = handover
 }

@@ -21,3 +21,11 @@ test "a clock that's set back gives the next resident none of the last one's rea
   timeline.note_reading(at(10))
   expect timeline.spans_of("bo") == [hours(9, 10)]
 }
+
+test "a clock that's set back takes no readings from the resident who leaves" {
+  var timeline = Timeline(at(0))
+  timeline.pass_to(:resident("ann"), :claimed, at(2))
+  timeline.note_reading(at(9))
+  timeline.pass_to(:nobody, :moved_out, at(each(1, 5)))
+  expect timeline.spans_of("ann") == [hours(2, 9)]
+}
