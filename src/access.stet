@@ -92,16 +92,15 @@ pub fn Actor.has_role(self, unit: Thermostat, role: Role) -> Bool {
     :landlord_of_vacant_home => holder is :landlord(id) and id == @id
     :resident => holder is :resident(id) and id == @id
     :guest => unit.household.guests.any(guest => guest.id == @id)
-    :control_integration => @integration_in(unit)?.may_control == true
-    :usage_integration => @integration_in(unit)?.may_read_usage == true
+    :control_integration => unit.household.integrations.any(key => key.may_control and @is_key(key))
+    :usage_integration =>
+      unit.household.integrations.any(key => key.may_read_usage and @is_key(key))
     :disputant => unit.timeline.disputes.any(open => open.account == @id)
     :former_holder => unit.timeline.past.any(period => period.holder.is_account(@id))
   }
 }
 
-fn Actor.integration_in(self, unit: Thermostat) -> Integration? {
-  unit.household.integrations.first_where(integration => caller_of_key(integration.id) == @id)
-}
+fn Actor.is_key(self, integration: Integration) -> Bool { caller_of_key(integration.id) == @id }
 
 // Every caller who may have a role, for the index that lists each one's thermostats.
 pub fn parties(unit: Thermostat) -> Set<Text> {
@@ -160,12 +159,19 @@ pub spec fn Actor.owns(self, unit: Thermostat, span: Span) -> Bool {
     integration.may_read_usage and caller_of_key(integration.id) == @id
   }
 
-  unit.timeline.belongs_to(@id, span) or (is_connected and unit.timeline.is_current(span))
+  if is_connected and unit.landlord != some(@id) { return unit.timeline.is_current(span) }
+  unit.timeline.belongs_to(@id, span)
 }
 
 // The times whose readings the actor may see, oldest first.
 pub fn Actor.own_spans(self, unit: Thermostat) -> List<Span> {
   claim every span in result { @owns(unit, span) }
+  claim timeline.are_in_order(result)
+  claim every span: Span {
+    if @owns(unit, span) and span.until <= unit.timeline.measured_until {
+      any own in result { own.covers(span) }
+    }
+  }
 
   if @has_role(unit, :usage_integration) { return [unit.timeline.current_span()] }
   unit.timeline.spans_of(@id)

@@ -154,8 +154,25 @@ pub State is saved_state.Stored {
 
     kept_noted = tx.keeps_rule("a timeline knows of its latest reading", noted)
     proved require kept_noted
+
+    if not tx.skips_proof {
+      proved require if before.is_valid() { after.is_valid() }
+    }
   }
 }
+
+// Each reading is stored under its own start, and its thermostat's timeline knows of it.
+pub spec fn State.is_valid(self) -> Bool {
+  every key: (Text, Moment) {
+    if @readings.row(key) is some(reading) {
+      reading.from == key.1
+        and @thermostats.row(key.0) is some(unit)
+        and reading.until <= unit.timeline.measured_until
+    }
+  }
+}
+
+pub proof fn new_state_is_valid() { claim State {}.is_valid() }
 
 // Whether no thermostat was removed, and each one that was edited passes `rule`.
 fn State.all_edits(self, before: State, rule: fn(Thermostat, Thermostat) -> Bool) -> Bool {
@@ -291,15 +308,16 @@ fn State.sign_off_overdue(edit self, id: Str, now: Moment) {
 // They may come late, out of order or twice.
 pub fn State.record(edit self, tx: Tx, batch: [Reading]) {
   (id, found) = @of_device(tx.user_id)
-  spec latest = max(found.timeline.measured_until, tx.now)
+  spec measured = found.timeline.measured_until
   var unit = found
   for position, reading in batch {
-    invariant unit.timeline.measured_until <= latest
+    invariant measured <= unit.timeline.measured_until <= max(measured, tx.now)
     invariant every key: (Text, Moment) {
       @readings.row(key) == (old @readings).row(key)
         or ((old @readings).row(key) is none
           and key.0 == id
           and @readings.row(key) is some(added)
+          and added.from == key.1
           and added.until <= unit.timeline.measured_until)
     }
 
@@ -329,27 +347,95 @@ fn State.refusal(self, id: Str, unit: Thermostat, reading: Reading, now: Moment)
   none
 }
 
+spec fn State.has_reading(self, id: Str, starts: Span, reading: Reading) -> Bool {
+  @readings.row((id, reading.from)) == some(reading) and starts.from <= reading.from < starts.until
+}
+
+pub spec fn State.is_own_reading(
+  self,
+  actor: Actor,
+  id: Str,
+  starts: Span,
+  reading: Reading,
+) -> Bool {
+  @has_reading(id, starts, reading)
+    and @thermostats.row(id) is some(unit)
+    and actor.owns(unit, reading.span())
+}
+
 // The actor's own readings that begin within `starts`, oldest first.
 pub fn State.readings_for(self, actor: Actor, id: Str, starts: Span, limit: Int) -> List<Reading> {
+  claim succeeds
+    == (@thermostats.row(id) is some(stored) and actor.is_allowed(stored, :read_history))
   claim if succeeds {
     @thermostats.row(id) is some(stored) and every reading in result {
-      actor.owns(stored, Span { from: reading.from, until: reading.until })
+      actor.owns(stored, reading.span())
         and any at: Moment { @readings.row((id, at)) == some(reading) }
     }
   }
 
-  unit = @find(actor, id, :read_history)
-  var found = List<Reading>()
-  for own in actor.own_spans(unit) {
-    (from, until) = (max(own.from, starts.from), min(own.until, starts.until))
-    if from >= until { continue }
-    for row in @readings.all().under(id).from((id, from)).before((id, until)) {
-      if found.size >= limit { return found }
-
-      // A reading that runs past a handover mixes two households, so neither gets it.
-      reading = row.value()
-      if own.from <= reading.from and reading.until <= own.until { found.push(reading) }
+  // Unless the limit stops it, it has each of them, and only once.
+  claim if succeeds and @is_valid() and result.size < limit {
+    every reading: Reading {
+      result.count_of(reading) == Int(@is_own_reading(actor, id, starts, reading))
     }
+  }
+
+  unit = @find(actor, id, :read_history)
+  spans = actor.own_spans(unit)
+  var found = List<Reading>()
+  for done, own in spans {
+    invariant every reading in found {
+      actor.owns(unit, reading.span())
+        and any at: Moment { @readings.row((id, at)) == some(reading) }
+    }
+
+    invariant if @is_valid() and found.size < limit {
+      every reading: Reading {
+        found.count_of(reading) == Int(
+          @has_reading(id, starts, reading) and any i in 0..done { spans[i].covers(reading.span()) }
+        )
+      }
+    }
+
+    if found.size >= limit { break }
+    found.append(@readings_inside(id, own, starts, limit - found.size))
+  }
+
+  found
+}
+
+fn State.readings_inside(self, id: Str, own: Span, starts: Span, limit: Int) -> List<Reading> {
+  claim every reading in result {
+    own.covers(reading.span()) and any at: Moment { @readings.row((id, at)) == some(reading) }
+  }
+
+  claim if @is_valid() and result.size < limit {
+    every reading: Reading {
+      result.count_of(reading)
+        == Int(@has_reading(id, starts, reading) and own.covers(reading.span()))
+    }
+  }
+
+  (from, until) = (max(own.from, starts.from), min(own.until, starts.until))
+  if from >= until { return [] }
+  var found = List<Reading>()
+  for row in @readings.all().under(id).from((id, from)).before((id, until)) {
+    invariant if @is_valid() {
+      every other: Reading {
+        found.count_of(other) == Int(
+          @has_reading(id, starts, other)
+            and own.covers(other.span())
+            and not _rest.rows_left().has((id, other.from))
+        )
+      }
+    }
+
+    if found.size >= limit { return found }
+
+    // A reading that runs past a handover mixes two households, so neither gets it.
+    reading = row.value()
+    if own.from <= reading.from and reading.until <= own.until { found.push(reading) }
   }
 
   found

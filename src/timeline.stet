@@ -18,6 +18,14 @@ pub fn Holder.is_account(self, account: Str) -> Bool { @account() is some(id) an
 // A stretch of time that includes `from`, but not `until`.
 pub data Span { from: Moment, until: Moment }
 
+pub spec fn Span.covers(self, inner: Span) -> Bool { @from <= inner.from and inner.until <= @until }
+
+pub spec fn are_in_order(spans: [Span]) -> Bool {
+  every later in 0..spans.size {
+    every earlier in 0..later { spans[earlier].until <= spans[later].from }
+  }
+}
+
 // Why a period ended.
 pub type Ending =
   | commissioned
@@ -88,6 +96,12 @@ pub fn Timeline.current_span(self) -> Span {
 // The times whose readings this account may see, oldest first.
 pub fn Timeline.spans_of(self, account: Str) -> List<Span> {
   claim every span in result { @belongs_to(account, span) }
+  claim are_in_order(result)
+  claim every span: Span {
+    if @belongs_to(account, span) and span.until <= @measured_until {
+      any own in result { own.covers(span) }
+    }
+  }
 
   var spans = @past.filter(period => period.holder.is_account(account)).map(period => period.span)
   if @holder.is_account(account) { spans.push(@current_span()) }

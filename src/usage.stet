@@ -2,6 +2,7 @@
 import json { Json }
 import time { Date }
 import ./equipment { Celsius }
+import ./timeline { Span }
 
 pub type RoomTemperature = Celsius where -60 <= it <= 100
 pub type RunSeconds = Int where 0 <= it <= 3_600
@@ -17,6 +18,8 @@ pub data Reading {
     "must cover from a minute to an hour, and no less than the equipment ran for"
 
 pub Reading is Json
+
+pub spec fn Reading.span(self) -> Span { Span { from: @from, until: @until } }
 
 pub type Unit = day | month
 
