@@ -347,6 +347,10 @@ fn State.refusal(self, id: Str, unit: Thermostat, reading: Reading, now: Moment)
   none
 }
 
+pub spec fn State.may_read_history(self, actor: Actor, id: Str) -> Bool {
+  @thermostats.row(id) is some(unit) and actor.is_allowed(unit, :read_history)
+}
+
 spec fn State.has_reading(self, id: Str, starts: Span, reading: Reading) -> Bool {
   @readings.row((id, reading.from)) == some(reading) and starts.from <= reading.from < starts.until
 }
@@ -363,10 +367,23 @@ pub spec fn State.is_own_reading(
     and actor.owns(unit, reading.span())
 }
 
+pub spec fn State.own_readings(self, actor: Actor, id: Str, starts: Span) -> [Reading] {
+  opaque
+
+  claim if @is_valid() {
+    every reading: Reading {
+      result.count_of(reading) == Int(@is_own_reading(actor, id, starts, reading))
+    }
+  }
+
+  @readings.entries()
+    .filter(entry => entry.0.0 == id and @is_own_reading(actor, id, starts, entry.1))
+    .map(entry => entry.1)
+}
+
 // The actor's own readings that begin within `starts`, oldest first.
 pub fn State.readings_for(self, actor: Actor, id: Str, starts: Span, limit: Int) -> List<Reading> {
-  claim succeeds
-    == (@thermostats.row(id) is some(stored) and actor.is_allowed(stored, :read_history))
+  claim succeeds == @may_read_history(actor, id)
   claim if succeeds {
     @thermostats.row(id) is some(stored) and every reading in result {
       actor.owns(stored, reading.span())
@@ -376,9 +393,7 @@ pub fn State.readings_for(self, actor: Actor, id: Str, starts: Span, limit: Int)
 
   // Unless the limit stops it, it has each of them, and only once.
   claim if succeeds and @is_valid() and result.size < limit {
-    every reading: Reading {
-      result.count_of(reading) == Int(@is_own_reading(actor, id, starts, reading))
-    }
+    is_permutation(result, @own_readings(actor, id, starts))
   }
 
   unit = @find(actor, id, :read_history)

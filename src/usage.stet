@@ -23,8 +23,16 @@ pub spec fn Reading.span(self) -> Span { Span { from: @from, until: @until } }
 
 pub type Unit = day | month
 
+pub spec fn Unit.starts_on(self, date: Date) -> Bool { self is :day or date.day == 1 }
+
 // The first date of the day or month after the one that `date` is in, or `end` if that's sooner.
 pub fn Unit.next_start(self, date: Date, end: Date) -> Date {
+  claim if date < end { date < result <= end }
+  claim result == end or @starts_on(result)
+  claim every between: Date {
+    if date < between < result { not @starts_on(between) }
+  }
+
   following = match self {
     :day => date.plus_days(1)
     :month => date.year_month().first_day().plus_months(1)
@@ -36,7 +44,15 @@ pub fn Unit.next_start(self, date: Date, end: Date) -> Date {
 pub data Total { from: Date, measured_seconds: Int, heating_seconds: Int, cooling_seconds: Int }
 pub Total is Json
 
+pub spec fn Total.adds_up(self, readings: [Reading]) -> Bool {
+  @measured_seconds == readings.sum(reading => (reading.until - reading.from).seconds())
+    and @heating_seconds == readings.sum(reading => reading.heating_seconds)
+    and @cooling_seconds == readings.sum(reading => reading.cooling_seconds)
+}
+
 pub fn total(from: Date, readings: [Reading]) -> Total {
+  claim result.from == from and result.adds_up(readings)
+
   Total {
     from,
     measured_seconds: readings.sum(reading => (reading.until - reading.from).seconds()),

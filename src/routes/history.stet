@@ -4,10 +4,11 @@ import error
 import json { Json }
 import system
 import time { Date }
+import zone { Zone }
 import server/http { Request, SignedIn }
 import server/verbs { Verbs }
-import /src/access
-import /src/state { database }
+import /src/access { Actor }
+import /src/state { State, database }
 import /src/timeline { Ending, Span }
 import /src/usage { Reading, Total, Unit }
 
@@ -75,15 +76,77 @@ fn list_totals(caller: SignedIn<Text>, request: Request, id: Str, wanted: Wanted
   database.read(request, state => {
     local = state.find(actor, id, :read_history).local_zone()
     (start, end) = wanted.dates(local.to_local(actor.now).date)
-    var totals = List<Total>(), first = start
-    while first < end {
-      next = wanted.per.next_start(first, end)
-      starts = Span { from: local.start_of_day(first), until: local.start_of_day(next) }
-      readings = state.readings_for(actor, id, starts, system.no_limit)
-      if not readings.is_empty() { totals.push(usage.total(first, readings)) }
-      first = next
+    Totals { totals: totals_for(state, actor, id, Calendar { local, per: wanted.per, start, end }) }
+  })
+}
+
+// The dates from `start` up to `end`, in the home's time zone, cut into days or months.
+data Calendar { local: Zone, per: Unit, start: Date, end: Date }
+
+spec fn Calendar.has_cut(self, date: Date) -> Bool {
+  @start <= date < @end and (date == @start or @per.starts_on(date))
+}
+
+// From the first instant of this date to that of the next cut.
+fn Calendar.span_from(self, date: Date) -> Span {
+  claim result.from == @local.start_of_day(date)
+  claim if @has_cut(date) {
+    any next: Date {
+      result.until == @local.start_of_day(next)
+        and date < next
+        and (next == @end or @has_cut(next))
+        and every cut: Date { not (@has_cut(cut) and date < cut < next) }
+    }
+  }
+
+  Span { from: @local.start_of_day(date), until: @local.start_of_day(@per.next_start(date, @end)) }
+}
+
+fn totals_for(saved: State, actor: Actor, id: Str, calendar: Calendar) -> List<Total> {
+  claim if saved.may_read_history(actor, id) { succeeds }
+
+  // A total is the sum of exactly the actor's own readings that begin in its day or month.
+  claim if succeeds and saved.is_valid() {
+    every total in result {
+      calendar.has_cut(total.from)
+        and total.adds_up(saved.own_readings(actor, id, calendar.span_from(total.from)))
+    }
+  }
+
+  // Each day or month has one total if it has any of those, and otherwise none.
+  claim if succeeds and saved.is_valid() {
+    every date: Date {
+      if calendar.has_cut(date) {
+        result.count(total => total.from == date)
+          == Int(saved.own_readings(actor, id, calendar.span_from(date)).size > 0)
+      }
+    }
+  }
+
+  var totals = List<Total>(), first = calendar.start
+  while first < calendar.end {
+    invariant first >= calendar.end or calendar.has_cut(first)
+    invariant if saved.is_valid() {
+      every total in totals {
+        calendar.has_cut(total.from)
+          and total.adds_up(saved.own_readings(actor, id, calendar.span_from(total.from)))
+      }
     }
 
-    Totals { totals }
-  })
+    invariant if saved.is_valid() {
+      every date: Date {
+        if calendar.has_cut(date) {
+          totals.count(total => total.from == date) == Int(
+            date < first and saved.own_readings(actor, id, calendar.span_from(date)).size > 0
+          )
+        }
+      }
+    }
+
+    readings = saved.readings_for(actor, id, calendar.span_from(first), system.no_limit)
+    if not readings.is_empty() { totals.push(usage.total(first, readings)) }
+    first = calendar.per.next_start(first, calendar.end)
+  }
+
+  totals
 }
