@@ -391,6 +391,10 @@ pub fn State.readings_for(self, actor: Actor, id: Str, starts: Span, limit: Int)
     }
   }
 
+  claim if succeeds and @is_valid() {
+    usage.are_oldest(result, limit, reading => @is_own_reading(actor, id, starts, reading))
+  }
+
   // Unless the limit stops it, it has each of them, and only once.
   claim if succeeds and @is_valid() and result.size < limit {
     is_permutation(result, @own_readings(actor, id, starts))
@@ -405,18 +409,17 @@ pub fn State.readings_for(self, actor: Actor, id: Str, starts: Span, limit: Int)
         and any at: Moment { @readings.row((id, at)) == some(reading) }
     }
 
-    invariant if @is_valid() and found.size < limit {
-      every reading: Reading {
-        found.count_of(reading) == Int(
-          @has_reading(id, starts, reading) and any i in 0..done { spans[i].covers(reading.span()) }
-        )
-      }
+    invariant if @is_valid() {
+      usage.are_oldest(found, limit, reading => {
+        @has_reading(id, starts, reading) and any i in 0..done { spans[i].covers(reading.span()) }
+      })
     }
 
     if found.size >= limit { break }
     found.append(@readings_inside(id, own, starts, limit - found.size))
   }
 
+  proof usage.none_comes_twice(found)
   found
 }
 
@@ -425,11 +428,12 @@ fn State.readings_inside(self, id: Str, own: Span, starts: Span, limit: Int) -> 
     own.covers(reading.span()) and any at: Moment { @readings.row((id, at)) == some(reading) }
   }
 
-  claim if @is_valid() and result.size < limit {
-    every reading: Reading {
-      result.count_of(reading)
-        == Int(@has_reading(id, starts, reading) and own.covers(reading.span()))
-    }
+  claim if @is_valid() {
+    usage.are_oldest(
+      result,
+      limit,
+      reading => @has_reading(id, starts, reading) and own.covers(reading.span()),
+    )
   }
 
   (from, until) = (max(own.from, starts.from), min(own.until, starts.until))
@@ -437,12 +441,18 @@ fn State.readings_inside(self, id: Str, own: Span, starts: Span, limit: Int) -> 
   var found = List<Reading>()
   for row in @readings.all().under(id).from((id, from)).before((id, until)) {
     invariant if @is_valid() {
-      every other: Reading {
-        found.count_of(other) == Int(
-          @has_reading(id, starts, other)
-            and own.covers(other.span())
-            and not _rest.rows_left().has((id, other.from))
-        )
+      usage.are_oldest(found, limit, other => {
+        @has_reading(id, starts, other)
+          and own.covers(other.span())
+          and not _rest.rows_left().has((id, other.from))
+      })
+    }
+
+    invariant if @is_valid() {
+      every at: Moment {
+        if _rest.rows_left().has((id, at)) {
+          every other in found { other.from < at }
+        }
       }
     }
 

@@ -21,6 +21,30 @@ pub Reading is Json
 
 pub spec fn Reading.span(self) -> Span { Span { from: @from, until: @until } }
 
+pub spec fn are_oldest_first(readings: [Reading]) -> Bool {
+  every later in 0..readings.size {
+    every earlier in 0..later { readings[earlier].from < readings[later].from }
+  }
+}
+
+// Whether these are the oldest `limit` of the wanted readings, or all of them if there are fewer.
+pub spec fn are_oldest(readings: [Reading], limit: Int, is_wanted: fn(Reading) -> Bool) -> Bool {
+  readings.size <= max(limit, 0)
+    and are_oldest_first(readings)
+    and (every reading in readings { is_wanted(reading) })
+    and every other: Reading {
+      if is_wanted(other) and not readings.has(other) {
+        readings.size >= limit and every reading in readings { reading.from < other.from }
+      }
+    }
+}
+
+pub proof fn none_comes_twice(readings: [Reading]) {
+  claim if are_oldest_first(readings) {
+    every reading: Reading { readings.count_of(reading) == Int(readings.has(reading)) }
+  }
+}
+
 pub type Unit = day | month
 
 pub spec fn Unit.starts_on(self, date: Date) -> Bool { self is :day or date.day == 1 }

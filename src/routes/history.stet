@@ -49,12 +49,32 @@ fn list_readings(
   wanted: WantedReadings,
 ) -> Readings {
   actor = access.reader(caller)
-  database.read(request, state => {
-    starts = Span { from: wanted.from, until: actor.now }
-    var readings = state.readings_for(actor, id, starts, wanted.limit + 1)
-    next = if readings.size > wanted.limit { readings.pop()?.from } else { none }
-    Readings { readings, next }
-  })
+  starts = Span { from: wanted.from, until: actor.now }
+  database.read(request, state => page_for(state, actor, id, starts, wanted.limit))
+}
+
+fn page_for(saved: State, actor: Actor, id: Str, starts: Span, limit: PageSize) -> Readings {
+  claim succeeds == saved.may_read_history(actor, id)
+  claim if succeeds and saved.is_valid() {
+    usage.are_oldest(
+      result.readings,
+      limit,
+      reading => saved.is_own_reading(actor, id, starts, reading),
+    )
+  }
+
+  // Following `next` skips none of them, and repeats none.
+  claim if succeeds and saved.is_valid() {
+    every reading: Reading {
+      if saved.is_own_reading(actor, id, starts, reading) {
+        result.readings.has(reading) == (reading.from < (result.next else starts.until))
+      }
+    }
+  }
+
+  var readings = saved.readings_for(actor, id, starts, limit + 1)
+  next = if readings.size > limit { readings.pop()?.from } else { none }
+  Readings { readings, next }
 }
 
 data WantedTotals is http.Query { per: Unit = :day, from: Date?, through: Date? }
