@@ -167,7 +167,13 @@ pub fn Thermostat.remove_guest(edit self, id: Str) {
   _ = @household.guests.remove(error.found(@household.guests.find_where(guest => guest.id == id)))
 }
 
+pub const max_integrations = 50
+
 pub fn Thermostat.connect(edit self, integration: Integration) {
+  if @household.integrations.size >= max_integrations {
+    fail error.conflict("This household has too many integrations.", code: "too_many_keys")
+  }
+
   @household.integrations.push(integration)
 }
 

@@ -7,6 +7,7 @@ import server/members
 import server/verbs { Verbs }
 import /src/household { Integration, Label }
 import /src/state { database, integration_team }
+import /src/thermostat
 import ./accounts
 
 pub fn add_routes(edit router: http.Router<Text>) {
@@ -57,7 +58,9 @@ fn connect(caller: SignedIn<Text>, request: Request, id: Str, new: NewIntegratio
       http.json_of(201, integration)
     },
     rights: :team(team),
-    max_keys: 50,
+    // The library tests its limit before `respond` asks who the caller is, so it must never be
+    // reached, or its refusal would tell anyone that the household is at the limit.
+    max_keys: thermostat.max_integrations + 1,
   )
 }
 

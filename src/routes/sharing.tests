@@ -39,6 +39,22 @@ test "an integration does only what it was allowed, until it's removed" {
   })
 }
 
+test "only the resident is told that the household has its 50 integrations" {
+  with_server(() => {
+    (home, lee) = rental("T-1")
+    (ann, zed) = (home.move_in("ann"), sign_up("zed"))
+    (path, form) = ("{home.path}/integrations", `{"label":"hub","may_control":true}`)
+    ids = List.filled_by(50, _ => ann.post(path, form).text_at("id"))
+    expect [ann, lee, zed].map(person => person.post(path, form).status()) == [409, 403, 404]
+
+    for id in ids[..2] {
+      expect ann.delete("{path}/{id}").status() == 204
+      expect ann.post(path, form).status() == 201
+      expect ann.post(path, form).text_at("error") == "too_many_keys"
+    }
+  })
+}
+
 test "an old session needs the password to add an integration" {
   with_server(() => {
     (home, _) = rental("T-1")
