@@ -100,7 +100,11 @@ pub fn Actor.has_role(self, unit: Thermostat, role: Role) -> Bool {
   }
 }
 
-fn Actor.is_key(self, integration: Integration) -> Bool { caller_of_key(integration.id) == @id }
+fn Actor.is_key(self, integration: Integration) -> Bool {
+  claim result == (@id.bytes == "key:".bytes + integration.id.bytes)
+
+  @id.strip_prefix("key:") is some(key_id) and key_id == integration.id
+}
 
 // Every caller who may have a role, for the index that lists each one's thermostats.
 pub fn parties(unit: Thermostat) -> Set<Text> {
@@ -115,6 +119,7 @@ pub fn parties(unit: Thermostat) -> Set<Text> {
 }
 
 pub fn Actor.is_allowed(self, unit: Thermostat, action: Action) -> Bool {
+  claim never panics
   claim if unit.landlord == some(@id) and action is (:set_temperature | :set_schedule) {
     result == (unit.status() is :vacant)
   }
@@ -156,7 +161,7 @@ pub fn Actor.visible_disputes(self, unit: Thermostat) -> List<Dispute> {
 // one, and not its resident's earlier ones.
 pub spec fn Actor.owns(self, unit: Thermostat, span: Span) -> Bool {
   is_connected = any integration in unit.household.integrations {
-    integration.may_read_usage and caller_of_key(integration.id) == @id
+    integration.may_read_usage and @is_key(integration)
   }
 
   if is_connected and unit.landlord != some(@id) { return unit.timeline.is_current(span) }

@@ -2,9 +2,11 @@
 //
 // Start reading at thermostat.stet, which has the ways that one changes hands. NOTES.md lists the
 // rules that must always hold, and this is where they're enforced:
-// - Nobody sees another's readings: the claims on `State.readings_for` and in timeline.stet.
+// - Nobody sees another's readings: the claims on `State.readings_for`, and in timeline.stet and
+//   routes/history.stet.
 // - Equipment survives a handover and the household doesn't, each caller has only their own
 //   period's controls, and nobody ends another's stay or dispute: rules.stet, for every change.
+// - A household's settings and guests are its own: privacy.stet.
 // - The home doesn't freeze: the claims on `Comfort.setpoints` and `settings_at`.
 // - A claim needs the code on the screen: `rules.needs_code`, and the claims in this file.
 
@@ -18,6 +20,7 @@ import server/members
 import server/saved_state
 import server/saved_state_disk
 import ./access
+import ./privacy
 import ./routes/accounts
 import ./routes/registry
 import ./state { State, database }

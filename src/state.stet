@@ -185,6 +185,8 @@ fn State.all_edits(self, before: State, rule: fn(Thermostat, Thermostat) -> Bool
 // ## Ways to a thermostat
 // The tables are private, and each of these checks its own kind of caller.
 
+pub spec fn State.thermostat(self, id: Str) -> Thermostat? { @thermostats.row(id) }
+
 pub fn State.find(self, actor: Actor, id: Str, action: Action) -> Thermostat {
   unit = error.found(@thermostats.get(id))
   actor.permit(unit, action)

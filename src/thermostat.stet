@@ -66,6 +66,10 @@ pub fn Thermostat.is_landlord(self, account: Str) -> Bool {
   @landlord is some(id) and id == account
 }
 
+pub spec fn Thermostat.differs_only_in_household(self, other: Thermostat) -> Bool {
+  identical(other, Thermostat { ..self, household: other.household })
+}
+
 // ## The device
 
 // A code that was fetched with the old key ends with it.

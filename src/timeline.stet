@@ -13,7 +13,15 @@ pub fn Holder.account(self) -> Text? {
   }
 }
 
-pub fn Holder.is_account(self, account: Str) -> Bool { @account() is some(id) and id == account }
+pub fn Holder.is_account(self, account: Str) -> Bool {
+  // Many claims use this to say whose a period is.
+  claim result == match self {
+    :nobody => false
+    :installer(id) | :landlord(id) | :resident(id) => id == account
+  }
+
+  @account() is some(id) and id == account
+}
 
 // A stretch of time that includes `from`, but not `until`.
 pub data Span { from: Moment, until: Moment }

@@ -5,7 +5,7 @@ import server/verbs { Verbs }
 import /src/access { Action, Actor, Role }
 import /src/equipment { Equipment }
 import /src/state { State, database }
-import /src/thermostat { Status }
+import /src/thermostat { Status, Thermostat }
 import /src/comfort { Comfort }
 import /src/household { Integration, Person, Visit }
 import /src/dispute { Dispute }
@@ -34,7 +34,10 @@ pub data View {
 pub View is Json
 
 pub fn of(saved: State, actor: Actor, id: Str) -> View {
-  unit = saved.find(actor, id, :see)
+  describe(saved.find(actor, id, :see), actor, id)
+}
+
+pub fn describe(unit: Thermostat, actor: Actor, id: Str) -> View {
   var view = View {
     id,
     serial: unit.serial,

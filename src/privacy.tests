@@ -1,0 +1,103 @@
+// Each scene is played twice, with a different secret, and outsiders have to get the same replies.
+// main.tests has the one that hides an earlier resident's readings.
+import server/scenarios { TestClient, wait }
+import server/two_worlds { Worlds }
+import ./scenes { Home, boiler, named, reading, registered, rental, sign_up, with_server }
+
+with scenarios
+
+// two_worlds tries the other routes by itself, but can't make up a body for these.
+fn try_writes(home: Home, outsiders: [TestClient]) {
+  for person in outsiders {
+    _ = person.put("{home.path}/equipment", boiler)
+    _ = person.put("{home.path}/schedule", `{"steps":[]}`)
+    _ = person.put("{home.path}/visit", named("T-1-installer"))
+    _ = person.post("{home.path}/integrations", `{"label":"probe","may_control":true}`)
+  }
+}
+
+// The secret is a reading that began at `start`, and is the latest one. In the second world there
+// is none at all.
+fn hide_reading(
+  edit worlds: Worlds,
+  home: Home,
+  start: Moment,
+  owner: TestClient,
+  outsiders: [TestClient],
+) {
+  upload = worlds.secretly(owner, outsiders, () => home.upload([reading(start, 5m, 100)]))
+  expect upload.status() == 204
+  try_writes(home, outsiders)
+
+  usage = "{home.path}/usage?from=2027-03-01&through=2027-03-31"
+  worlds.also_get([copy usage, "{usage}&per=month", "{home.path}/readings?limit=1"])
+}
+
+test "a former resident, the installer and the landlord can't tell that Bo has a reading" {
+  set_time_limit(5m)
+  two_worlds.run(with_server, worlds => {
+    home = registered("T-1")
+    (ivy, lee) = (home.commission(), sign_up("lee"))
+    expect ivy.put("{home.path}/landlord", named("lee")).status() == 204
+    home.heat_for(1)
+    ann = home.move_in("ann")
+    home.heat_for(2)
+    expect ann.post("{home.path}/move-out", "").status() == 204
+    home.heat_for(4)
+
+    // Being let back in gives them no more history.
+    bo = home.move_in("bo")
+    expect bo.post("{home.path}/guests", named("ann")).status() == 201
+    expect bo.put("{home.path}/visit", named("T-1-installer")).status() == 200
+    start = Clock.now() + 1m
+    wait(10m)
+    hide_reading(edit worlds, home, start, bo, [ann, ivy, lee])
+  })
+}
+
+test "neither side of a dispute can tell what was measured during it" {
+  set_time_limit(5m)
+  is_conceded = each(false, true)
+  two_worlds.run(with_server, worlds => {
+    (home, lee) = rental("T-1")
+
+    // Bo has lived here before, so he may read history.
+    bo = home.move_in("bo")
+    home.heat_for(1)
+    expect bo.post("{home.path}/move-out", "").status() == 204
+    ann = home.move_in("ann")
+    meter = home.connect(ann, "may_read_usage")
+    home.heat_for(2)
+    dispute = home.contest(bo)
+    start = Clock.now() + 1m
+    wait(10m)
+    hide_reading(edit worlds, home, start, home.device, [ann, bo, lee, meter])
+    if is_conceded { expect ann.post("{dispute}/concession", "").status() == 204 }
+
+    // Only the thermostat can tell, since this overlaps the secret.
+    _ = home.upload([reading(start, 5m, 200), reading(start + 1h, 5m, 0)])
+  })
+}
+
+test "the landlord can't tell a household's settings, guests or integrations" {
+  set_time_limit(5m)
+  two_worlds.run(with_server, worlds => {
+    (home, lee) = rental("T-1")
+    fay = home.move_in("fay")
+    expect fay.post("{home.path}/move-out", "").status() == 204
+    (ann, _, _) = (home.move_in("ann"), sign_up("gus"), home.installer("vic"))
+    outsiders = [lee, fay, home.operator]
+    _ = worlds.secretly(ann, outsiders, () => {
+      expect home.turn_up(ann) == 204
+      expect ann.put("{home.path}/schedule", `{"steps":[{"at":"07:00","target":21}]}`).status()
+        == 204
+      expect ann.put("{home.path}/visit", named("vic")).status() == 200
+
+      // That's the limit, which a refusal could give away.
+      for _ in 0..50 { _ = home.connect(ann, "may_control") }
+      ann.post("{home.path}/guests", named("gus"))
+    })
+
+    try_writes(home, outsiders)
+  })
+}
