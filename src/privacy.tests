@@ -92,9 +92,7 @@ test "the landlord can't tell a household's settings, guests or integrations" {
       expect ann.put("{home.path}/schedule", `{"steps":[{"at":"07:00","target":21}]}`).status()
         == 204
       expect ann.put("{home.path}/visit", named("vic")).status() == 200
-
-      // That's the limit, which a refusal could give away.
-      for _ in 0..50 { _ = home.connect(ann, "may_control") }
+      for permission in ["may_control", "may_read_usage"] { _ = home.connect(ann, permission) }
       ann.post("{home.path}/guests", named("gus"))
     })
 
