@@ -77,6 +77,7 @@ data Booking is Json { name: Text }
 
 fn book_visit(caller: SignedIn<Text>, request: Request, id: Str, booking: Booking) -> Response {
   database.write(request, caller, (state, tx) => {
+    _ = state.find(access.writer(tx), id, :book_visit)  // Refuse the caller before the name.
     installer = accounts.named(tx, booking.name)
     if installer.role < installer_rank {
       fail error.conflict("That isn't an approved installer.", code: "not_an_installer")

@@ -67,6 +67,8 @@ test "a visiting installer can change the equipment until the visit ends" {
     (ann, vic) = (home.move_in("ann"), home.installer("vic"))
     expect lee.put("{home.path}/visit", named("vic")).status() == 403
     expect ann.put("{home.path}/visit", named("ann")).text_at("error") == "not_an_installer"
+    expect lee.put("{home.path}/visit", named("ann")).status() == 403
+    expect vic.put("{home.path}/visit", named("ann")).status() == 404
     expect ann.put("{home.path}/visit", named("vic")).status() == 200
     expect vic.get("/thermostats").int_at("thermostats.size") == 1
     expect vic.put("{home.path}/equipment", heat_pump).status() == 204

@@ -5,6 +5,7 @@ import server/api_keys
 import server/http { Request, Response, SignedIn }
 import server/members
 import server/verbs { Verbs }
+import /src/access
 import /src/household { Integration, Label }
 import /src/state { database, integration_team }
 import /src/thermostat
@@ -21,6 +22,7 @@ data NewGuest is Json { name: Text }
 
 fn add_guest(caller: SignedIn<Text>, request: Request, id: Str, new: NewGuest) -> Response {
   database.write(request, caller, (state, tx) => {
+    _ = state.find(access.writer(tx), id, :share)  // Refuse the caller before the name.
     guest = accounts.person(accounts.named(tx, new.name))
     state.change(tx, id, :share, unit => unit.add_guest(guest))
     http.json_of(201, guest)

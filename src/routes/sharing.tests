@@ -13,6 +13,7 @@ test "a guest sets the temperature and nothing else, until they're removed" {
     expect home.turn_up(gus) == 204
     expect gus.put("{home.path}/schedule", `{"steps":[]}`).status() == 403
     expect gus.post("{home.path}/guests", named("gus")).status() == 403
+    expect gus.post("{home.path}/guests", named("nobody")).status() == 403
     expect gus.post("{home.path}/integrations", `{"label":"mine","may_control":true}`).status()
       == 403
     expect not gus.get(home.path).contains("guests")
