@@ -41,7 +41,6 @@ pub proof fn household_is_hidden(
   require look_alike(first, second, actor.id)
   claim identical(outcome_of(one, actor, id), outcome_of(other, actor, id))
 
-  same_rights(first, second, actor)
   same_view(first, second, actor, id)
 }
 

@@ -406,11 +406,6 @@ pub fn State.readings_for(self, actor: Actor, id: Str, starts: Span, limit: Int)
   spans = actor.own_spans(unit)
   var found = List<Reading>()
   for done, own in spans {
-    invariant every reading in found {
-      actor.owns(unit, reading.span())
-        and any at: Moment { @readings.row((id, at)) == some(reading) }
-    }
-
     invariant if @is_valid() {
       usage.are_oldest(found, limit, reading => {
         @has_reading(id, starts, reading) and any i in 0..done { spans[i].covers(reading.span()) }

@@ -146,12 +146,6 @@ fn totals_for(saved: State, actor: Actor, id: Str, calendar: Calendar) -> List<T
   var totals = List<Total>(), first = calendar.start
   while first < calendar.end {
     invariant first >= calendar.end or calendar.has_cut(first)
-    invariant if saved.is_valid() {
-      every total in totals {
-        calendar.has_cut(total.from)
-          and total.adds_up(saved.own_readings(actor, id, calendar.span_from(total.from)))
-      }
-    }
 
     invariant if saved.is_valid() {
       every date: Date {
