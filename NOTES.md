@@ -21,6 +21,11 @@
 5. Nobody ends my stay by resetting the thermostat or entering its code. Only I can end it, or the
    operator in ruling on a dispute.
 6. Nobody claims a thermostat without the code that's on its screen now.
+7. Each caller has only the controls of their own period. A former resident, an ended guest or a
+   stranger can't change my settings, my guests or who the landlord is.
+8. I get all of my own readings, and keep them after I leave. A dispute holds back those from after
+   it opened, and a resident can't release them by closing a rival's claim.
+9. Nobody outside my household learns its settings, guests or integrations.
 
 ## Other rules
 - A screen code lasts ten minutes, and ends at its use, a newer code, a reset or a handover. An
@@ -34,7 +39,8 @@
   heat pump.
 - The time zone is set once, at commissioning. Schedules and totals use it.
 - An installation ends at sign-off, at the first claim or after 24 hours. A visit lasts 24 hours, and
-  gives no controls or history.
+  gives no controls or history. An installation that falls due while the server is down ends when
+  it's back.
 - The landlord of an occupied home sees only its status and equipment. They can't be its resident,
   guest or installer, so one who moves in first gives up being the landlord.
 - Changing the landlord of a vacant home is a handover. Nobody has to accept being named a landlord

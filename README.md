@@ -87,26 +87,66 @@ A wiring's `system` is `conventional` or `heat_pump`. Its `terminals` are any of
 `w2`, `y`, `y2`, `g`, `ob` and `aux`.
 
 ## What's proved
-- The one function that gives out readings returns only that thermostat's, and only those wholly
-  inside the caller's own periods, or for an integration the current one. No time belongs to two
-  accounts. That it leaves none of yours out, and how they're added up, is only tested.
-- A commissioned thermostat is never told to heat to less than its frost temperature.
-- Entering a code never displaces a resident.
-- The check of a screen code accepts only the latest one, before it expires, and once. That each
-  claim goes through that check is only tested.
-
+### Changes
 These are proved for every route and job, and are checked again before each change is saved:
-- No handover or reset changes the wiring or frost protection. Only the installer, or one who was
-  booked for a visit, can. That their approval and their 24 hours are enforced is only tested.
-- A handover leaves no guest, integration, visit, comfort setting or screen code behind. That the
-  integrations' keys also stop signing in is only tested.
-- The landlord's account can't change the comfort settings or the equipment of a home that isn't
-  vacant.
-- A stay is ended only by its resident, or by the operator while it's disputed.
-- Readings and finished periods never change. A new period starts no earlier than its handover, or
-  than the end of any stored reading.
+- **Controls.** Between handovers, only the holder changes the schedule, and only the holder, a
+  present guest or an integration with `may_control` changes the mode and target. The thermostat can
+  only put them back to their defaults. The landlord's account can't change them, or the equipment,
+  in a home that isn't vacant.
+- **Sharing.** Between handovers, only the resident changes the guests and integrations. Only the
+  resident, or the landlord of a vacant home, books or cancels a visit, which lasts 24 hours at most.
+- **The landlord** is changed only by the landlord, the operator or the installer who's still at work.
+- **Equipment.** No handover changes the wiring or frost protection once they're set. Only an
+  approved installer can, during their installation or visit.
+- **A handover** leaves no guest, integration, visit, comfort setting, dispute or screen code behind.
+  That the integrations' keys also stop signing in is only tested.
+- **A stay** is ended only by its resident, or by the operator while it's disputed. It passes to
+  someone who has a rival claim open, or the home becomes vacant under the same landlord. Only the
+  operator chooses between claimants, and they can't vacate a home without a vacancy report.
+- **Other periods** end only when the caller commissions the thermostat or moves in, the installer
+  signs off or has had 24 hours, or the landlord changes. That an overdue installation does get
+  ended is only tested.
+- **A dispute** is opened only in the caller's own name, and isn't backdated. While the stay lasts,
+  it's closed only by whoever opened it, by the operator or, for a vacancy report, by the resident.
+- **Screen codes.** Commissioning, moving into a home with no resident, opening a rival claim and
+  answering a vacancy report each use up that thermostat's unexpired code. Only the thermostat gets
+  a code, for ten minutes at most, and only the operator replaces its key. A new one has no holder.
+- **History.** Readings and finished periods never change. A period runs right up to its handover,
+  or to the first dispute that was still open, and the next one starts at the handover.
 
-The rest is only tested, including the other permissions, how a dispute is settled, races, and
-crashes and disk faults during a handover. The proofs trust the server library's sign-in and store.
-The service trusts the operator, and a thermostat's clock. It knows accounts and not people, so it
-can't tell that a second account is the landlord's.
+### Requests and replies
+These are proved of the functions that the routes call:
+- Commissioning, moving into a home with no resident and opening a rival claim happen only after the
+  code in that request has matched the one on the screen. That the resident's answer to a vacancy
+  report has to match it too is only tested. Entering a code never displaces a resident.
+- A concession or an upheld ruling gives the home to that dispute's claimant, or makes it vacant if
+  it was a report. A dismissal closes just that dispute.
+- A caller's own readings are those wholly inside their periods, or for an integration the current
+  one, and from before any open dispute. No time belongs to two accounts, and a handover takes no
+  reading from an account.
+- A page of readings has only the caller's own, oldest first, and leaves out none before `next`.
+- A daily or monthly total is the sum of exactly the caller's own readings that begin in it. Each day
+  or month that has any gets one total, and the others get none.
+- A household's settings, guests, integrations and visit make no difference to what
+  `GET /thermostats/:id` shows or refuses to the landlord of an occupied home, or to anyone else
+  who's outside that household.
+- A commissioned thermostat is never told to heat to less than its frost temperature.
+- A resident is always allowed the controls, sharing, history and moving out, the landlord of a
+  vacant home the controls, and a former holder their history.
+
+The proofs about pages and totals rely on each reading being stored under its start, and being known
+to its timeline. A new store is like that, and every change is proved to keep it so. It's only tested
+that the read routes pass on the right caller, dates and time zone, and send the result as JSON.
+
+### Only tested
+- That no other reply gives a secret away. Scenes are played twice, to hide an earlier resident's
+  readings from later callers, a later household's from a former resident, the installer and the
+  landlord, a disputed time's from both sides, and a household's settings and guests from the
+  landlord, a former resident and the operator. They don't compare how long a reply takes.
+- That a valid request to each route succeeds, the status of each refusal, and the limits.
+- That readings don't overlap.
+- Races, and crashes and disk faults during a handover.
+
+The proofs trust the server library's sign-in and store. The service trusts the operator, and a
+thermostat's clock. It knows accounts and not people, so it can't tell that a second account is the
+landlord's.
