@@ -110,7 +110,8 @@ These are proved for every route and job, and are checked again before each chan
   it's closed only by whoever opened it, by the operator or, for a vacancy report, by the resident.
 - **Screen codes.** Commissioning, moving into a home with no resident, opening a rival claim and
   answering a vacancy report each use up that thermostat's unexpired code. Only the thermostat gets
-  a code, for ten minutes at most, and only the operator replaces its key. A new one has no holder.
+  a code, for ten minutes at most, and only the operator replaces its key. A newly registered
+  thermostat has no holder and no code.
 - **History.** Readings and finished periods never change. A period runs right up to its handover,
   or to the first dispute that was still open, and the next one starts at the handover.
 
