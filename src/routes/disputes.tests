@@ -168,3 +168,41 @@ test "when a dispute is conceded, withdrawn and dismissed at once, only one of t
       == if statuses[0] == 204 { [403, 204] } else { [204, 404] }
   })
 }
+
+test "someone who leaves 20 claims behind can't shut the newcomer out and get their readings" {
+  with_server(() => {
+    (home, lee) = rental("T-1")
+    (ann, bo) = (home.move_in("ann"), sign_up("bo"))
+    aliases = List.filled_by(20, i => sign_up("ann{i}"))
+    paths = aliases.map(alias => home.contest(alias))
+    expect enter_code(bo, home.code()).text_at("error") == "too_many_disputes"
+    report = lee.post("{home.path}/vacancy-reports", "")
+    expect report.status() == 201
+    expect lee.delete("{home.path}/disputes/{report.text_at("disputes.0.id")}").status() == 204
+
+    wait(1h)
+    _ = home.contest(bo)
+    expect enter_code(sign_up("cy"), home.code()).text_at("error") == "too_many_disputes"
+    home.heat_for(7)
+    for i, alias in aliases { expect alias.delete(paths[i]).status() == 204 }
+    expect home.heating_seen_by(ann) == 0
+  })
+}
+
+test "a landlord can't shut the newcomer out with reports from 20 accounts" {
+  with_server(() => {
+    (home, lee) = rental("T-1")
+    _ = home.move_in("ann")
+    var landlord = lee
+    for i in 0..20 {
+      alias = sign_up("lee{i}")
+      expect landlord.post("{home.path}/vacancy-reports", "").status() == 201
+      expect landlord.put("{home.path}/landlord", named("lee{i}")).status() == 204
+      landlord = alias
+    }
+
+    expect enter_code(sign_up("bo"), home.code()).status() == 200
+    wait(2h)
+    expect landlord.post("{home.path}/vacancy-reports", "").text_at("error") == "too_many_disputes"
+  })
+}
