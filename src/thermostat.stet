@@ -244,6 +244,15 @@ pub fn Thermostat.take_claim(edit self, entered: Dispute) -> ClaimOutcome {
     succeeds
   }
 
+  // Whatever others left open, a newcomer is heard within an hour of the last of them.
+  claim if (old self).status() is :occupied
+      and old @landlord != some(entered.account)
+      and (old self).is_owed_hearing(entered) {
+    succeeds
+  }
+
+  claim if succeeds and result is :disputed { @has_dispute(entered.account, entered.kind) }
+
   Dispute { account, opened_at: now, .. } = entered
   @refuse_landlord(account)
   match @status() {
@@ -268,16 +277,29 @@ pub fn Thermostat.take_claim(edit self, entered: Dispute) -> ClaimOutcome {
 
 const max_disputes = 20
 
+fn Thermostat.has_dispute(self, account: Str, kind: dispute.Kind) -> Bool {
+  @timeline.disputes.any(open => open.account == account and open.kind == kind)
+}
+
+// Only a dispute keeps the next household's readings from a resident who left without a word. So
+// nothing may stand in the way of a report but other reports, or of a claim but the last hour's.
+spec fn Thermostat.is_owed_hearing(self, wanted: Dispute) -> Bool {
+  every open in @timeline.disputes {
+    open.kind != wanted.kind
+      or (wanted.kind is :rival_claim and open.opened_at + 1h <= wanted.opened_at)
+  }
+}
+
 // A repeat leaves the first one standing.
 pub fn Thermostat.open_dispute(edit self, opened: Dispute) {
+  claim if (old self).status() is :occupied and (old self).is_owed_hearing(opened) { succeeds }
+  claim if succeeds { @has_dispute(opened.account, opened.kind) }
+
   if @status() is not :occupied {
     fail error.conflict("Nobody is recorded as living here.", code: "not_occupied")
   }
 
-  if @timeline.disputes.any(open => open.account == opened.account and open.kind == opened.kind) {
-    return
-  }
-
+  if @has_dispute(opened.account, opened.kind) { return }
   if @timeline.disputes.size >= max_disputes {
     fail error.conflict("Too many disputes are open here.", code: "too_many_disputes")
   }
