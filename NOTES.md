@@ -54,5 +54,6 @@
   reading, so whoever leaves keeps all of theirs.
 - A reading counts toward the local day on which it begins. A day or month with none is left out.
 - The limits are 300 readings in a batch, 366 days in a usage request, 48 steps in a schedule, and 50
-  guests, 50 integrations and 20 open disputes in a stay. After 1,000 periods, only the operator can
-  change the landlord.
+  guests, 50 integrations and 20 open vacancy reports in a stay. While 20 or more rival claims are
+  open, another has to wait until the latest is an hour old.
+- After 1,000 periods, only the operator can change the landlord.

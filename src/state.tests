@@ -311,7 +311,7 @@ test "a reading can't be removed" {
     == broken_in(let_home(), "key:1", state => state.readings.remove(("t", at(0))))
 }
 
-test "a stay has at most 50 guests and 20 open disputes" {
+test "a stay has at most 50 guests, and 20 claims at once" {
   var home = let_home()
   home.remove_guest("gus")
   for i in 0..50 { home.add_guest(Person { id: "{i}", name: "guest" }) }

@@ -275,7 +275,14 @@ pub fn Thermostat.take_claim(edit self, entered: Dispute) -> ClaimOutcome {
 
 // ## Disputes
 
-const max_disputes = 20
+const max_disputes_of_a_kind = 20
+
+// Whoever fills the list with claims mustn't keep a newcomer out, so it takes one more each hour.
+fn Thermostat.has_room_for(self, wanted: Dispute) -> Bool {
+  alike = @timeline.disputes.filter(open => open.kind == wanted.kind)
+  alike.size < max_disputes_of_a_kind
+    or (wanted.kind is :rival_claim and alike.all(open => open.opened_at + 1h <= wanted.opened_at))
+}
 
 fn Thermostat.has_dispute(self, account: Str, kind: dispute.Kind) -> Bool {
   @timeline.disputes.any(open => open.account == account and open.kind == kind)
@@ -300,7 +307,7 @@ pub fn Thermostat.open_dispute(edit self, opened: Dispute) {
   }
 
   if @has_dispute(opened.account, opened.kind) { return }
-  if @timeline.disputes.size >= max_disputes {
+  if not @has_room_for(opened) {
     fail error.conflict("Too many disputes are open here.", code: "too_many_disputes")
   }
 
