@@ -206,3 +206,24 @@ test "a landlord can't shut the newcomer out with reports from 20 accounts" {
     expect landlord.post("{home.path}/vacancy-reports", "").text_at("error") == "too_many_disputes"
   })
 }
+
+test "a dispute after the clock was set back takes no stored reading from the resident" {
+  is_report = each(false, true)
+  with_server(() => {
+    (home, lee) = rental("T-1")
+    (ann, bo) = (home.move_in("ann"), sign_up("bo"))
+    wait(1h)
+    home.heat_for(1)
+    move_clock(-30m)
+    if is_report {
+      expect lee.post("{home.path}/vacancy-reports", "").status() == 201
+    } else {
+      _ = home.contest(bo)
+    }
+
+    wait(1h)
+    home.heat_for(2)
+    expect ann.post("{home.path}/move-out", "").status() == 204
+    expect home.heating_seen_by(ann) == 1
+  })
+}
