@@ -61,6 +61,16 @@ pub type Timeline {
   claim every later in 0..@past.size {
     every earlier in 0..later { @past[earlier].span.until <= @past[later].span.from }
   }
+  // Once someone can see a reading, they always can, whatever the clock does.
+  claim every method {
+    every account: Text {
+      every span: Span {
+        if (old self).belongs_to(account, span) and span.until <= old @measured_until {
+          @belongs_to(account, span)
+        }
+      }
+    }
+  }
 
 pub Timeline is store.Row
 
