@@ -50,8 +50,8 @@
   those claimants have to enter a new code.
 - A reading covers a minute to an hour, between registration and now, and overlaps no other. An exact
   repeat is ignored. One bad reading refuses its whole batch.
-- If the server's clock has been set back, a handover takes effect at the end of the latest stored
-  reading, so whoever leaves keeps all of theirs.
+- If the server's clock has been set back, a handover or a dispute takes effect at the end of the
+  latest stored reading, so the holder keeps all of theirs.
 - A reading counts toward the local day on which it begins. A day or month with none is left out.
 - The limits are 300 readings in a batch, 366 days in a usage request, 48 steps in a schedule, and 50
   guests, 50 integrations and 20 open vacancy reports in a stay. While 20 or more rival claims are

@@ -123,7 +123,7 @@ pub fn limits_opening(before: Thermostat, after: Thermostat, by: Author) -> Bool
     before.timeline.disputes.has(open)
       or (may_dispute
         and open.account == by.id
-        and open.opened_at == by.now
+        and open.opened_at == max(by.now, before.timeline.measured_until)
         and (open.kind is :vacancy_report) == by.is_landlord(before))
   })
 }

@@ -133,7 +133,8 @@ pub fn Timeline.note_reading(edit self, until: Moment) {
 pub fn Timeline.open_dispute(edit self, opened: Dispute) {
   proved require @holder is :resident(_)
 
-  @disputes.push(opened)
+  // Every stored reading came before the dispute, even if the clock has since been set back.
+  @disputes.push(Dispute { ..opened, opened_at: max(opened.opened_at, @measured_until) })
 }
 
 pub fn Timeline.close_disputes(edit self, is_closed: pure fn(Dispute) -> Bool) {
