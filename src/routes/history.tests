@@ -98,3 +98,14 @@ test "a range has to be in order, and a year at most" {
     }
   })
 }
+
+test "a page still has the latest readings after the clock was set back" {
+  with_server(() => {
+    (home, _) = rental("T-1")
+    ann = home.move_in("ann")
+    wait(1h)
+    home.heat_for(1)
+    move_clock(-30m)
+    expect home.heating_seen_by(ann) == 1
+  })
+}
