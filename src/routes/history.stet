@@ -48,6 +48,15 @@ fn list_readings(
   id: Str,
   wanted: WantedReadings,
 ) -> Readings {
+  // A page is complete only within its range, so that has to take in everything that was asked for.
+  claim before page_for(_, reader, home, range, size) {
+    reader.id == caller.id
+      and home == id
+      and size == wanted.limit
+      and range.from == wanted.from
+      and every at: Moment { at <= range.until }
+  }
+
   actor = access.reader(caller)
   starts = Span { from: wanted.from, until: actor.now }
   database.read(request, state => page_for(state, actor, id, starts, wanted.limit))
@@ -92,6 +101,16 @@ fn WantedTotals.dates(self, today: Date) -> (Date, Date) {
 }
 
 fn list_totals(caller: SignedIn<Text>, request: Request, id: Str, wanted: WantedTotals) -> Totals {
+  claim before totals_for(saved, reader, home, calendar) {
+    reader.id == caller.id
+      and home == id
+      and calendar.per == wanted.per
+      and (wanted.from is none or wanted.from == some(calendar.start))
+      and (if wanted.through is some(last) { last.plus_days(1) == some(calendar.end) })
+      and saved.thermostat(id) is some(unit)
+      and identical(calendar.local, unit.local_zone())
+  }
+
   actor = access.reader(caller)
   database.read(request, state => {
     local = state.find(actor, id, :read_history).local_zone()
