@@ -42,6 +42,9 @@ type PageSize = Int where 1 <= it <= 1_000
 data WantedReadings is http.Query { from: Moment = Moment.epoch(), limit: PageSize = 300 }
 data Readings is Json { readings: List<Reading>, next: Moment? }
 
+// A stored reading can be later than now, if the clock has been set back.
+const end_of_time = Moment.checked_from_micros(1 << 59) else panic("that is the latest Moment")
+
 fn list_readings(
   caller: SignedIn<Text>,
   request: Request,
@@ -58,7 +61,7 @@ fn list_readings(
   }
 
   actor = access.reader(caller)
-  starts = Span { from: wanted.from, until: actor.now }
+  starts = Span { from: wanted.from, until: end_of_time }
   database.read(request, state => page_for(state, actor, id, starts, wanted.limit))
 }
 
