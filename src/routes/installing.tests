@@ -1,6 +1,6 @@
-import server/scenarios { wait }
+import server/scenarios { kill, move_clock, start, wait }
 import /src/scenes {
-  boiler, heat_pump, installation, named, registered, rental, sign_up, with_server,
+  boiler, heat_pump, installation, named, reading, registered, rental, sign_up, with_server,
 }
 
 with scenarios
@@ -57,6 +57,33 @@ test "an installation that's never signed off ends after a day" {
     wait(62m)
     expect home.turn_up(ivy) == 403
     expect home.heats_to() == "7.0"
+  })
+}
+
+test "an installer gets no readings from after their day, even if the server was down at its end" {
+  with_server(() => {
+    home = registered("T-1")
+    ivy = home.commission()
+    begun = Clock.now()
+    kill()
+    wait(72h)
+    start([])
+    expect home.upload([reading(begun + 23h, 30m, 1), reading(begun + 48h, 30m, 2)]).status() == 204
+    expect home.heating_seen_by(ivy) == 1
+  })
+}
+
+test "an installer has nothing more after their day, even before the job has signed them off" {
+  with_server(() => {
+    home = registered("T-1")
+    (ivy, _) = (home.commission(), sign_up("lee"))
+    move_clock(25h)
+    expect ivy.put("{home.path}/landlord", named("lee")).status() == 403
+    expect ivy.put("{home.path}/equipment", heat_pump).status() == 403
+    expect home.turn_up(ivy) == 403
+    expect home.upload([reading(Clock.now() - 40m, 30m, 1)]).status() == 204
+    expect home.heating_seen_by(ivy) == 0
+    expect home.operator.get("/operator/serials/T-1").text_at("status") == "installing"
   })
 }
 
