@@ -11,7 +11,10 @@ fn Author.is_resident(self, unit: Thermostat) -> Bool {
 }
 
 fn Author.is_installer(self, unit: Thermostat) -> Bool {
-  unit.timeline.holder is :installer(id) and id == @id and @is_approved_installer
+  unit.timeline.holder is :installer(id)
+    and id == @id
+    and @is_approved_installer
+    and @now < unit.timeline.since + 24h
 }
 
 fn Author.is_landlord(self, unit: Thermostat) -> Bool { unit.landlord is some(id) and id == @id }
@@ -187,6 +190,7 @@ pub fn keeps_history(before: Thermostat, after: Thermostat, now: Moment) -> Bool
   ended.holder == earlier.holder
     and ended.span.from == earlier.since
     and ended.span.until <= later.since
+    and (earlier.holder is not :installer(_) or ended.span.until <= earlier.since + 24h)
     and earlier.disputes.all(open => ended.span.until <= max(earlier.since, open.opened_at))
     and (ended.span.until == later.since
       or earlier.disputes.any(open => open.opened_at <= ended.span.until))

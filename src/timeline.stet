@@ -79,8 +79,11 @@ pub fn Timeline.new(now: Moment) -> Timeline { Timeline { since: now, measured_u
 pub fn Timeline.start(self) -> Moment { @past.first()?.span.from else @since }
 
 // Once a dispute opens, another household may be living there, so later readings are held back.
+// The same goes once an installer's day is over, whether or not they've been signed off yet.
 pub spec fn Timeline.is_current(self, span: Span) -> Bool {
-  @since <= span.from and every open in @disputes { span.until <= open.opened_at }
+  @since <= span.from
+    and (@holder is not :installer(_) or span.until <= @since + 24h)
+    and every open in @disputes { span.until <= open.opened_at }
 }
 
 // Whether all of `span` is inside one of this account's own periods.
