@@ -39,8 +39,8 @@
   heat pump.
 - The time zone is set once, at commissioning. Schedules and totals use it.
 - An installation ends at sign-off, at the first claim or after 24 hours. A visit lasts 24 hours, and
-  gives no controls or history. An installation that falls due while the server is down ends when
-  it's back.
+  gives no controls or history. If the server is down when an installation falls due, the readings
+  from then until it's back go to nobody.
 - The landlord of an occupied home sees only its status and equipment. They can't be its resident,
   guest or installer, so one who moves in first gives up being the landlord.
 - Changing the landlord of a vacant home is a handover. Nobody has to accept being named a landlord

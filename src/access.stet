@@ -81,9 +81,10 @@ pub fn Actor.has_role(self, unit: Thermostat, role: Role) -> Bool {
     return false
   }
 
-  holder = unit.timeline.holder
+  // The job that signs an installer off may be late, so their role doesn't wait for it.
+  (holder, is_overdue) = (unit.timeline.holder, unit.timeline.is_overdue(@now))
   match role {
-    :installer => holder is :installer(id) and id == @id and @is_installer()
+    :installer => holder is :installer(id) and id == @id and @is_installer() and not is_overdue
     :visiting_installer => unit.household.visit is some(visit)
       and visit.installer.id == @id
       and @now < visit.until
@@ -97,6 +98,7 @@ pub fn Actor.has_role(self, unit: Thermostat, role: Role) -> Bool {
       unit.household.integrations.any(key => key.may_read_usage and @is_key(key))
     :disputant => unit.timeline.disputes.any(open => open.account == @id)
     :former_holder => unit.timeline.past.any(period => period.holder.is_account(@id))
+      or (is_overdue and holder.is_account(@id))
   }
 }
 

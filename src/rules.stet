@@ -175,7 +175,8 @@ pub fn is_blank(unit: Thermostat) -> Bool {
 }
 
 // A period that has ended stays as it was. At a handover, the next one begins now, or after every
-// stored reading if the clock was set back. The last one runs up to that, or to its first dispute.
+// stored reading if the clock was set back. The last one runs up to that, to its first dispute, or
+// to the end of an installer's day.
 pub fn keeps_history(before: Thermostat, after: Thermostat, now: Moment) -> Bool {
   (earlier, later) = (before.timeline, after.timeline)
   latest = max(now, earlier.measured_until)
@@ -193,6 +194,7 @@ pub fn keeps_history(before: Thermostat, after: Thermostat, now: Moment) -> Bool
     and (earlier.holder is not :installer(_) or ended.span.until <= earlier.since + 24h)
     and earlier.disputes.all(open => ended.span.until <= max(earlier.since, open.opened_at))
     and (ended.span.until == later.since
+      or (earlier.holder is :installer(_) and ended.span.until == earlier.since + 24h)
       or earlier.disputes.any(open => open.opened_at <= ended.span.until))
     and later.since == max(earlier.since, latest)
 }

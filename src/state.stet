@@ -32,7 +32,7 @@ pub ThermostatIndexes is store.Indexes<Text, Thermostat> {
     if unit.code is some(code) { @code.add_unique(code.hash) }
     for id in access.parties(unit) { @party.add(id) }
     if unit.timeline.disputes.first() is some(open) { @disputed_since.add(open.opened_at) }
-    @sign_off.add(unit.sign_off_due())
+    @sign_off.add(unit.timeline.sign_off_due())
   }
 }
 
@@ -299,7 +299,7 @@ pub fn sign_off_overdue_installations() {
 
 fn State.sign_off_overdue(edit self, id: Str, now: Moment) {
   var unit = @thermostats.get(id) else panic("a row that's due is there")
-  due = unit.sign_off_due() else panic("only an installation falls due")
+  due = unit.timeline.sign_off_due() else panic("only an installation falls due")
   if now < due { return }  // The clock was set back, so the job will try again.
   unit.vacate(:signed_off, now)
   @thermostats.put(id, unit)

@@ -124,13 +124,7 @@ pub fn Thermostat.commission(
 
 pub fn Thermostat.set_equipment(edit self, fitted: Equipment) { @equipment = fitted }
 
-// How long an installer has for an installation or a visit.
-pub const working_time = 24h
-
-// An installer who never signs off mustn't go on watching the home.
-pub fn Thermostat.sign_off_due(self) -> Moment? {
-  if @timeline.holder is :installer(_) { @timeline.since + working_time } else { none }
-}
+pub const visit_time = 24h
 
 pub fn Thermostat.book_visit(edit self, visit: Visit) {
   @refuse_landlord(visit.installer.id)

@@ -78,6 +78,15 @@ pub fn Timeline.new(now: Moment) -> Timeline { Timeline { since: now, measured_u
 
 pub fn Timeline.start(self) -> Moment { @past.first()?.span.from else @since }
 
+// An installer who never signs off mustn't go on watching the home.
+pub fn Timeline.sign_off_due(self) -> Moment? {
+  if @holder is :installer(_) { @since + 24h } else { none }
+}
+
+pub fn Timeline.is_overdue(self, now: Moment) -> Bool {
+  @sign_off_due() is some(due) and due <= now
+}
+
 // Once a dispute opens, another household may be living there, so later readings are held back.
 // The same goes once an installer's day is over, whether or not they've been signed off yet.
 pub spec fn Timeline.is_current(self, span: Span) -> Bool {
@@ -100,6 +109,11 @@ pub proof fn no_time_belongs_to_two(timeline: Timeline, one: Str, other: Str, sp
   claim if timeline.belongs_to(one, span) and timeline.belongs_to(other, span) { one == other }
 }
 
+// How far toward `latest` the present holder's own time runs.
+fn Timeline.held_until(self, latest: Moment) -> Moment {
+  if @sign_off_due() is some(due) { min(due, latest) } else { @undisputed_until(latest) }
+}
+
 fn Timeline.undisputed_until(self, latest: Moment) -> Moment {
   claim result <= latest and every open in @disputes { result <= open.opened_at }
   claim result == latest or any open in @disputes { result == open.opened_at }
@@ -111,7 +125,7 @@ fn Timeline.undisputed_until(self, latest: Moment) -> Moment {
 pub fn Timeline.current_span(self) -> Span {
   claim @is_current(result)
 
-  Span { from: @since, until: @undisputed_until(@measured_until) }
+  Span { from: @since, until: @held_until(@measured_until) }
 }
 
 // The times whose readings this account may see, oldest first.
@@ -160,8 +174,8 @@ pub fn Timeline.pass_to(edit self, take next: Holder, ending: Ending, now: Momen
 
   handover = max(max(@since, now), @measured_until)
 
-  // Nobody knows who lived there while it was disputed, so that time is left out of both periods.
-  until = max(@since, @undisputed_until(handover))
+  // Nobody knows who lived there while it was disputed or overdue, so neither period has that time.
+  until = max(@since, @held_until(handover))
   @past.push(Period { holder: @holder, span: Span { from: @since, until }, ending })
   @holder = next
   @disputes = []

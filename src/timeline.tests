@@ -29,3 +29,13 @@ test "a clock that's set back takes no readings from the resident who leaves" {
   timeline.pass_to(:nobody, :moved_out, at(each(1, 5)))
   expect timeline.spans_of("ann") == [hours(2, 9)]
 }
+
+test "an installer's time stops after a day, before and after they're signed off" {
+  var timeline = Timeline(at(0))
+  timeline.pass_to(:installer("ivy"), :commissioned, at(1))
+  timeline.note_reading(at(50))
+  expect timeline.spans_of("ivy") == [hours(1, 25)]
+  timeline.pass_to(:landlord("lee"), :signed_off, at(60))
+  timeline.note_reading(at(70))
+  expect timeline.spans_of("ivy") == [hours(1, 25)] and timeline.spans_of("lee") == [hours(60, 70)]
+}

@@ -83,7 +83,7 @@ fn book_visit(caller: SignedIn<Text>, request: Request, id: Str, booking: Bookin
       fail error.conflict("That isn't an approved installer.", code: "not_an_installer")
     }
 
-    visit = Visit { installer: accounts.person(installer), until: tx.now + thermostat.working_time }
+    visit = Visit { installer: accounts.person(installer), until: tx.now + thermostat.visit_time }
     state.change(tx, id, :book_visit, unit => unit.book_visit(visit))
     http.json_of(200, visit)
   })

@@ -74,16 +74,17 @@ test "an installer gets no readings from after their day, even if the server was
 }
 
 test "an installer has nothing more after their day, even before the job has signed them off" {
+  // The job runs within milliseconds, so each request needs a scene of its own to come first.
+  (route, body) =
+    each(("landlord", `{"name":"lee"}`), ("equipment", heat_pump), ("controls", `{"mode":"heat"}`))
   with_server(() => {
     home = registered("T-1")
     (ivy, _) = (home.commission(), sign_up("lee"))
     move_clock(25h)
-    expect ivy.put("{home.path}/landlord", named("lee")).status() == 403
-    expect ivy.put("{home.path}/equipment", heat_pump).status() == 403
-    expect home.turn_up(ivy) == 403
+    expect ivy.put("{home.path}/{route}", body).status() == 403
+    expect home.operator.get("/operator/serials/T-1").text_at("status") == "installing"
     expect home.upload([reading(Clock.now() - 40m, 30m, 1)]).status() == 204
     expect home.heating_seen_by(ivy) == 0
-    expect home.operator.get("/operator/serials/T-1").text_at("status") == "installing"
   })
 }
 
