@@ -56,6 +56,28 @@ test "someone who keeps guessing has to wait" {
   })
 }
 
+test "after 1,000 periods, moves slow to one an hour, but anyone can still leave or move in" {
+  set_time_limit(5m)
+  with_server(() => {
+    (home, lee) = rental("T-1")
+    (ann, bo) = (sign_up("ann"), sign_up("bo"))
+    for _ in 0..499 {
+      expect enter_code(ann, home.code()).status() == 200
+      expect ann.post("{home.path}/move-out", "").status() == 204
+    }
+
+    expect enter_code(ann, home.code()).status() == 409
+    expect lee.put("{home.path}/landlord", `{"name":null}`).text_at("error") == "too_many_periods"
+    wait(1h)
+    expect enter_code(ann, home.code()).text_at("outcome") == "moved_in"
+    concession = "{home.contest(bo)}/concession"
+    expect ann.post(concession, "").text_at("error") == "too_many_periods"
+    wait(1h)
+    expect ann.post(concession, "").status() == 204
+    expect bo.post("{home.path}/move-out", "").status() == 204
+  })
+}
+
 test "when two people enter one code at once, only one moves in" {
   with_server(() => {
     home = registered("T-1")
