@@ -118,6 +118,16 @@ pub fn limits_other_handovers(before: Thermostat, after: Thermostat, by: Author)
   }
 }
 
+// Each period makes every later write slower, and other homes wait for those writes. Commissioning
+// happens once, and leaving once for each arrival, so neither needs a limit.
+pub fn limits_periods(before: Thermostat, after: Thermostat, by: Author) -> Bool {
+  (earlier, later) = (before.timeline, after.timeline)
+  if not is_handover(before, after) or earlier.past.size < 1_000 or by.is_operator { return true }
+  is_leaving =
+    earlier.holder is (:installer(_) | :resident(_)) and later.holder is (:nobody | :landlord(_))
+  is_leaving or before.equipment is none or by.now >= earlier.since + 1h
+}
+
 // Opening a dispute holds back the resident's readings, and lets the operator end their stay.
 pub fn limits_opening(before: Thermostat, after: Thermostat, by: Author) -> Bool {
   if is_handover(before, after) { return after.timeline.disputes.is_empty() }

@@ -12,8 +12,9 @@ import ./usage { Reading }
 import ./timeline { Span }
 import ./rules {
   Author, is_blank, is_handover, keeps_equipment, keeps_history, limits_closing, limits_comfort,
-  limits_landlord, limits_opening, limits_other_handovers, limits_sharing, limits_visits,
-  needs_code, passes_stay_on, protects_code, protects_landlord, protects_stay, wipes_household,
+  limits_landlord, limits_opening, limits_other_handovers, limits_periods, limits_sharing,
+  limits_visits, needs_code, passes_stay_on, protects_code, protects_landlord, protects_stay,
+  wipes_household,
 }
 
 pub data ThermostatIndexes {
@@ -114,6 +115,10 @@ pub State is saved_state.Stored {
     handovers = after.all_edits(before, (was, unit) => limits_other_handovers(was, unit, by))
     kept_handovers = tx.keeps_rule("no other period ends without a reason", handovers)
     proved require kept_handovers
+
+    periods = after.all_edits(before, (was, unit) => limits_periods(was, unit, by))
+    kept_periods = tx.keeps_rule("after 1,000 periods, there's one move an hour at most", periods)
+    proved require kept_periods
 
     opening = after.all_edits(before, (was, unit) => limits_opening(was, unit, by))
     kept_opening = tx.keeps_rule("a dispute is opened now, in the caller's own name", opening)
