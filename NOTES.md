@@ -56,4 +56,5 @@
 - The limits are 300 readings in a batch, 366 days in a usage request, 48 steps in a schedule, and 50
   guests, 50 integrations and 20 open vacancy reports in a stay. While 20 or more rival claims are
   open, another has to wait until the latest is an hour old.
-- After 1,000 periods, only the operator can change the landlord.
+- After 1,000 periods, only the operator can change the landlord, and moving in or conceding has to
+  wait until the last handover is an hour old.

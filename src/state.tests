@@ -233,6 +233,14 @@ test "an installation or a vacancy doesn't end without a reason" {
   expect who_may_with_code(boxed, unit => unit.commission("zed", "UTC", fitted, at(9))).is_empty()
 }
 
+test "after 1,000 periods, a move has to wait an hour" {
+  var home = vacant_home()
+  while home.timeline.past.size < 1_000 { home.vacate(:moved_out, at(8)) }
+  expect broken(home, "bo", unit => _ = unit.take_claim(claim_by("bo", 9))) == ""
+  home.vacate(:moved_out, at(8) + 1s)
+  expect who_may(home, unit => unit.set_landlord("zed", at(9))) == ["operator"]
+}
+
 test "a dispute can't be opened for someone else, or be backdated" {
   expect who_may_with_code(let_home(), unit => unit.open_dispute(claim_by("bo", 9))) == ["bo"]
   expect who_may_with_code(let_home(), unit => unit.open_dispute(report_by("lee", 9))) == ["lee"]

@@ -9,6 +9,7 @@ import ./timeline { Ending, Holder, Timeline }
 import ./comfort { Controls, Schedule }
 import ./household { Household, Integration, Person, Visit, default_comfort }
 import ./dispute { Dispute }
+import ./rules
 
 pub type Serial = Text
   where 1 <= it.size <= 64 and it.bytes.all(c => c.is_letter() or c.is_digit() or c == '-'),
@@ -220,6 +221,16 @@ fn Thermostat.refuse_landlord(self, account: Str) {
   }
 }
 
+// No real home has this many periods, and each one makes every write to its row slower.
+pub const many_periods = 1_000
+
+// This is a wait and not a cap, or whoever used up the periods could keep everyone out for good.
+fn Thermostat.pace_moves(self, now: Moment) {
+  if @timeline.past.size >= many_periods and now < @timeline.since + 1h {
+    fail error.conflict("It changes hands too often. Try in an hour.", code: "too_many_periods")
+  }
+}
+
 pub type ClaimOutcome = moved_in | reconnected | disputed
 
 // Decides what it means that someone has entered the code on the screen. `entered` says who and
@@ -234,7 +245,8 @@ pub fn Thermostat.take_claim(edit self, entered: Dispute) -> ClaimOutcome {
   }
 
   claim if (old self).status() is (:installing | :vacant)
-      and old @landlord != some(entered.account) {
+      and old @landlord != some(entered.account)
+      and (old @timeline.past.size < 1_000 or entered.opened_at >= old @timeline.since + 1h) {
     succeeds
   }
 
@@ -247,11 +259,15 @@ pub fn Thermostat.take_claim(edit self, entered: Dispute) -> ClaimOutcome {
 
   claim if succeeds and result is :disputed { @has_dispute(entered.account, entered.kind) }
 
+  // The proof of the store's rules needs this step.
+  claim if succeeds { rules.keeps_history(old self, self, entered.opened_at) }
+
   Dispute { account, opened_at: now, .. } = entered
   @refuse_landlord(account)
   match @status() {
     :uncommissioned => fail not_commissioned()
     :installing | :vacant => {
+      @pace_moves(now)
       @hand_over(:resident(account), @landlord, :claimed, now)
       :moved_in
     }
@@ -364,5 +380,6 @@ pub fn Thermostat.concede(edit self, id: Str, now: Moment) {
     fail error.conflict("The operator has to decide between the claims.", code: "several_claims")
   }
 
+  @pace_moves(now)
   @uphold(id, :conceded, now)
 }

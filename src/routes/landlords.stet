@@ -6,6 +6,7 @@ import server/http { Request, Response, SignedIn, Staff }
 import server/saved_state { Tx }
 import server/verbs { Verbs }
 import /src/state { database }
+import /src/thermostat
 import ./accounts
 
 pub fn add_routes(edit router: http.Router<Text>) {
@@ -25,7 +26,7 @@ fn name_landlord(caller: SignedIn<Text>, request: Request, id: Str, new: NewLand
   database.write(request, caller, (state, tx) => {
     state.change(tx, id, :name_landlord, unit => {
       // Each sale of a vacant home adds a period, so two accounts could grow its row without end.
-      if unit.timeline.past.size >= 1_000 {
+      if unit.timeline.past.size >= thermostat.many_periods {
         fail error.conflict("Only the operator can change this landlord.", code: "too_many_periods")
       }
 
