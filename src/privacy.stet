@@ -15,17 +15,23 @@ fn outcome_of(saved: State, actor: Actor, id: Str) -> Outcome fails nothing {
 
 // This doesn't use the roles in access.stet, so as not to share their mistakes.
 spec fn is_outsider(unit: Thermostat, caller: Str) -> Bool {
-  Household { guests, integrations, visit, .. } = unit.household
+  Household { guests, integrations, .. } = unit.household
   is_invited = guests.any(guest => guest.id == caller)
     or integrations.any(integration => access.caller_of_key(integration.id) == caller)
-    or (visit is some(booked) and booked.installer.id == caller)
   not unit.timeline.holder.is_account(caller) and (unit.landlord == some(caller) or not is_invited)
+}
+
+// A visiting installer is an outsider too, who knows of their own visit and no more.
+spec fn visit_ends(unit: Thermostat, caller: Str) -> Moment? {
+  visit = try unit.household.visit
+  if visit.installer.id == caller { visit.until } else { none }
 }
 
 spec fn look_alike(first: Thermostat, second: Thermostat, caller: Str) -> Bool {
   first.differs_only_in_household(second)
     and is_outsider(first, caller)
     and is_outsider(second, caller)
+    and visit_ends(first, caller) == visit_ends(second, caller)
 }
 
 // Two stores that differ in this household give an outsider the same view, or the same refusal.
