@@ -39,6 +39,11 @@ pub fn keeps_equipment(before: Thermostat, after: Thermostat, by: Author) -> Boo
     and not is_handover(before, after)
 }
 
+// A new time zone would move readings between every former holder's daily totals.
+pub fn keeps_time_zone(before: Thermostat, after: Thermostat) -> Bool {
+  before.equipment is none or after.time_zone == before.time_zone
+}
+
 pub fn wipes_household(before: Thermostat, after: Thermostat) -> Bool {
   fresh = Household { comfort: household.default_comfort(after.timeline.holder) }
   not is_handover(before, after) or (after.household == fresh and after.code is none)

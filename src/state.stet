@@ -11,10 +11,10 @@ import ./codes
 import ./usage { Reading }
 import ./timeline { Span }
 import ./rules {
-  Author, is_blank, is_handover, keeps_equipment, keeps_history, limits_closing, limits_comfort,
-  limits_landlord, limits_opening, limits_other_handovers, limits_periods, limits_sharing,
-  limits_visits, needs_code, passes_stay_on, protects_code, protects_landlord, protects_stay,
-  wipes_household,
+  Author, is_blank, is_handover, keeps_equipment, keeps_history, keeps_time_zone, limits_closing,
+  limits_comfort, limits_landlord, limits_opening, limits_other_handovers, limits_periods,
+  limits_sharing, limits_visits, needs_code, passes_stay_on, protects_code, protects_landlord,
+  protects_stay, wipes_household,
 }
 
 pub data ThermostatIndexes {
@@ -78,6 +78,10 @@ pub State is saved_state.Stored {
     equipment = after.all_edits(before, (was, unit) => keeps_equipment(was, unit, by))
     kept_equipment = tx.keeps_rule("only an installer changes the equipment", equipment)
     proved require kept_equipment
+
+    zone = after.all_edits(before, (was, unit) => keeps_time_zone(was, unit))
+    kept_zone = tx.keeps_rule("the time zone is set once", zone)
+    proved require kept_zone
 
     wiped = after.all_edits(before, (was, unit) => wipes_household(was, unit))
     kept_wiped = tx.keeps_rule("a handover wipes the household", wiped)
