@@ -52,6 +52,17 @@ claim before Timeline.open_dispute(_, opened) inside State.change, State.change_
   opened.kind is :vacancy_report or last Thermostat.use_code returned true
 }
 
+// The same goes for answering a vacancy report, which is the resident's only way to close one.
+claim before Thermostat.take_claim(_, _) inside State.change, State.change_by_code {
+  last Thermostat.use_code returned true
+}
+
+claim never uses Timeline.close_disputes except [
+  Thermostat.take_claim,
+  disputes.withdraw,
+  rulings.rule,
+]
+
 // That code is the one in the request, by the claims on the functions that are listed here.
 claim never uses Thermostat.use_code except [State.change_by_code]
 claim never uses State.change_by_code except [claims.make_claim, installing.commission]
