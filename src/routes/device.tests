@@ -40,3 +40,29 @@ test "readings may repeat or come out of order, but may not overlap or be misdat
     expect home.upload([reading(start + 20m, 10m, 2)]).status() == 204
   })
 }
+
+type Minute = Int where 0 <= it <= 12
+type Length = Int where 1 <= it <= 5
+type Slots = List<(Minute, Length)> where 1 <= it.size <= 3
+type Uploads = List<Slots> where 2 <= it.size <= 8
+
+test "a batch is stored unless it would count some time twice" (uploads: Uploads) {
+  set_time_limit(2m)
+  with_server(() => {
+    home = registered("T-1")
+    ivy = home.commission()
+    start = Clock.now().round_up(1m)
+    wait(20m)
+    var stored = List<Reading>()
+    for slots in uploads {
+      batch = slots.map(((minute, length)) => reading(start + 1m * minute, 1m * length, 1))
+      var merged = copy stored
+      for sent in batch { merged.push_unique(sent) }
+      is_sound = merged.all(a => merged.all(b => a == b or a.until <= b.from or b.until <= a.from))
+      expect home.upload(batch).status() == if is_sound { 204 } else { 409 }
+      if is_sound { stored = merged.sorted_by(kept => kept.from) }
+      expect json.decode<List<Reading>>(ivy.get("{home.path}/readings").json_at("readings"))
+        == stored
+    }
+  })
+}
