@@ -8,6 +8,18 @@
 - **What about a move that nobody reports?** The service only learns of it when the newcomer claims
   the thermostat or the landlord reports the home vacant. Readings until then stay with the recorded
   holder.
+- **Should a landlord's reports be limited?** A landlord can report the home vacant from afar, again
+  after each answer, and a resident who moves out with one open loses the readings since. A report
+  also stays open after its landlord is replaced. Reports could need the screen code, or lapse, but
+  a resident who really had left could then get the next household's readings.
+- **Should saving a schedule clear the target?** The 19 °C that a resident starts with is a target,
+  so their schedule does nothing until they clear it. Clearing it with no schedule leaves only frost
+  protection. The alternative is to use 19 °C only when there's neither.
+- **May a landlord learn which account is the resident's?** Naming it as the next landlord is refused
+  with `is_holder`, though a wrong guess gives the home away. Hiding that would mean having a new
+  landlord accept.
+- **Should the operator be able to redate a handover?** Here nobody can. If the server's clock is a
+  day fast at one, whoever left gets the next holder's first day of readings.
 - **Can a household have two residents?** Here one account holds a stay, and the others in the home
   are its guests, who can't see its history.
 - **How long is history kept?** Here for good, and accounts can't be deleted.

@@ -57,7 +57,7 @@ retried under an `Idempotency-Key` header. Below, `…` stands for `/thermostats
 | `GET /thermostats`, `GET …` | Anyone with a role there. `may` lists what they can do | `cursor`, `limit` |
 | `POST /claims` | Any account | `code`. The `outcome` is `moved_in`, `reconnected` or `disputed` |
 | `POST …/move-out` | Resident | |
-| `PUT …/controls` | Holder, guest, integration | `mode` (`off`, `heat` or `cool`), and a `target` to override the schedule |
+| `PUT …/controls` | Holder, guest, integration | `mode` (`off`, `heat` or `cool`), and a `target` to override the schedule. Leave it out to follow the schedule |
 | `PUT …/schedule` | Holder | `steps`, each with `at` (as in `07:00`) and `target` |
 | `GET …/periods` | Present or former holder | |
 | `GET …/readings` | The same, or integration | `from`, `limit`. Pass `next` as `from` for more |
@@ -97,15 +97,17 @@ These are proved for every route and job, and are checked again before each chan
   resident, or the landlord of a vacant home, books or cancels a visit, which lasts 24 hours at most.
 - **The landlord** is changed only by the landlord, the operator or the installer who's still at work.
 - **Equipment.** No handover changes the wiring or frost protection once they're set. Only an
-  approved installer can, during their installation or visit.
+  approved installer can, during their installation or visit. Nobody can change the time zone.
 - **A handover** leaves no guest, integration, visit, comfort setting, dispute or screen code behind.
   That the integrations' keys also stop signing in is only tested.
 - **A stay** is ended only by its resident, or by the operator while it's disputed. It passes to
   someone who has a rival claim open, or the home becomes vacant under the same landlord. Only the
   operator chooses between claimants, and they can't vacate a home without a vacancy report.
 - **Other periods** end only when the caller commissions the thermostat or moves in, the installer
-  signs off or has had 24 hours, or the landlord changes. That an overdue installation does get
-  ended is only tested.
+  signs off or has had 24 hours, or the landlord changes. An installer's rights and readings end
+  after those 24 hours in any case. That the home then becomes vacant is only tested.
+- **After 1,000 periods,** a move waits an hour after the last, unless it's someone leaving or the
+  operator's doing.
 - **A dispute** is opened only in the caller's own name, and isn't backdated. While the stay lasts,
   it's closed only by whoever opened it, by the operator or, for a vacancy report, by the resident.
 - **Screen codes.** Commissioning, moving into a home with no resident, opening a rival claim and
@@ -113,41 +115,47 @@ These are proved for every route and job, and are checked again before each chan
   a code, for ten minutes at most, and only the operator replaces its key. A newly registered
   thermostat has no holder and no code.
 - **History.** Readings and finished periods never change. A period runs right up to its handover,
-  or to the first dispute that was still open, and the next one starts at the handover.
+  to the first dispute that was still open, or to the end of an installer's 24 hours. The next one
+  starts at the handover.
 
 ### Requests and replies
 These are proved of the functions that the routes call:
-- Commissioning, moving into a home with no resident and opening a rival claim happen only after the
-  code in that request has matched the one on the screen. That the resident's answer to a vacancy
-  report has to match it too is only tested. Entering a code never displaces a resident.
+- Commissioning, moving into a home with no resident, opening a rival claim and answering a vacancy
+  report happen only after the code in that request has matched the one on the screen. Entering a
+  code never displaces a resident.
+- In an occupied home, a newcomer whose code has matched gets a dispute opened, if they aren't the
+  landlord and no open claim is less than an hour old. So does the landlord's report, if no other
+  report is open.
 - A concession or an upheld ruling gives the home to that dispute's claimant, or makes it vacant if
   it was a report. A dismissal closes just that dispute.
 - A caller's own readings are those wholly inside their periods, or for an integration the current
-  one, and from before any open dispute. No time belongs to two accounts, and a handover takes no
-  reading from an account.
+  one, and from before any open dispute. No time belongs to two accounts, and neither a handover
+  nor a dispute takes from an account a reading that it could already see.
 - A page of readings has only the caller's own, oldest first, and leaves out none before `next`.
 - A daily or monthly total is the sum of exactly the caller's own readings that begin in it. Each day
   or month that has any gets one total, and the others get none.
 - A household's settings, guests, integrations and visit make no difference to what
   `GET /thermostats/:id` shows or refuses to the landlord of an occupied home, or to anyone else
-  who's outside that household.
+  who's outside that household. A visiting installer can tell only that they're booked.
 - A commissioned thermostat is never told to heat to less than its frost temperature.
 - A resident is always allowed the controls, sharing, history and moving out, the landlord of a
   vacant home the controls, and a former holder their history.
 
 The proofs about pages and totals rely on each reading being stored under its start, and being known
-to its timeline. A new store is like that, and every change is proved to keep it so. It's only tested
-that the read routes pass on the right caller, dates and time zone, and send the result as JSON.
+to its timeline. A new store is like that, and every change is proved to keep it so. The two routes are
+proved to pass on the request's caller and dates, and the home's time zone. It's only tested that the
+dates default to this month, and that the result is sent as JSON.
 
 ### Only tested
 - That no other reply gives a secret away. Scenes are played twice, to hide an earlier resident's
   readings from later callers, a later household's from a former resident, the installer and the
   landlord, a disputed time's from both sides, and a household's settings and guests from the
   landlord, a former resident and the operator. They don't compare how long a reply takes.
-- That a valid request to each route succeeds, the status of each refusal, and the limits.
+- That a valid request to each route succeeds, the status of each refusal, and the other limits.
+- That the thermostat follows the target and the schedule. The proof only keeps it above frost.
 - That readings don't overlap.
 - Races, and crashes and disk faults during a handover.
 
-The proofs trust the server library's sign-in and store. The service trusts the operator, and a
-thermostat's clock. It knows accounts and not people, so it can't tell that a second account is the
-landlord's.
+The proofs trust the server library's sign-in and store. The service trusts the operator, a
+thermostat's clock, and its own clock at a handover. It knows accounts and not people, so it can't
+tell that a second account is the landlord's.
