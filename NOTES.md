@@ -1,13 +1,6 @@
 # Notes
 
 ## Open questions
-- **Who decides a disputed claim?** SPEC.md doesn't say. Here the resident can concede, the claimant
-  can withdraw, and otherwise the service's operator rules. A landlord can't, since a landlord who
-  could end a stay could take over the heating. Silence never ends a stay either, since the resident
-  may be in hospital. Should an unanswered claim win after some weeks?
-- **What about a move that nobody reports?** The service only learns of it when the newcomer claims
-  the thermostat or the landlord reports the home vacant. Readings until then stay with the recorded
-  holder.
 - **Should a landlord's reports be limited?** A landlord can report the home vacant from afar, again
   after each answer, and a resident who moves out with one open loses the readings since. A report
   also stays open after its landlord is replaced. Reports could need the screen code, or lapse, but
@@ -15,14 +8,6 @@
 - **Should saving a schedule clear the target?** The 19 °C that a resident starts with is a target,
   so their schedule does nothing until they clear it. Clearing it with no schedule leaves only frost
   protection. The alternative is to use 19 °C only when there's neither.
-- **May a landlord learn which account is the resident's?** Naming it as the next landlord is refused
-  with `is_holder`, though a wrong guess gives the home away. Hiding that would mean having a new
-  landlord accept.
-- **Should the operator be able to redate a handover?** Here nobody can. If the server's clock is a
-  day fast at one, whoever left gets the next holder's first day of readings.
-- **Can a household have two residents?** Here one account holds a stay, and the others in the home
-  are its guests, who can't see its history.
-- **How long is history kept?** Here for good, and accounts can't be deleted.
 
 ## Rules that must always hold
 1. Nobody sees a reading from someone else's period, even inside a daily or monthly total.
@@ -40,6 +25,13 @@
 9. Nobody outside my household learns its settings, guests or integrations.
 
 ## Other rules
+- The operator decides a dispute that nobody concedes or withdraws. Silence never ends a stay.
+- A vacancy report outlasts its landlord, since a sale says nothing of who lives there. Readings that
+  are still held back when a stay ends go to nobody.
+- A move counts from when the service hears of it, by its own clock, and nobody can redate it.
+  Readings until then stay with the recorded holder.
+- One account holds a stay. The others in the home are its guests, who can't see its history.
+- History is kept for good, and accounts can't be deleted.
 - A screen code lasts ten minutes, and ends at its use, a newer code, a reset or a handover. An
   account may have 20 tries refused in an hour.
 - A stranger to a thermostat gets 404, and someone with the wrong role gets 403.

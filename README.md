@@ -86,6 +86,10 @@ retried under an `Idempotency-Key` header. Below, `…` stands for `/thermostats
 A wiring's `system` is `conventional` or `heat_pump`. Its `terminals` are any of `r`, `rc`, `c`, `w`,
 `w2`, `y`, `y2`, `g`, `ob` and `aux`.
 
+Two refusals are allowed to tell a caller what they can't otherwise see. `is_holder` tells a landlord
+that the account they named as the next landlord is the resident's or the installer's.
+`too_many_disputes` tells a claimant or a landlord that at least 20 disputes of their kind are open.
+
 ## What's proved
 ### Changes
 These are proved for every route and job, and are checked again before each change is saved:
