@@ -1,13 +1,25 @@
 // Steps that the tests of the routes share. They run the real server on a simulated network, disk
 // and clock.
 import json
-import server/scenarios { Reply, TestClient, anonymous, as_user, wait }
+import time
+import server/scenarios { Reply, TestClient, anonymous, as_user, move_clock, wait }
 import ./main
 import ./usage { Reading, RunSeconds }
 
 pub fn with_server(scene: fn()) {
   settings = ["OPERATOR_NAME=operator", "OPERATOR_PASSWORD=operator password"]
   scenarios.run(main.main, settings: settings, scene)
+}
+
+// A time in March 2027, in UTC. A scene starts on Monday the 1st, just after 09:00.
+pub fn march(day: Int, clock: Str) -> Moment {
+  time.parse("2027-03-{day.zero_pad(2)}T{clock}:00Z") else panic("that isn't a time")
+}
+
+pub fn set_clock(to: Moment) { move_clock(to - Clock.now()) }
+
+pub fn minute_at(reply: Reply, path: Str) -> Moment {
+  json.decode<Moment>(reply.json_at(path)).round_down(1m)
 }
 
 pub fn sign_up(name: Str) -> TestClient {

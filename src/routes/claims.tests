@@ -1,6 +1,9 @@
 import tasks
 import server/scenarios { wait }
-import /src/scenes { boiler, enter_code, registered, rental, sign_up, with_server }
+import /src/scenes {
+  boiler, enter_code, march, minute_at, named, reading, registered, rental, set_clock, sign_up,
+  with_server,
+}
 
 with scenarios
 
@@ -107,5 +110,101 @@ test "a reset clears the comfort settings, but isn't a move" {
     home.heat_for(2)
     expect home.heating_seen_by(ann) == 3
     expect ann.get("{home.path}/periods").int_at("periods.size") == 1
+  })
+}
+
+test "moving out with one claim open concedes it, even if a vacancy report is open too" {
+  with_server(() => {
+    (home, lee) = rental("T-1")
+    (ann, bob) = (home.move_in("ann"), sign_up("bob"))
+    gus = home.invite(ann, "gus")
+    expect ann.put("{home.path}/controls", `{"mode":"heat","target":23}`).status() == 204
+    set_clock(march(2, "10:00"))
+    _ = home.contest(bob)
+    set_clock(march(2, "10:30"))
+    expect lee.post("{home.path}/vacancy-reports", "").status() == 201
+    set_clock(march(2, "11:00"))
+    expect ann.post("{home.path}/move-out", "").status() == 204
+
+    view = bob.get(home.path)
+    expect view.status() == 200 and view.json_at("roles") == `["resident"]`
+    expect view.int_at("guests.size") == 0 and view.int_at("disputes.size") == 0
+    expect home.heats_to() == "19.0"
+    periods = ann.get("{home.path}/periods")
+    expect minute_at(periods, "periods.0.until") == march(2, "10:00")
+    expect periods.text_at("periods.0.ending") == "conceded"
+    expect home.turn_up(lee) == 403 and home.turn_up(gus) == 404
+
+    set_clock(march(2, "12:00"))
+    upload = home.upload([
+      reading(march(2, "09:00"), 30m, 1),
+      reading(march(2, "10:10"), 10m, 2),
+      reading(march(2, "11:10"), 10m, 4),
+    ])
+
+    expect upload.status() == 204
+    expect [ann, lee, bob].map(person => home.heating_seen_by(person)) == [1, 0, 4]
+  })
+}
+
+test "moving out with two claims open leaves the home vacant" {
+  with_server(() => {
+    (home, lee) = rental("T-1")
+    ann = home.move_in("ann")
+    for name in ["bob", "cat"] { _ = home.contest(sign_up(name)) }
+    expect ann.post("{home.path}/move-out", "").status() == 204
+    expect lee.get(home.path).text_at("status") == "vacant"
+    expect ann.get("{home.path}/periods").text_at("periods.0.ending") == "moved_out"
+  })
+}
+
+test "moving out leaves the home vacant if its one claimant has become the landlord" {
+  with_server(() => {
+    (home, lee) = rental("T-1")
+    (ann, bob) = (home.move_in("ann"), sign_up("bob"))
+    _ = home.contest(bob)
+    expect lee.put("{home.path}/landlord", named("bob")).status() == 204
+    expect ann.post("{home.path}/move-out", "").status() == 204
+    expect bob.get(home.path).json_at("roles") == `["landlord","landlord_of_vacant_home"]`
+  })
+}
+
+test "moving out leaves the home vacant if a concession would have to wait" {
+  set_time_limit(5m)
+  with_server(() => {
+    (home, lee) = rental("T-1")
+    (ann, bob) = (sign_up("ann"), sign_up("bob"))
+    mia = sign_up("mia")
+    expect lee.put("{home.path}/landlord", named("mia")).status() == 204
+    for _ in 0..498 {
+      expect mia.put("{home.path}/landlord", named("T-1-landlord")).status() == 204
+      expect lee.put("{home.path}/landlord", named("mia")).status() == 204
+    }
+
+    expect enter_code(ann, home.code()).text_at("outcome") == "moved_in"
+    expect home.device.get("/device/settings").int_at("period") == 1_000
+    wait(10m)
+    _ = home.contest(bob)
+    expect ann.post("{home.path}/move-out", "").status() == 204
+    expect mia.get(home.path).text_at("status") == "vacant"
+  })
+}
+
+test "when a claim races a move-out, the newcomer gets the home unless their code is refused" {
+  with_server(() => {
+    (home, lee) = rental("T-1")
+    (ann, bob) = (home.move_in("ann"), sign_up("bob"))
+    code = home.code()
+    statuses = simulate(only: [], () => {
+      tasks.map_index(2, i => if i == 0 {
+        enter_code(bob, code).status()
+      } else {
+        ann.post("{home.path}/move-out", "").status()
+      })
+    })
+
+    expect statuses == [200, 204] or statuses == [403, 204]
+    expect [bob, lee].map(person => home.turn_up(person))
+      == if statuses[0] == 200 { [204, 403] } else { [404, 204] }
   })
 }
