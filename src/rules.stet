@@ -111,6 +111,23 @@ pub fn passes_stay_on(before: Thermostat, after: Thermostat, by: Author) -> Bool
   }
 }
 
+// A newcomer who is the only claimant isn't left in the cold, unless they couldn't have been given
+// the home, or the stay was ended by accepting a vacancy report in place of their claim.
+pub fn protects_newcomer(before: Thermostat, after: Thermostat, now: Moment) -> Bool {
+  (earlier, later) = (before.timeline, after.timeline)
+  if not is_handover(before, after) { return true }
+  if earlier.disputes.count(open => open.kind is :rival_claim) != 1 { return true }
+  if earlier.past.size >= 1_000 and now < earlier.since + 1h { return true }
+
+  is_settled = later.past.last() is some(stay) and stay.ending is (:conceded | :overruled)
+  is_reported = earlier.disputes.any(open => open.kind is :vacancy_report)
+  earlier.disputes.all(open => {
+    open.kind is :vacancy_report
+      or before.landlord == some(open.account)
+      or (is_settled and (later.holder.is_account(open.account) or is_reported))
+  })
+}
+
 // Any handover wipes the settings, so one that ends no stay needs a reason too.
 pub fn limits_other_handovers(before: Thermostat, after: Thermostat, by: Author) -> Bool {
   if not is_handover(before, after) { return true }

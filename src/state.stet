@@ -14,7 +14,7 @@ import ./rules {
   Author, is_blank, is_handover, keeps_equipment, keeps_history, keeps_time_zone, limits_closing,
   limits_comfort, limits_landlord, limits_opening, limits_other_handovers, limits_periods,
   limits_sharing, limits_visits, needs_code, passes_stay_on, protects_code, protects_landlord,
-  protects_stay, wipes_household,
+  protects_newcomer, protects_stay, wipes_household,
 }
 
 pub data ThermostatIndexes {
@@ -115,6 +115,10 @@ pub State is saved_state.Stored {
     kept_successor =
       tx.keeps_rule("a stay passes to its claimant, or leaves the home vacant", successor)
     proved require kept_successor
+
+    newcomer = after.all_edits(before, (was, unit) => protects_newcomer(was, unit, by.now))
+    kept_newcomer = tx.keeps_rule("a stay's only claim doesn't just lapse", newcomer)
+    proved require kept_newcomer
 
     handovers = after.all_edits(before, (was, unit) => limits_other_handovers(was, unit, by))
     kept_handovers = tx.keeps_rule("no other period ends without a reason", handovers)

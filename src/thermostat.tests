@@ -83,7 +83,8 @@ test "controls and history are divided as in a plain model" (events: Events) wit
         }
         :move_out => if model.holder is not :landlord {
           expect people[Int(model.holder)].post("{home.path}/move-out", "").status() == 204
-          model.pass_to(:landlord)
+          rivals = model.disputes.filter(open => open.by is not :landlord)
+          model.pass_to(if rivals is [only] { only.by } else { :landlord })
         }
         :reset => expect home.device.post("/device/reset", "").status() == 204
         :upload => if not unsent.is_empty() {
