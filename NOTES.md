@@ -1,6 +1,9 @@
 # Notes
 
 ## Open questions
+- **Should accepting a vacancy report pass the home to a lone claimant?** Moving out does. But if the
+  resident concedes the report, or the operator upholds it, the home becomes vacant and the claim
+  lapses, so that newcomer has only frost protection until they enter a new code.
 - **Should a landlord's reports be limited?** A landlord can report the home vacant from afar, again
   after each answer, and a resident who moves out with one open loses the readings since. A report
   also stays open after its landlord is replaced. Reports could need the screen code, or lapse, but
@@ -23,6 +26,8 @@
 8. I get all of my own readings, and keep them after I leave. A dispute holds back those from after
    it opened, and a resident can't release them by closing a rival's claim.
 9. Nobody outside my household learns its settings, guests or integrations.
+10. I can always move out, and if I could have conceded to the one person claiming my home, they get
+    it.
 
 ## Other rules
 - The operator decides a dispute that nobody concedes or withdraws. Silence never ends a stay.

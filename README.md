@@ -10,13 +10,16 @@ afterward.
 | What happens | Who holds it next | Mode, target and schedule | Guests, integrations and visits | Wiring and frost protection |
 |-|-|-|-|-|
 | **Moving in:** someone enters the screen code, and there's no resident | They do | Wiped | Ended | Kept |
-| **Moving out:** the resident says so | The landlord, if any | Wiped | Ended | Kept |
+| **Moving out:** the resident says so | The one rival claimant, or else the landlord, if any | Wiped | Ended | Kept |
 | **A reset,** after which the resident may enter the code again | No change | Wiped | Kept | Kept |
 | **A dispute:** someone else enters the code, or the landlord reports the home vacant | No change | Kept | Kept | Kept |
 
 A dispute becomes a move if the resident concedes it or the service's operator upholds it. Readings
 are held back while it's open. They go to the resident if it's withdrawn or dismissed, and to nobody
 if the stay ends. A reading that spans a handover goes to nobody too.
+
+Moving out with exactly one rival claim open concedes that claim. With none or several, or where the
+concession would be refused, it leaves the home vacant.
 
 ## Running it
 
@@ -107,7 +110,10 @@ These are proved for every route and job, and are checked again before each chan
 - **A stay** is ended only by its resident, or by the operator while it's disputed. It passes to
   someone who has a rival claim open, or the home becomes vacant under the same landlord. Only the
   operator chooses between claimants, and they can't vacate a home without a vacancy report.
-- **Other periods** end only when the caller commissions the thermostat or moves in, the installer
+- **A stay's only rival claim** wins the home when the stay ends, unless the claimant has become the
+  landlord, the move would have to wait, or a vacancy report is open and the stay ends by a concession
+  or a ruling.
+ end only when the caller commissions the thermostat or moves in, the installer
   signs off or has had 24 hours, or the landlord changes. An installer's rights and readings end
   after those 24 hours in any case. That the home then becomes vacant is only tested.
 - **After 1,000 periods,** a move waits an hour after the last, unless it's someone leaving or the
@@ -132,6 +138,9 @@ These are proved of the functions that the routes call:
   report is open.
 - A concession or an upheld ruling gives the home to that dispute's claimant, or makes it vacant if
   it was a report. A dismissal closes just that dispute.
+- Moving out always ends the stay. With one rival claim open it ends as `conceded`, and the claimant
+  gets the home even if a report is open, unless they've become the landlord or the move would have
+  to wait. This takes it that disputes' random ids differ.
 - A caller's own readings are those wholly inside their periods, or for an integration the current
   one, and from before any open dispute. No time belongs to two accounts, and neither a handover
   nor a dispute takes from an account a reading that it could already see.

@@ -207,13 +207,14 @@ test "a stay passes only to someone who has disputed it" {
   var home = let_home()
   home.open_dispute(claim_by("bo", 3))
   expect who_may(home, unit => unit.uphold("bo", :conceded, at(9))) == ["ann", "operator"]
-  expect who_may(home, unit => unit.vacate(:overruled, at(9))) == ["ann"]
+  expect who_may(home, unit => unit.vacate(:overruled, at(9))).is_empty()
   expect [] == who_may(home, unit => {
     unit.open_dispute(claim_by("zed", 9))
     unit.uphold("zed", :overruled, at(9))
   })
 
   home.open_dispute(claim_by("cy", 3))
+  expect who_may(home, unit => unit.vacate(:overruled, at(9))) == ["ann"]
   home.open_dispute(report_by("lee", 3))
   expect who_may(home, unit => unit.uphold("cy", :conceded, at(9))) == ["operator"]
   expect who_may(home, unit => unit.uphold("lee", :overruled, at(9))) == ["ann", "operator"]
@@ -221,6 +222,14 @@ test "a stay passes only to someone who has disputed it" {
     unit.set_landlord("zed", at(9))
     unit.uphold("lee", :overruled, at(9))
   })
+}
+
+test "a vacancy report doesn't let a move-out drop the only claim" {
+  var home = let_home()
+  for open in [report_by("lee", 3), claim_by("bo", 3)] { home.open_dispute(open) }
+  expect broken(home, "ann", unit => unit.vacate(:moved_out, at(9)))
+    == "a stay's only claim doesn't just lapse"
+  expect broken(home, "ann", unit => unit.move_out(at(9))) == ""
 }
 
 test "an installation or a vacancy doesn't end without a reason" {

@@ -259,8 +259,15 @@ pub fn Thermostat.take_claim(edit self, entered: Dispute) -> ClaimOutcome {
 
   claim if succeeds and result is :disputed { @has_dispute(entered.account, entered.kind) }
 
-  // The proof of the store's rules needs this step.
+  // The proof of the store's rules needs these steps.
   claim if succeeds { rules.keeps_history(old self, self, entered.opened_at) }
+  claim if succeeds and entered.kind is :rival_claim {
+    every by: rules.Author {
+      if by.id == entered.account and by.now == entered.opened_at {
+        rules.limits_opening(old self, self, by) and rules.limits_closing(old self, self, by)
+      }
+    }
+  }
 
   Dispute { account, opened_at: now, .. } = entered
   @refuse_landlord(account)
@@ -374,7 +381,7 @@ pub fn Thermostat.uphold(edit self, id: Str, ending: Ending, now: Moment) {
 
 // Someone who is leaving doesn't get to choose between claimants.
 pub fn Thermostat.concede(edit self, id: Str, now: Moment) {
-  claim if succeeds { @went_to_winner(old self, id) }
+  claim if succeeds { @went_to_winner(old self, id) } else { identical(self, old self) }
 
   if @timeline.disputes.count(open => open.kind is :rival_claim) > 1 {
     fail error.conflict("The operator has to decide between the claims.", code: "several_claims")
@@ -382,4 +389,28 @@ pub fn Thermostat.concede(edit self, id: Str, now: Moment) {
 
   @pace_moves(now)
   @uphold(id, :conceded, now)
+}
+
+// Whether `rival` is the only open claim, and no report shares its id, which is random.
+spec fn Thermostat.has_only_claim(self, rival: Dispute) -> Bool {
+  @timeline.disputes.count(open => open.kind is :rival_claim) == 1
+    and every open in @timeline.disputes {
+      if open.kind is :rival_claim { open == rival } else { open.id != rival.id }
+    }
+}
+
+// Leaving concedes a rival claim if it can, and otherwise leaves the home vacant.
+pub fn Thermostat.move_out(edit self, now: Moment) fails nothing {
+  claim @timeline.past.size == old @timeline.past.size + 1
+  claim every rival in old @timeline.disputes {
+    if (old self).has_only_claim(rival)
+        and old @landlord != some(rival.account)
+        and (old @timeline.past.size < 1_000 or now >= old @timeline.since + 1h) {
+      @timeline.holder == :resident(rival.account) and @timeline.past.last()?.ending == :conceded
+    }
+  }
+
+  rival = @timeline.disputes.first_where(open => open.kind is :rival_claim)
+    else return @vacate(:moved_out, now)
+  @concede(rival.id, now) catch _ { @vacate(:moved_out, now) }
 }

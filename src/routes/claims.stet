@@ -32,7 +32,7 @@ fn make_claim(caller: SignedIn<Text>, request: Request, form: Claim) -> Response
 
 fn move_out(caller: SignedIn<Text>, request: Request, id: Str) -> Response {
   database.write(request, caller, (state, tx) => {
-    state.change(tx, id, :move_out, unit => unit.vacate(:moved_out, tx.now))
+    state.change(tx, id, :move_out, unit => unit.move_out(tx.now))
     http.empty(204)
   })
 }
