@@ -1,5 +1,5 @@
 import server/scenarios { wait }
-import /src/scenes { registered, with_server }
+import /src/scenes { march, registered, rental, set_clock, with_server }
 
 with scenarios
 
@@ -55,5 +55,47 @@ test "a move wipes the household's settings, and ends their control" {
       expect home.turn_up(former) == 403
       expect not former.get(home.path).contains("comfort")
     }
+  })
+}
+
+test "a saved schedule takes over from the target, until a new target is set" {
+  with_server(() => {
+    (home, _) = rental("T-1")
+    (ann, path) = (home.move_in("ann"), "{home.path}/schedule")
+    day_and_night = `{"steps":[{"at":"07:00","target":22},{"at":"22:00","target":16}]}`
+    expect ann.put(path, day_and_night).status() == 204
+    set_clock(march(1, "11:00"))  // Berlin is an hour ahead.
+    expect home.heats_to() == "22.0"
+    set_clock(march(1, "22:00"))
+    expect home.heats_to() == "16.0"
+
+    expect ann.put("{home.path}/controls", `{"mode":"heat","target":17}`).status() == 204
+    expect home.heats_to() == "17.0"
+    expect ann.put(path, `{"steps":[{"at":"07:00","target":40}]}`).status() == 400
+    expect home.heats_to() == "17.0"
+    expect ann.put(path, `{"steps":[]}`).status() == 204
+    expect home.heats_to() == "17.0"
+
+    expect ann.put(path, `{"steps":[{"at":"00:00","target":21}]}`).status() == 204
+    expect home.heats_to() == "21.0"
+    expect ann.put(path, `{"steps":[]}`).status() == 204
+    expect home.heats_to() == "19.0"
+  })
+}
+
+test "a schedule leaves the mode alone, and anyone's heating is 19 degrees by default" {
+  with_server(() => {
+    (home, lee) = rental("T-1")
+    (ann, path) = (home.move_in("ann"), "{home.path}/controls")
+    expect ann.put(path, `{"mode":"off"}`).status() == 204
+    expect ann.put("{home.path}/schedule", `{"steps":[{"at":"00:00","target":22}]}`).status() == 204
+    expect home.heats_to() == "7.0"
+    expect ann.put(path, `{"mode":"heat"}`).status() == 204
+    expect home.heats_to() == "22.0"
+
+    expect ann.post("{home.path}/move-out", "").status() == 204
+    expect home.heats_to() == "7.0"
+    expect lee.put(path, `{"mode":"heat"}`).status() == 204
+    expect home.heats_to() == "19.0"
   })
 }
