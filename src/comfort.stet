@@ -27,6 +27,22 @@ fn Comfort.target_at(self, clock: TimeOfDay) -> Target? {
     else @schedule.last()?.target
 }
 
+// Whether this is the target, or else that of the schedule's present step, or else 19 °C.
+spec fn Comfort.asks_for(self, wanted: Target, clock: TimeOfDay) -> Bool {
+  if @controls.target is some(target) { return wanted == target }
+  last = @schedule.last() else return wanted == 19
+  if clock < @schedule[0].at or clock >= last.at { return wanted == last.target }
+  any i in 1..@schedule.size {
+    @schedule[i - 1].at <= clock < @schedule[i].at and wanted == @schedule[i - 1].target
+  }
+}
+
+pub spec fn Comfort.is_met_by(self, heat_to: Celsius, fitted: Equipment, clock: TimeOfDay) -> Bool {
+  frost: Celsius = fitted.frost_protection
+  if @controls.mode is not :heat { return heat_to == frost }
+  any wanted: Target { @asks_for(wanted, clock) and heat_to == max(wanted, frost) }
+}
+
 pub data Setpoints { heat_to: Celsius, cool_to: Celsius? = none }
 
 // Cooling stops this far above the frost temperature, so that the two don't fight.
@@ -34,6 +50,7 @@ const deadband: Celsius = 2.0
 
 pub fn Comfort.setpoints(self, fitted: Equipment, clock: TimeOfDay) -> Setpoints {
   claim result.heat_to >= fitted.frost_protection
+  claim @is_met_by(result.heat_to, fitted, clock)
   claim if result.cool_to is some(cool_to) { cool_to > result.heat_to and fitted.wiring.can_cool() }
 
   frost: Celsius = fitted.frost_protection

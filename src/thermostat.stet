@@ -145,6 +145,12 @@ pub fn Thermostat.set_controls(edit self, controls: Controls) {
 }
 
 pub fn Thermostat.set_schedule(edit self, schedule: Schedule) {
+  // No earlier target hides a schedule that has just been saved.
+  claim @household.comfort.schedule == schedule
+  claim @household.comfort.controls.mode == old @household.comfort.controls.mode
+  claim @household.comfort.controls.target
+    == if schedule.is_empty() { old @household.comfort.controls.target } else { none }
+
   @household.comfort.schedule = schedule
 }
 

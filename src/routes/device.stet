@@ -40,6 +40,11 @@ fn settings_at(unit: thermostat.Thermostat, now: Moment) -> Settings {
     succeeds
       and result.equipment == installed
       and result.setpoints.heat_to >= installed.frost_protection
+      and unit.household.comfort.is_met_by(
+        result.setpoints.heat_to,
+        installed,
+        unit.local_zone().to_local(now).time,
+      )
   }
 
   fitted = unit.equipment else fail thermostat.not_commissioned()
