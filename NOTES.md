@@ -8,9 +8,6 @@
   after each answer, and a resident who moves out with one open loses the readings since. A report
   also stays open after its landlord is replaced. Reports could need the screen code, or lapse, but
   a resident who really had left could then get the next household's readings.
-- **Should saving a schedule clear the target?** The 19 °C that a resident starts with is a target,
-  so their schedule does nothing until they clear it. Clearing it with no schedule leaves only frost
-  protection. The alternative is to use 19 °C only when there's neither.
 
 ## Rules that must always hold
 1. Nobody sees a reading from someone else's period, even inside a daily or monthly total.
@@ -28,6 +25,8 @@
 9. Nobody outside my household learns its settings, guests or integrations.
 10. I can always move out, and if I could have conceded to the one person claiming my home, they get
     it.
+11. With the heating on, my home heats to my target, or else my schedule's present step, or else
+    19 °C, and never to less than frost protection.
 
 ## Other rules
 - The operator decides a dispute that nobody concedes or withdraws. Silence never ends a stay.
@@ -44,6 +43,7 @@
   protection.
 - Frost protection is 4 to 12 °C, and a target is 5 to 35 °C. Cooling stops 2 °C above the frost
   temperature.
+- In `cool` with no target or schedule, there's only frost protection.
 - Wiring has to be able to heat, by `w`, or by `y` on a heat pump. Cooling takes `y`, or `ob` on a
   heat pump.
 - The time zone is set once, at commissioning. Schedules and totals use it.

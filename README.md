@@ -60,8 +60,8 @@ retried under an `Idempotency-Key` header. Below, `…` stands for `/thermostats
 | `GET /thermostats`, `GET …` | Anyone with a role there. `may` lists what they can do | `cursor`, `limit` |
 | `POST /claims` | Any account | `code`. The `outcome` is `moved_in`, `reconnected` or `disputed` |
 | `POST …/move-out` | Resident | |
-| `PUT …/controls` | Holder, guest, integration | `mode` (`off`, `heat` or `cool`), and a `target` to override the schedule. Leave it out to follow the schedule |
-| `PUT …/schedule` | Holder | `steps`, each with `at` (as in `07:00`) and `target` |
+| `PUT …/controls` | Holder, guest, integration | `mode` (`off`, `heat` or `cool`), and a `target` to override the schedule. Leave it out to follow the schedule. `heat` with neither is 19 °C |
+| `PUT …/schedule` | Holder | `steps`, each with `at` (as in `07:00`) and `target`. Unless there are none, this clears the controls' `target`. It leaves the mode alone |
 | `GET …/periods` | Present or former holder | |
 | `GET …/readings` | The same, or integration | `from`, `limit`. Pass `next` as `from` for more |
 | `GET …/usage` | The same | `per` (`day` or `month`), and the dates `from` and `through`, by default this month |
@@ -150,7 +150,10 @@ These are proved of the functions that the routes call:
 - A household's settings, guests, integrations and visit make no difference to what
   `GET /thermostats/:id` shows or refuses to the landlord of an occupied home, or to anyone else
   who's outside that household. A visiting installer can tell only that they're booked.
-- A commissioned thermostat is never told to heat to less than its frost temperature.
+- A commissioned thermostat is never told to heat to less than its frost temperature. Apart from
+  that, in `heat` it heats to the target, or else the schedule's present step in local time, or else
+  19 °C, and in any other mode it doesn't heat.
+- Saving a schedule clears the target unless the schedule is empty, and leaves the mode alone.
 - A resident is always allowed the controls, sharing, history and moving out, the landlord of a
   vacant home the controls, and a former holder their history.
 
@@ -165,7 +168,7 @@ dates default to this month, and that the result is sent as JSON.
   landlord, a disputed time's from both sides, and a household's settings and guests from the
   landlord, a former resident and the operator. They don't compare how long a reply takes.
 - That a valid request to each route succeeds, the status of each refusal, and the other limits.
-- That the thermostat follows the target and the schedule. The proof only keeps it above frost.
+- That the routes save the controls and schedule that were sent, and what the thermostat cools to.
 - That readings don't overlap.
 - Races, and crashes and disk faults during a handover.
 

@@ -6,6 +6,8 @@ import ./equipment { Celsius, Equipment }
 pub type Target = Celsius where 5 <= it <= 35
 pub type Mode = off | heat | cool
 
+pub const default_target: Target = 19.0
+
 // A target overrides the schedule until it's cleared.
 pub data Controls { mode: Mode, target: Target? = none }
 pub Controls is Json
@@ -21,6 +23,8 @@ pub data Comfort { controls: Controls, schedule: Schedule = [] }
 pub Comfort is Json
 
 fn Comfort.target_at(self, clock: TimeOfDay) -> Target? {
+  claim @asks_for(result else default_target, clock)
+
   // Before the day's first step, yesterday's last one still applies.
   @controls.target
     else @schedule.last_where(step => step.at <= clock)?.target
@@ -54,12 +58,12 @@ pub fn Comfort.setpoints(self, fitted: Equipment, clock: TimeOfDay) -> Setpoints
   claim if result.cool_to is some(cool_to) { cool_to > result.heat_to and fitted.wiring.can_cool() }
 
   frost: Celsius = fitted.frost_protection
-  target: Celsius = @target_at(clock) else return Setpoints { heat_to: frost }
+  target: Celsius? = @target_at(clock)
   match @controls.mode {
-    :heat => Setpoints { heat_to: max(target, frost) }
-    :cool if fitted.wiring.can_cool() => Setpoints {
+    :heat => Setpoints { heat_to: max(target else default_target, frost) }
+    :cool if fitted.wiring.can_cool() and target is some(wanted) => Setpoints {
       heat_to: frost,
-      cool_to: max(target, frost + deadband),
+      cool_to: max(wanted, frost + deadband),
     }
     :cool | :off => Setpoints { heat_to: frost }
   }

@@ -20,9 +20,11 @@ test "frost protection applies whatever the controls say" {
   frost_only = Setpoints { heat_to: 7.0 }
   expect setpoints_for(boiler, :off, 21.0) == frost_only
   expect setpoints_for(boiler, :heat, 5.0) == frost_only
-  expect setpoints_for(boiler, :heat, none) == frost_only
+  expect setpoints_for(furnace_with_cooling, :cool, none) == frost_only
   expect setpoints_for(furnace_with_cooling, :cool, 5.0) == Setpoints { heat_to: 7.0, cool_to: 9.0 }
 }
+
+expect setpoints_for(boiler, :heat, none) == Setpoints { heat_to: 19.0 }
 
 test "only equipment that's wired for it cools" {
   expect setpoints_for(furnace_with_cooling, :cool, 24.0).cool_to == 24.0

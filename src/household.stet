@@ -1,7 +1,7 @@
 // Everything that lasts for only one period. A handover replaces the whole record, so a field
 // that's added here is wiped at each move without anyone having to remember it.
 import json { Json }
-import ./comfort { Comfort, Controls }
+import ./comfort { Comfort, Controls, default_target }
 import ./timeline { Holder }
 
 pub data Household {
@@ -29,7 +29,7 @@ pub Integration is Json
 // A resident starts with a warm home, and an empty one is only kept from freezing.
 pub fn default_comfort(holder: Holder) -> Comfort {
   if holder is :resident(_) {
-    return Comfort { controls: Controls { mode: :heat, target: 19.0 } }
+    return Comfort { controls: Controls { mode: :heat, target: default_target } }
   }
 
   Comfort { controls: Controls { mode: :off } }

@@ -152,6 +152,7 @@ pub fn Thermostat.set_schedule(edit self, schedule: Schedule) {
     == if schedule.is_empty() { old @household.comfort.controls.target } else { none }
 
   @household.comfort.schedule = schedule
+  if not schedule.is_empty() { @household.comfort.controls.target = none }
 }
 
 // ## Sharing
