@@ -1,8 +1,8 @@
 import json
 import tasks
-import server/scenarios { day, move_clock, wait }
+import server/scenarios { Reply, TestClient, day, kill, move_clock, start, wait }
 import /src/scenes {
-  Home, boiler, enter_code, log_in, named, reading, rental, sign_up, with_server,
+  Home, boiler, enter_code, log_in, march, named, reading, rental, set_clock, sign_up, with_server,
 }
 
 with scenarios
@@ -225,5 +225,94 @@ test "a dispute after the clock was set back takes no stored reading from the re
     home.heat_for(2)
     expect ann.post("{home.path}/move-out", "").status() == 204
     expect home.heating_seen_by(ann) == 1
+  })
+}
+
+fn report_vacant(home: Home, landlord: TestClient) -> Reply {
+  landlord.post("{home.path}/vacancy-reports", "")
+}
+
+// Returns the path of the landlord's report.
+fn open_report(home: Home, landlord: TestClient) -> Text {
+  reply = report_vacant(home, landlord)
+  expect reply.status() == 201
+  "{home.path}/disputes/{reply.text_at("disputes.0.id")}"
+}
+
+fn has_to_wait(home: Home, landlord: TestClient) -> Bool {
+  reply = report_vacant(home, landlord)
+  reply.status() == 409 and reply.text_at("error") == "report_answered"
+}
+
+test "once a report is answered, the next waits a week, through a reset, a restart and a sale" {
+  with_server(() => {
+    (home, lee) = rental("T-1")
+    (ann, mia) = (home.move_in("ann"), sign_up("mia"))
+    _ = open_report(home, lee)
+    set_clock(march(8, "09:00"))
+    expect enter_code(ann, home.code()).text_at("outcome") == "reconnected"
+    expect has_to_wait(home, lee)
+    home.heat_for(1)
+    expect home.heating_seen_by(ann) == 1
+
+    set_clock(march(9, "09:00"))
+    expect home.device.post("/device/reset", "").status() == 204
+    expect enter_code(ann, home.code()).text_at("outcome") == "reconnected"
+    kill()
+    start([])
+    expect lee.put("{home.path}/landlord", named("mia")).status() == 204
+
+    set_clock(march(15, "08:59"))
+    expect has_to_wait(home, mia)
+    set_clock(march(15, "09:00") + 1s)  // Ann's requests took a few milliseconds.
+    expect report_vacant(home, mia).status() == 201
+  })
+}
+
+test "only a dismissed report starts the wait, which a claim skips and a handover ends" {
+  with_server(() => {
+    (home, lee) = rental("T-1")
+    (ann, bob) = (home.move_in("ann"), sign_up("bob"))
+    expect rule(home, home.contest(bob), false) == 204
+    expect enter_code(ann, home.code()).text_at("outcome") == "reconnected"
+    expect lee.delete(open_report(home, lee)).status() == 204
+    expect rule(home, open_report(home, lee), false) == 204
+    expect has_to_wait(home, lee)
+
+    expect ann.post("{home.contest(bob)}/concession", "").status() == 204
+    expect report_vacant(home, lee).status() == 201
+  })
+}
+
+test "a report that's already open stands during the wait, and can be repeated but not reopened" {
+  with_server(() => {
+    (home, lee) = rental("T-1")
+    (_, mia) = (home.move_in("ann"), sign_up("mia"))
+    first = open_report(home, lee)
+    expect lee.put("{home.path}/landlord", named("mia")).status() == 204
+    second = open_report(home, mia)
+    expect rule(home, first, false) == 204
+    expect open_report(home, mia) == second
+    expect mia.delete(second).status() == 204
+    expect has_to_wait(home, mia)
+  })
+}
+
+test "a report that races the resident's answer doesn't stay open" {
+  with_server(() => {
+    (home, lee) = rental("T-1")
+    ann = home.move_in("ann")
+    _ = open_report(home, lee)
+    code = home.code()
+    statuses = simulate(only: [], () => {
+      tasks.map_index(2, i => if i == 0 {
+        enter_code(ann, code).status()
+      } else {
+        report_vacant(home, lee).status()
+      })
+    })
+
+    expect statuses == [200, 201] or statuses == [200, 409]
+    expect ann.get(home.path).int_at("disputes.size") == 0
   })
 }
