@@ -11,6 +11,7 @@ pub data Household {
   visit: Visit? = none,
   reset_at: Moment? = none,
   reconnected_at: Moment? = none,  // when the resident last showed that they were at the screen
+  report_dismissed_at: Moment? = none,
 }
 
 // An installer who has been let in to service the equipment.

@@ -1,5 +1,6 @@
 // What no change to a thermostat may do, whichever route or job makes it. Each rule compares its
 // row before and after. They're written without src/access.stet, so as not to share its mistakes.
+import ./dispute { Dispute }
 import ./household { Household }
 import ./thermostat { Thermostat }
 
@@ -171,6 +172,35 @@ pub fn limits_closing(before: Thermostat, after: Thermostat, by: Author) -> Bool
       or open.account == by.id
       or (open.kind is :vacancy_report and by.is_resident(before))
   })
+}
+
+// A report holds back the resident's readings, so they get a week's peace once one is dismissed.
+pub fn limits_reports(before: Thermostat, after: Thermostat, now: Moment) -> Bool {
+  dismissed_at = before.household.report_dismissed_at else return true
+  now >= dismissed_at + 168h
+    or after.timeline.disputes.all(
+      open => open.kind is :rival_claim or before.timeline.disputes.has(open)
+    )
+}
+
+// That week starts whenever a report is closed by someone who didn't open it. Nothing moves it but
+// the resident's or the operator's closing a report.
+pub fn dates_dismissal(before: Thermostat, after: Thermostat, by: Author) -> Bool {
+  if is_handover(before, after) { return true }
+  (earlier, later) = (before.household.report_dismissed_at, after.household.report_dismissed_at)
+  disputes = before.timeline.disputes
+  if later == some(by.now)
+      and (by.is_resident(before) or by.is_operator)
+      and disputes.any(open => is_closed_report(open, after)) {
+    return true
+  }
+
+  later == earlier
+    and disputes.all(open => open.account == by.id or not is_closed_report(open, after))
+}
+
+fn is_closed_report(earlier: Dispute, after: Thermostat) -> Bool {
+  earlier.kind is :vacancy_report and not after.timeline.disputes.has(earlier)
 }
 
 // A rule can't see what was typed. The claims in main.stet say that it was this code.

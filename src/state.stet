@@ -11,10 +11,10 @@ import ./codes
 import ./usage { Reading }
 import ./timeline { Span }
 import ./rules {
-  Author, is_blank, is_handover, keeps_equipment, keeps_history, keeps_time_zone, limits_closing,
-  limits_comfort, limits_landlord, limits_opening, limits_other_handovers, limits_periods,
-  limits_sharing, limits_visits, needs_code, passes_stay_on, protects_code, protects_landlord,
-  protects_newcomer, protects_stay, wipes_household,
+  Author, dates_dismissal, is_blank, is_handover, keeps_equipment, keeps_history, keeps_time_zone,
+  limits_closing, limits_comfort, limits_landlord, limits_opening, limits_other_handovers,
+  limits_periods, limits_reports, limits_sharing, limits_visits, needs_code, passes_stay_on,
+  protects_code, protects_landlord, protects_newcomer, protects_stay, wipes_household,
 }
 
 pub data ThermostatIndexes {
@@ -135,6 +135,14 @@ pub State is saved_state.Stored {
     closing = after.all_edits(before, (was, unit) => limits_closing(was, unit, by))
     kept_closing = tx.keeps_rule("a dispute is closed only by those who may", closing)
     proved require kept_closing
+
+    reports = after.all_edits(before, (was, unit) => limits_reports(was, unit, by.now))
+    kept_reports = tx.keeps_rule("no report opens for a week after one is dismissed", reports)
+    proved require kept_reports
+
+    dismissal = after.all_edits(before, (was, unit) => dates_dismissal(was, unit, by))
+    kept_dismissal = tx.keeps_rule("a stay knows when a report was last dismissed", dismissal)
+    proved require kept_dismissal
 
     entry = after.all_edits(before, (was, unit) => needs_code(was, unit, by))
     kept_entry = tx.keeps_rule("a claim uses up the code on the screen", entry)

@@ -19,6 +19,7 @@ data Model {
   current: Int = 0,
   earlier: [Int; 4] = [0; 4],
   disputes: List<Open> = [],
+  is_report_answered: Bool = false,  // No history here lasts as long as the week's wait.
 }
 
 fn Model.seen_by(self, who: Who) -> Int {
@@ -34,12 +35,14 @@ fn Model.pass_to(edit self, next: Who) {
 fn contest(edit model: Model, home: Home, person: TestClient, who: Who) {
   if who is :landlord {
     status = person.post("{home.path}/vacancy-reports", "").status()
-    expect status == if model.holder is :landlord { 409 } else { 201 }
+    expect status == if model.holder is :landlord or model.is_report_answered { 409 } else { 201 }
+    if model.is_report_answered { return }
   } else {
     expect enter_code(person, home.code()).status() == 200
   }
 
   if who == model.holder {
+    if model.disputes.any(open => open.by is :landlord) { model.is_report_answered = true }
     model.disputes.retain(open => open.by is not :landlord)
   } else if model.holder is :landlord {
     model.pass_to(who)
@@ -60,6 +63,7 @@ fn settle(edit model: Model, home: Home, people: [TestClient], open: Open, answe
   is_refused = answer is :concede and model.disputes.count(other => other.by is not :landlord) > 1
   expect reply.status() == if is_refused { 409 } else { 204 }
   if is_refused { return }
+  if answer is :dismiss and open.by is :landlord { model.is_report_answered = true }
   match answer {
     :concede | :uphold => model.pass_to(open.by)
     :withdraw | :dismiss => model.disputes.retain(other => other.by != open.by)
