@@ -4,10 +4,6 @@
 - **Should accepting a vacancy report pass the home to a lone claimant?** Moving out does. But if the
   resident concedes the report, or the operator upholds it, the home becomes vacant and the claim
   lapses, so that newcomer has only frost protection until they enter a new code.
-- **Should a landlord's reports be limited?** A landlord can report the home vacant from afar, again
-  after each answer, and a resident who moves out with one open loses the readings since. A report
-  also stays open after its landlord is replaced. Reports could need the screen code, or lapse, but
-  a resident who really had left could then get the next household's readings.
 
 ## Rules that must always hold
 1. Nobody sees a reading from someone else's period, even inside a daily or monthly total.
@@ -27,6 +23,8 @@
     it.
 11. With the heating on, my home heats to my target, or else my schedule's present step, or else
     19 °C, and never to less than frost protection.
+12. Once a vacancy report is dismissed, no landlord can open another on my stay for seven days, and a
+    newcomer's claim is still heard.
 
 ## Other rules
 - The operator decides a dispute that nobody concedes or withdraws. Silence never ends a stay.
@@ -55,6 +53,8 @@
 - Changing the landlord of a vacant home is a handover. Nobody has to accept being named a landlord
   or a guest.
 - When the resident enters the screen code, that dismisses a vacancy report, but not a rival claim.
+- Repeating a dispute that's still open succeeds and changes nothing, even during the wait after
+  another landlord's report was dismissed.
 - A resident can't concede while two claims are open. When a stay ends, its other disputes lapse, and
   those claimants have to enter a new code.
 - A reading covers a minute to an hour, between registration and now, and overlaps no other. An exact

@@ -21,6 +21,10 @@ if the stay ends. A reading that spans a handover goes to nobody too.
 Moving out with exactly one rival claim open concedes that claim. With none or several, or where the
 concession would be refused, it leaves the home vacant.
 
+For 168 hours after the resident's code or the operator dismisses a vacancy report, a new one on that
+stay gets 409 `report_answered`, whoever is the landlord by then. Withdrawing a report starts no
+wait, and rival claims never wait for it.
+
 ## Running it
 
     stet build
@@ -120,7 +124,9 @@ These are proved for every route and job, and are checked again before each chan
   operator's doing.
 - **A dispute** is opened only in the caller's own name, and isn't backdated. While the stay lasts,
   it's closed only by whoever opened it, by the operator or, for a vacancy report, by the resident.
-- **Screen codes.** Commissioning, moving into a home with no resident, opening a rival claim and
+- **After a report is dismissed,** no other opens on that stay for 168 hours. Only the resident's or
+  the operator's closing a report starts that wait, and only a handover ends it early.
+ Commissioning, moving into a home with no resident, opening a rival claim and
   answering a vacancy report each use up that thermostat's unexpired code. Only the thermostat gets
   a code, for ten minutes at most, and only the operator replaces its key. A newly registered
   thermostat has no holder and no code.
@@ -135,7 +141,7 @@ These are proved of the functions that the routes call:
   code never displaces a resident.
 - In an occupied home, a newcomer whose code has matched gets a dispute opened, if they aren't the
   landlord and no open claim is less than an hour old. So does the landlord's report, if no other
-  report is open.
+  report is open, and none on this stay was dismissed in the last 168 hours.
 - A concession or an upheld ruling gives the home to that dispute's claimant, or makes it vacant if
   it was a report. A dismissal closes just that dispute.
 - Moving out always ends the stay. With one rival claim open it ends as `conceded`, and the claimant

@@ -270,8 +270,31 @@ test "the resident can't close a rival claim" {
     home.open_dispute(open)
   }
 
-  expect who_may_with_code(home, unit => unit.dismiss("bo")) == ["bo", "operator"]
-  expect who_may_with_code(home, unit => unit.dismiss("lee")) == ["lee", "ann", "operator"]
+  expect who_may_with_code(home, unit => unit.dismiss("bo", at(9))) == ["bo", "operator"]
+  expect who_may_with_code(home, unit => unit.dismiss("lee", at(9))) == ["ann", "operator"]
+  expect who_may_with_code(home, unit => unit.withdraw("lee", "lee")) == ["lee"]
+}
+
+test "a dismissal can't be misdated, and the next report waits exactly 168 hours" {
+  var home = let_home()
+  home.open_dispute(report_by("lee", 3))
+  for hour in [8, 10] {
+    expect who_may(home, unit => unit.dismiss("lee", at(hour))).is_empty()
+  }
+
+  home.dismiss("lee", at(4))
+  too_soon = Dispute { ..report_by("lee", 4), opened_at: at(4 + 168) - 1us }
+  expect home.open_dispute(too_soon) fails error.Error { status: 409, .. }
+  home.open_dispute(report_by("lee", 4 + 168))
+}
+
+test "the rules refuse a report in the week after a dismissal" {
+  var answered = let_home(), reported = let_home()
+  answered.open_dispute(report_by("lee", 3))
+  answered.dismiss("lee", at(4))
+  reported.open_dispute(report_by("lee", 9))
+  expect broken(answered, "lee", unit => unit = copy reported)
+    == "no report opens for a week after one is dismissed"
 }
 
 test "moving in, commissioning, a rival claim and answering a report each take a code" {
@@ -283,7 +306,7 @@ test "moving in, commissioning, a rival claim and answering a report each take a
   var home = let_home()
   expect broken(home, "bo", unit => unit.open_dispute(claim_by("bo", 9))) == rule
   home.open_dispute(report_by("lee", 3))
-  expect broken(home, "ann", unit => unit.dismiss("lee")) == rule
+  expect broken(home, "ann", unit => unit.dismiss("lee", at(9))) == rule
 }
 
 test "only the thermostat gets a code, and only the operator replaces its key" {

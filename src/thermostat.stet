@@ -271,7 +271,9 @@ pub fn Thermostat.take_claim(edit self, entered: Dispute) -> ClaimOutcome {
   claim if succeeds and entered.kind is :rival_claim {
     every by: rules.Author {
       if by.id == entered.account and by.now == entered.opened_at {
-        rules.limits_opening(old self, self, by) and rules.limits_closing(old self, self, by)
+        rules.limits_opening(old self, self, by)
+          and rules.limits_closing(old self, self, by)
+          and rules.dates_dismissal(old self, self, by)
       }
     }
   }
@@ -287,7 +289,7 @@ pub fn Thermostat.take_claim(edit self, entered: Dispute) -> ClaimOutcome {
     }
     :occupied if @timeline.holder.is_account(account) => {
       @household.reconnected_at = now
-      @timeline.close_disputes(open => open.kind is :vacancy_report)
+      @dismiss_where(now, open => open.kind is :vacancy_report)
       :reconnected
     }
     :occupied => {
@@ -312,9 +314,23 @@ fn Thermostat.has_dispute(self, account: Str, kind: dispute.Kind) -> Bool {
   @timeline.disputes.any(open => open.account == account and open.kind == kind)
 }
 
+// Without this wait, a landlord could hold back the resident's readings for good.
+const wait_after_dismissal = 168h
+
+fn Thermostat.is_report_too_soon(self, now: Moment) -> Bool {
+  @household.report_dismissed_at is some(dismissed_at) and now < dismissed_at + wait_after_dismissal
+}
+
 // Only a dispute keeps the next household's readings from a resident who left without a word. So
-// nothing may stand in the way of a report but other reports, or of a claim but the last hour's.
+// nothing may stand in the way of a report but other reports, open or dismissed in the last week,
+// or of a claim but the last hour's claims.
 spec fn Thermostat.is_owed_hearing(self, wanted: Dispute) -> Bool {
+  if wanted.kind is :vacancy_report
+      and @household.report_dismissed_at is some(dismissed_at)
+      and wanted.opened_at < dismissed_at + 168h {
+    return false
+  }
+
   every open in @timeline.disputes {
     open.kind != wanted.kind
       or (wanted.kind is :rival_claim and open.opened_at + 1h <= wanted.opened_at)
@@ -331,6 +347,10 @@ pub fn Thermostat.open_dispute(edit self, opened: Dispute) {
   }
 
   if @has_dispute(opened.account, opened.kind) { return }
+  if opened.kind is :vacancy_report and @is_report_too_soon(opened.opened_at) {
+    fail error.conflict("A report was dismissed in the last seven days.", code: "report_answered")
+  }
+
   if not @has_room_for(opened) {
     fail error.conflict("Too many disputes are open here.", code: "too_many_disputes")
   }
@@ -354,19 +374,34 @@ spec fn Thermostat.went_to_winner(self, before: Thermostat, id: Str) -> Bool {
 }
 
 pub fn Thermostat.withdraw(edit self, id: Str, account: Str) {
+  // It starts no wait, even if the landlord is also the operator.
+  claim @household.report_dismissed_at == old @household.report_dismissed_at
+
   if @find_dispute(id).account != account { fail error.not_found() }
   @timeline.close_disputes(open => open.id == id and open.account == account)
 }
 
-pub fn Thermostat.dismiss(edit self, id: Str) {
+fn Thermostat.dismiss_where(edit self, now: Moment, is_dismissed: pure fn(Dispute) -> Bool) {
+  if @timeline.disputes.any(open => open.kind is :vacancy_report and is_dismissed(open)) {
+    @household.report_dismissed_at = now
+  }
+
+  @timeline.close_disputes(is_dismissed)
+}
+
+pub fn Thermostat.dismiss(edit self, id: Str, now: Moment) {
   claim succeeds == (old @timeline.disputes).any(open => open.id == id)
   claim if succeeds {
     @timeline.holder == old @timeline.holder
       and @timeline.disputes == (old @timeline.disputes).filter(open => open.id != id)
   }
 
+  claim if (old @timeline.disputes).any(open => open.id == id and open.kind is :vacancy_report) {
+    @household.report_dismissed_at == some(now)
+  }
+
   _ = @find_dispute(id)
-  @timeline.close_disputes(open => open.id == id)
+  @dismiss_where(now, open => open.id == id)
 }
 
 // Ends the stay, and with it any other dispute of that stay.

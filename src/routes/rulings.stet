@@ -69,14 +69,14 @@ fn rule(
   ruling: Ruling,
 ) -> Response {
   claim before Thermostat.uphold(_, chosen, _, _) { ruling.upheld and chosen == dispute_id }
-  claim before Thermostat.dismiss(_, chosen) { not ruling.upheld and chosen == dispute_id }
+  claim before Thermostat.dismiss(_, chosen, _) { not ruling.upheld and chosen == dispute_id }
 
   database.write(request, operator, (state, tx) => {
     state.change_as_operator(tx, id, unit => {
       if ruling.upheld {
         unit.uphold(dispute_id, :overruled, tx.now)
       } else {
-        unit.dismiss(dispute_id)
+        unit.dismiss(dispute_id, tx.now)
       }
     })
 
