@@ -93,6 +93,9 @@ retried under an `Idempotency-Key` header. Below, `…` stands for `/thermostats
 A wiring's `system` is `conventional` or `heat_pump`. Its `terminals` are any of `r`, `rc`, `c`, `w`,
 `w2`, `y`, `y2`, `g`, `ob` and `aux`.
 
+In the operator's record of a thermostat, `reset_at` is its last reset in this period, and
+`reconnected_at` is when the resident last entered the code again.
+
 Two refusals are allowed to tell a caller what they can't otherwise see. `is_holder` tells a landlord
 that the account they named as the next landlord is the resident's or the installer's.
 `too_many_disputes` tells a claimant or a landlord that at least 20 disputes of their kind are open.
@@ -130,6 +133,9 @@ These are proved for every route and job, and are checked again before each chan
   answering a vacancy report each use up that thermostat's unexpired code. Only the thermostat gets
   a code, for ten minutes at most, and only the operator replaces its key. A newly registered
   thermostat has no holder and no code.
+- **The operator's evidence.** Only the thermostat sets `reset_at`, as it puts the controls back to
+  their defaults. Only the resident sets `reconnected_at`, by using up a code. Each is set to the
+  present time, and is cleared by a handover and by nothing else.
 - **History.** Readings and finished periods never change. A period runs right up to its handover,
   to the first dispute that was still open, or to the end of an installer's 24 hours. The next one
   starts at the handover.
@@ -147,6 +153,8 @@ These are proved of the functions that the routes call:
 - Moving out always ends the stay. With one rival claim open it ends as `conceded`, and the claimant
   gets the home even if a report is open, unless they've become the landlord or the move would have
   to wait. This takes it that disputes' random ids differ.
+- Every reset sets `reset_at`, every code that the resident enters sets `reconnected_at`, and the
+  operator's record has each as it's stored. That the two routes send that record is only tested.
 - A caller's own readings are those wholly inside their periods, or for an integration the current
   one, and from before any open dispute. No time belongs to two accounts, and neither a handover
   nor a dispute takes from an account a reading that it could already see.

@@ -116,7 +116,7 @@ pub fn passes_stay_on(before: Thermostat, after: Thermostat, by: Author) -> Bool
 // the home, or the stay was ended by accepting a vacancy report in place of their claim.
 pub fn protects_newcomer(before: Thermostat, after: Thermostat, now: Moment) -> Bool {
   (earlier, later) = (before.timeline, after.timeline)
-  if not is_handover(before, after) { return true }
+  if earlier.holder is not :resident(_) or not is_handover(before, after) { return true }
   if earlier.disputes.count(open => open.kind is :rival_claim) != 1 { return true }
   if earlier.past.size >= 1_000 and now < earlier.since + 1h { return true }
 
@@ -203,9 +203,13 @@ fn is_closed_report(earlier: Dispute, after: Thermostat) -> Bool {
   earlier.kind is :vacancy_report and not after.timeline.disputes.has(earlier)
 }
 
+fn uses_code(before: Thermostat, after: Thermostat, now: Moment) -> Bool {
+  before.code is some(shown) and now < shown.expires_at and after.code is none
+}
+
 // A rule can't see what was typed. The claims in main.stet say that it was this code.
 pub fn needs_code(before: Thermostat, after: Thermostat, by: Author) -> Bool {
-  if before.code is some(shown) and by.now < shown.expires_at and after.code is none { return true }
+  if uses_code(before, after, by.now) { return true }
 
   (earlier, later) = (before.timeline, after.timeline)
   if is_handover(before, after) {
@@ -225,6 +229,22 @@ pub fn protects_code(before: Thermostat, after: Thermostat, by: Author) -> Bool 
   if after.device != before.device { return by.is_operator and after.code is none }
   shown = after.code else return true
   after.code == before.code or (by.id == before.device and shown.expires_at <= by.now + 10m)
+}
+
+// The operator rules on this date and the next, so nobody may forge or erase them.
+pub fn dates_reset(before: Thermostat, after: Thermostat, by: Author) -> Bool {
+  reset_at = after.household.reset_at
+  if is_handover(before, after) or reset_at == before.household.reset_at { return true }
+  reset_at == some(by.now)
+    and by.id == before.device
+    and after.household.comfort == household.default_comfort(before.timeline.holder)
+    and after.code is none
+}
+
+pub fn dates_reconnection(before: Thermostat, after: Thermostat, by: Author) -> Bool {
+  reconnected_at = after.household.reconnected_at
+  if is_handover(before, after) or reconnected_at == before.household.reconnected_at { return true }
+  reconnected_at == some(by.now) and by.is_resident(before) and uses_code(before, after, by.now)
 }
 
 // The other rules are about edits, so a new row could get round them all.

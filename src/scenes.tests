@@ -16,7 +16,8 @@ pub fn march(day: Int, clock: Str) -> Moment {
   time.parse("2027-03-{day.zero_pad(2)}T{clock}:00Z") else panic("that isn't a time")
 }
 
-pub fn set_clock(to: Moment) { move_clock(to - Clock.now()) }
+// The clock moves by whole milliseconds, and mustn't stop short.
+pub fn set_clock(to: Moment) { move_clock(to - Clock.now().round_down(1ms)) }
 
 pub fn minute_at(reply: Reply, path: Str) -> Moment {
   json.decode<Moment>(reply.json_at(path)).round_down(1m)

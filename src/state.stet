@@ -11,10 +11,11 @@ import ./codes
 import ./usage { Reading }
 import ./timeline { Span }
 import ./rules {
-  Author, dates_dismissal, is_blank, is_handover, keeps_equipment, keeps_history, keeps_time_zone,
-  limits_closing, limits_comfort, limits_landlord, limits_opening, limits_other_handovers,
-  limits_periods, limits_reports, limits_sharing, limits_visits, needs_code, passes_stay_on,
-  protects_code, protects_landlord, protects_newcomer, protects_stay, wipes_household,
+  Author, dates_dismissal, dates_reconnection, dates_reset, is_blank, is_handover, keeps_equipment,
+  keeps_history, keeps_time_zone, limits_closing, limits_comfort, limits_landlord, limits_opening,
+  limits_other_handovers, limits_periods, limits_reports, limits_sharing, limits_visits, needs_code,
+  passes_stay_on, protects_code, protects_landlord, protects_newcomer, protects_stay,
+  wipes_household,
 }
 
 pub data ThermostatIndexes {
@@ -151,6 +152,14 @@ pub State is saved_state.Stored {
     screen = after.all_edits(before, (was, unit) => protects_code(was, unit, by))
     kept_screen = tx.keeps_rule("only the thermostat gets a code, for ten minutes", screen)
     proved require kept_screen
+
+    reset = after.all_edits(before, (was, unit) => dates_reset(was, unit, by))
+    kept_reset = tx.keeps_rule("only a reset sets reset_at", reset)
+    proved require kept_reset
+
+    reconnection = after.all_edits(before, (was, unit) => dates_reconnection(was, unit, by))
+    kept_reconnection = tx.keeps_rule("only the resident's code sets reconnected_at", reconnection)
+    proved require kept_reconnection
 
     blank = thermostats.all_changes(before.thermostats, (_, old_row, new_row) => {
       old_row is not none or (new_row is some(unit) and is_blank(unit))

@@ -151,7 +151,7 @@ test "the controls belong to the present household" {
   expect who_may(home, unit => unit.set_schedule(mornings)) == ["ann"]
 
   home.set_schedule(mornings)
-  expect who_may(home, unit => unit.reset(at(9))) == ["ann", "key:1"]
+  expect who_may(home, unit => unit.reset(at(9))) == ["key:1"]
 }
 
 test "only the resident changes guests and integrations" {
@@ -315,6 +315,17 @@ test "only the thermostat gets a code, and only the operator replaces its key" {
   expect who_may(let_home(), unit => unit.show(ScreenCode { ..code, expires_at: at(9) + 11m }))
     .is_empty()
   expect who_may(let_home(), unit => unit.replace_key("key:2")) == ["operator"]
+}
+
+test "the operator's evidence can't be forged or misdated" {
+  expect who_may(let_home(), unit => unit.reset(at(9))) == ["key:1"]
+  expect who_may_with_code(let_home(), unit => _ = unit.take_claim(claim_by("ann", 9))) == ["ann"]
+  expect who_may(let_home(), unit => _ = unit.take_claim(claim_by("ann", 9))).is_empty()
+
+  hour = each(8, 10)
+  expect who_may(let_home(), unit => unit.reset(at(hour))).is_empty()
+  expect who_may_with_code(let_home(), unit => _ = unit.take_claim(claim_by("ann", hour)))
+    .is_empty()
 }
 
 test "a thermostat can't be registered with a resident" {

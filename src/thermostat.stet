@@ -89,6 +89,7 @@ pub fn Thermostat.reset(edit self, now: Moment) {
   claim @timeline == old @timeline and @equipment == old @equipment
   claim @household.guests == old @household.guests
   claim @household.integrations == old @household.integrations
+  claim @household.reset_at == some(now)
 
   @household.comfort = default_comfort(@timeline.holder)
   @household.reset_at = now
@@ -265,6 +266,9 @@ pub fn Thermostat.take_claim(edit self, entered: Dispute) -> ClaimOutcome {
   }
 
   claim if succeeds and result is :disputed { @has_dispute(entered.account, entered.kind) }
+  claim if succeeds and result is :reconnected {
+    @household.reconnected_at == some(entered.opened_at)
+  }
 
   // The proof of the store's rules needs these steps.
   claim if succeeds { rules.keeps_history(old self, self, entered.opened_at) }

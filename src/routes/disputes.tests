@@ -2,7 +2,8 @@ import json
 import tasks
 import server/scenarios { Reply, TestClient, day, kill, move_clock, start, wait }
 import /src/scenes {
-  Home, boiler, enter_code, log_in, march, named, reading, rental, set_clock, sign_up, with_server,
+  Home, boiler, enter_code, log_in, march, minute_at, named, reading, rental, set_clock, sign_up,
+  with_server,
 }
 
 with scenarios
@@ -128,6 +129,45 @@ test "the operator sees the evidence, and decides between claims" {
   })
 }
 
+// The operator's record of the only disputed home, which is the same in the list and by serial.
+fn disputed_record(home: Home) -> Reply {
+  record = home.operator.get("/operator/serials/{home.serial}")
+  expect home.operator.get("/operator/disputes").json_at("thermostats.0") == record.body
+  record
+}
+
+fn has_no_evidence(record: Reply) -> Bool {
+  record.status() == 200
+    and not record.contains("reset_at")
+    and not record.contains("reconnected_at")
+}
+
+test "the operator sees this period's last reset, and when the resident last entered the code" {
+  with_server(() => {
+    (home, _) = rental("T-1")
+    (ann, bob) = (home.move_in("ann"), sign_up("bob"))
+    set_clock(march(1, "10:00"))
+    path = home.contest(bob)
+    expect has_no_evidence(disputed_record(home))
+
+    for date in [1, 2] {
+      set_clock(march(date, "11:00"))
+      expect home.device.post("/device/reset", "").status() == 204
+      set_clock(march(date, "12:00"))
+      expect enter_code(ann, home.code()).text_at("outcome") == "reconnected"
+      set_clock(march(date, "13:00"))
+      expect home.contest(bob) == path
+
+      record = disputed_record(home)
+      expect minute_at(record, "reset_at") == march(date, "11:00")
+      expect minute_at(record, "reconnected_at") == march(date, "12:00")
+    }
+
+    expect ann.post("{path}/concession", "").status() == 204
+    expect has_no_evidence(home.operator.get("/operator/serials/T-1"))
+  })
+}
+
 test "an upheld report makes the home vacant, and ends the other disputes" {
   with_server(() => {
     (home, lee) = rental("T-1")
@@ -249,8 +289,10 @@ test "once a report is answered, the next waits a week, through a reset, a resta
     (home, lee) = rental("T-1")
     (ann, mia) = (home.move_in("ann"), sign_up("mia"))
     _ = open_report(home, lee)
+    set_clock(march(8, "08:59"))
+    code = home.code()
     set_clock(march(8, "09:00"))
-    expect enter_code(ann, home.code()).text_at("outcome") == "reconnected"
+    expect enter_code(ann, code).text_at("outcome") == "reconnected"
     expect has_to_wait(home, lee)
     home.heat_for(1)
     expect home.heating_seen_by(ann) == 1
@@ -264,7 +306,7 @@ test "once a report is answered, the next waits a week, through a reset, a resta
 
     set_clock(march(15, "08:59"))
     expect has_to_wait(home, mia)
-    set_clock(march(15, "09:00") + 1s)  // Ann's requests took a few milliseconds.
+    set_clock(march(15, "09:00"))
     expect report_vacant(home, mia).status() == 201
   })
 }

@@ -27,6 +27,11 @@ data Record is Json {
 }
 
 fn record_of(id: Str, unit: Thermostat, people: members.Members) -> Record {
+  // A ruling turns on these.
+  claim result.reset_at == unit.household.reset_at
+  claim result.reconnected_at == unit.household.reconnected_at
+  claim result.held_since == unit.timeline.since and result.disputes == unit.timeline.disputes
+
   Record {
     id,
     serial: unit.serial,
