@@ -4,6 +4,9 @@
 - **Should accepting a vacancy report pass the home to a lone claimant?** Moving out does. But if the
   resident concedes the report, or the operator upholds it, the home becomes vacant and the claim
   lapses, so that newcomer has only frost protection until they enter a new code.
+- **Should a stored 19 °C target that hides a schedule be cleared?** Data from earlier builds may have
+  one that the resident never chose, and it looks just like one that they did. It stands until they
+  save the schedule again or set the controls.
 
 ## Rules that must always hold
 1. Nobody sees a reading from someone else's period, even inside a daily or monthly total.

@@ -164,9 +164,9 @@ These are proved of the functions that the routes call:
 - A household's settings, guests, integrations and visit make no difference to what
   `GET /thermostats/:id` shows or refuses to the landlord of an occupied home, or to anyone else
   who's outside that household. A visiting installer can tell only that they're booked.
-- A commissioned thermostat is never told to heat to less than its frost temperature. Apart from
-  that, in `heat` it heats to the target, or else the schedule's present step in local time, or else
-  19 °C, and in any other mode it doesn't heat.
+- A commissioned thermostat is never told to heat to less than its frost temperature. Above that,
+  in `heat` it heats to the target, or else the schedule's present step in local time, or else
+  19 °C. In any other mode it heats only to the frost temperature.
 - Saving a schedule clears the target unless the schedule is empty, and leaves the mode alone.
 - A resident is always allowed the controls, sharing, history and moving out, the landlord of a
   vacant home the controls, and a former holder their history.

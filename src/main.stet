@@ -7,7 +7,12 @@
 // - Equipment survives a handover and the household doesn't, each caller has only their own
 //   period's controls, and nobody ends another's stay or dispute: rules.stet, for every change.
 // - A household's settings and guests are its own: privacy.stet.
-// - The home doesn't freeze: the claims on `Comfort.setpoints` and `settings_at`.
+// - The home heats as it's asked to, and doesn't freeze: the claims on `Comfort.setpoints` and
+//   `settings_at`.
+// - A resident can leave, and a lone claimant then gets the home: the claims on
+//   `Thermostat.move_out`, and `rules.protects_newcomer`.
+// - After a report is dismissed, the next waits a week, but a claim is still heard:
+//   `rules.limits_reports`, `rules.dates_dismissal` and the claims on `Thermostat.take_claim`.
 // - A claim needs the code on the screen: `rules.needs_code`, and the claims in this file.
 
 import cores
