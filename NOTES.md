@@ -1,12 +1,9 @@
 # Notes
 
 ## Open questions
-- **Should accepting a vacancy report pass the home to a lone claimant?** Moving out does. But if the
-  resident concedes the report, or the operator upholds it, the home becomes vacant and the claim
-  lapses, so that newcomer has only frost protection until they enter a new code.
-- **Should a stored 19 °C target that hides a schedule be cleared?** Data from earlier builds may have
-  one that the resident never chose, and it looks just like one that they did. It stands until they
-  save the schedule again or set the controls.
+- **Should a claim count if it comes after a notice's time, but before the handover?** It does, since
+  a newcomer is always heard. So in that moment a first claimant wins the home, and a second one
+  leaves it vacant for both to claim again.
 
 ## Rules that must always hold
 1. Nobody sees a reading from someone else's period, even inside a daily or monthly total.
@@ -14,13 +11,14 @@
    home fall below the frost temperature.
 3. A landlord controls the temperature only while the home is recorded as vacant.
 4. When I move in, the last household's guests, integrations and settings are gone.
-5. Nobody ends my stay by resetting the thermostat or entering its code. Only I can end it, or the
-   operator in ruling on a dispute.
+5. Nobody ends my stay by resetting the thermostat or entering its code. Only I can end it, at once
+   or by notice, or the operator in ruling on a dispute.
 6. Nobody claims a thermostat without the code that's on its screen now.
 7. Each caller has only the controls of their own period. A former resident, an ended guest or a
    stranger can't change my settings, my guests or who the landlord is.
-8. I get all of my own readings, and keep them after I leave. A dispute holds back those from after
-   it opened, and a resident can't release them by closing a rival's claim.
+8. I get all of my own readings, and keep them after I leave, unless a correction takes their time
+   out of my period. A dispute holds back those from after it opened, and a resident can't release
+   them by closing a rival's claim.
 9. Nobody outside my household learns its settings, guests or integrations.
 10. I can always move out, and if I could have conceded to the one person claiming my home, they get
     it.
@@ -28,13 +26,27 @@
     19 °C, and never to less than frost protection.
 12. Once a vacancy report is dismissed, no landlord can open another on my stay for seven days, and a
     newcomer's claim is still heard.
+13. My period's recorded dates change only if I shorten my stay, or the operator upholds the very
+    date that a resident asked for. No time ever belongs to two accounts.
+14. Correcting a date never changes who has the controls, or what the thermostat does.
+15. Only I can give or cancel my notice. It takes nothing from me before its time, and leaves my
+    household no controls after it.
 
 ## Other rules
 - The operator decides a dispute that nobody concedes or withdraws. Silence never ends a stay.
 - A vacancy report outlasts its landlord, since a sale says nothing of who lives there. Readings that
   are still held back when a stay ends go to nobody.
-- A move counts from when the service hears of it, by its own clock, and nobody can redate it.
-  Readings until then stay with the recorded holder.
+- Accepting a vacancy report leaves the home vacant even if one claim is open, since that's how to
+  turn down a doubtful claimant.
+- Without notice, a move counts from when the service hears of it, by its own clock. Readings until
+  then stay with the recorded holder, unless the date is corrected.
+- From a notice's time until the handover, the home still shows as occupied and the stay as
+  unfinished. The resident is a former holder, and gets 403 for entering the code. Their guests,
+  integrations and visiting installer have no role. The handover goes by the disputes open by then.
+- A period's `id` tells nothing of how many periods other people have had.
+- Sending the date that a stay already has gets 200 and closes the request for that end, but doesn't
+  set `corrected_at`.
+- A correction can't reach past another stay, even one that already has no time.
 - One account holds a stay. The others in the home are its guests, who can't see its history.
 - History is kept for good, and accounts can't be deleted.
 - A screen code lasts ten minutes, and ends at its use, a newer code, a reset or a handover. An
@@ -44,6 +56,8 @@
   protection.
 - Frost protection is 4 to 12 °C, and a target is 5 to 35 °C. Cooling stops 2 °C above the frost
   temperature.
+- A 19 °C target that an earlier build stored stands, even if it hides a schedule, until the resident
+  saves the schedule again or sets the controls.
 - In `cool` with no target or schedule, there's only frost protection.
 - Wiring has to be able to heat, by `w`, or by `y` on a heat pump. Cooling takes `y`, or `ob` on a
   heat pump.
@@ -63,10 +77,11 @@
 - A reading covers a minute to an hour, between registration and now, and overlaps no other. An exact
   repeat is ignored. One bad reading refuses its whole batch.
 - If the server's clock has been set back, a handover or a dispute takes effect at the end of the
-  latest stored reading, so the holder keeps all of theirs.
+  latest stored reading, so the holder keeps all of theirs. A notice still ends their rights at its
+  time, but leaves them the readings that were stored when they gave it.
 - A reading counts toward the local day on which it begins. A day or month with none is left out.
 - The limits are 300 readings in a batch, 366 days in a usage request, 48 steps in a schedule, and 50
   guests, 50 integrations and 20 open vacancy reports in a stay. While 20 or more rival claims are
   open, another has to wait until the latest is an hour old.
 - After 1,000 periods, only the operator can change the landlord, and moving in or conceding has to
-  wait until the last handover is an hour old.
+  wait until the last handover is an hour old, however its date has been corrected.
