@@ -120,7 +120,7 @@ These are proved for every route and job, and are checked again before each chan
 - **A stay's only rival claim** wins the home when the stay ends, unless the claimant has become the
   landlord, the move would have to wait, or a vacancy report is open and the stay ends by a concession
   or a ruling.
- end only when the caller commissions the thermostat or moves in, the installer
+- **Other periods** end only when the caller commissions the thermostat or moves in, the installer
   signs off or has had 24 hours, or the landlord changes. An installer's rights and readings end
   after those 24 hours in any case. That the home then becomes vacant is only tested.
 - **After 1,000 periods,** a move waits an hour after the last, unless it's someone leaving or the
@@ -129,7 +129,7 @@ These are proved for every route and job, and are checked again before each chan
   it's closed only by whoever opened it, by the operator or, for a vacancy report, by the resident.
 - **After a report is dismissed,** no other opens on that stay for 168 hours. Only the resident's or
   the operator's closing a report starts that wait, and only a handover ends it early.
- Commissioning, moving into a home with no resident, opening a rival claim and
+- **Screen codes.** Commissioning, moving into a home with no resident, opening a rival claim and
   answering a vacancy report each use up that thermostat's unexpired code. Only the thermostat gets
   a code, for ten minutes at most, and only the operator replaces its key. A newly registered
   thermostat has no holder and no code.
