@@ -25,6 +25,12 @@ For 168 hours after the resident's code or the operator dismisses a vacancy repo
 stay gets 409 `report_answered`, whoever is the landlord by then. Withdrawing a report starts no
 wait, and rival claims never wait for it.
 
+### Notice
+A resident can give notice of the time at which they'll move out. They, the landlord and the operator
+see it as `notice_at`. It survives resets and restarts, answers no dispute, and ends at any handover.
+The handover may come a minute late, or wait for a stopped service. The household's rights still end
+on time, and the readings in between go to nobody.
+
 ## Running it
 
     stet build
@@ -64,6 +70,7 @@ retried under an `Idempotency-Key` header. Below, `…` stands for `/thermostats
 | `GET /thermostats`, `GET …` | Anyone with a role there. `may` lists what they can do | `cursor`, `limit` |
 | `POST /claims` | Any account | `code`. The `outcome` is `moved_in`, `reconnected` or `disputed` |
 | `POST …/move-out` | Resident | |
+| `PUT …/notice`, `DELETE …/notice` | Resident | `at`, within the next 366 days |
 | `PUT …/controls` | Holder, guest, integration | `mode` (`off`, `heat` or `cool`), and a `target` to override the schedule. Leave it out to follow the schedule. `heat` with neither is 19 °C |
 | `PUT …/schedule` | Holder | `steps`, each with `at` (as in `07:00`) and `target`. Unless there are none, this clears the controls' `target`. It leaves the mode alone |
 | `GET …/periods` | Present or former holder | |

@@ -75,16 +75,17 @@ table may(action: Action, role: Role) -> Bool {
 
 // One person may have several roles, such as a former resident who is now a guest.
 pub fn Actor.has_role(self, unit: Thermostat, role: Role) -> Bool {
-  // A landlord has no other rights, even if they were a guest before they bought the home.
-  if unit.is_landlord(@id)
+  (holder, is_overdue) = (unit.timeline.holder, unit.timeline.is_overdue(@now))
+
+  // A landlord has no other rights, even if they were a guest before they bought the home. Nor has
+  // anyone once the period is due to end, since the job that ends it may be late.
+  if (unit.is_landlord(@id) or is_overdue)
       and role is not (:landlord | :landlord_of_vacant_home | :disputant | :former_holder) {
     return false
   }
 
-  // The job that signs an installer off may be late, so their role doesn't wait for it.
-  (holder, is_overdue) = (unit.timeline.holder, unit.timeline.is_overdue(@now))
   match role {
-    :installer => holder is :installer(id) and id == @id and @is_installer() and not is_overdue
+    :installer => holder is :installer(id) and id == @id and @is_installer()
     :visiting_installer => unit.household.visit is some(visit)
       and visit.installer.id == @id
       and @now < visit.until
@@ -128,6 +129,7 @@ pub fn Actor.is_allowed(self, unit: Thermostat, action: Action) -> Bool {
 
   // The rules in rules.stet would all hold if everyone were refused.
   claim if unit.timeline.holder == :resident(@id)
+      and (if unit.timeline.notice is some(given) { @now < given.at or action is :read_history })
       and action is (:read_history | :set_temperature | :set_schedule | :share | :move_out) {
     result
   }
@@ -135,6 +137,14 @@ pub fn Actor.is_allowed(self, unit: Thermostat, action: Action) -> Bool {
   claim if action is :read_history
       and unit.timeline.past.any(period => period.holder.is_account(@id)) {
     result
+  }
+
+  // From the notice's time until the handover, nobody has the controls.
+  claim if unit.timeline.notice is some(given)
+      and given.at <= @now
+      and action is (:set_temperature | :set_schedule | :set_equipment | :book_visit | :share
+        | :move_out) {
+    not result
   }
 
   Role.all.any(role => may(action, role) and @has_role(unit, role))
@@ -157,6 +167,13 @@ pub fn Actor.permit_commissioning(self) {
 // The resident sees every dispute of their stay, and anyone else sees only their own.
 pub fn Actor.visible_disputes(self, unit: Thermostat) -> List<Dispute> {
   unit.timeline.disputes.filter(open => open.account == @id or @has_role(unit, :resident))
+}
+
+pub fn Actor.visible_notice(self, unit: Thermostat) -> Moment? {
+  claim result is none or unit.timeline.holder == :resident(@id) or unit.landlord == some(@id)
+
+  if not (@has_role(unit, :resident) or @has_role(unit, :landlord)) { return none }
+  unit.timeline.notice?.at
 }
 
 // Whether all of `span` is in one of the actor's own periods. An integration has only the current

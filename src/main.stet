@@ -13,6 +13,8 @@
 //   `Thermostat.move_out`, and `rules.protects_newcomer`.
 // - After a report is dismissed, the next waits a week, but a claim is still heard:
 //   `rules.limits_reports`, `rules.dates_dismissal` and the claims on `Thermostat.take_claim`.
+// - A notice is the resident's own, and ends their rights on time: `rules.protects_notice`,
+//   `rules.ends_rights` and the claims on `Actor.is_allowed`.
 // - A claim needs the code on the screen: `rules.needs_code`, and the claims in this file.
 
 import cores
@@ -35,6 +37,7 @@ import ./routes/device
 import ./routes/installing
 import ./routes/views
 import ./routes/claims
+import ./routes/notices
 import ./routes/controls
 import ./routes/landlords
 import ./routes/sharing
@@ -47,7 +50,7 @@ import ./routes/rulings
 claim before Timeline.pass_to(held, next, _, _) inside State.change,
   State.change_by_code,
   State.change_as_operator,
-  State.sign_off_overdue {
+  State.end_overdue {
     held.holder is :resident(_)
       or next is (:nobody | :landlord(_))
       or last Thermostat.use_code returned true
@@ -78,6 +81,7 @@ fn add_routes(edit router: http.Router<Text>) {
   device.add_routes(edit router)
   installing.add_routes(edit router)
   claims.add_routes(edit router)
+  notices.add_routes(edit router)
   landlords.add_routes(edit router)
   sharing.add_routes(edit router)
 
@@ -90,6 +94,7 @@ fn add_routes(edit router: http.Router<Text>) {
 
   disputes.add_routes(edit router)
   rulings.add_routes(edit router)
+  router.background(() => state.end_overdue_periods())
   router.health("/healthz", () => true)
 }
 

@@ -92,9 +92,45 @@ pub fn protects_landlord(before: Thermostat, after: Thermostat, by: Author) -> B
     or by.is_operator
 }
 
+fn is_notice_due(unit: Thermostat, now: Moment) -> Bool {
+  unit.timeline.notice is some(given) and given.at <= now
+}
+
+// Whether the resident is leaving, in person or by the job that carries out their notice.
+fn Author.acts_for_resident(self, unit: Thermostat) -> Bool {
+  if is_notice_due(unit, @now) { @id == "" } else { @is_resident(unit) }
+}
+
 pub fn protects_stay(before: Thermostat, after: Thermostat, by: Author) -> Bool {
   if before.timeline.holder is not :resident(_) or not is_handover(before, after) { return true }
-  by.is_resident(before) or (by.is_operator and not before.timeline.disputes.is_empty())
+  by.acts_for_resident(before) or (by.is_operator and not before.timeline.disputes.is_empty())
+}
+
+pub fn protects_notice(before: Thermostat, after: Thermostat, by: Author) -> Bool {
+  if is_handover(before, after) { return after.timeline.notice is none }
+  if after.timeline.notice == before.timeline.notice { return true }
+  if not by.is_resident(before) or is_notice_due(before, by.now) { return false }
+  if after.household != before.household or after.timeline.disputes != before.timeline.disputes {
+    return false
+  }
+
+  given = after.timeline.notice else return true
+  by.now < given.at <= by.now + 24h * 366
+    and given.readings_until == max(given.at, before.timeline.measured_until)
+}
+
+// Between a notice's time and its handover, only the thermostat's reset and the operator's
+// dismissing a report can touch the household.
+pub fn ends_rights(before: Thermostat, after: Thermostat, by: Author) -> Bool {
+  if is_handover(before, after) or not is_notice_due(before, by.now) { return true }
+  (earlier, later) = (before.household, after.household)
+  after.equipment == before.equipment
+    and (later.comfort == earlier.comfort or by.id == before.device)
+    and later.guests == earlier.guests
+    and later.integrations == earlier.integrations
+    and later.visit == earlier.visit
+    and later.reconnected_at == earlier.reconnected_at
+    and (later.report_dismissed_at == earlier.report_dismissed_at or by.is_operator)
 }
 
 // `protects_stay` says who may end a stay, and this says who holds the thermostat afterward.
@@ -107,7 +143,7 @@ pub fn passes_stay_on(before: Thermostat, after: Thermostat, by: Author) -> Bool
     :resident(next) => disputes.any(open => open.kind is :rival_claim and open.account == next)
       and (by.is_operator or disputes.count(open => open.kind is :rival_claim) <= 1)
     :nobody | :landlord(_) =>
-      by.is_resident(before) or disputes.any(open => open.kind is :vacancy_report)
+      by.acts_for_resident(before) or disputes.any(open => open.kind is :vacancy_report)
     :installer(_) => false
   }
 }
@@ -257,8 +293,8 @@ pub fn is_blank(unit: Thermostat) -> Bool {
 }
 
 // A period that has ended stays as it was. At a handover, the next one begins now, or after every
-// stored reading if the clock was set back. The last one runs up to that, to its first dispute, or
-// to the end of an installer's day.
+// stored reading if the clock was set back. The last one runs up to that, to its first dispute, to
+// its notice or to the end of an installer's day.
 pub fn keeps_history(before: Thermostat, after: Thermostat, now: Moment) -> Bool {
   (earlier, later) = (before.timeline, after.timeline)
   latest = max(now, earlier.measured_until)
@@ -270,12 +306,13 @@ pub fn keeps_history(before: Thermostat, after: Thermostat, now: Moment) -> Bool
   count = earlier.past.size
   if later.past.size != count + 1 or later.past[..count] != earlier.past[..] { return false }
   ended = later.past[count]
+  noticed = max(earlier.since, earlier.notice?.readings_until else later.since)
   ended.holder == earlier.holder
     and ended.span.from == earlier.since
-    and ended.span.until <= later.since
+    and ended.span.until <= min(later.since, noticed)
     and (earlier.holder is not :installer(_) or ended.span.until <= earlier.since + 24h)
     and earlier.disputes.all(open => ended.span.until <= max(earlier.since, open.opened_at))
-    and (ended.span.until == later.since
+    and (ended.span.until == min(later.since, noticed)
       or (earlier.holder is :installer(_) and ended.span.until == earlier.since + 24h)
       or earlier.disputes.any(open => open.opened_at <= ended.span.until))
     and later.since == max(earlier.since, latest)

@@ -151,3 +151,44 @@ pub fn Home.contest(self, person: TestClient) -> Text {
   expect reply.text_at("outcome") == "disputed"
   "{@path}/disputes/{reply.text_at("thermostat.disputes.0.id")}"
 }
+
+pub fn Home.record(self) -> Reply { @operator.get("/operator/serials/{@serial}") }
+
+pub fn Home.give_notice(self, person: TestClient, at: Moment) -> Reply {
+  person.put("{@path}/notice", json.object().put("at", at).finish())
+}
+
+// ## A day of moves, in a home on UTC
+
+pub fn on_case_day(clock: Str) -> Moment { march(2, clock) }
+
+// Returns the home, Ivy who installed it at 06:00, Lee who had it vacant from 07:00, and Ann who
+// has just moved in at 08:00.
+pub fn case_day() -> (Home, TestClient, TestClient, TestClient) {
+  set_clock(on_case_day("05:00"))
+  home = registered("T-1")
+  (ivy, lee) = (home.installer("ivy"), sign_up("lee"))
+  set_clock(on_case_day("06:00"))
+  form = installation(home.code()).replace("Europe/Berlin", "UTC")
+  expect ivy.post("/installations", form).status() == 201
+  expect ivy.put("{home.path}/landlord", named("lee")).status() == 204
+  home.run_until("07:00")
+  expect ivy.post("{home.path}/sign-off", "").status() == 204
+  home.run_until("08:00")
+  ann = home.move_in("ann")
+  (home, ivy, lee, ann)
+}
+
+pub fn Home.run_until(self, clock: Str) {
+  set_clock(on_case_day(clock))
+  @upload_hours()
+}
+
+// Each whole hour since 06:00 has 600 seconds of heating. Its reading begins a second late, since
+// a move that's made on the hour takes a few milliseconds to reach the server.
+pub fn Home.upload_hours(self) {
+  first = on_case_day("06:00")
+  hours = (Clock.now() - first).seconds() / 3_600
+  readings = List.filled_by(hours, hour => reading(first + 1h * hour + 1s, 1h - 1s, 600))
+  expect @upload(readings).status() == 204
+}

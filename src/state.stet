@@ -11,11 +11,11 @@ import ./codes
 import ./usage { Reading }
 import ./timeline { Span }
 import ./rules {
-  Author, dates_dismissal, dates_reconnection, dates_reset, is_blank, is_handover, keeps_equipment,
-  keeps_history, keeps_time_zone, limits_closing, limits_comfort, limits_landlord, limits_opening,
-  limits_other_handovers, limits_periods, limits_reports, limits_sharing, limits_visits, needs_code,
-  passes_stay_on, protects_code, protects_landlord, protects_newcomer, protects_stay,
-  wipes_household,
+  Author, dates_dismissal, dates_reconnection, dates_reset, ends_rights, is_blank, is_handover,
+  keeps_equipment, keeps_history, keeps_time_zone, limits_closing, limits_comfort, limits_landlord,
+  limits_opening, limits_other_handovers, limits_periods, limits_reports, limits_sharing,
+  limits_visits, needs_code, passes_stay_on, protects_code, protects_landlord, protects_newcomer,
+  protects_notice, protects_stay, wipes_household,
 }
 
 pub data ThermostatIndexes {
@@ -24,7 +24,7 @@ pub data ThermostatIndexes {
   code: store.Index<Text>,
   party: store.Index<Text>,
   disputed_since: store.Index<Moment>,
-  sign_off: store.Due,
+  period_end: store.Due,
 }
 
 pub ThermostatIndexes is store.Indexes<Text, Thermostat> {
@@ -34,7 +34,7 @@ pub ThermostatIndexes is store.Indexes<Text, Thermostat> {
     if unit.code is some(code) { @code.add_unique(code.hash) }
     for id in access.parties(unit) { @party.add(id) }
     if unit.timeline.disputes.first() is some(open) { @disputed_since.add(open.opened_at) }
-    @sign_off.add(unit.timeline.sign_off_due())
+    @period_end.add(unit.timeline.end_due())
   }
 }
 
@@ -111,6 +111,14 @@ pub State is saved_state.Stored {
     stay = after.all_edits(before, (was, unit) => protects_stay(was, unit, by))
     kept_stay = tx.keeps_rule("only its resident or a ruling ends a stay", stay)
     proved require kept_stay
+
+    notice = after.all_edits(before, (was, unit) => protects_notice(was, unit, by))
+    kept_notice = tx.keeps_rule("only the resident gives or cancels notice", notice)
+    proved require kept_notice
+
+    rights = after.all_edits(before, (was, unit) => ends_rights(was, unit, by))
+    kept_rights = tx.keeps_rule("a household's rights end at its notice", rights)
+    proved require kept_rights
 
     successor = after.all_edits(before, (was, unit) => passes_stay_on(was, unit, by))
     kept_successor =
@@ -319,19 +327,19 @@ fn State.of_device(self, caller_id: Str) -> (Text, Thermostat) {
 }
 
 // Runs until the server stops.
-pub fn sign_off_overdue_installations() {
+pub fn end_overdue_periods() {
   jobs.when_due(
     database,
-    state => state.thermostats.times(it => it.sign_off),
-    (state, tx, id) => state.sign_off_overdue(id, tx.now),
+    state => state.thermostats.times(it => it.period_end),
+    (state, tx, id) => state.end_overdue(id, tx.now),
   )
 }
 
-fn State.sign_off_overdue(edit self, id: Str, now: Moment) {
+fn State.end_overdue(edit self, id: Str, now: Moment) {
   var unit = @thermostats.get(id) else panic("a row that's due is there")
-  due = unit.timeline.sign_off_due() else panic("only an installation falls due")
+  due = unit.timeline.end_due() else panic("only an installation or a notice falls due")
   if now < due { return }  // The clock was set back, so the job will try again.
-  unit.vacate(:signed_off, now)
+  if unit.status() is :occupied { unit.move_out(now) } else { unit.vacate(:signed_off, now) }
   @thermostats.put(id, unit)
 }
 

@@ -203,6 +203,28 @@ test "a landlord can't end a stay, and the operator needs a dispute" {
   expect broken(home, "operator", unit => unit.uphold("bo", :overruled, at(9))) == ""
 }
 
+test "only the resident gives or cancels notice, and only ahead of its time" {
+  var home = let_home()
+  expect who_may(home, unit => unit.give_notice(at(9 + 24 * 366), at(9))) == ["ann"]
+  expect who_may(home, unit => unit.give_notice(at(10 + 24 * 366), at(10))).is_empty()
+  expect who_may(home, unit => unit.give_notice(at(9), at(8))).is_empty()
+  home.give_notice(at(9) + 1us, at(3))
+  expect who_may(home, unit => unit.cancel_notice()) == ["ann"]
+  expect who_may(home, unit => unit.move_out(at(9))) == ["ann"]
+}
+
+test "once a notice is due, the job ends the stay and the household can change nothing" {
+  var home = let_home()
+  home.give_notice(at(9), at(3))
+  expect who_may(home, unit => unit.move_out(at(9))) == [""]
+  expect who_may(home, unit => unit.cancel_notice()).is_empty()
+  expect who_may(home, unit => unit.set_controls(Controls { mode: :off })).is_empty()
+  expect who_may(home, unit => unit.add_guest(person("eve"))).is_empty()
+  expect who_may(home, unit => unit.set_equipment(json.decode<Equipment>(heat_pump))).is_empty()
+  home.open_dispute(report_by("lee", 4))
+  expect who_may_with_code(home, unit => unit.dismiss("lee", at(9))) == ["operator"]
+}
+
 test "a stay passes only to someone who has disputed it" {
   var home = let_home()
   home.open_dispute(claim_by("bo", 3))

@@ -239,6 +239,11 @@ fn Thermostat.pace_moves(self, now: Moment) {
   }
 }
 
+// Whether this account is still the holder only because the handover is late.
+fn Thermostat.has_left(self, account: Str, now: Moment) -> Bool {
+  @timeline.holder.is_account(account) and @timeline.is_overdue(now)
+}
+
 pub type ClaimOutcome = moved_in | reconnected | disputed
 
 // Decides what it means that someone has entered the code on the screen. `entered` says who and
@@ -261,6 +266,7 @@ pub fn Thermostat.take_claim(edit self, entered: Dispute) -> ClaimOutcome {
   // Whatever others left open, a newcomer is heard within an hour of the last of them.
   claim if (old self).status() is :occupied
       and old @landlord != some(entered.account)
+      and not (old self).has_left(entered.account, entered.opened_at)
       and (old self).is_owed_hearing(entered) {
     succeeds
   }
@@ -291,6 +297,8 @@ pub fn Thermostat.take_claim(edit self, entered: Dispute) -> ClaimOutcome {
       @hand_over(:resident(account), @landlord, :claimed, now)
       :moved_in
     }
+    :occupied if @has_left(account, now) =>
+      fail error.forbidden("Your stay has just ended.", code: "not_allowed")
     :occupied if @timeline.holder.is_account(account) => {
       @household.reconnected_at = now
       @dismiss_where(now, open => open.kind is :vacancy_report)
@@ -460,3 +468,20 @@ pub fn Thermostat.move_out(edit self, now: Moment) fails nothing {
     else return @vacate(:moved_out, now)
   @concede(rival.id, now) catch _ { @vacate(:moved_out, now) }
 }
+
+// ## Notice
+
+const longest_notice = 24h * 366
+
+pub fn Thermostat.give_notice(edit self, at: Moment, now: Moment) {
+  claim succeeds == (now < at <= now + 24h * 366)
+  claim if succeeds { @timeline.notice?.at == some(at) }
+
+  if not (now < at <= now + longest_notice) {
+    fail error.conflict("Give a time within the next 366 days.", code: "bad_date")
+  }
+
+  @timeline.give_notice(at)
+}
+
+pub fn Thermostat.cancel_notice(edit self) { @timeline.cancel_notice() }

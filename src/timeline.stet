@@ -46,15 +46,21 @@ pub type Ending =
 
 pub data Period { holder: Holder, span: Span, ending: Ending }
 
+// The household's rights end at `at`. So do its readings, unless the clock had been set back and
+// later ones were already stored.
+pub data Notice { at: Moment, readings_until: Moment }
+
 pub type Timeline {
   pub readonly past: List<Period> = [],
   pub readonly holder: Holder = :nobody,
   pub readonly since: Moment,
   pub readonly measured_until: Moment,        // No stored reading ends later than this.
   pub readonly disputes: List<Dispute> = [],  // the open ones
+  pub readonly notice: Notice? = none,
 }
-  // Only a stay can be disputed.
+  // Only a stay can be disputed, or have a notice.
   claim @disputes.is_empty() or @holder is :resident(_)
+  claim @notice is none or @holder is :resident(_)
   // Periods never overlap.
   claim every period in @past { period.span.until <= @since }
   // allow(slow-guard): A thermostat changes hands a few dozen times in its life.
@@ -79,19 +85,21 @@ pub fn Timeline.new(now: Moment) -> Timeline { Timeline { since: now, measured_u
 pub fn Timeline.start(self) -> Moment { @past.first()?.span.from else @since }
 
 // An installer who never signs off mustn't go on watching the home.
-pub fn Timeline.sign_off_due(self) -> Moment? {
+fn Timeline.sign_off_due(self) -> Moment? {
   if @holder is :installer(_) { @since + 24h } else { none }
 }
 
-pub fn Timeline.is_overdue(self, now: Moment) -> Bool {
-  @sign_off_due() is some(due) and due <= now
-}
+// When the present period ends by itself.
+pub fn Timeline.end_due(self) -> Moment? { @sign_off_due() else @notice?.at }
+
+pub fn Timeline.is_overdue(self, now: Moment) -> Bool { @end_due() is some(due) and due <= now }
 
 // Once a dispute opens, another household may be living there, so later readings are held back.
-// The same goes once an installer's day is over, whether or not they've been signed off yet.
+// The same goes once an installer's day or a notice has run out, even before the handover.
 pub spec fn Timeline.is_current(self, span: Span) -> Bool {
   @since <= span.from
     and (@holder is not :installer(_) or span.until <= @since + 24h)
+    and (if @notice is some(given) { span.until <= given.readings_until })
     and every open in @disputes { span.until <= open.opened_at }
 }
 
@@ -111,7 +119,8 @@ pub proof fn no_time_belongs_to_two(timeline: Timeline, one: Str, other: Str, sp
 
 // How far toward `latest` the present holder's own time runs.
 fn Timeline.held_until(self, latest: Moment) -> Moment {
-  if @sign_off_due() is some(due) { min(due, latest) } else { @undisputed_until(latest) }
+  if @sign_off_due() is some(due) { return min(due, latest) }
+  @undisputed_until(min(@notice?.readings_until else latest, latest))
 }
 
 fn Timeline.undisputed_until(self, latest: Moment) -> Moment {
@@ -158,6 +167,14 @@ pub fn Timeline.close_disputes(edit self, is_closed: pure fn(Dispute) -> Bool) {
   @disputes.retain(open => not is_closed(open))
 }
 
+pub fn Timeline.give_notice(edit self, at: Moment) {
+  require @holder is :resident(_)
+
+  @notice = Notice { at, readings_until: max(at, @measured_until) }
+}
+
+pub fn Timeline.cancel_notice(edit self) { @notice = none }
+
 pub fn Timeline.pass_to(edit self, take next: Holder, ending: Ending, now: Moment) {
   // The next holder gets nothing from before now, and no reading that's already stored, even if
   // the clock has been set back.
@@ -179,5 +196,6 @@ pub fn Timeline.pass_to(edit self, take next: Holder, ending: Ending, now: Momen
   @past.push(Period { holder: @holder, span: Span { from: @since, until }, ending })
   @holder = next
   @disputes = []
+  @notice = none
   @since = handover
 }

@@ -39,3 +39,23 @@ test "an installer's time stops after a day, before and after they're signed off
   timeline.note_reading(at(70))
   expect timeline.spans_of("ivy") == [hours(1, 25)] and timeline.spans_of("lee") == [hours(60, 70)]
 }
+
+test "a resident's time stops at their notice, before and after the handover" {
+  var timeline = Timeline(at(0))
+  timeline.pass_to(:resident("ann"), :claimed, at(2))
+  timeline.give_notice(at(5))
+  timeline.note_reading(at(7))
+  expect timeline.spans_of("ann") == [hours(2, 5)]
+  timeline.pass_to(:landlord("lee"), :moved_out, at(8))
+  timeline.note_reading(at(9))
+  expect timeline.spans_of("ann") == [hours(2, 5)] and timeline.spans_of("lee") == [hours(8, 9)]
+}
+
+test "a notice that's given after the clock was set back takes no stored reading" {
+  var timeline = Timeline(at(0))
+  timeline.pass_to(:resident("ann"), :claimed, at(2))
+  timeline.note_reading(at(9))
+  timeline.give_notice(at(5))
+  timeline.note_reading(at(10))
+  expect timeline.spans_of("ann") == [hours(2, 9)] and timeline.is_overdue(at(5))
+}

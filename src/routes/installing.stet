@@ -6,7 +6,7 @@ import server/members
 import server/verbs { HasRole, Verbs }
 import /src/access { installer_rank }
 import /src/equipment { Equipment }
-import /src/state { State, database, sign_off_overdue_installations }
+import /src/state { State, database }
 import /src/thermostat { ZoneName }
 import ./accounts
 import ./claims
@@ -20,7 +20,6 @@ pub fn add_routes(edit router: http.Router<Text>) {
   router.write("POST /thermostats/:id/sign-off", sign_off)
   router.write("PUT /thermostats/:id/visit", book_visit)
   router.write("DELETE /thermostats/:id/visit", cancel_visit)
-  router.background(() => sign_off_overdue_installations())
 }
 
 data Approval is Json { approved: Bool }

@@ -23,6 +23,7 @@ data Record is Json {
   landlord: Text?,
   reset_at: Moment?,
   reconnected_at: Moment?,
+  notice_at: Moment?,
   disputes: List<Dispute>,
 }
 
@@ -41,6 +42,7 @@ fn record_of(id: Str, unit: Thermostat, people: members.Members) -> Record {
     landlord: name_of(people, unit.landlord),
     reset_at: unit.household.reset_at,
     reconnected_at: unit.household.reconnected_at,
+    notice_at: unit.timeline.notice?.at,
     disputes: unit.timeline.disputes,
   }
 }

@@ -21,6 +21,7 @@ pub data View {
   roles: List<Role>,
   may: List<Action>,
   disputes: List<Dispute>,
+  notice_at: Moment?,
   status: Status? = none,
   time_zone: Text? = none,
   equipment: Equipment? = none,
@@ -44,6 +45,7 @@ pub fn describe(unit: Thermostat, actor: Actor, id: Str) -> View {
     roles: Role.all.filter(role => actor.has_role(unit, role)),
     may: Action.all.filter(action => actor.is_allowed(unit, action)),
     disputes: actor.visible_disputes(unit),
+    notice_at: actor.visible_notice(unit),
   }
 
   if actor.is_allowed(unit, :see_status) {

@@ -1,0 +1,168 @@
+import tasks
+import server/scenarios { kill, start, wait }
+import /src/scenes {
+  boiler, case_day, enter_code, minute_at, named, on_case_day, set_clock, sign_up, with_server,
+}
+
+with scenarios
+
+test "a stay ends at the time of its latest notice" {
+  with_server(() => {
+    (home, _, lee, ann) = case_day()
+    (gus, speaker) = (home.invite(ann, "gus"), home.connect(ann, "may_control"))
+    home.run_until("09:00")
+    for clock in ["12:00", "13:00"] {
+      expect home.give_notice(ann, on_case_day(clock)).status() == 204
+    }
+
+    for wrong in [on_case_day("08:30"), on_case_day("09:00") + 24h * 367] {
+      refusal = home.give_notice(ann, wrong)
+      expect refusal.status() == 409 and refusal.text_at("error") == "bad_date"
+    }
+
+    for person in [lee, gus] {
+      expect home.give_notice(person, on_case_day("14:00")).status() == 403
+      expect person.delete("{home.path}/notice").status() == 403
+    }
+
+    for view in [ann.get(home.path), lee.get(home.path), home.record()] {
+      expect minute_at(view, "notice_at") == on_case_day("13:00")
+    }
+
+    for person in [gus, speaker] {
+      view = person.get(home.path)
+      expect view.status() == 200 and not view.contains("notice")
+    }
+
+    home.run_until("10:00")
+    expect home.device.post("/device/reset", "").status() == 204
+    home.run_until("12:59")
+    expect home.turn_up(ann) == 204
+    home.run_until("13:00")
+    expect home.turn_up(ann) == 403 and ann.delete("{home.path}/notice").status() == 403
+
+    wait(2m)
+    view = lee.get(home.path)
+    expect view.text_at("status") == "vacant" and not view.contains("notice_at")
+    expect home.heats_to() == "7.0" and home.turn_up(speaker) == 401
+    periods = ann.get("{home.path}/periods")
+    expect periods.json_at("periods.0.until") == json.encode(on_case_day("13:00"))
+    expect periods.text_at("periods.0.ending") == "moved_out"
+    home.run_until("15:00")
+    expect home.heating_seen_by(ann) == 3_000
+  })
+}
+
+test "a notice that falls due while the service is stopped gives the time since to nobody" {
+  is_claimed = each(false, true)
+  with_server(() => {
+    (home, _, lee, ann) = case_day()
+    bob = sign_up("bob")
+    expect home.give_notice(ann, on_case_day("12:00")).status() == 204
+    home.run_until("11:00")
+    if is_claimed { _ = home.contest(bob) }
+    home.run_until("11:30")
+    kill()
+    wait(3h)
+    start([])
+    home.upload_hours()
+    (total, until, ending) = if is_claimed {
+      (1_800, "11:00", "conceded")
+    } else {
+      (2_400, "12:00", "moved_out")
+    }
+
+    expect home.heating_seen_by(ann) == total
+
+    wait(2m)
+    expect home.turn_up(if is_claimed { bob } else { lee }) == 204
+    periods = ann.get("{home.path}/periods")
+    expect minute_at(periods, "periods.0.until") == on_case_day(until)
+    expect periods.text_at("periods.0.ending") == ending
+
+    home.run_until("15:00")
+    expect home.heating_seen_by(ann) == total and home.heating_seen_by(lee) == 600
+    if is_claimed { expect home.heating_seen_by(bob) == 0 }
+  })
+}
+
+test "a notice that's canceled does nothing" {
+  with_server(() => {
+    (home, _, _, ann) = case_day()
+    expect home.give_notice(ann, on_case_day("12:00")).status() == 204
+    home.run_until("10:00")
+    for _ in 0..2 { expect ann.delete("{home.path}/notice").status() == 204 }
+    home.run_until("15:00")
+    wait(2m)
+    expect home.turn_up(ann) == 204 and home.heating_seen_by(ann) == 4_200
+  })
+}
+
+test "a notice doesn't end the next resident's stay" {
+  with_server(() => {
+    (home, _, _, ann) = case_day()
+    expect home.give_notice(ann, on_case_day("12:00")).status() == 204
+    home.run_until("10:00")
+    expect ann.post("{home.path}/move-out", "").status() == 204
+    home.run_until("11:00")
+    bob = home.move_in("bob")
+    home.run_until("15:00")
+    wait(2m)
+    expect home.turn_up(bob) == 204 and home.heating_seen_by(bob) == 2_400
+  })
+}
+
+test "the household has nothing after the notice's time, even before the job has run" {
+  // The job runs within milliseconds, so each request needs a scene of its own to come first.
+  attempt = each(0..6)
+  with_server(() => {
+    (home, ivy, _, ann) = case_day()
+    (gus, speaker) = (home.invite(ann, "gus"), home.connect(ann, "may_control"))
+    expect ann.put("{home.path}/visit", named("ivy")).status() == 200
+    expect home.give_notice(ann, on_case_day("10:00")).status() == 204
+    home.run_until("09:57")
+    code = home.code()
+    set_clock(on_case_day("10:00"))
+    match attempt {
+      0 => expect home.turn_up(ann) == 403
+      1 => expect ann.delete("{home.path}/notice").status() == 403
+      2 => expect enter_code(ann, code).text_at("error") == "not_allowed"
+      3 => expect home.turn_up(gus) == 404
+      4 => expect home.turn_up(speaker) == 404
+      else => expect ivy.put("{home.path}/equipment", boiler).status() == 403
+    }
+
+    expect home.record().text_at("status") == "occupied"
+  })
+}
+
+test "a notice answers no dispute" {
+  with_server(() => {
+    (home, _, lee, ann) = case_day()
+    home.run_until("09:00")
+    expect lee.post("{home.path}/vacancy-reports", "").status() == 201
+    expect home.give_notice(ann, on_case_day("12:00")).status() == 204
+    expect lee.get(home.path).int_at("disputes.size") == 1
+    home.run_until("15:00")
+    wait(2m)
+    expect home.heating_seen_by(ann) == 600
+  })
+}
+
+test "when canceling races the notice's time, the stay goes on only if that succeeded" {
+  lead = each(0ms, 1ms, 5ms)
+  with_server(() => {
+    (home, _, lee, ann) = case_day()
+    at = Clock.now() + 1s
+    expect home.give_notice(ann, at).status() == 204
+    wait(at - Clock.now() - lead)
+    statuses = simulate(only: [], () => {
+      tasks.map_index(2, _ => ann.delete("{home.path}/notice").status())
+    })
+
+    wait(1m)
+    expect statuses.all(status => status is (204 | 403))
+    expect [ann, lee].map(person => home.turn_up(person))
+      == if statuses.has(204) { [204, 403] } else { [403, 204] }
+  })
+}
