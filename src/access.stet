@@ -176,6 +176,11 @@ pub fn Actor.visible_notice(self, unit: Thermostat) -> Moment? {
   unit.timeline.notice?.at
 }
 
+// Whether the period at this position is the actor's own.
+pub fn Actor.holds(self, unit: Thermostat, position: Int) -> Bool {
+  unit.timeline.entry(position).holder.is_account(@id)
+}
+
 // Whether all of `span` is in one of the actor's own periods. An integration has only the current
 // one, and not its resident's earlier ones.
 pub spec fn Actor.owns(self, unit: Thermostat, span: Span) -> Bool {

@@ -154,6 +154,8 @@ pub fn Home.contest(self, person: TestClient) -> Text {
 
 pub fn Home.record(self) -> Reply { @operator.get("/operator/serials/{@serial}") }
 
+pub fn Home.periods(self, person: TestClient) -> Reply { person.get("{@path}/periods") }
+
 pub fn Home.give_notice(self, person: TestClient, at: Moment) -> Reply {
   person.put("{@path}/notice", json.object().put("at", at).finish())
 }

@@ -46,6 +46,9 @@ pub type Ending =
 
 pub data Period { holder: Holder, span: Span, ending: Ending }
 
+// A period that may not have finished yet.
+pub data Entry { holder: Holder, from: Moment, until: Moment? = none, ending: Ending? = none }
+
 // The household's rights end at `at`. So do its readings, unless the clock had been set back and
 // later ones were already stored.
 pub data Notice { at: Moment, readings_until: Moment }
@@ -83,6 +86,15 @@ pub Timeline is store.Row
 pub fn Timeline.new(now: Moment) -> Timeline { Timeline { since: now, measured_until: now } }
 
 pub fn Timeline.start(self) -> Moment { @past.first()?.span.from else @since }
+
+// Positions count from the oldest period, so the present one's is `past.size`.
+pub fn Timeline.entry(self, position: Int) -> Entry {
+  require 0 <= position <= @past.size
+
+  if position == @past.size { return Entry { holder: @holder, from: @since } }
+  Period { holder, span, ending } = @past[position]
+  Entry { holder, from: span.from, until: span.until, ending }
+}
 
 // An installer who never signs off mustn't go on watching the home.
 fn Timeline.sign_off_due(self) -> Moment? {

@@ -120,7 +120,8 @@ test "the operator sees the evidence, and decides between claims" {
     queue = home.operator.get("/operator/disputes")
     expect queue.text_at("thermostats.0.holder") == "ann"
     expect queue.contains("reset_at") and queue.contains("reconnected_at")
-    expect queue.json_at("thermostats.0") == home.operator.get("/operator/serials/t-1").body
+    expect queue.json_at("thermostats.0")
+      == without_periods(home.operator.get("/operator/serials/t-1"))
 
     expect [rule(home, first, false), rule(home, second, false), rule(home, first, true)]
       == [204, 204, 404]
@@ -129,10 +130,16 @@ test "the operator sees the evidence, and decides between claims" {
   })
 }
 
-// The operator's record of the only disputed home, which is the same in the list and by serial.
+fn without_periods(record: Reply) -> Text {
+  var fields = json.decode<json.Tree>(record.body)
+  expect fields.remove("periods") is not none
+  fields.json()
+}
+
+// The operator's record of the only disputed home. The list has all of it but the periods.
 fn disputed_record(home: Home) -> Reply {
   record = home.operator.get("/operator/serials/{home.serial}")
-  expect home.operator.get("/operator/disputes").json_at("thermostats.0") == record.body
+  expect home.operator.get("/operator/disputes").json_at("thermostats.0") == without_periods(record)
   record
 }
 

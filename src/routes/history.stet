@@ -8,8 +8,9 @@ import zone { Zone }
 import server/http { Request, SignedIn }
 import server/verbs { Verbs }
 import /src/access { Actor }
+import /src/period_ids
 import /src/state { State, database }
-import /src/timeline { Ending, Span }
+import /src/timeline { Ending, Entry, Span, Timeline }
 import /src/usage { Reading, Total, Unit }
 
 pub fn add_routes(edit router: http.Router<Text>) {
@@ -18,22 +19,23 @@ pub fn add_routes(edit router: http.Router<Text>) {
   router.read("GET /thermostats/:id/usage", list_totals)
 }
 
-data OwnPeriod { from: Moment, until: Moment? = none, ending: Ending? = none }
+data OwnPeriod { id: Text, from: Moment, until: Moment?, ending: Ending? }
 data Periods is Json { periods: List<OwnPeriod> }
+
+fn describe(held: Timeline, position: Int, id: Str) -> OwnPeriod {
+  Entry { from, until, ending, .. } = held.entry(position)
+  OwnPeriod { id, from, until, ending }
+}
 
 fn list_periods(caller: SignedIn<Text>, request: Request, id: Str) -> Periods {
   actor = access.reader(caller)
   database.read(request, state => {
-    held = state.find(actor, id, :read_history).timeline
-    var periods = held.past
-      .filter(period => period.holder.is_account(actor.id))
-      .map(period => OwnPeriod {
-        from: period.span.from,
-        until: period.span.until,
-        ending: period.ending,
-      })
+    unit = state.find(actor, id, :read_history)
+    var periods = List<OwnPeriod>()
+    for position, period_id in period_ids.all(unit) {
+      if actor.holds(unit, position) { periods.push(describe(unit.timeline, position, period_id)) }
+    }
 
-    if held.holder.is_account(actor.id) { periods.push(OwnPeriod { from: held.since }) }
     Periods { periods }
   })
 }

@@ -1,5 +1,8 @@
 import server/scenarios { day, move_clock, wait }
-import /src/scenes { enter_code, log_in, named, reading, registered, rental, sign_up, with_server }
+import /src/scenes {
+  case_day, enter_code, log_in, minute_at, named, on_case_day, reading, registered, rental, sign_up,
+  with_server,
+}
 
 with scenarios
 
@@ -107,5 +110,28 @@ test "a page still has the latest readings after the clock was set back" {
     home.heat_for(1)
     move_clock(-30m)
     expect home.heating_seen_by(ann) == 1
+  })
+}
+
+test "each period keeps its id, and the operator sees them all with their holders" {
+  with_server(() => {
+    (home, _, lee, ann) = case_day()
+    id = home.periods(ann).text_at("periods.0.id")
+    home.run_until("10:00")
+    expect ann.post("{home.path}/move-out", "").status() == 204
+    expect enter_code(ann, home.code()).status() == 200
+    scenarios.start([])
+
+    record = home.record()
+    ids = List.filled_by(record.int_at("periods.size"), i => record.text_at("periods.{i}.id"))
+    expect ids.size == 6 and Set.of(ids).size == 6 and ids[3] == id
+    expect List.filled_by(5, i => record.text_at("periods.{i + 1}.holder"))
+      == ["ivy", "lee", "ann", "lee", "ann"]
+    expect minute_at(record, "periods.3.from") == on_case_day("08:00")
+    expect minute_at(record, "periods.3.until") == on_case_day("10:00")
+    for i in 0..2 {
+      expect home.periods(lee).text_at("periods.{i}.id") == ids[2 + 2 * i]
+      expect home.periods(ann).text_at("periods.{i}.id") == ids[3 + 2 * i]
+    }
   })
 }

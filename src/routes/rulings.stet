@@ -5,8 +5,10 @@ import server/http { Request, Response, Staff }
 import server/members
 import server/verbs { Verbs }
 import /src/dispute { Dispute }
+import /src/period_ids
 import /src/state { database }
 import /src/thermostat { Status, Thermostat }
+import /src/timeline { Ending, Entry }
 
 pub fn add_routes(edit router: http.Router<Text>) {
   router.read("GET /operator/disputes", list_disputed)
@@ -25,7 +27,10 @@ data Record is Json {
   reconnected_at: Moment?,
   notice_at: Moment?,
   disputes: List<Dispute>,
+  periods: List<HeldPeriod>? = none,  // only in the record by serial
 }
+
+data HeldPeriod { id: Text, holder: Text?, from: Moment, until: Moment?, ending: Ending? }
 
 fn record_of(id: Str, unit: Thermostat, people: members.Members) -> Record {
   // A ruling turns on these.
@@ -47,6 +52,14 @@ fn record_of(id: Str, unit: Thermostat, people: members.Members) -> Record {
   }
 }
 
+fn periods_of(unit: Thermostat, people: members.Members) -> List<HeldPeriod> {
+  ids = period_ids.all(unit)
+  List.filled_by(ids.size, position => {
+    Entry { holder, from, until, ending } = unit.timeline.entry(position)
+    HeldPeriod { id: ids[position], holder: name_of(people, holder.account()), from, until, ending }
+  })
+}
+
 fn name_of(people: members.Members, account: Text?) -> Text? { people.get(try account)?.name }
 
 data Wanted is http.Query { cursor: Text = "" }
@@ -63,7 +76,8 @@ fn list_disputed(operator: Staff<Text>, request: Request, wanted: Wanted) -> Dis
 
 fn look_up(operator: Staff<Text>, request: Request, serial: Str) -> Record {
   (id, unit) = database.read(request, state => state.find_by_serial(operator, serial))
-  record_of(id, unit, database.members())
+  people = database.members()
+  Record { ..record_of(id, unit, people), periods: periods_of(unit, people) }
 }
 
 data Ruling is Json { upheld: Bool }
