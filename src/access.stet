@@ -181,6 +181,16 @@ pub fn Actor.holds(self, unit: Thermostat, position: Int) -> Bool {
   unit.timeline.entry(position).holder.is_account(@id)
 }
 
+// Someone else's period gets 404, as if it didn't exist.
+pub fn Actor.permit_correcting(self, unit: Thermostat, position: Int) {
+  claim succeeds == (unit.timeline.entry(position).holder == :resident(@id))
+
+  if not @holds(unit, position) { fail error.not_found() }
+  if unit.timeline.entry(position).holder is not :resident(_) {
+    fail error.forbidden("Only a stay's dates can be corrected.", code: "not_allowed")
+  }
+}
+
 // Whether all of `span` is in one of the actor's own periods. An integration has only the current
 // one, and not its resident's earlier ones.
 pub spec fn Actor.owns(self, unit: Thermostat, span: Span) -> Bool {

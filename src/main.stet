@@ -15,6 +15,8 @@
 //   `rules.limits_reports`, `rules.dates_dismissal` and the claims on `Thermostat.take_claim`.
 // - A notice is the resident's own, and ends their rights on time: `rules.protects_notice`,
 //   `rules.ends_rights` and the claims on `Actor.is_allowed`.
+// - Dates change only by a correction, which changes nothing else: `rules.protects_dates` and the
+//   rules after it.
 // - A claim needs the code on the screen: `rules.needs_code`, and the claims in this file.
 
 import cores
@@ -43,6 +45,7 @@ import ./routes/landlords
 import ./routes/sharing
 import ./routes/history
 import ./routes/disputes
+import ./routes/corrections
 import ./routes/rulings
 
 // Nobody takes over a home that has no resident, or opens a rival claim, until the same change has
@@ -93,6 +96,7 @@ fn add_routes(edit router: http.Router<Text>) {
   })
 
   disputes.add_routes(edit router)
+  corrections.add_routes(edit router)
   rulings.add_routes(edit router)
   router.background(() => state.end_overdue_periods())
   router.health("/healthz", () => true)

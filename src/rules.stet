@@ -3,6 +3,7 @@
 import ./dispute { Dispute }
 import ./household { Household }
 import ./thermostat { Thermostat }
+import ./timeline { Entry, Timeline }
 
 // Who is making a change, and when. A job's id is "", which is nobody's.
 pub data Author { id: Text, is_approved_installer: Bool, is_operator: Bool, now: Moment }
@@ -292,28 +293,76 @@ pub fn is_blank(unit: Thermostat) -> Bool {
     and unit.household == Household { comfort: household.default_comfort(:nobody) }
 }
 
-// A period that has ended stays as it was. At a handover, the next one begins now, or after every
+// A handover leaves the earlier periods as they were. The next one begins now, or after every
 // stored reading if the clock was set back. The last one runs up to that, to its first dispute, to
-// its notice or to the end of an installer's day.
+// its notice or to the end of an installer's day. Between handovers, `protects_dates` applies.
 pub fn keeps_history(before: Thermostat, after: Thermostat, now: Moment) -> Bool {
   (earlier, later) = (before.timeline, after.timeline)
   latest = max(now, earlier.measured_until)
   if not (earlier.measured_until <= later.measured_until <= latest) { return false }
-  if not is_handover(before, after) {
-    return later.past == earlier.past and later.since == earlier.since
-  }
+  if not is_handover(before, after) { return later.since == earlier.since }
 
   count = earlier.past.size
   if later.past.size != count + 1 or later.past[..count] != earlier.past[..] { return false }
-  ended = later.past[count]
-  noticed = max(earlier.since, earlier.notice?.readings_until else later.since)
+  (ended, from) = (later.past[count], earlier.held_from())
+  noticed = max(from, earlier.notice?.readings_until else later.since)
   ended.holder == earlier.holder
-    and ended.span.from == earlier.since
+    and ended.span.from == from
+    and ended.corrected_at == earlier.new_start?.corrected_at
     and ended.span.until <= min(later.since, noticed)
     and (earlier.holder is not :installer(_) or ended.span.until <= earlier.since + 24h)
-    and earlier.disputes.all(open => ended.span.until <= max(earlier.since, open.opened_at))
+    and earlier.disputes.all(open => ended.span.until <= max(from, open.opened_at))
     and (ended.span.until == min(later.since, noticed)
       or (earlier.holder is :installer(_) and ended.span.until == earlier.since + 24h)
       or earlier.disputes.any(open => open.opened_at <= ended.span.until))
-    and later.since == max(earlier.since, latest)
+    and later.since == max(max(earlier.since, from), latest)
+    and later.new_start is none
+}
+
+fn is_correction(before: Thermostat, after: Thermostat) -> Bool {
+  (earlier, later) = (before.timeline, after.timeline)
+  not is_handover(before, after)
+    and (later.past != earlier.past or later.new_start != earlier.new_start)
+}
+
+pub fn protects_dates(before: Thermostat, after: Thermostat, by: Author) -> Bool {
+  if not is_correction(before, after) { return true }
+  only_shortens(before.timeline, after.timeline, by)
+}
+
+// Whether each period is as it was, or is the author's own stay and has been shortened.
+fn only_shortens(earlier: Timeline, later: Timeline, by: Author) -> Bool {
+  later.past.size == earlier.past.size and every position in 0..=earlier.past.size {
+    later.entry(position) == earlier.entry(position)
+      or is_shortened(earlier.entry(position), later.entry(position), by)
+  }
+}
+
+fn is_shortened(was: Entry, period: Entry, by: Author) -> Bool {
+  is_inside = was.from <= period.from and match (was.until, period.until) {
+    (some(old_until), some(until)) => period.from < until <= old_until
+    (old_until, until) => until == old_until
+  }
+
+  is_inside
+    and was.holder == :resident(by.id)
+    and period == redated(was, period.from, period.until, by.now)
+}
+
+// A period shows `corrected_at` only if its dates have changed.
+fn redated(was: Entry, from: Moment, until: Moment?, now: Moment) -> Entry {
+  if from == was.from and until == was.until { return was }
+  Entry { ..was, from, until, corrected_at: now }
+}
+
+// With the holder and `since`, these are all that roles, waits and setpoints depend on.
+pub fn limits_corrections(before: Thermostat, after: Thermostat) -> Bool {
+  if not is_correction(before, after) { return true }
+  after.household == before.household
+    and after.equipment == before.equipment
+    and after.time_zone == before.time_zone
+    and after.landlord == before.landlord
+    and after.code == before.code
+    and after.timeline.disputes == before.timeline.disputes
+    and after.timeline.notice == before.timeline.notice
 }

@@ -194,3 +194,14 @@ pub fn Home.upload_hours(self) {
   readings = List.filled_by(hours, hour => reading(first + 1h * hour + 1s, 1h - 1s, 600))
   expect @upload(readings).status() == 204
 }
+
+pub fn dated(end: Str, date: Moment) -> Text { json.object().put(end, date).finish() }
+
+// Where this person corrects their first period.
+pub fn Home.corrections_path(self, person: TestClient) -> Text {
+  "{@path}/periods/{@periods(person).text_at("periods.0.id")}/corrections"
+}
+
+pub fn Home.correct(self, person: TestClient, end: Str, clock: Str) -> Reply {
+  person.post(@corrections_path(person), dated(end, on_case_day(clock)))
+}

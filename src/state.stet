@@ -12,10 +12,11 @@ import ./usage { Reading }
 import ./timeline { Span }
 import ./rules {
   Author, dates_dismissal, dates_reconnection, dates_reset, ends_rights, is_blank, is_handover,
-  keeps_equipment, keeps_history, keeps_time_zone, limits_closing, limits_comfort, limits_landlord,
-  limits_opening, limits_other_handovers, limits_periods, limits_reports, limits_sharing,
-  limits_visits, needs_code, passes_stay_on, protects_code, protects_landlord, protects_newcomer,
-  protects_notice, protects_stay, wipes_household,
+  keeps_equipment, keeps_history, keeps_time_zone, limits_closing, limits_comfort,
+  limits_corrections, limits_landlord, limits_opening, limits_other_handovers, limits_periods,
+  limits_reports, limits_sharing, limits_visits, needs_code, passes_stay_on, protects_code,
+  protects_dates, protects_landlord, protects_newcomer, protects_notice, protects_stay,
+  wipes_household,
 }
 
 pub data ThermostatIndexes {
@@ -179,6 +180,14 @@ pub State is saved_state.Stored {
     history = after.all_edits(before, (was, unit) => keeps_history(was, unit, by.now))
     kept_history = tx.keeps_rule("history is never lost or given to someone else", history)
     proved require kept_history
+
+    dates = after.all_edits(before, (was, unit) => protects_dates(was, unit, by))
+    kept_dates = tx.keeps_rule("dates change only as a resident asks", dates)
+    proved require kept_dates
+
+    corrections = after.all_edits(before, (was, unit) => limits_corrections(was, unit))
+    kept_corrections = tx.keeps_rule("a correction changes only dates", corrections)
+    proved require kept_corrections
 
     kept_readings =
       tx.keeps_rule("a reading never changes", readings.all_old_rows(before.readings, _ => false))

@@ -3,6 +3,7 @@ import json
 import time
 import ./codes { ScreenCode }
 import ./comfort { Controls, Schedule, Step }
+import ./correction { Correction }
 import ./dispute { Dispute }
 import ./equipment { Equipment }
 import ./household { Integration, Label, Person, Visit }
@@ -370,6 +371,25 @@ test "a period can't be cut short at either end" {
 
   // This would put off the start of the next one.
   expect rule == broken(let_home(), "key:1", unit => unit.note_reading(at(10)))
+}
+
+// The positions of the two stays in `let_home`.
+const fays = 2
+const anns = 4
+
+test "only its own resident shortens a stay, and that changes nothing else" {
+  (earlier_end, later_start) = (
+    Correction { position: fays, end: :until, date: at(2) - 1m },
+    Correction { position: anns, end: :from, date: at(3) },
+  )
+
+  expect who_may(let_home(), unit => unit.correct(earlier_end, at(9))) == ["fay"]
+  expect who_may(let_home(), unit => unit.correct(later_start, at(9))) == ["ann"]
+  expect who_may(let_home(), unit => unit.correct(later_start, at(8))).is_empty()
+  expect "a correction changes only dates" == broken(let_home(), "ann", unit => {
+    unit.correct(later_start, at(9))
+    unit.remove_guest("gus")
+  })
 }
 
 test "a thermostat can't be removed, or given a reading that its timeline doesn't know of" {

@@ -8,6 +8,7 @@ import ./equipment { Equipment }
 import ./timeline { Ending, Holder, Timeline }
 import ./comfort { Controls, Schedule }
 import ./household { Household, Integration, Person, Visit, default_comfort }
+import ./correction { Correction }
 import ./dispute { Dispute }
 import ./rules
 
@@ -485,3 +486,20 @@ pub fn Thermostat.give_notice(edit self, at: Moment, now: Moment) {
 }
 
 pub fn Thermostat.cancel_notice(edit self) { @timeline.cancel_notice() }
+
+// ## Corrections
+
+pub fn Thermostat.correct(edit self, wanted: Correction, now: Moment) {
+  Correction { position, end, date } = wanted
+  stay = @timeline.span_at(position, now)
+  (is_possible, is_longer) = match end {
+    :from => (date < stay.until, date < stay.from)
+    :until => (stay.from < date and position < @timeline.past.size, date > stay.until)
+  }
+
+  if date > now or not is_possible or is_longer {
+    fail error.conflict("Your stay can't have that date.", code: "bad_date")
+  }
+
+  @timeline.set_date(wanted, now)
+}

@@ -1,6 +1,7 @@
 // Who has held a thermostat, and when. Its life is cut into periods that each have one holder, and
 // a reading belongs to whoever held it for the whole of the time that the reading covers.
 import server/store
+import ./correction { Correction }
 import ./dispute { Dispute }
 
 // Each case has an account's id. A landlord holds a thermostat only while the home is vacant.
@@ -44,10 +45,18 @@ pub type Ending =
   | overruled
   | landlord_changed
 
-pub data Period { holder: Holder, span: Span, ending: Ending }
+pub data Period { holder: Holder, span: Span, ending: Ending, corrected_at: Moment? = none }
 
 // A period that may not have finished yet.
-pub data Entry { holder: Holder, from: Moment, until: Moment? = none, ending: Ending? = none }
+pub data Entry {
+  holder: Holder,
+  from: Moment,
+  until: Moment? = none,
+  ending: Ending? = none,
+  corrected_at: Moment?,
+}
+
+pub data NewStart { from: Moment, corrected_at: Moment }
 
 // The household's rights end at `at`. So do its readings, unless the clock had been set back and
 // later ones were already stored.
@@ -56,7 +65,8 @@ pub data Notice { at: Moment, readings_until: Moment }
 pub type Timeline {
   pub readonly past: List<Period> = [],
   pub readonly holder: Holder = :nobody,
-  pub readonly since: Moment,
+  pub readonly since: Moment,                 // the last handover, from which waits are counted
+  pub readonly new_start: NewStart? = none,   // if the present period's has been corrected
   pub readonly measured_until: Moment,        // No stored reading ends later than this.
   pub readonly disputes: List<Dispute> = [],  // the open ones
   pub readonly notice: Notice? = none,
@@ -64,14 +74,16 @@ pub type Timeline {
   // Only a stay can be disputed, or have a notice.
   claim @disputes.is_empty() or @holder is :resident(_)
   claim @notice is none or @holder is :resident(_)
+  // An installation comes before every stay, so no correction reaches it while it lasts.
+  claim @new_start is none or @holder is not :installer(_)
   // Periods never overlap.
-  claim every period in @past { period.span.until <= @since }
+  claim every period in @past { period.span.until <= (@new_start?.from else @since) }
   // allow(slow-guard): A thermostat changes hands a few dozen times in its life.
   claim every later in 0..@past.size {
     every earlier in 0..later { @past[earlier].span.until <= @past[later].span.from }
   }
-  // Once someone can see a reading, they always can, whatever the clock does.
-  claim every method {
+  // Once someone can see a reading, only a correction takes it away, whatever the clock does.
+  claim every method except [set_date] {
     every account: Text {
       every span: Span {
         if (old self).belongs_to(account, span) and span.until <= old @measured_until {
@@ -87,13 +99,18 @@ pub fn Timeline.new(now: Moment) -> Timeline { Timeline { since: now, measured_u
 
 pub fn Timeline.start(self) -> Moment { @past.first()?.span.from else @since }
 
+pub fn Timeline.held_from(self) -> Moment { @new_start?.from else @since }
+
 // Positions count from the oldest period, so the present one's is `past.size`.
 pub fn Timeline.entry(self, position: Int) -> Entry {
   require 0 <= position <= @past.size
 
-  if position == @past.size { return Entry { holder: @holder, from: @since } }
-  Period { holder, span, ending } = @past[position]
-  Entry { holder, from: span.from, until: span.until, ending }
+  if position == @past.size {
+    return Entry { holder: @holder, from: @held_from(), corrected_at: @new_start?.corrected_at }
+  }
+
+  Period { holder, span, ending, corrected_at } = @past[position]
+  Entry { holder, from: span.from, until: span.until, ending, corrected_at }
 }
 
 // An installer who never signs off mustn't go on watching the home.
@@ -109,7 +126,7 @@ pub fn Timeline.is_overdue(self, now: Moment) -> Bool { @end_due() is some(due) 
 // Once a dispute opens, another household may be living there, so later readings are held back.
 // The same goes once an installer's day or a notice has run out, even before the handover.
 pub spec fn Timeline.is_current(self, span: Span) -> Bool {
-  @since <= span.from
+  @held_from() <= span.from
     and (@holder is not :installer(_) or span.until <= @since + 24h)
     and (if @notice is some(given) { span.until <= given.readings_until })
     and every open in @disputes { span.until <= open.opened_at }
@@ -146,7 +163,7 @@ fn Timeline.undisputed_until(self, latest: Moment) -> Moment {
 pub fn Timeline.current_span(self) -> Span {
   claim @is_current(result)
 
-  Span { from: @since, until: @held_until(@measured_until) }
+  Span { from: @held_from(), until: @held_until(@measured_until) }
 }
 
 // The times whose readings this account may see, oldest first.
@@ -201,13 +218,53 @@ pub fn Timeline.pass_to(edit self, take next: Holder, ending: Ending, now: Momen
     }
   }
 
-  handover = max(max(@since, now), @measured_until)
+  from = @held_from()
+  handover = max(max(@since, from), max(now, @measured_until))
 
   // Nobody knows who lived there while it was disputed or overdue, so neither period has that time.
-  until = max(@since, @held_until(handover))
-  @past.push(Period { holder: @holder, span: Span { from: @since, until }, ending })
+  span = Span { from, until: max(from, @held_until(handover)) }
+  @past.push(Period { holder: @holder, span, ending, corrected_at: @new_start?.corrected_at })
   @holder = next
   @disputes = []
   @notice = none
   @since = handover
+  @new_start = none
+}
+
+// ## Corrections
+
+// An unfinished period runs until now, unless a dispute or a notice has stopped it.
+pub fn Timeline.span_at(self, position: Int, now: Moment) -> Span {
+  if position < @past.size { return @past[position].span }
+  Span { from: @held_from(), until: @held_until(now) }
+}
+
+// Whether no other period is in the way.
+pub spec fn Timeline.has_room_for(self, wanted: Correction) -> Bool {
+  Correction { position, end, date } = wanted
+  match end {
+    :from => every i in 0..@past.size { i >= position or @past[i].span.until <= date }
+    :until => date <= @held_from()
+      and every i in 0..@past.size { i <= position or date <= @past[i].span.from }
+  }
+}
+
+pub fn Timeline.set_date(edit self, wanted: Correction, now: Moment) {
+  require wanted.position < @past.size
+    or (wanted.position == @past.size and wanted.end is :from and @holder is :resident(_))
+  proved require @has_room_for(wanted)
+
+  Correction { position, end, date } = wanted
+  was = @span_at(position, now)
+  span = match end {
+    :from => Span { ..was, from: date }
+    :until => Span { ..was, until: date }
+  }
+
+  if span == was { return }
+  if position == @past.size {
+    @new_start = NewStart { from: date, corrected_at: now }
+  } else {
+    @past[position] = Period { ..@past[position], span, corrected_at: now }
+  }
 }

@@ -19,12 +19,21 @@ pub fn add_routes(edit router: http.Router<Text>) {
   router.read("GET /thermostats/:id/usage", list_totals)
 }
 
-data OwnPeriod { id: Text, from: Moment, until: Moment?, ending: Ending? }
+pub data OwnPeriod {
+  id: Text,
+  from: Moment,
+  until: Moment?,
+  ending: Ending?,
+  corrected_at: Moment?,
+}
+
+pub OwnPeriod is Json
+
 data Periods is Json { periods: List<OwnPeriod> }
 
-fn describe(held: Timeline, position: Int, id: Str) -> OwnPeriod {
-  Entry { from, until, ending, .. } = held.entry(position)
-  OwnPeriod { id, from, until, ending }
+pub fn describe(held: Timeline, position: Int, id: Str) -> OwnPeriod {
+  Entry { from, until, ending, corrected_at, .. } = held.entry(position)
+  OwnPeriod { id, from, until, ending, corrected_at }
 }
 
 fn list_periods(caller: SignedIn<Text>, request: Request, id: Str) -> Periods {

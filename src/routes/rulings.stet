@@ -30,20 +30,27 @@ data Record is Json {
   periods: List<HeldPeriod>? = none,  // only in the record by serial
 }
 
-data HeldPeriod { id: Text, holder: Text?, from: Moment, until: Moment?, ending: Ending? }
+data HeldPeriod {
+  id: Text,
+  holder: Text?,
+  from: Moment,
+  until: Moment?,
+  ending: Ending?,
+  corrected_at: Moment?,
+}
 
 fn record_of(id: Str, unit: Thermostat, people: members.Members) -> Record {
   // A ruling turns on these.
   claim result.reset_at == unit.household.reset_at
   claim result.reconnected_at == unit.household.reconnected_at
-  claim result.held_since == unit.timeline.since and result.disputes == unit.timeline.disputes
+  claim result.held_since == unit.timeline.held_from() and result.disputes == unit.timeline.disputes
 
   Record {
     id,
     serial: unit.serial,
     status: unit.status(),
     holder: name_of(people, unit.timeline.holder.account()),
-    held_since: unit.timeline.since,
+    held_since: unit.timeline.held_from(),
     landlord: name_of(people, unit.landlord),
     reset_at: unit.household.reset_at,
     reconnected_at: unit.household.reconnected_at,
@@ -55,8 +62,15 @@ fn record_of(id: Str, unit: Thermostat, people: members.Members) -> Record {
 fn periods_of(unit: Thermostat, people: members.Members) -> List<HeldPeriod> {
   ids = period_ids.all(unit)
   List.filled_by(ids.size, position => {
-    Entry { holder, from, until, ending } = unit.timeline.entry(position)
-    HeldPeriod { id: ids[position], holder: name_of(people, holder.account()), from, until, ending }
+    Entry { holder, from, until, ending, corrected_at } = unit.timeline.entry(position)
+    HeldPeriod {
+      id: ids[position],
+      holder: name_of(people, holder.account()),
+      from,
+      until,
+      ending,
+      corrected_at,
+    }
   })
 }
 
