@@ -1,11 +1,20 @@
 // Tests of the whole server, most of which find each route by themselves.
 import server/access_test { Customer }
 import server/request_search
-import server/scenarios { anonymous, wait }
+import server/scenarios { TestClient, anonymous, wait }
 import server/two_worlds
-import ./scenes { boiler, log_in, named, reading, registered, rental, sign_up, with_server }
+import ./scenes {
+  Home, boiler, dated, log_in, named, reading, registered, rental, sign_up, time_at, with_server,
+}
 
 with scenarios
+
+// Returns the request's path.
+fn ask_for_earlier_start(home: Home, person: TestClient) -> Text {
+  from = time_at(home.periods(person), "periods.0.from")
+  reply = person.post(home.corrections_path(person), dated("from", from - 1ms))
+  "{home.path}/corrections/{reply.text_at("id")}"
+}
 
 // A customer is one home, with everyone who has a part in it. The set-up passes through each kind
 // of handover, so that the search can reach them too.
@@ -26,6 +35,10 @@ fn set_up_customer(name: Str) -> Customer {
   (guest, meter) = (home.invite(resident, "{name}-guest"), home.connect(resident, "may_read_usage"))
   home.heat_for(30)
   _ = home.contest(former)
+  _ = home.give_notice(resident, Clock.now() + 48h)
+  _ = resident.post(home.corrections_path(resident), dated("from", Clock.now() - 100s))
+  _ = resident.delete(ask_for_earlier_start(home, resident))
+  for person in [former, resident] { _ = ask_for_earlier_start(home, person) }
 
   // The search may have the resident move out, so guests who leave are tested in sharing.tests.
   spare = log_in(name)

@@ -288,6 +288,7 @@ pub fn dates_reconnection(before: Thermostat, after: Thermostat, by: Author) -> 
 pub fn is_blank(unit: Thermostat) -> Bool {
   unit.timeline.holder is :nobody
     and unit.timeline.past.is_empty()
+    and unit.timeline.requests.is_empty()
     and unit.code is none
     and unit.equipment is none
     and unit.household == Household { comfort: household.default_comfort(:nobody) }
@@ -322,7 +323,9 @@ pub fn keeps_history(before: Thermostat, after: Thermostat, now: Moment) -> Bool
 fn is_correction(before: Thermostat, after: Thermostat) -> Bool {
   (earlier, later) = (before.timeline, after.timeline)
   not is_handover(before, after)
-    and (later.past != earlier.past or later.new_start != earlier.new_start)
+    and (later.past != earlier.past
+      or later.new_start != earlier.new_start
+      or later.requests != earlier.requests)
 }
 
 pub fn protects_dates(before: Thermostat, after: Thermostat, by: Author) -> Bool {
@@ -353,6 +356,21 @@ fn is_shortened(was: Entry, period: Entry, by: Author) -> Bool {
 fn redated(was: Entry, from: Moment, until: Moment?, now: Moment) -> Entry {
   if from == was.from and until == was.until { return was }
   Entry { ..was, from, until, corrected_at: now }
+}
+
+// The operator can uphold any open request, so only the stay's own resident may open or alter one.
+pub fn protects_requests(before: Thermostat, after: Thermostat, by: Author) -> Bool {
+  (earlier, later) = (before.timeline.requests, after.timeline.requests)
+  later == earlier
+    or (not is_handover(before, after)
+      and later.all(open => by.has_stay(before, open.wanted.position) or earlier.has(open))
+      and (by.is_operator
+        or earlier.all(open => by.has_stay(before, open.wanted.position) or later.has(open))))
+}
+
+fn Author.has_stay(self, unit: Thermostat, position: Int) -> Bool {
+  0 <= position <= unit.timeline.past.size
+    and unit.timeline.entry(position).holder == :resident(@id)
 }
 
 // With the holder and `since`, these are all that roles, waits and setpoints depend on.

@@ -19,9 +19,11 @@ pub fn march(day: Int, clock: Str) -> Moment {
 // The clock moves by whole milliseconds, and mustn't stop short.
 pub fn set_clock(to: Moment) { move_clock(to - Clock.now().round_down(1ms)) }
 
-pub fn minute_at(reply: Reply, path: Str) -> Moment {
-  json.decode<Moment>(reply.json_at(path)).round_down(1m)
+pub fn time_at(reply: Reply, path: Str) -> Moment {
+  time.parse(reply.text_at(path)) else panic("that isn't a time")
 }
+
+pub fn minute_at(reply: Reply, path: Str) -> Moment { time_at(reply, path).round_down(1m) }
 
 pub fn sign_up(name: Str) -> TestClient {
   as_user(name).with_login(anonymous().post("/join", "name={name}&password={name}+password", :form))

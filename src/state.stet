@@ -15,8 +15,8 @@ import ./rules {
   keeps_equipment, keeps_history, keeps_time_zone, limits_closing, limits_comfort,
   limits_corrections, limits_landlord, limits_opening, limits_other_handovers, limits_periods,
   limits_reports, limits_sharing, limits_visits, needs_code, passes_stay_on, protects_code,
-  protects_dates, protects_landlord, protects_newcomer, protects_notice, protects_stay,
-  wipes_household,
+  protects_dates, protects_landlord, protects_newcomer, protects_notice, protects_requests,
+  protects_stay, wipes_household,
 }
 
 pub data ThermostatIndexes {
@@ -184,6 +184,10 @@ pub State is saved_state.Stored {
     dates = after.all_edits(before, (was, unit) => protects_dates(was, unit, by))
     kept_dates = tx.keeps_rule("dates change only as a resident asks", dates)
     proved require kept_dates
+
+    requests = after.all_edits(before, (was, unit) => protects_requests(was, unit, by))
+    kept_requests = tx.keeps_rule("a request is its own resident's", requests)
+    proved require kept_requests
 
     corrections = after.all_edits(before, (was, unit) => limits_corrections(was, unit))
     kept_corrections = tx.keeps_rule("a correction changes only dates", corrections)

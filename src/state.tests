@@ -383,13 +383,21 @@ test "only its own resident shortens a stay, and that changes nothing else" {
     Correction { position: anns, end: :from, date: at(3) },
   )
 
-  expect who_may(let_home(), unit => unit.correct(earlier_end, at(9))) == ["fay"]
-  expect who_may(let_home(), unit => unit.correct(later_start, at(9))) == ["ann"]
-  expect who_may(let_home(), unit => unit.correct(later_start, at(8))).is_empty()
+  expect who_may(let_home(), unit => unit.correct(earlier_end, "r", at(9))) == ["fay"]
+  expect who_may(let_home(), unit => unit.correct(later_start, "r", at(9))) == ["ann"]
+  expect who_may(let_home(), unit => unit.correct(later_start, "r", at(8))).is_empty()
   expect "a correction changes only dates" == broken(let_home(), "ann", unit => {
-    unit.correct(later_start, at(9))
+    unit.correct(later_start, "r", at(9))
     unit.remove_guest("gus")
   })
+}
+
+test "only its own resident opens a request, and only they or the operator close it" {
+  later_end = Correction { position: fays, end: :until, date: at(3) }
+  var home = let_home()
+  expect who_may(home, unit => unit.correct(later_end, "r", at(9))) == ["fay"]
+  home.correct(later_end, "r", at(5))
+  expect who_may(home, unit => unit.close_request(home.find_request("r"))) == ["fay", "operator"]
 }
 
 test "a thermostat can't be removed, or given a reading that its timeline doesn't know of" {

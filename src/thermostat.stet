@@ -8,7 +8,7 @@ import ./equipment { Equipment }
 import ./timeline { Ending, Holder, Timeline }
 import ./comfort { Controls, Schedule }
 import ./household { Household, Integration, Person, Visit, default_comfort }
-import ./correction { Correction }
+import ./correction { Correction, OpenRequest }
 import ./dispute { Dispute }
 import ./rules
 
@@ -489,7 +489,8 @@ pub fn Thermostat.cancel_notice(edit self) { @timeline.cancel_notice() }
 
 // ## Corrections
 
-pub fn Thermostat.correct(edit self, wanted: Correction, now: Moment) {
+// A date that would lengthen the stay only opens a request, under this id.
+pub fn Thermostat.correct(edit self, wanted: Correction, id: Str, now: Moment) {
   Correction { position, end, date } = wanted
   stay = @timeline.span_at(position, now)
   (is_possible, is_longer) = match end {
@@ -497,9 +498,22 @@ pub fn Thermostat.correct(edit self, wanted: Correction, now: Moment) {
     :until => (stay.from < date and position < @timeline.past.size, date > stay.until)
   }
 
-  if date > now or not is_possible or is_longer {
+  if date > now or not is_possible {
     fail error.conflict("Your stay can't have that date.", code: "bad_date")
   }
 
-  @timeline.set_date(wanted, now)
+  @timeline.close_requests(open => open.wanted.position == position and open.wanted.end == end)
+  if is_longer {
+    @timeline.open_request(OpenRequest { wanted, id, requested_at: now })
+  } else {
+    @timeline.set_date(wanted, now)
+  }
+}
+
+pub fn Thermostat.find_request(self, id: Str) -> OpenRequest {
+  @timeline.requests.first_where(open => open.id == id) else fail error.not_found()
+}
+
+pub fn Thermostat.close_request(edit self, closed: OpenRequest) {
+  @timeline.close_requests(open => open == closed)
 }

@@ -1,7 +1,7 @@
 // Who has held a thermostat, and when. Its life is cut into periods that each have one holder, and
 // a reading belongs to whoever held it for the whole of the time that the reading covers.
 import server/store
-import ./correction { Correction }
+import ./correction { Correction, OpenRequest }
 import ./dispute { Dispute }
 
 // Each case has an account's id. A landlord holds a thermostat only while the home is vacant.
@@ -70,6 +70,7 @@ pub type Timeline {
   pub readonly measured_until: Moment,        // No stored reading ends later than this.
   pub readonly disputes: List<Dispute> = [],  // the open ones
   pub readonly notice: Notice? = none,
+  pub readonly requests: List<OpenRequest> = [],
 }
   // Only a stay can be disputed, or have a notice.
   claim @disputes.is_empty() or @holder is :resident(_)
@@ -267,4 +268,10 @@ pub fn Timeline.set_date(edit self, wanted: Correction, now: Moment) {
   } else {
     @past[position] = Period { ..@past[position], span, corrected_at: now }
   }
+}
+
+pub fn Timeline.open_request(edit self, take opened: OpenRequest) { @requests.push(opened) }
+
+pub fn Timeline.close_requests(edit self, is_closed: pure fn(OpenRequest) -> Bool) {
+  @requests.retain(open => not is_closed(open))
 }

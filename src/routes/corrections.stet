@@ -11,6 +11,7 @@ import ./history
 
 pub fn add_routes(edit router: http.Router<Text>) {
   router.write("POST /thermostats/:id/periods/:period_id/corrections", correct)
+  router.write("DELETE /thermostats/:id/corrections/:request_id", withdraw)
 }
 
 data NewDate is Json { from: Moment?, until: Moment? }
@@ -31,12 +32,29 @@ fn correct(
   database.write(request, caller, (state, tx) => {
     actor = access.writer(tx)
     position = error.found(period_ids.all(state.find(actor, id, :read_history)).find(period_id))
+    request_id = tx.new_id()
     state.change(tx, id, :read_history, unit => {
       actor.permit_correcting(unit, position)
-      unit.correct(new.correction(position), tx.now)
+      unit.correct(new.correction(position), request_id, tx.now)
     })
 
     held = state.find(actor, id, :read_history).timeline
+    if held.requests.last() is some(opened) and opened.id == request_id {
+      return http.json_of(201, history.describe_request(opened))
+    }
+
     http.json_of(200, history.describe(held, position, period_id))
+  })
+}
+
+fn withdraw(caller: SignedIn<Text>, request: Request, id: Str, request_id: Str) -> Response {
+  database.write(request, caller, (state, tx) => {
+    state.change(tx, id, :read_history, unit => {
+      open = unit.find_request(request_id)
+      access.writer(tx).permit_correcting(unit, open.wanted.position)
+      unit.close_request(open)
+    })
+
+    http.empty(204)
   })
 }

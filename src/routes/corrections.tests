@@ -1,10 +1,23 @@
 import server/scenarios { Reply, TestClient }
-import /src/scenes { Home, case_day, dated, log_in, minute_at, on_case_day, sign_up, with_server }
+import /src/scenes {
+  Home, case_day, dated, log_in, minute_at, on_case_day, sign_up, time_at, with_server,
+}
 
 with scenarios
 
 fn is_bad_date(reply: Reply) -> Bool {
   reply.status() == 409 and reply.text_at("error") == "bad_date"
+}
+
+// Returns the id of the request that this opens.
+fn ask(home: Home, person: TestClient, end: Str, clock: Str) -> Text {
+  reply = home.correct(person, end, clock)
+  expect reply.status() == 201
+  reply.text_at("id")
+}
+
+fn ids_in(reply: Reply, list: Str) -> List<Text> {
+  List.filled_by(reply.int_at("{list}.size"), i => reply.text_at("{list}.{i}.id"))
 }
 
 // Bob enters the code at 12:00, and Ann concedes at 13:00.
@@ -26,7 +39,11 @@ test "a former resident shortens their own stay at once, and nobody else can" {
     expect minute_at(shortened, "corrected_at") == on_case_day("15:00")
     expect [ann, bob, lee].map(person => home.heating_seen_by(person)) == [1_200, 1_200, 600]
 
+    asked = home.correct(ann, "until", "11:00")
+    expect asked.status() == 201 and minute_at(asked, "until") == on_case_day("11:00")
+    expect home.heating_seen_by(ann) == 1_200
     for clock in ["08:00", "16:00"] { expect is_bad_date(home.correct(ann, "until", clock)) }
+    expect home.periods(ann).json_at("periods.0.requests") == "[{asked.body}]"
 
     hers = home.corrections_path(ann)
     both = json.object().put("from", on_case_day("09:00")).put("until", on_case_day("09:30"))
@@ -62,8 +79,25 @@ test "sending the date that a stay already has corrects nothing" {
     (home, _, _, ann) = case_day()
     home.run_until("09:00")
     period = home.periods(ann).json_at("periods.0")
-    from = json.decode<Moment>(home.periods(ann).json_at("periods.0.from"))
+    from = time_at(home.periods(ann), "periods.0.from")
     reply = ann.post(home.corrections_path(ann), dated("from", from))
     expect reply.status() == 200 and reply.body == period
+  })
+}
+
+test "each end of a stay has one request at most, which only its resident withdraws" {
+  with_server(() => {
+    (home, _, lee, ann) = case_day()
+    from = ask(home, ann, "from", "07:30")
+    bob = concede_to_bob(home, ann)
+    (first, second) = (ask(home, ann, "until", "12:30"), ask(home, ann, "until", "12:30"))
+    expect first != second and ids_in(home.periods(ann), "periods.0.requests") == [from, second]
+    expect ids_in(home.periods(bob), "periods.0.requests").is_empty()
+    expect ids_in(home.correct(ann, "until", "11:00"), "requests") == [from]
+
+    expect [bob, lee, ann, ann].map(
+      person => person.delete("{home.path}/corrections/{from}").status()
+    ) == [404, 404, 204, 404]
+    expect ids_in(home.periods(ann), "periods.0.requests").is_empty()
   })
 }

@@ -8,6 +8,7 @@ import zone { Zone }
 import server/http { Request, SignedIn }
 import server/verbs { Verbs }
 import /src/access { Actor }
+import /src/correction { OpenRequest }
 import /src/period_ids
 import /src/state { State, database }
 import /src/timeline { Ending, Entry, Span, Timeline }
@@ -25,15 +26,29 @@ pub data OwnPeriod {
   until: Moment?,
   ending: Ending?,
   corrected_at: Moment?,
+  requests: List<OwnRequest>,
 }
 
 pub OwnPeriod is Json
+
+pub data OwnRequest { id: Text, from: Moment?, until: Moment?, requested_at: Moment }
+pub OwnRequest is Json
+
+pub fn describe_request(open: OpenRequest) -> OwnRequest {
+  OwnRequest {
+    id: open.id,
+    from: open.date_for(:from),
+    until: open.date_for(:until),
+    requested_at: open.requested_at,
+  }
+}
 
 data Periods is Json { periods: List<OwnPeriod> }
 
 pub fn describe(held: Timeline, position: Int, id: Str) -> OwnPeriod {
   Entry { from, until, ending, corrected_at, .. } = held.entry(position)
-  OwnPeriod { id, from, until, ending, corrected_at }
+  requests = held.requests.filter(open => open.wanted.position == position).map(describe_request)
+  OwnPeriod { id, from, until, ending, corrected_at, requests }
 }
 
 fn list_periods(caller: SignedIn<Text>, request: Request, id: Str) -> Periods {
