@@ -38,6 +38,8 @@ fn set_up_customer(name: Str) -> Customer {
   _ = home.give_notice(resident, Clock.now() + 48h)
   _ = resident.post(home.corrections_path(resident), dated("from", Clock.now() - 100s))
   _ = resident.delete(ask_for_earlier_start(home, resident))
+  upheld = ask_for_earlier_start(home, resident)
+  _ = home.operator.post("/operator{upheld}/ruling", `{"upheld":true}`)
   for person in [former, resident] { _ = ask_for_earlier_start(home, person) }
 
   // The search may have the resident move out, so guests who leave are tested in sharing.tests.

@@ -1,5 +1,6 @@
 // What no change to a thermostat may do, whichever route or job makes it. Each rule compares its
 // row before and after. They're written without src/access.stet, so as not to share its mistakes.
+import ./correction { Correction }
 import ./dispute { Dispute }
 import ./household { Household }
 import ./thermostat { Thermostat }
@@ -330,7 +331,11 @@ fn is_correction(before: Thermostat, after: Thermostat) -> Bool {
 
 pub fn protects_dates(before: Thermostat, after: Thermostat, by: Author) -> Bool {
   if not is_correction(before, after) { return true }
-  only_shortens(before.timeline, after.timeline, by)
+  (earlier, later) = (before.timeline, after.timeline)
+  if only_shortens(earlier, later, by) { return true }
+  by.is_operator and earlier.requests.any(open => {
+    not later.requests.has(open) and only_upholds(earlier, later, open.wanted, by.now)
+  })
 }
 
 // Whether each period is as it was, or is the author's own stay and has been shortened.
@@ -350,6 +355,27 @@ fn is_shortened(was: Entry, period: Entry, by: Author) -> Bool {
   is_inside
     and was.holder == :resident(by.id)
     and period == redated(was, period.from, period.until, by.now)
+}
+
+// Whether the stay has the date that it asked for, and each other period has lost just what was in
+// the way.
+fn only_upholds(earlier: Timeline, later: Timeline, wanted: Correction, now: Moment) -> Bool {
+  later.past.size == earlier.past.size and every position in 0..=earlier.past.size {
+    later.entry(position) == as_upheld(earlier.entry(position), position, wanted, now)
+  }
+}
+
+fn as_upheld(was: Entry, position: Int, wanted: Correction, now: Moment) -> Entry {
+  Correction { position: stay, end, date } = wanted
+  match end {
+    :from if position == stay => redated(was, date, was.until, now)
+    :until if position == stay => redated(was, was.from, date, now)
+    :from if position < stay and was.until is some(until) and until > date =>
+      redated(was, min(was.from, date), date, now)
+    :until if position > stay and was.from < date =>
+      redated(was, date, was.until.map(until => max(until, date)), now)
+    else => was
+  }
 }
 
 // A period shows `corrected_at` only if its dates have changed.

@@ -207,3 +207,8 @@ pub fn Home.corrections_path(self, person: TestClient) -> Text {
 pub fn Home.correct(self, person: TestClient, end: Str, clock: Str) -> Reply {
   person.post(@corrections_path(person), dated(end, on_case_day(clock)))
 }
+
+pub fn Home.rule_on(self, request_id: Str, upheld: Bool) -> Reply {
+  ruling = json.object().put("upheld", upheld).finish()
+  @operator.post("/operator{@path}/corrections/{request_id}/ruling", ruling)
+}

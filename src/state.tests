@@ -400,6 +400,33 @@ test "only its own resident opens a request, and only they or the operator close
   expect who_may(home, unit => unit.close_request(home.find_request("r"))) == ["fay", "operator"]
 }
 
+test "only the operator upholds a request, and only for the date that was asked" {
+  var home = let_home()
+  home.correct(Correction { position: fays, end: :until, date: at(3) }, "r", at(5))
+  asked = home.find_request("r")
+  expect who_may(home, unit => unit.uphold_request(asked, at(9))) == ["operator"]
+  expect who_may(let_home(), unit => unit.uphold_request(asked, at(9))).is_empty()
+
+  var altered = copy asked
+  altered.wanted.date = at(3) + each(1us, -1us)
+  expect [] == who_may(home, unit => {
+    unit.close_request(asked)
+    unit.uphold_request(altered, at(9))
+  })
+}
+
+test "correcting a stay's start doesn't move the wait after 1,000 periods" {
+  var home = vacant_home()
+  while home.timeline.past.size < 1_000 { home.vacate(:moved_out, at(3)) }
+  _ = home.take_claim(claim_by("ann", 6))
+  now = at(6) + 30m
+  home.correct(Correction { position: 1_001, end: :from, date: each(at(4), at(6) + 20m) }, "r", now)
+  for open in copy home.timeline.requests { home.uphold_request(open, now) }
+  home.open_dispute(Dispute { ..claim_by("bo", 6), opened_at: now })
+  expect home.concede("bo", at(7) - 1us) fails error.Error { status: 409, .. }
+  home.concede("bo", at(7))
+}
+
 test "a thermostat can't be removed, or given a reading that its timeline doesn't know of" {
   expect broken_in(let_home(), "operator", state => state.thermostats.remove("t")) != ""
   expect "a timeline knows of its latest reading" == broken_in(let_home(), "key:1", state => {

@@ -517,3 +517,19 @@ pub fn Thermostat.find_request(self, id: Str) -> OpenRequest {
 pub fn Thermostat.close_request(edit self, closed: OpenRequest) {
   @timeline.close_requests(open => open == closed)
 }
+
+pub fn Thermostat.uphold_request(edit self, upheld: OpenRequest, now: Moment) {
+  wanted = upheld.wanted
+  commissioned_at = @timeline.past[0].span.until
+  if wanted.date < commissioned_at {
+    fail error.conflict("That date is before commissioning.", code: "bad_date")
+  }
+
+  if @timeline.would_empty_a_stay(wanted, now) {
+    fail error.conflict("That date would leave another stay no time.", code: "bad_date")
+  }
+
+  @timeline.cut_back(wanted, now)
+  @timeline.set_date(wanted, now)
+  @close_request(upheld)
+}

@@ -84,7 +84,7 @@ pub type Timeline {
     every earlier in 0..later { @past[earlier].span.until <= @past[later].span.from }
   }
   // Once someone can see a reading, only a correction takes it away, whatever the clock does.
-  claim every method except [set_date] {
+  claim every method except [set_date, cut_back] {
     every account: Text {
       every span: Span {
         if (old self).belongs_to(account, span) and span.until <= old @measured_until {
@@ -250,6 +250,52 @@ pub spec fn Timeline.has_room_for(self, wanted: Correction) -> Bool {
   }
 }
 
+// What a correction leaves of another period, which is at `position`.
+fn Span.left_by(self, wanted: Correction, position: Int) -> Span {
+  date = wanted.date
+  match wanted.end {
+    :from if position < wanted.position and @until > date => Span {
+      from: min(@from, date),
+      until: date,
+    }
+    :until if position > wanted.position and @from < date => Span {
+      from: date,
+      until: max(@until, date),
+    }
+    else => self
+  }
+}
+
+pub fn Timeline.would_empty_a_stay(self, wanted: Correction, now: Moment) -> Bool {
+  for position in 0..=@past.size {
+    was = @span_at(position, now)
+    left = was.left_by(wanted, position)
+    if left != was and left.from == left.until and @entry(position).holder is :resident(_) {
+      return true
+    }
+  }
+
+  false
+}
+
+pub fn Timeline.cut_back(edit self, wanted: Correction, now: Moment) {
+  require wanted.end is :from or (wanted.position < @past.size and @holder is not :installer(_))
+  claim @has_room_for(wanted)
+
+  @past = List.filled_by(@past.size, position => {
+    period = @past[position]
+    period.with_span(period.span.left_by(wanted, position), now)
+  })
+
+  if wanted.end is :until and (@new_start?.from else @since) < wanted.date {
+    @new_start = NewStart { from: wanted.date, corrected_at: now }
+  }
+}
+
+fn Period.with_span(self, span: Span, now: Moment) -> Period {
+  if span == @span { self } else { Period { ..self, span, corrected_at: now } }
+}
+
 pub fn Timeline.set_date(edit self, wanted: Correction, now: Moment) {
   require wanted.position < @past.size
     or (wanted.position == @past.size and wanted.end is :from and @holder is :resident(_))
@@ -262,11 +308,10 @@ pub fn Timeline.set_date(edit self, wanted: Correction, now: Moment) {
     :until => Span { ..was, until: date }
   }
 
-  if span == was { return }
-  if position == @past.size {
+  if position < @past.size {
+    @past[position] = @past[position].with_span(span, now)
+  } else if span != was {
     @new_start = NewStart { from: date, corrected_at: now }
-  } else {
-    @past[position] = Period { ..@past[position], span, corrected_at: now }
   }
 }
 

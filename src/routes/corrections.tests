@@ -1,3 +1,4 @@
+import tasks
 import server/scenarios { Reply, TestClient }
 import /src/scenes {
   Home, case_day, dated, log_in, minute_at, on_case_day, sign_up, time_at, with_server,
@@ -99,5 +100,132 @@ test "each end of a stay has one request at most, which only its resident withdr
       person => person.delete("{home.path}/corrections/{from}").status()
     ) == [404, 404, 204, 404]
     expect ids_in(home.periods(ann), "periods.0.requests").is_empty()
+  })
+}
+
+test "an upheld start moves the readings in between, and nothing else" {
+  (clock, bobs_total) = each(("10:00", 3_000), ("10:30", 2_400))
+  with_server(() => {
+    (home, _, _, ann) = case_day()
+    bob = concede_to_bob(home, ann)
+    expect bob.put("{home.path}/controls", `{"mode":"heat","target":23}`).status() == 204
+    (gus, meter) = (home.invite(bob, "gus"), home.connect(bob, "may_read_usage"))
+    home.run_until("15:00")
+    (view, settings) = (bob.get(home.path).body, home.device.get("/device/settings").body)
+    id = ask(home, bob, "from", clock)
+    expect [ann, bob].map(person => home.heating_seen_by(person)) == [2_400, 1_200]
+
+    expect home.rule_on(id, true).status() == 204
+    expect [ann, bob, meter].map(person => home.heating_seen_by(person))
+      == [1_200, bobs_total, bobs_total]
+    for person in [ann, bob] {
+      expect minute_at(home.periods(person), "periods.0.corrected_at") == on_case_day("15:00")
+    }
+
+    expect time_at(home.periods(ann), "periods.0.until") == on_case_day(clock)
+    expect home.periods(ann).text_at("periods.0.ending") == "conceded"
+    expect bob.get(home.path).body == view and home.device.get("/device/settings").body == settings
+    expect home.turn_up(gus) == 204 and home.rule_on(id, true).status() == 404
+  })
+}
+
+// Ann moves out at 10:00, and Bob moves in at this time.
+fn leave_for_bob(home: Home, ann: TestClient, clock: Str) -> TestClient {
+  home.run_until("10:00")
+  expect ann.post("{home.path}/move-out", "").status() == 204
+  home.run_until(clock)
+  home.move_in("bob")
+}
+
+fn is_empty_at(periods: Reply, path: Str, clock: Str) -> Bool {
+  ["from", "until"].all(end => time_at(periods, "{path}.{end}") == on_case_day(clock))
+}
+
+test "an earlier start may cover a vacancy, but not a stay or the time before commissioning" {
+  with_server(() => {
+    (home, ivy, lee, ann) = case_day()
+    bob = leave_for_bob(home, ann, "12:00")
+    home.run_until("15:00")
+    first = ask(home, bob, "from", "08:00")
+    expect is_bad_date(home.rule_on(first, true))
+    expect ids_in(home.periods(bob), "periods.0.requests") == [first]
+
+    second = ask(home, bob, "from", "09:00")
+    expect [first, second].map(id => home.rule_on(id, true).status()) == [404, 204]
+    expect is_empty_at(home.periods(lee), "periods.1", "09:00")
+    expect [ann, lee, bob].map(person => home.heating_seen_by(person)) == [600, 600, 3_600]
+
+    expect is_bad_date(home.rule_on(ask(home, ann, "from", "05:30"), true))
+    expect home.rule_on(ask(home, ann, "from", "06:30"), true).status() == 204
+    expect time_at(home.periods(ivy), "periods.0.until") == on_case_day("06:30")
+    expect [ivy, lee, ann].map(person => home.heating_seen_by(person)) == [0, 0, 1_200]
+  })
+}
+
+test "a request for time that a report held back outlasts a handover and a restart" {
+  answer = each("upheld", "turned down", "withdrawn")
+  with_server(() => {
+    (home, _, lee, ann) = case_day()
+    home.run_until("10:00")
+    expect lee.post("{home.path}/vacancy-reports", "").status() == 201
+    home.run_until("12:00")
+    expect ann.post("{home.path}/move-out", "").status() == 204
+    home.run_until("13:00")
+    id = ask(home, ann, "until", "12:00")
+    home.run_until("14:00")
+    _ = home.move_in("bob")
+    scenarios.start([])
+
+    home.run_until("15:00")
+    reply = if answer == "withdrawn" {
+      ann.delete("{home.path}/corrections/{id}")
+    } else {
+      home.rule_on(id, answer == "upheld")
+    }
+
+    expect reply.status() == 204 and ids_in(home.periods(ann), "periods.0.requests").is_empty()
+    expect home.heating_seen_by(ann) == if answer == "upheld" { 2_400 } else { 1_200 }
+    expect home.heating_seen_by(lee) == 1_800 and not home.periods(lee).contains("corrected_at")
+  })
+}
+
+test "a later end cuts into the present stay, but leaves its controls and its dispute" {
+  with_server(() => {
+    (home, _, lee, ann) = case_day()
+    bob = leave_for_bob(home, ann, "11:00")
+    home.run_until("13:00")
+    _ = home.contest(sign_up("cat"))
+    home.run_until("15:00")
+    claimed_at = time_at(bob.get(home.path), "disputes.0.opened_at")
+    asked = ann.post(home.corrections_path(ann), dated("until", claimed_at))
+    expect asked.status() == 201 and is_bad_date(home.rule_on(asked.text_at("id"), true))
+
+    expect home.rule_on(ask(home, ann, "until", "12:00"), true).status() == 204
+    expect [ann, bob].map(person => home.heating_seen_by(person)) == [2_400, 600]
+    expect [ann, bob].map(person => home.turn_up(person)) == [403, 204]
+    expect is_empty_at(home.periods(lee), "periods.1", "12:00")
+    expect time_at(home.periods(bob), "periods.0.from") == on_case_day("12:00")
+    expect time_at(home.record(), "held_since") == on_case_day("12:00")
+    expect time_at(bob.get(home.path), "disputes.0.opened_at") == claimed_at
+  })
+}
+
+test "when a ruling races a replacement, only the date that the operator saw can be upheld" {
+  with_server(() => {
+    (home, _, _, ann) = case_day()
+    bob = leave_for_bob(home, ann, "12:00")
+    (id, path) = (ask(home, bob, "from", "11:00"), home.corrections_path(bob))
+    statuses = simulate(only: [], () => {
+      tasks.map_index(2, i => if i == 0 {
+        home.rule_on(id, true).status()
+      } else {
+        bob.post(path, dated("from", on_case_day("09:00"))).status()
+      })
+    })
+
+    expect statuses == [204, 201] or statuses == [404, 201]
+    expect minute_at(home.periods(bob), "periods.0.from")
+      == on_case_day(if statuses[0] == 204 { "11:00" } else { "12:00" })
+    expect home.heating_seen_by(ann) == 1_200
   })
 }

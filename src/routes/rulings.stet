@@ -1,5 +1,5 @@
-// The operator's queue of disputes, and their rulings. The operator sees no readings or comfort
-// settings.
+// The operator's queues of disputes and corrections, and their rulings. The operator sees no
+// readings or comfort settings.
 import json { Json }
 import server/http { Request, Response, Staff }
 import server/members
@@ -14,6 +14,7 @@ pub fn add_routes(edit router: http.Router<Text>) {
   router.read("GET /operator/disputes", list_disputed)
   router.read("GET /operator/serials/:serial", look_up)
   router.write("POST /operator/thermostats/:id/disputes/:dispute_id/ruling", rule)
+  router.write("POST /operator/thermostats/:id/corrections/:request_id/ruling", rule_on_request)
 }
 
 data Record is Json {
@@ -113,6 +114,25 @@ fn rule(
       } else {
         unit.dismiss(dispute_id, tx.now)
       }
+    })
+
+    http.empty(204)
+  })
+}
+
+fn rule_on_request(
+  operator: Staff<Text>,
+  request: Request,
+  id: Str,
+  request_id: Str,
+  ruling: Ruling,
+) -> Response {
+  claim before Thermostat.uphold_request(_, chosen, _) { ruling.upheld and chosen.id == request_id }
+
+  database.write(request, operator, (state, tx) => {
+    state.change_as_operator(tx, id, unit => {
+      open = unit.find_request(request_id)
+      if ruling.upheld { unit.uphold_request(open, tx.now) } else { unit.close_request(open) }
     })
 
     http.empty(204)
