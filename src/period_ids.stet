@@ -5,7 +5,13 @@ import sha256
 import ./thermostat { Thermostat }
 import ./timeline { Holder }
 
-// Oldest first, and ending with the present period's.
+pub fn of(unit: Thermostat, position: Int) -> Text {
+  account = account_of(unit.timeline.entry(position).holder)
+  earlier = unit.timeline.past[..position].count(period => account_of(period.holder) == account)
+  hash(unit.serial, account, earlier)
+}
+
+// The same ids in one pass: oldest first, and ending with the present period's.
 pub fn all(unit: Thermostat) -> List<Text> {
   var ids = List<Text>(), counts = Map<Text, Int>()
   for position in 0..=unit.timeline.past.size {

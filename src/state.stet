@@ -1,4 +1,5 @@
 // The stored data, and the rules that every change to it has to pass.
+import codec
 import error
 import server/api_keys
 import server/http { SignedIn, Staff }
@@ -8,6 +9,7 @@ import server/store
 import ./thermostat { Thermostat }
 import ./access { Action, Actor }
 import ./codes
+import ./correction { OpenRequest }
 import ./usage { Reading }
 import ./timeline { Span }
 import ./rules {
@@ -25,6 +27,7 @@ pub data ThermostatIndexes {
   code: store.Index<Text>,
   party: store.Index<Text>,
   disputed_since: store.Index<Moment>,
+  request: store.Index<Text>,  // Requests' ids sort by age.
   period_end: store.Due,
 }
 
@@ -35,6 +38,7 @@ pub ThermostatIndexes is store.Indexes<Text, Thermostat> {
     if unit.code is some(code) { @code.add_unique(code.hash) }
     for id in access.parties(unit) { @party.add(id) }
     if unit.timeline.disputes.first() is some(open) { @disputed_since.add(open.opened_at) }
+    for open in unit.timeline.requests { @request.add(open.id) }
     @period_end.add(unit.timeline.end_due())
   }
 }
@@ -309,6 +313,27 @@ pub fn State.list_disputed(
   @thermostats
     .all_by(it => it.disputed_since)
     .page(cursor, limit, (id, unit) => (copy id, copy unit))
+}
+
+// The oldest come first. A row may have many, and `page` doesn't say which one it has reached, so
+// the cursor here is the last request's id. As with `page`, anything else gets the first page.
+pub fn State.list_requests<Item: Owned>(
+  self,
+  _operator: Staff<Text>,
+  cursor: Str,
+  limit: Int,
+  to_item: fn(Str, Thermostat, OpenRequest) -> Item,
+) -> store.Page<Item> {
+  start = if cursor.size == 32 and codec.from_hex(cursor) is not none { cursor } else { "" }
+  var items = List<Item>(), last = ""
+  for row in @thermostats.all_by(it => it.request).after(start) {
+    if items.size == limit { return store.Page { items, next: last } }
+    last = row.walk_key()
+    unit = row.value()
+    items.push(to_item(row.key(), unit, unit.find_request(last)))
+  }
+
+  store.Page { items }
 }
 
 pub fn State.change_as_operator(

@@ -1,7 +1,8 @@
 import tasks
 import server/scenarios { Reply, TestClient }
 import /src/scenes {
-  Home, case_day, dated, log_in, minute_at, on_case_day, sign_up, time_at, with_server,
+  Home, case_day, dated, enter_code, log_in, minute_at, on_case_day, rental, sign_up, time_at,
+  with_server,
 }
 
 with scenarios
@@ -19,6 +20,10 @@ fn ask(home: Home, person: TestClient, end: Str, clock: Str) -> Text {
 
 fn ids_in(reply: Reply, list: Str) -> List<Text> {
   List.filled_by(reply.int_at("{list}.size"), i => reply.text_at("{list}.{i}.id"))
+}
+
+fn queued(home: Home) -> List<Text> {
+  ids_in(home.operator.get("/operator/corrections"), "corrections")
 }
 
 // Bob enters the code at 12:00, and Ann concedes at 13:00.
@@ -148,7 +153,7 @@ test "an earlier start may cover a vacancy, but not a stay or the time before co
     home.run_until("15:00")
     first = ask(home, bob, "from", "08:00")
     expect is_bad_date(home.rule_on(first, true))
-    expect ids_in(home.periods(bob), "periods.0.requests") == [first]
+    expect ids_in(home.periods(bob), "periods.0.requests") == [first] and queued(home) == [first]
 
     second = ask(home, bob, "from", "09:00")
     expect [first, second].map(id => home.rule_on(id, true).status()) == [404, 204]
@@ -175,6 +180,7 @@ test "a request for time that a report held back outlasts a handover and a resta
     home.run_until("14:00")
     _ = home.move_in("bob")
     scenarios.start([])
+    expect queued(home) == [id]
 
     home.run_until("15:00")
     reply = if answer == "withdrawn" {
@@ -184,6 +190,7 @@ test "a request for time that a report held back outlasts a handover and a resta
     }
 
     expect reply.status() == 204 and ids_in(home.periods(ann), "periods.0.requests").is_empty()
+    expect queued(home).is_empty()
     expect home.heating_seen_by(ann) == if answer == "upheld" { 2_400 } else { 1_200 }
     expect home.heating_seen_by(lee) == 1_800 and not home.periods(lee).contains("corrected_at")
   })
@@ -227,5 +234,33 @@ test "when a ruling races a replacement, only the date that the operator saw can
     expect minute_at(home.periods(bob), "periods.0.from")
       == on_case_day(if statuses[0] == 204 { "11:00" } else { "12:00" })
     expect home.heating_seen_by(ann) == 1_200
+  })
+}
+
+test "the operator's list has each request once, oldest first and 50 to a page" {
+  with_server(() => {
+    (home, _, _, ann) = case_day()
+    homes = [copy home, rental("T-2").0]
+    var asked: List<Text> = [ask(home, ann, "from", "07:30")]
+    expect ann.post("{home.path}/move-out", "").status() == 204
+    for turn in 0..52 {
+      next = homes[turn % 2]
+      expect enter_code(ann, next.code()).status() == 200
+      path = "{next.path}/periods/{ids_in(next.periods(ann), "periods").reversed()[0]}/corrections"
+      asked.push(ann.post(path, dated("from", on_case_day("07:00"))).text_at("id"))
+      expect ann.post("{next.path}/move-out", "").status() == 204
+    }
+
+    first = home.operator.get("/operator/corrections")
+    expect ids_in(first, "corrections") == asked[..50]
+    second = home.operator.get("/operator/corrections?cursor={first.text_at("next")}")
+    expect ids_in(second, "corrections") == asked[50..] and not second.contains("next")
+    expect home.operator.get("/operator/corrections?cursor=zzz").body == first.body
+    expect ann.get("/operator/corrections").status() == 403
+
+    expect "/thermostats/{first.text_at("corrections.1.thermostat")}" == home.path
+    expect first.text_at("corrections.1.resident") == "ann"
+    expect first.text_at("corrections.1.period") == home.periods(ann).text_at("periods.1.id")
+    expect time_at(first, "corrections.1.from") == on_case_day("07:00")
   })
 }

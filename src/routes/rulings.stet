@@ -4,6 +4,7 @@ import json { Json }
 import server/http { Request, Response, Staff }
 import server/members
 import server/verbs { Verbs }
+import /src/correction { OpenRequest }
 import /src/dispute { Dispute }
 import /src/period_ids
 import /src/state { database }
@@ -12,6 +13,7 @@ import /src/timeline { Ending, Entry }
 
 pub fn add_routes(edit router: http.Router<Text>) {
   router.read("GET /operator/disputes", list_disputed)
+  router.read("GET /operator/corrections", list_requests)
   router.read("GET /operator/serials/:serial", look_up)
   router.write("POST /operator/thermostats/:id/disputes/:dispute_id/ruling", rule)
   router.write("POST /operator/thermostats/:id/corrections/:request_id/ruling", rule_on_request)
@@ -77,16 +79,61 @@ fn periods_of(unit: Thermostat, people: members.Members) -> List<HeldPeriod> {
 
 fn name_of(people: members.Members, account: Text?) -> Text? { people.get(try account)?.name }
 
+const page_size = 50
+
 data Wanted is http.Query { cursor: Text = "" }
 data Disputed is Json { thermostats: List<Record>, next: Text? }
 
 fn list_disputed(operator: Staff<Text>, request: Request, wanted: Wanted) -> Disputed {
-  page = database.read(request, state => state.list_disputed(operator, wanted.cursor, 50))
+  page = database.read(request, state => state.list_disputed(operator, wanted.cursor, page_size))
   people = database.members()
   Disputed {
     thermostats: page.items.map(((id, unit)) => record_of(id, unit, people)),
     next: page.next,
   }
+}
+
+data ListedRequest {
+  id: Text,
+  thermostat: Text,
+  serial: Text,
+  resident: Text?,
+  period: Text,
+  from: Moment?,
+  until: Moment?,
+  requested_at: Moment,
+}
+
+data Requests is Json { corrections: List<ListedRequest>, next: Text? }
+
+fn listing_of(
+  id: Str,
+  unit: Thermostat,
+  open: OpenRequest,
+  people: members.Members,
+) -> ListedRequest {
+  position = open.wanted.position
+  ListedRequest {
+    id: open.id,
+    thermostat: id,
+    serial: unit.serial,
+    resident: name_of(people, unit.timeline.entry(position).holder.account()),
+    period: period_ids.of(unit, position),
+    from: open.date_for(:from),
+    until: open.date_for(:until),
+    requested_at: open.requested_at,
+  }
+}
+
+fn list_requests(operator: Staff<Text>, request: Request, wanted: Wanted) -> Requests {
+  people = database.members()
+  page = database.read(request, state => {
+    state.list_requests(operator, wanted.cursor, page_size, (id, unit, open) => {
+      listing_of(id, unit, open, people)
+    })
+  })
+
+  Requests { corrections: page.items, next: page.next }
 }
 
 fn look_up(operator: Staff<Text>, request: Request, serial: Str) -> Record {
