@@ -2,7 +2,9 @@
 // main.tests has the one that hides an earlier resident's readings.
 import server/scenarios { TestClient, wait }
 import server/two_worlds { Worlds }
-import ./scenes { Home, boiler, named, reading, registered, rental, sign_up, with_server }
+import ./scenes {
+  Home, boiler, case_day, march, named, reading, registered, rental, sign_up, with_server,
+}
 
 with scenarios
 
@@ -97,5 +99,24 @@ test "the landlord can't tell a household's settings, guests or integrations" {
     })
 
     try_writes(home, outsiders)
+  })
+}
+
+test "a former resident who's now a guest can't tell of Bo's notice or corrections" {
+  set_time_limit(5m)
+  two_worlds.run(with_server, worlds => {
+    (home, _, _, ann) = case_day()
+    home.run_until("10:00")
+    expect ann.post("{home.path}/move-out", "").status() == 204
+    bo = home.move_in("bo")
+    expect bo.post("{home.path}/guests", named("ann")).status() == 201
+    home.run_until("15:00")
+    _ = worlds.secretly(bo, [ann], () => {
+      expect home.give_notice(bo, march(30, "12:00")).status() == 204
+      expect home.correct(bo, "from", "13:00").status() == 200
+      home.correct(bo, "from", "11:00")
+    })
+
+    expect home.correct(ann, "until", "12:00").status() == 201
   })
 }

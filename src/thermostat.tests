@@ -1,6 +1,6 @@
 // Generated histories of one rented home, run on the server and on a plain model of README.md's
 // rules. The model has no times: it labels each reading with its owner as the reading is taken.
-import server/scenarios { TestClient, kill, move_clock, start }
+import server/scenarios { TestClient, kill, move_clock, start, wait }
 import ./scenes { Home, boiler, enter_code, reading, rental, sign_up, with_server }
 import ./usage { Reading, RunSeconds }
 
@@ -8,7 +8,17 @@ type Who = ann | bo | cy | landlord
 type Answer = concede | withdraw | uphold | dismiss
 
 // `contest` enters the screen code, or for the landlord reports the home vacant.
-type Event = contest(Who) | answer(Answer, is_oldest: Bool) | move_out | reset | upload | crash
+// `notice` falls due after the next reading, or the one after that.
+type Event =
+  | contest(Who)
+  | answer(Answer, is_oldest: Bool)
+  | move_out
+  | notice(is_soon: Bool)
+  | cancel_notice
+  | reset
+  | upload
+  | crash
+
 type Events = List<Event> where 6 <= it.size <= 12
 
 // Each reading has its own bit in `heating_seconds`, so a total says exactly which ones are in it.
@@ -19,6 +29,7 @@ data Model {
   current: Int = 0,
   earlier: [Int; 4] = [0; 4],
   disputes: List<Open> = [],
+  readings_until_notice: Int? = none,
   is_report_answered: Bool = false,  // No history here lasts as long as the week's wait.
 }
 
@@ -30,6 +41,11 @@ fn Model.seen_by(self, who: Who) -> Int {
 fn Model.pass_to(edit self, next: Who) {
   @earlier[Int(@holder)] = @seen_by(@holder)
   self = Model { holder: next, earlier: @earlier }
+}
+
+fn Model.move_out(edit self) {
+  rivals = @disputes.filter(open => open.by is not :landlord)
+  @pass_to(if rivals is [only] { only.by } else { :landlord })
 }
 
 fn contest(edit model: Model, home: Home, person: TestClient, who: Who) {
@@ -87,8 +103,17 @@ test "controls and history are divided as in a plain model" (events: Events) wit
         }
         :move_out => if model.holder is not :landlord {
           expect people[Int(model.holder)].post("{home.path}/move-out", "").status() == 204
-          rivals = model.disputes.filter(open => open.by is not :landlord)
-          model.pass_to(if rivals is [only] { only.by } else { :landlord })
+          model.move_out()
+        }
+        :notice(is_soon) => if model.holder is not :landlord {
+          turns = if is_soon { 1 } else { 2 }
+          at = Clock.now() + 42m * turns - 10s
+          expect home.give_notice(people[Int(model.holder)], at).status() == 204
+          model.readings_until_notice = turns
+        }
+        :cancel_notice => if model.holder is not :landlord {
+          expect people[Int(model.holder)].delete("{home.path}/notice").status() == 204
+          model.readings_until_notice = none
         }
         :reset => expect home.device.post("/device/reset", "").status() == 204
         :upload => if not unsent.is_empty() {
@@ -116,6 +141,11 @@ test "controls and history are divided as in a plain model" (events: Events) wit
       move_clock(42m)
       model.current += bit
       for edit open in model.disputes { open.readings_since += bit }
+      model.readings_until_notice = model.readings_until_notice.map(left => left - 1)
+      if model.readings_until_notice == some(0) {
+        wait(3s)
+        model.move_out()
+      }
     }
 
     expect home.device.get("/device/settings").json_at("equipment") == boiler
