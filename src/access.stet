@@ -7,6 +7,7 @@ import ./thermostat { Thermostat }
 import ./household { Integration }
 import ./timeline { Span }
 import ./dispute { Dispute }
+import ./rules
 
 // An account's rank is what the server library calls its role. Ordinary accounts have rank 0.
 pub const installer_rank = 1
@@ -150,6 +151,26 @@ pub fn Actor.is_allowed(self, unit: Thermostat, action: Action) -> Bool {
   Role.all.any(role => may(action, role) and @has_role(unit, role))
 }
 
+// The store's rules leave a correction no way to change who has the controls.
+pub proof fn correction_keeps_controls(
+  before: Thermostat,
+  after: Thermostat,
+  actor: Actor,
+  now: Moment,
+) {
+  require rules.is_correction(before, after)
+  require rules.limits_corrections(before, after), rules.keeps_history(before, after, now)
+  claim every action: Action {
+    if action is not (:see | :read_history) {
+      actor.is_allowed(after, action) == actor.is_allowed(before, action)
+    }
+  }
+
+  prove every role: Role {
+    role is :former_holder or actor.has_role(after, role) == actor.has_role(before, role)
+  }
+}
+
 // A stranger gets 404, as if the thermostat didn't exist.
 pub fn Actor.permit(self, unit: Thermostat, action: Action) {
   claim succeeds == @is_allowed(unit, action)
@@ -192,13 +213,16 @@ pub fn Actor.permit_correcting(self, unit: Thermostat, position: Int) {
 }
 
 // Whether all of `span` is in one of the actor's own periods. An integration has only the current
-// one, and not its resident's earlier ones.
+// one, until a notice ends it, and not its resident's earlier ones.
 pub spec fn Actor.owns(self, unit: Thermostat, span: Span) -> Bool {
   is_connected = any integration in unit.household.integrations {
     integration.may_read_usage and @is_key(integration)
   }
 
-  if is_connected and unit.landlord != some(@id) { return unit.timeline.is_current(span) }
+  if is_connected and unit.landlord != some(@id) and not unit.timeline.is_overdue(@now) {
+    return unit.timeline.is_current(span)
+  }
+
   unit.timeline.belongs_to(@id, span)
 }
 

@@ -321,7 +321,7 @@ pub fn keeps_history(before: Thermostat, after: Thermostat, now: Moment) -> Bool
     and later.new_start is none
 }
 
-fn is_correction(before: Thermostat, after: Thermostat) -> Bool {
+pub fn is_correction(before: Thermostat, after: Thermostat) -> Bool {
   (earlier, later) = (before.timeline, after.timeline)
   not is_handover(before, after)
     and (later.past != earlier.past

@@ -465,6 +465,9 @@ pub fn Thermostat.move_out(edit self, now: Moment) fails nothing {
     }
   }
 
+  // The proof of the store's rules needs this step.
+  claim rules.protects_newcomer(old self, self, now)
+
   rival = @timeline.disputes.first_where(open => open.kind is :rival_claim)
     else return @vacate(:moved_out, now)
   @concede(rival.id, now) catch _ { @vacate(:moved_out, now) }
@@ -489,8 +492,33 @@ pub fn Thermostat.cancel_notice(edit self) { @timeline.cancel_notice() }
 
 // ## Corrections
 
+// This doesn't look at any other period, so a refusal tells nothing of them.
+spec fn Thermostat.is_bad_date(self, wanted: Correction, now: Moment) -> Bool {
+  Correction { position, end, date } = wanted
+  if date > now { return true }
+  if @timeline.past.get(position) is some(stay) {
+    return if end is :from { date >= stay.span.until } else { date <= stay.span.from }
+  }
+
+  end is :until
+    or date == now
+    or (@timeline.notice is some(given) and date >= given.readings_until)
+    or any open in @timeline.disputes { date >= open.opened_at }
+}
+
 // A date that would lengthen the stay only opens a request, under this id.
 pub fn Thermostat.correct(edit self, wanted: Correction, id: Str, now: Moment) {
+  require 0 <= wanted.position <= @timeline.past.size
+  require @timeline.entry(wanted.position).holder is :resident(_)
+  claim fails == (old self).is_bad_date(wanted, now)
+  claim if succeeds {
+    if (old @timeline).entry(wanted.position).is_lengthened_by(wanted) {
+      @timeline.requests.last()?.wanted == some(wanted)
+    } else {
+      @timeline.entry(wanted.position).has_date(wanted)
+    }
+  }
+
   Correction { position, end, date } = wanted
   stay = @timeline.span_at(position, now)
   (is_possible, is_longer) = match end {
@@ -519,6 +547,20 @@ pub fn Thermostat.close_request(edit self, closed: OpenRequest) {
 }
 
 pub fn Thermostat.uphold_request(edit self, upheld: OpenRequest, now: Moment) {
+  claim if succeeds {
+    0 <= upheld.wanted.position <= @timeline.past.size
+      and @timeline.entry(upheld.wanted.position).has_date(upheld.wanted)
+      and not @timeline.requests.has(upheld)
+  }
+
+  // Nobody else's stay is wiped out.
+  claim @timeline.past.size == old @timeline.past.size
+    and every position in 0..=@timeline.past.size {
+      if position != upheld.wanted.position and (old @timeline).is_stay_with_time(position, now) {
+        @timeline.is_stay_with_time(position, now)
+      }
+    }
+
   wanted = upheld.wanted
   commissioned_at = @timeline.past[0].span.until
   if wanted.date < commissioned_at {

@@ -240,6 +240,21 @@ pub fn Timeline.span_at(self, position: Int, now: Moment) -> Span {
   Span { from: @held_from(), until: @held_until(now) }
 }
 
+pub spec fn Timeline.is_stay_with_time(self, position: Int, now: Moment) -> Bool {
+  0 <= position <= @past.size
+    and @entry(position).holder is :resident(_)
+    and @span_at(position, now).from < @span_at(position, now).until
+}
+
+pub spec fn Entry.has_date(self, wanted: Correction) -> Bool {
+  if wanted.end is :from { @from == wanted.date } else { @until == some(wanted.date) }
+}
+
+pub spec fn Entry.is_lengthened_by(self, wanted: Correction) -> Bool {
+  if wanted.end is :from { return wanted.date < @from }
+  @until is some(until) and wanted.date > until
+}
+
 // Whether no other period is in the way.
 pub spec fn Timeline.has_room_for(self, wanted: Correction) -> Bool {
   Correction { position, end, date } = wanted
@@ -266,21 +281,32 @@ fn Span.left_by(self, wanted: Correction, position: Int) -> Span {
   }
 }
 
+fn Span.is_emptied_by(self, wanted: Correction, position: Int) -> Bool {
+  left = @left_by(wanted, position)
+  left != self and left.from == left.until
+}
+
 pub fn Timeline.would_empty_a_stay(self, wanted: Correction, now: Moment) -> Bool {
-  for position in 0..=@past.size {
-    was = @span_at(position, now)
-    left = was.left_by(wanted, position)
-    if left != was and left.from == left.until and @entry(position).holder is :resident(_) {
-      return true
-    }
+  claim result or every position in 0..@past.size {
+    not (@past[position].span.is_emptied_by(wanted, position)
+      and @past[position].holder is :resident(_))
   }
 
-  false
+  claim result
+    or not (@span_at(@past.size, now).is_emptied_by(wanted, @past.size) and @holder is :resident(_))
+
+  any position in 0..=@past.size {
+    @span_at(position, now).is_emptied_by(wanted, position)
+      and @entry(position).holder is :resident(_)
+  }
 }
 
 pub fn Timeline.cut_back(edit self, wanted: Correction, now: Moment) {
   require wanted.end is :from or (wanted.position < @past.size and @holder is not :installer(_))
   claim @has_room_for(wanted)
+  claim every position in 0..@past.size {
+    @past[position].span == (old @past)[position].span.left_by(wanted, position)
+  }
 
   @past = List.filled_by(@past.size, position => {
     period = @past[position]

@@ -7,6 +7,7 @@ import /src/access
 import /src/correction { Correction }
 import /src/period_ids
 import /src/state { database }
+import /src/thermostat { Thermostat }
 import ./history
 
 pub fn add_routes(edit router: http.Router<Text>) {
@@ -29,6 +30,10 @@ fn correct(
   period_id: Str,
   new: NewDate,
 ) -> Response {
+  claim before Thermostat.correct(_, wanted, _, _) {
+    some(wanted.date) == if wanted.end is :from { new.from } else { new.until }
+  }
+
   database.write(request, caller, (state, tx) => {
     actor = access.writer(tx)
     position = error.found(period_ids.all(state.find(actor, id, :read_history)).find(period_id))
