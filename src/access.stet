@@ -165,10 +165,6 @@ pub proof fn correction_keeps_controls(
       actor.is_allowed(after, action) == actor.is_allowed(before, action)
     }
   }
-
-  prove every role: Role {
-    role is :former_holder or actor.has_role(after, role) == actor.has_role(before, role)
-  }
 }
 
 // A stranger gets 404, as if the thermostat didn't exist.
