@@ -35,7 +35,7 @@
 ## Other rules
 - The operator decides a dispute that nobody concedes or withdraws. Silence never ends a stay.
 - A vacancy report outlasts its landlord, since a sale says nothing of who lives there. Readings that
-  are still held back when a stay ends go to nobody.
+  are still held back when a stay ends go to nobody, unless a correction for that time is upheld.
 - Accepting a vacancy report leaves the home vacant even if one claim is open, since that's how to
   turn down a doubtful claimant.
 - Without notice, a move counts from when the service hears of it, by its own clock. Readings until

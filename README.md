@@ -10,7 +10,7 @@ afterward.
 | What happens | Who holds it next | Mode, target and schedule | Guests, integrations and visits | Wiring and frost protection |
 |-|-|-|-|-|
 | **Moving in:** someone enters the screen code, and there's no resident | They do | Wiped | Ended | Kept |
-| **Moving out:** the resident says so | The one rival claimant, or else the landlord, if any | Wiped | Ended | Kept |
+| **Moving out:** the resident says so, or their notice falls due | The one rival claimant, or else the landlord, if any | Wiped | Ended | Kept |
 | **A reset,** after which the resident may enter the code again | No change | Wiped | Kept | Kept |
 | **A dispute:** someone else enters the code, or the landlord reports the home vacant | No change | Kept | Kept | Kept |
 
@@ -30,6 +30,24 @@ A resident can give notice of the time at which they'll move out. They, the land
 see it as `notice_at`. It survives resets and restarts, answers no dispute, and ends at any handover.
 The handover may come a minute late, or wait for a stopped service. The household's rights still end
 on time, and the readings in between go to nobody.
+
+### Corrections
+A present or former resident can correct the `from` or the `until` of their own stay.
+
+| The date | Reply | What happens |
+|-|-|-|
+| Is in the future, is an unfinished stay's `until`, or leaves the stay no time | 409 `bad_date` | Nothing. An unfinished stay counts as running until now, or its first open dispute |
+| Doesn't lengthen the stay | 200, with the period | It takes effect, and the time given up goes to nobody |
+| Lengthens it | 201, with a request | It waits for the operator in that period's `requests`, even through handovers |
+
+Either of the last two replaces an open request for the same end of that stay.
+
+Upholding a request sets its date, and cuts back the periods in its way. A vacancy or installation
+that's wholly covered stays listed, with both ends at that date. If another stay would have no time,
+or the date is before commissioning, the ruling gets 409 `bad_date` and the request stays open.
+
+Readings and totals follow the new dates, and each period whose dates changed shows `corrected_at`.
+Controls, endings, disputes, waits and the thermostat's `period` stay as they were.
 
 ## Running it
 
@@ -76,6 +94,8 @@ retried under an `Idempotency-Key` header. Below, `…` stands for `/thermostats
 | `GET …/periods` | Present or former holder | |
 | `GET …/readings` | The same, or integration | `from`, `limit`. Pass `next` as `from` for more |
 | `GET …/usage` | The same | `per` (`day` or `month`), and the dates `from` and `through`, by default this month |
+| `POST …/periods/:id/corrections` | That stay's resident | Either `from` or `until` |
+| `DELETE …/corrections/:id` | Whoever made the request | |
 | `POST …/guests`, `DELETE …/guests/:id` | Resident | `name` |
 | `POST …/integrations`, `DELETE …/integrations/:id` | Resident | `label`, `may_control`, `may_read_usage`, and `password` if they logged in over ten minutes ago. Returns a `key` |
 | `PUT …/landlord` | Installer, landlord | `name`, or null for none |
@@ -93,15 +113,17 @@ retried under an `Idempotency-Key` header. Below, `…` stands for `/thermostats
 | `POST /operator…/key` | Operator | Replaces that key |
 | `PUT /operator/installers/:name` | Operator | `approved` |
 | `PUT /operator…/landlord` | Operator | `name` |
-| `GET /operator/disputes`, `GET /operator/serials/:serial` | Operator | `cursor` |
-| `POST /operator…/disputes/:id/ruling` | Operator | `upheld` |
+| `GET /operator/disputes`, `GET /operator/serials/:serial` | Operator | `cursor`. The record by serial also has all the `periods`, each with its `holder`'s name |
+| `GET /operator/corrections` | Operator | `cursor`. Lists `corrections`, oldest first and 50 to a page, each with `id`, `thermostat`, `serial`, `resident`, `period`, `requested_at`, and `from` or `until` |
+| `POST /operator…/disputes/:id/ruling`, `POST /operator…/corrections/:id/ruling` | Operator | `upheld` |
 | `GET /healthz` | Anyone | |
 
 A wiring's `system` is `conventional` or `heat_pump`. Its `terminals` are any of `r`, `rc`, `c`, `w`,
 `w2`, `y`, `y2`, `g`, `ob` and `aux`.
 
 In the operator's record of a thermostat, `reset_at` is its last reset in this period, and
-`reconnected_at` is when the resident last entered the code again.
+`reconnected_at` is when the resident last entered the code again. `held_since` is the present
+period's `from`, and so follows a correction.
 
 Two refusals are allowed to tell a caller what they can't otherwise see. `is_holder` tells a landlord
 that the account they named as the next landlord is the resident's or the installer's.
@@ -121,9 +143,14 @@ These are proved for every route and job, and are checked again before each chan
   approved installer can, during their installation or visit. Nobody can change the time zone.
 - **A handover** leaves no guest, integration, visit, comfort setting, dispute or screen code behind.
   That the integrations' keys also stop signing in is only tested.
-- **A stay** is ended only by its resident, or by the operator while it's disputed. It passes to
-  someone who has a rival claim open, or the home becomes vacant under the same landlord. Only the
-  operator chooses between claimants, and they can't vacate a home without a vacancy report.
+- **A stay** is ended only by its resident, by the service once their notice is due, or by the
+  operator while it's disputed. It passes to someone who has a rival claim open, or the home becomes
+  vacant under the same landlord. Only the operator chooses between claimants, and they can't vacate
+  a home without a vacancy report.
+- **A notice** is given, replaced or canceled only by the resident, before it's due, and for a time
+  within 366 days. That leaves the household and the disputes alone. Any handover ends it. From its
+  time until the handover, nobody changes the equipment, guests, integrations or visit, and only the
+  thermostat changes the controls. That the handover then comes is only tested.
 - **A stay's only rival claim** wins the home when the stay ends, unless the claimant has become the
   landlord, the move would have to wait, or a vacancy report is open and the stay ends by a concession
   or a ruling.
@@ -143,9 +170,16 @@ These are proved for every route and job, and are checked again before each chan
 - **The operator's evidence.** Only the thermostat sets `reset_at`, as it puts the controls back to
   their defaults. Only the resident sets `reconnected_at`, by using up a code. Each is set to the
   present time, and is cleared by a handover and by nothing else.
-- **History.** Readings and finished periods never change. A period runs right up to its handover,
-  to the first dispute that was still open, or to the end of an installer's 24 hours. The next one
-  starts at the handover.
+- **History.** Readings never change, and nor does a period's holder or ending. Until it's corrected,
+  a period runs right up to its handover, to the first dispute that was still open, to its notice, or
+  to the end of an installer's 24 hours. The next one starts at the handover.
+- **Recorded dates** change only when a resident shortens their own stay, or the operator closes a
+  request and sets its very date. The other periods then lose just the time that was in the way.
+  `corrected_at` is set on exactly the periods whose dates changed.
+- **A request** is opened only by that stay's resident, and closed only by them or the operator. It
+  outlasts handovers.
+- **A correction** leaves the holder, landlord, household, equipment, disputes, notice and waits as
+  they were, so the same people have the controls.
 
 ### Requests and replies
 These are proved of the functions that the routes call:
@@ -160,11 +194,17 @@ These are proved of the functions that the routes call:
 - Moving out always ends the stay. With one rival claim open it ends as `conceded`, and the claimant
   gets the home even if a report is open, unless they've become the landlord or the move would have
   to wait. This takes it that disputes' random ids differ.
+- A resident's notice is refused just when its time isn't within the next 366 days, and is saved with
+  the time that they sent. `GET /thermostats/:id` has `notice_at` only for the resident or landlord.
+- A resident's correction gets `bad_date` in just the cases in the table above, none of which depends
+  on another period. Otherwise the date that they sent is set, or is requested if it would lengthen
+  the stay. A request is upheld only by a ruling that names it and says `upheld`, and every other
+  stay that had any time keeps some.
 - Every reset sets `reset_at`, every code that the resident enters sets `reconnected_at`, and the
   operator's record has each as it's stored. That the two routes send that record is only tested.
 - A caller's own readings are those wholly inside their periods, or for an integration the current
-  one, and from before any open dispute. No time belongs to two accounts, and neither a handover
-  nor a dispute takes from an account a reading that it could already see.
+  one, and from before any open dispute or notice's time. No time belongs to two accounts, and no
+  handover, dispute or notice takes from an account a reading that it could already see.
 - A page of readings has only the caller's own, oldest first, and leaves out none before `next`.
 - A daily or monthly total is the sum of exactly the caller's own readings that begin in it. Each day
   or month that has any gets one total, and the others get none.
@@ -175,8 +215,9 @@ These are proved of the functions that the routes call:
   in `heat` it heats to the target, or else the schedule's present step in local time, or else
   19 °C. In any other mode it heats only to the frost temperature.
 - Saving a schedule clears the target unless the schedule is empty, and leaves the mode alone.
-- A resident is always allowed the controls, sharing, history and moving out, the landlord of a
-  vacant home the controls, and a former holder their history.
+- A resident is allowed the controls, sharing and moving out until their notice is due, and from then
+  until the handover nobody is. The landlord of a vacant home is always allowed the controls, and a
+  resident or former holder their history.
 
 The proofs about pages and totals rely on each reading being stored under its start, and being known
 to its timeline. A new store is like that, and every change is proved to keep it so. The two routes are
@@ -187,7 +228,10 @@ dates default to this month, and that the result is sent as JSON.
 - That no other reply gives a secret away. Scenes are played twice, to hide an earlier resident's
   readings from later callers, a later household's from a former resident, the installer and the
   landlord, a disputed time's from both sides, and a household's settings and guests from the
-  landlord, a former resident and the operator. They don't compare how long a reply takes.
+  landlord, a former resident and the operator. Another hides a resident's notice and corrections
+  from a former resident who is their guest. They don't compare how long a reply takes.
+- Exactly when a ruling gets `bad_date`, that a correction replaces the request for the same end,
+  that periods keep their ids, and what the lists of periods and requests show.
 - That a valid request to each route succeeds, the status of each refusal, and the other limits.
 - That the routes save the controls and schedule that were sent, and what the thermostat cools to.
 - That readings don't overlap.
