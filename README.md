@@ -36,7 +36,7 @@ A present or former resident can correct the `from` or the `until` of their own 
 
 | The date | Reply | What happens |
 |-|-|-|
-| Is in the future, is an unfinished stay's `until`, or leaves the stay no time | 409 `bad_date` | Nothing. An unfinished stay counts as running until now, or its first open dispute |
+| Is in the future, is an unfinished stay's `until`, or leaves the stay no time | 409 `bad_date` | Nothing. An unfinished stay counts as running until now, its first open dispute or its notice, whichever is first |
 | Doesn't lengthen the stay | 200, with the period | It takes effect, and the time given up goes to nobody |
 | Lengthens it | 201, with a request | It waits for the operator in that period's `requests`, even through handovers |
 
