@@ -1,9 +1,10 @@
 # Notes
 
 ## Open questions
-- **Should a claim count if it comes after a notice's time, but before the handover?** It does, since
-  a newcomer is always heard. So in that moment a first claimant wins the home, and a second one
-  leaves it vacant for both to claim again.
+- **Should `indoor` ever use a reading that's someone else's, nobody's or held back?** The ticket says
+  "the latest reading", but rules 1 and 8 outrank it, so it doesn't. A newcomer has no `indoor` until
+  their first whole reading, a landlord starts with the last one from an earlier vacancy of theirs,
+  and during a dispute the thermostat looks as if it had gone quiet.
 
 ## Rules that must always hold
 1. Nobody sees a reading from someone else's period, even inside a daily or monthly total.
@@ -31,6 +32,10 @@
 14. Correcting a date never changes who has the controls, or what the thermostat does.
 15. Only I can give or cancel my notice. It takes nothing from me before its time, and leaves my
     household no controls after it.
+16. Each temperature that I'm shown in `indoor` is one that this thermostat reported, and
+    `measured_at` is the end of the reading that gave `temperature`.
+17. Uploading a reading that's older than the one I'm shown never changes `temperature` or
+    `measured_at`.
 
 ## Other rules
 - The operator decides a dispute that nobody concedes or withdraws. Silence never ends a stay.
@@ -43,11 +48,17 @@
 - From a notice's time until the handover, the home still shows as occupied and the stay as
   unfinished. The resident is a former holder, and gets 403 for entering the code. Their guests,
   integrations and visiting installer have no role. The handover goes by the disputes open by then.
+- A claim made between a notice's time and its handover counts. So a first claimant then wins the
+  home, and a second one leaves it vacant for both to claim again.
 - A period's `id` tells nothing of how many periods other people have had.
 - Sending the date that a stay already has gets 200 and closes the request for that end, but doesn't
   set `corrected_at`.
 - A correction can't reach past another stay, even one that already has no time.
 - One account holds a stay. The others in the home are its guests, who can't see its history.
+- For `indoor`, the present period counts as its guests' and integrations' own, even the part before
+  they were added. Their resident's earlier stays don't.
+- If the server's clock has been set back, a stored reading that ends after now counts in `indoor`,
+  for `lowest` too.
 - History is kept for good, and accounts can't be deleted.
 - A screen code lasts ten minutes, and ends at its use, a newer code, a reset or a handover. An
   account may have 20 tries refused in an hour.
