@@ -235,3 +235,11 @@ pub fn Actor.own_spans(self, unit: Thermostat) -> List<Span> {
   if @has_role(unit, :usage_integration) { return [unit.timeline.current_span()] }
   unit.timeline.spans_of(@id)
 }
+
+// The times whose readings count toward the actor's `indoor`, oldest first. Whoever has the
+// controls shares the present period, but nobody else's earlier ones.
+pub fn Actor.indoor_spans(self, unit: Thermostat) -> List<Span> {
+  var spans = unit.timeline.spans_of(@id)
+  if not unit.timeline.holder.is_account(@id) { spans.push(unit.timeline.current_span()) }
+  spans
+}

@@ -18,8 +18,7 @@ fn try_writes(home: Home, outsiders: [TestClient]) {
   }
 }
 
-// The secret is a reading that began at `start`, and is the latest one. In the second world there
-// is none at all.
+// The secret is a reading that began at `start`. In the second world there is none at that time.
 fn hide_reading(
   edit worlds: Worlds,
   home: Home,
@@ -36,7 +35,8 @@ fn hide_reading(
 }
 
 test "a former resident, the installer and the landlord can't tell that Bo has a reading" {
-  set_time_limit(5m)
+  set_time_limit(10m)
+  is_ann_a_guest = each(false, true)
   two_worlds.run(with_server, worlds => {
     home = registered("T-1")
     (ivy, lee) = (home.commission(), sign_up("lee"))
@@ -49,10 +49,14 @@ test "a former resident, the installer and the landlord can't tell that Bo has a
 
     // Being let back in gives them no more history.
     bo = home.move_in("bo")
-    expect bo.post("{home.path}/guests", named("ann")).status() == 201
     expect bo.put("{home.path}/visit", named("T-1-installer")).status() == 200
     start = Clock.now() + 1m
     wait(10m)
+    if is_ann_a_guest {
+      expect bo.post("{home.path}/guests", named("ann")).status() == 201
+      home.heat_for(8)  // A guest is shown the latest reading, so that one isn't the secret.
+    }
+
     hide_reading(edit worlds, home, start, bo, [ann, ivy, lee])
   })
 }

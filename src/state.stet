@@ -10,7 +10,7 @@ import ./thermostat { Thermostat }
 import ./access { Action, Actor }
 import ./codes
 import ./correction { OpenRequest }
-import ./usage { Reading }
+import ./usage { Indoor, Reading }
 import ./timeline { Span }
 import ./rules {
   Author, dates_dismissal, dates_reconnection, dates_reset, ends_rights, is_blank, is_handover,
@@ -537,4 +537,33 @@ fn State.readings_inside(self, id: Str, own: Span, starts: Span, limit: Int) -> 
   }
 
   found
+}
+
+// ## How warm it is
+
+// This isn't stored, since a handover, a dispute or a correction changes which readings count.
+pub fn State.indoor_for(self, actor: Actor, id: Str) -> Indoor? {
+  unit = @find(actor, id, :set_temperature)
+  spans = actor.indoor_spans(unit)
+  latest = try @latest_during(id, spans)
+  Indoor { temperature: latest.temperature, measured_at: latest.until }
+}
+
+fn State.latest_during(self, id: Str, spans: [Span]) -> Reading? {
+  for own in reverse spans {
+    if @latest_inside(id, own) is some(latest) { return latest }
+  }
+
+  none
+}
+
+// Readings don't overlap, so this passes over one at most.
+fn State.latest_inside(self, id: Str, own: Span) -> Reading? {
+  if own.from >= own.until { return none }
+  for row in @readings.all().under(id).from((id, own.from)).before((id, own.until)).reversed() {
+    reading = row.value()
+    if reading.until <= own.until { return reading }
+  }
+
+  none
 }

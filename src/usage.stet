@@ -45,6 +45,10 @@ pub proof fn none_comes_twice(readings: [Reading]) {
   }
 }
 
+// How warm a home is.
+pub data Indoor { temperature: RoomTemperature, measured_at: Moment }
+pub Indoor is Json
+
 pub type Unit = day | month
 
 pub spec fn Unit.starts_on(self, date: Date) -> Bool { self is :day or date.day == 1 }

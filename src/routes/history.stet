@@ -1,4 +1,4 @@
-// Each caller's own periods, readings and totals. `State.readings_for` is the only way to a
+// Each caller's own periods, readings and totals. `State.readings_for` is their only way to a
 // reading, and no total is stored, so a total has nothing else to add up.
 import error
 import json { Json }

@@ -9,6 +9,7 @@ import /src/thermostat { Status, Thermostat }
 import /src/comfort { Comfort }
 import /src/household { Integration, Person, Visit }
 import /src/dispute { Dispute }
+import /src/usage { Indoor }
 
 pub fn add_routes(edit router: http.Router<Text>) {
   router.read("GET /thermostats", list)
@@ -26,6 +27,7 @@ pub data View {
   time_zone: Text? = none,
   equipment: Equipment? = none,
   comfort: Comfort? = none,
+  indoor: Indoor? = none,
   reset_at: Moment? = none,
   visit: Visit? = none,
   guests: List<Person>? = none,
@@ -35,7 +37,9 @@ pub data View {
 pub View is Json
 
 pub fn of(saved: State, actor: Actor, id: Str) -> View {
-  describe(saved.find(actor, id, :see), actor, id)
+  var view = describe(saved.find(actor, id, :see), actor, id)
+  if view.comfort is not none { view.indoor = saved.indoor_for(actor, id) }
+  view
 }
 
 pub fn describe(unit: Thermostat, actor: Actor, id: Str) -> View {

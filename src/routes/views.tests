@@ -1,0 +1,154 @@
+import json
+import server/scenarios { Reply, TestClient }
+import /src/scenes {
+  Home, enter_code, installation, log_in, march, named, registered, set_clock, sign_up, with_server,
+}
+import /src/usage { Reading, RoomTemperature }
+
+with scenarios
+
+fn monday(clock: Str) -> Moment { march(8, clock) }
+
+fn measured(temperature: RoomTemperature, from: Str, until: Str) -> Reading {
+  Reading { from: monday(from), until: monday(until), temperature }
+}
+
+fn Home.upload_at(self, clock: Str, readings: List<Reading>) {
+  set_clock(monday(clock))
+  expect @upload(readings).status() == 204
+}
+
+fn showing(temperature: RoomTemperature, clock: Str) -> Indoor? {
+  Indoor { temperature, measured_at: monday(clock) }
+}
+
+fn indoor_in(view: Str) -> Indoor? { json.decode<View>(view).indoor }
+
+fn Home.indoor(self, person: TestClient) -> Indoor? { indoor_in(person.get(@path).body) }
+
+// Returns the home, Ivy who has just commissioned it at 06:00, and its landlord Lee.
+fn installed() -> (Home, TestClient, TestClient) {
+  set_clock(monday("05:00"))
+  home = registered("T-1")
+  (ivy, lee) = (home.installer("ivy"), sign_up("lee"))
+  set_clock(monday("06:00"))
+  form = installation(home.code()).replace("Europe/Berlin", "UTC")
+  expect ivy.post("/installations", form).status() == 201
+  expect ivy.put("{home.path}/landlord", named("lee")).status() == 204
+  (home, ivy, lee)
+}
+
+// Returns the home and Lee, who has it from 07:00.
+fn vacant() -> (Home, TestClient) {
+  (home, ivy, lee) = installed()
+  set_clock(monday("07:00"))
+  expect ivy.post("{home.path}/sign-off", "").status() == 204
+  (home, lee)
+}
+
+// Returns the home, Lee, and Ann who has just moved in at 08:00.
+fn occupied() -> (Home, TestClient, TestClient) {
+  (home, lee) = vacant()
+  set_clock(monday("08:00"))
+  ann = home.move_in("ann")
+  (home, lee, ann)
+}
+
+fn Home.upload_morning(self) {
+  @upload_at("12:05", [
+    measured(17.5, "09:00", "10:00"),
+    measured(16.0, "10:00", "11:00"),
+    measured(20.5, "11:00", "12:00"),
+  ])
+}
+
+test "indoor is the same in the view, the list and the reply to a code" {
+  with_server(() => {
+    (home, _, ann) = occupied()
+    set_clock(monday("08:30"))
+    expect not ann.get(home.path).contains("indoor")
+
+    home.upload_morning()
+    expected = `{"temperature":20.5,"measured_at":"2027-03-08T12:00:00.000Z"}`
+    expect ann.get(home.path).json_at("indoor") == expected
+    expect ann.get("/thermostats").json_at("thermostats.0.indoor") == expected
+    expect home.device.post("/device/reset", "").status() == 204
+    expect enter_code(ann, home.code()).json_at("thermostat.indoor") == expected
+  })
+}
+
+test "indoor goes to just those who have the controls, and opens no history" {
+  with_server(() => {
+    (home, lee, ann) = occupied()
+    (gus, vic) = (home.invite(ann, "gus"), home.installer("vic"))
+    (speaker, meter) = (home.connect(ann, "may_control"), home.connect(ann, "may_read_usage"))
+    expect ann.put("{home.path}/visit", named("vic")).status() == 200
+    (record, settings) = (home.record(), home.device.get("/device/settings"))
+    home.upload_morning()
+
+    for person in [gus, speaker] {
+      expect home.indoor(person) == showing(20.5, "12:00")
+      for route in ["readings", "usage"] {
+        expect person.get("{home.path}/{route}").status() == 403
+      }
+    }
+
+    for person in [meter, vic, lee] { expect home.indoor(person) is none }
+    expect home.record().body == record.body
+    expect home.device.get("/device/settings").body == settings.body
+  })
+}
+
+test "indoor goes by a reading's own time, and ignores a refused batch" {
+  with_server(() => {
+    (home, _, ann) = occupied()
+    home.upload_at("12:05", [measured(20.5, "11:00", "12:00")])
+    expect home.indoor(ann) == showing(20.5, "12:00")
+    home.upload_at("12:10", [measured(15.0, "09:00", "10:00")])
+    expect home.indoor(ann) == showing(20.5, "12:00")
+
+    set_clock(monday("13:05"))
+    refused = home.upload([measured(10.0, "12:00", "13:00"), measured(18.0, "09:30", "10:30")])
+    expect refused.text_at("error") == "overlap"
+    expect home.indoor(ann) == showing(20.5, "12:00")
+  })
+}
+
+test "indoor keeps the last reading of a thermostat that has gone quiet" {
+  with_server(() => {
+    (home, _, _) = occupied()
+    home.upload_morning()
+    set_clock(march(9, "12:00") + 24h * 40)
+    scenarios.start([])
+    expect home.indoor(log_in("ann")) == showing(20.5, "12:00")
+  })
+}
+
+test "a landlord's list has indoor for each vacant home that has a reading" {
+  with_server(() => {
+    (home, lee) = vacant()
+    other = registered("T-2")
+    fitter = other.commission()
+    expect fitter.put("{other.path}/landlord", named("lee")).status() == 204
+    expect fitter.post("{other.path}/sign-off", "").status() == 204
+    home.upload_at("11:05", [
+      measured(3.0, "08:00", "09:00"),
+      measured(-1.5, "09:00", "10:00"),
+      measured(0.0, "10:00", "11:00"),
+    ])
+
+    listed = json.decode<Listed>(lee.get("/thermostats").body).thermostats
+    expect listed.sorted_by(view => view.serial).map(view => view.indoor)
+      == [showing(0.0, "11:00"), none]
+  })
+}
+
+test "an installer has indoor until they sign off" {
+  with_server(() => {
+    (home, ivy, lee) = installed()
+    home.upload_at("06:30", [measured(12.0, "06:10", "06:20")])
+    expect home.indoor(ivy) == showing(12.0, "06:20")
+    expect ivy.post("{home.path}/sign-off", "").status() == 204
+    expect home.indoor(ivy) is none and home.indoor(lee) is none
+  })
+}
