@@ -1,6 +1,7 @@
 // The stored data, and the rules that every change to it has to pass.
 import codec
 import error
+import system
 import server/api_keys
 import server/http { SignedIn, Staff }
 import server/jobs
@@ -10,7 +11,7 @@ import ./thermostat { Thermostat }
 import ./access { Action, Actor }
 import ./codes
 import ./correction { OpenRequest }
-import ./usage { Indoor, Reading }
+import ./usage { Indoor, Reading, RoomTemperature }
 import ./timeline { Span }
 import ./rules {
   Author, dates_dismissal, dates_reconnection, dates_reset, ends_rights, is_blank, is_handover,
@@ -479,7 +480,12 @@ pub fn State.readings_for(self, actor: Actor, id: Str, starts: Span, limit: Int)
   }
 
   unit = @find(actor, id, :read_history)
-  spans = actor.own_spans(unit)
+  found = @readings_during(id, actor.own_spans(unit), starts, limit)
+  proof usage.none_comes_twice(found)
+  found
+}
+
+fn State.readings_during(self, id: Str, spans: [Span], starts: Span, limit: Int) -> List<Reading> {
   var found = List<Reading>()
   for done, own in spans {
     invariant if @is_valid() {
@@ -492,7 +498,6 @@ pub fn State.readings_for(self, actor: Actor, id: Str, starts: Span, limit: Int)
     found.append(@readings_inside(id, own, starts, limit - found.size))
   }
 
-  proof usage.none_comes_twice(found)
   found
 }
 
@@ -546,7 +551,23 @@ pub fn State.indoor_for(self, actor: Actor, id: Str) -> Indoor? {
   unit = @find(actor, id, :set_temperature)
   spans = actor.indoor_spans(unit)
   latest = try @latest_during(id, spans)
-  Indoor { temperature: latest.temperature, measured_at: latest.until }
+  lowest = @lowest_during(id, spans, actor.now - 24h, unit.timeline.measured_until)
+  Indoor { temperature: latest.temperature, measured_at: latest.until, lowest }
+}
+
+// Only the readings that end after `after` count. None ends later than `last`.
+fn State.lowest_during(
+  self,
+  id: Str,
+  spans: [Span],
+  after: Moment,
+  last: Moment,
+) -> RoomTemperature? {
+  starts = Span { from: after - 1h, until: last }  // A reading covers an hour at most.
+  @readings_during(id, spans, starts, system.no_limit)
+    .filter(reading => reading.until > after)
+    .map(reading => reading.temperature)
+    .min()
 }
 
 fn State.latest_during(self, id: Str, spans: [Span]) -> Reading? {

@@ -46,7 +46,7 @@ pub proof fn none_comes_twice(readings: [Reading]) {
 }
 
 // How warm a home is.
-pub data Indoor { temperature: RoomTemperature, measured_at: Moment }
+pub data Indoor { temperature: RoomTemperature, measured_at: Moment, lowest: RoomTemperature? }
 pub Indoor is Json
 
 pub type Unit = day | month

@@ -18,8 +18,8 @@ fn Home.upload_at(self, clock: Str, readings: List<Reading>) {
   expect @upload(readings).status() == 204
 }
 
-fn showing(temperature: RoomTemperature, clock: Str) -> Indoor? {
-  Indoor { temperature, measured_at: monday(clock) }
+fn showing(temperature: RoomTemperature, clock: Str, lowest: RoomTemperature?) -> Indoor? {
+  Indoor { temperature, measured_at: monday(clock), lowest }
 }
 
 fn indoor_in(view: Str) -> Indoor? { json.decode<View>(view).indoor }
@@ -69,7 +69,7 @@ test "indoor is the same in the view, the list and the reply to a code" {
     expect not ann.get(home.path).contains("indoor")
 
     home.upload_morning()
-    expected = `{"temperature":20.5,"measured_at":"2027-03-08T12:00:00.000Z"}`
+    expected = `{"temperature":20.5,"measured_at":"2027-03-08T12:00:00.000Z","lowest":16.0}`
     expect ann.get(home.path).json_at("indoor") == expected
     expect ann.get("/thermostats").json_at("thermostats.0.indoor") == expected
     expect home.device.post("/device/reset", "").status() == 204
@@ -87,7 +87,7 @@ test "indoor goes to just those who have the controls, and opens no history" {
     home.upload_morning()
 
     for person in [gus, speaker] {
-      expect home.indoor(person) == showing(20.5, "12:00")
+      expect home.indoor(person) == showing(20.5, "12:00", 16.0)
       for route in ["readings", "usage"] {
         expect person.get("{home.path}/{route}").status() == 403
       }
@@ -103,24 +103,31 @@ test "indoor goes by a reading's own time, and ignores a refused batch" {
   with_server(() => {
     (home, _, ann) = occupied()
     home.upload_at("12:05", [measured(20.5, "11:00", "12:00")])
-    expect home.indoor(ann) == showing(20.5, "12:00")
+    expect home.indoor(ann) == showing(20.5, "12:00", 20.5)
     home.upload_at("12:10", [measured(15.0, "09:00", "10:00")])
-    expect home.indoor(ann) == showing(20.5, "12:00")
+    expect home.indoor(ann) == showing(20.5, "12:00", 15.0)
 
     set_clock(monday("13:05"))
     refused = home.upload([measured(10.0, "12:00", "13:00"), measured(18.0, "09:30", "10:30")])
     expect refused.text_at("error") == "overlap"
-    expect home.indoor(ann) == showing(20.5, "12:00")
+    expect home.indoor(ann) == showing(20.5, "12:00", 15.0)
   })
 }
 
 test "indoor keeps the last reading of a thermostat that has gone quiet" {
   with_server(() => {
-    (home, _, _) = occupied()
+    (home, _, ann) = occupied()
     home.upload_morning()
+    set_clock(march(9, "10:59"))
+    expect home.indoor(ann) == showing(20.5, "12:00", 16.0)
+    set_clock(march(9, "11:00"))
+    expect home.indoor(ann) == showing(20.5, "12:00", 20.5)
+    set_clock(march(9, "12:00"))
+    expect not ann.get(home.path).json_at("indoor").contains("lowest")
+
     set_clock(march(9, "12:00") + 24h * 40)
     scenarios.start([])
-    expect home.indoor(log_in("ann")) == showing(20.5, "12:00")
+    expect home.indoor(log_in("ann")) == showing(20.5, "12:00", none)
   })
 }
 
@@ -139,7 +146,7 @@ test "a landlord's list has indoor for each vacant home that has a reading" {
 
     listed = json.decode<Listed>(lee.get("/thermostats").body).thermostats
     expect listed.sorted_by(view => view.serial).map(view => view.indoor)
-      == [showing(0.0, "11:00"), none]
+      == [showing(0.0, "11:00", -1.5), none]
   })
 }
 
@@ -147,8 +154,17 @@ test "an installer has indoor until they sign off" {
   with_server(() => {
     (home, ivy, lee) = installed()
     home.upload_at("06:30", [measured(12.0, "06:10", "06:20")])
-    expect home.indoor(ivy) == showing(12.0, "06:20")
+    expect home.indoor(ivy) == showing(12.0, "06:20", 12.0)
     expect ivy.post("{home.path}/sign-off", "").status() == 204
     expect home.indoor(ivy) is none and home.indoor(lee) is none
+  })
+}
+
+test "indoor still has the latest reading after the clock was set back" {
+  with_server(() => {
+    (home, _, ann) = occupied()
+    home.upload_morning()
+    set_clock(monday("09:30"))
+    expect home.indoor(ann) == showing(20.5, "12:00", 16.0)
   })
 }
