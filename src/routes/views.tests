@@ -1,7 +1,8 @@
 import json
-import server/scenarios { Reply, TestClient }
+import server/scenarios { TestClient, move_clock }
 import /src/scenes {
-  Home, enter_code, installation, log_in, march, named, registered, set_clock, sign_up, with_server,
+  Home, dated, enter_code, installation, log_in, march, named, registered, set_clock, sign_up,
+  with_server,
 }
 import /src/usage { Reading, RoomTemperature }
 
@@ -22,9 +23,9 @@ fn showing(temperature: RoomTemperature, clock: Str, lowest: RoomTemperature?) -
   Indoor { temperature, measured_at: monday(clock), lowest }
 }
 
-fn indoor_in(view: Str) -> Indoor? { json.decode<View>(view).indoor }
-
-fn Home.indoor(self, person: TestClient) -> Indoor? { indoor_in(person.get(@path).body) }
+fn Home.indoor(self, person: TestClient) -> Indoor? {
+  json.decode<View>(person.get(@path).body).indoor
+}
 
 // Returns the home, Ivy who has just commissioned it at 06:00, and its landlord Lee.
 fn installed() -> (Home, TestClient, TestClient) {
@@ -166,5 +167,128 @@ test "indoor still has the latest reading after the clock was set back" {
     home.upload_morning()
     set_clock(monday("09:30"))
     expect home.indoor(ann) == showing(20.5, "12:00", 16.0)
+  })
+}
+
+// ## Whose readings count
+
+test "indoor leaves out other people's periods, and a reading that spans a move" {
+  with_server(() => {
+    (home, lee, ann) = occupied()
+    home.upload_at("08:05", [measured(18.0, "07:10", "07:50")])
+    home.upload_morning()
+    expect ann.post("{home.path}/move-out", "").status() == 204
+    home.upload_at("12:30", [measured(5.0, "12:00", "12:10"), measured(6.0, "08:10", "09:00")])
+    expect home.indoor(lee) == showing(18.0, "07:50", 18.0) and home.indoor(ann) is none
+    home.upload_at("12:40", [measured(19.0, "12:10", "12:40")])
+    expect home.indoor(lee) == showing(19.0, "12:40", 18.0)
+
+    bo = sign_up("bo")
+    moved_in = enter_code(bo, home.code())
+    expect moved_in.contains("comfort") and not moved_in.contains("indoor")
+    home.upload_at("13:00", [measured(22.0, "12:50", "13:00")])
+    expect home.indoor(bo) == showing(22.0, "13:00", 22.0) and home.indoor(lee) is none
+  })
+}
+
+test "a guest's or an integration's indoor has nothing from their resident's earlier stay" {
+  with_server(() => {
+    (home, _, ann) = occupied()
+    home.upload_morning()
+    expect ann.post("{home.path}/move-out", "").status() == 204
+    expect enter_code(ann, home.code()).text_at("outcome") == "moved_in"
+    others = [home.invite(ann, "gus"), home.connect(log_in("ann"), "may_control")]
+    expect home.indoor(ann) == showing(20.5, "12:00", 16.0)
+    for person in others { expect home.indoor(person) is none }
+
+    home.upload_at("13:00", [measured(22.0, "12:10", "13:00")])
+    for person in others { expect home.indoor(person) == showing(22.0, "13:00", 22.0) }
+  })
+}
+
+test "a dispute holds readings back from the whole household's indoor" {
+  with_server(() => {
+    (home, _, ann) = occupied()
+    (gus, speaker, bo) = (home.invite(ann, "gus"), home.connect(ann, "may_control"), sign_up("bo"))
+    home.upload_morning()
+    dispute = home.contest(bo)
+    home.upload_at("13:00", [measured(10.0, "12:00", "12:10"), measured(11.0, "12:10", "13:00")])
+    for person in [ann, gus, speaker] { expect home.indoor(person) == showing(20.5, "12:00", 16.0) }
+    expect home.indoor(bo) is none
+
+    is_conceded = each(false, true)
+    if is_conceded {
+      expect ann.post("{dispute}/concession", "").status() == 204
+      expect home.indoor(bo) is none
+    } else {
+      expect bo.delete(dispute).status() == 204
+      for person in [ann, gus, speaker] {
+        expect home.indoor(person) == showing(11.0, "13:00", 10.0)
+      }
+    }
+  })
+}
+
+test "indoor follows a corrected date" {
+  with_server(() => {
+    (home, _, ann) = occupied()
+    gus = home.invite(ann, "gus")
+    home.upload_morning()
+    path = home.corrections_path(ann)
+    expect ann.post(path, dated("from", monday("11:00"))).status() == 200
+    for person in [ann, gus] { expect home.indoor(person) == showing(20.5, "12:00", 20.5) }
+    expect ann.post(path, dated("from", monday("11:01"))).status() == 200
+    asked = ann.post(path, dated("from", monday("10:00")))
+    for person in [ann, gus] { expect home.indoor(person) is none }
+    expect home.rule_on(asked.text_at("id"), true).status() == 204
+    for person in [ann, gus] { expect home.indoor(person) == showing(20.5, "12:00", 16.0) }
+  })
+}
+
+// ## Against a plain model
+
+type Hours = Int where 0 <= it <= 14
+type Tenant = ann | bo
+type Event = pass(Hours) | measure(ago: Hours, RoomTemperature) | enter(Tenant) | leave(Tenant)
+type Events = List<Event> where 15 <= it.size <= 25
+
+fn indoor_from(readings: [Reading], now: Moment) -> Indoor? {
+  latest = try readings.max_by(reading => reading.until)
+  recent = readings.filter(reading => now - reading.until < 24h)
+  Indoor {
+    temperature: latest.temperature,
+    measured_at: latest.until,
+    lowest: recent.min_by(reading => reading.temperature)?.temperature,
+  }
+}
+
+test "a holder's indoor is what they could work out from their readings" (events: Events) {
+  set_time_limit(5m)
+  with_server(() => {
+    (home, lee, ann) = occupied()
+    tenants = [ann, sign_up("bo")]
+    for event in events {
+      // Any of these requests may be refused.
+      match event {
+        :pass(hours) => move_clock(1h * hours)
+        :measure(ago, temperature) => {
+          until = Clock.now().round_down(1h) - 1h * ago
+          _ = home.upload([Reading { from: until - 1h, until, temperature }])
+        }
+        :enter(tenant) => _ = enter_code(tenants[Int(tenant)], home.code())
+        :leave(tenant) => _ = tenants[Int(tenant)].post("{home.path}/move-out", "")
+      }
+
+      for person in [lee, tenants[0], tenants[1]] {
+        view = person.get(home.path)
+        if not view.contains("comfort") {
+          expect not view.contains("indoor")
+          continue
+        }
+
+        own = json.decode<List<Reading>>(person.get("{home.path}/readings").json_at("readings"))
+        expect json.decode<View>(view.body).indoor == indoor_from(own, Clock.now())
+      }
+    }
   })
 }
