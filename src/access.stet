@@ -236,9 +236,21 @@ pub fn Actor.own_spans(self, unit: Thermostat) -> List<Span> {
   unit.timeline.spans_of(@id)
 }
 
-// The times whose readings count toward the actor's `indoor`, oldest first. Whoever has the
-// controls shares the present period, but nobody else's earlier ones.
+// Whoever has the controls shares the present period, but nobody else's earlier ones.
+pub spec fn Actor.shares(self, unit: Thermostat, span: Span) -> Bool {
+  unit.timeline.is_current(span) or unit.timeline.belongs_to(@id, span)
+}
+
+// The times whose readings count toward the actor's `indoor`, oldest first.
 pub fn Actor.indoor_spans(self, unit: Thermostat) -> List<Span> {
+  claim every span in result { @shares(unit, span) }
+  claim timeline.are_in_order(result)
+  claim every span: Span {
+    if @shares(unit, span) and span.until <= unit.timeline.measured_until {
+      any own in result { own.covers(span) }
+    }
+  }
+
   var spans = unit.timeline.spans_of(@id)
   if not unit.timeline.holder.is_account(@id) { spans.push(unit.timeline.current_span()) }
   spans

@@ -10,6 +10,15 @@ import ./thermostat { Thermostat }
 type Outcome = shown(View) | refused(error.Error)
 
 fn outcome_of(saved: State, actor: Actor, id: Str) -> Outcome fails nothing {
+  // For a caller without the controls, it depends only on the thermostat's own row.
+  claim if saved.thermostat(id) is some(unit) and not actor.is_allowed(unit, :set_temperature) {
+    if actor.is_allowed(unit, :see) {
+      identical(result, :shown(views.describe(unit, actor, id)))
+    } else {
+      identical(result, :refused(error.not_found()))
+    }
+  }
+
   :shown(views.of(saved, actor, id) catch refusal { return :refused(refusal) })
 }
 

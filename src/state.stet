@@ -397,6 +397,7 @@ pub fn State.record(edit self, tx: Tx, batch: [Reading]) {
           and key.0 == id
           and @readings.row(key) is some(added)
           and added.from == key.1
+          and batch.has(added)
           and added.until <= unit.timeline.measured_until)
     }
 
@@ -486,6 +487,18 @@ pub fn State.readings_for(self, actor: Actor, id: Str, starts: Span, limit: Int)
 }
 
 fn State.readings_during(self, id: Str, spans: [Span], starts: Span, limit: Int) -> List<Reading> {
+  proved require timeline.are_in_order(spans)
+  claim every reading in result {
+    (any own in spans { own.covers(reading.span()) })
+      and any at: Moment { @readings.row((id, at)) == some(reading) }
+  }
+
+  claim if @is_valid() {
+    usage.are_oldest(result, limit, reading => {
+      @has_reading(id, starts, reading) and any own in spans { own.covers(reading.span()) }
+    })
+  }
+
   var found = List<Reading>()
   for done, own in spans {
     invariant if @is_valid() {
@@ -546,13 +559,49 @@ fn State.readings_inside(self, id: Str, own: Span, starts: Span, limit: Int) -> 
 
 // ## How warm it is
 
+spec fn State.has_reported(self, id: Str, reading: Reading) -> Bool {
+  @readings.row((id, reading.from)) == some(reading)
+}
+
+// Whether the reading counts toward the actor's `indoor`.
+spec fn State.counts(self, actor: Actor, id: Str, reading: Reading) -> Bool {
+  @has_reported(id, reading)
+    and @thermostats.row(id) is some(unit)
+    and actor.shares(unit, reading.span())
+}
+
+spec fn State.is_latest(self, actor: Actor, id: Str, latest: Reading?) -> Bool {
+  usage.is_latest(latest, reading => @counts(actor, id, reading))
+}
+
+pub spec fn State.is_indoor(self, actor: Actor, id: Str, indoor: Indoor?) -> Bool {
+  shown = indoor else return @is_latest(actor, id, none)
+  has_source = any latest: Reading {
+    @is_latest(actor, id, latest)
+      and shown.temperature == latest.temperature
+      and shown.measured_at == latest.until
+  }
+
+  has_source and usage.is_lowest(shown.lowest, reading => {
+    @counts(actor, id, reading) and reading.until > actor.now - 24h
+  })
+}
+
 // This isn't stored, since a handover, a dispute or a correction changes which readings count.
 pub fn State.indoor_for(self, actor: Actor, id: Str) -> Indoor? {
+  claim succeeds
+    == (@thermostats.row(id) is some(stored) and actor.is_allowed(stored, :set_temperature))
+  claim if succeeds and @is_valid() { @is_indoor(actor, id, result) }
+
   unit = @find(actor, id, :set_temperature)
   spans = actor.indoor_spans(unit)
   latest = try @latest_during(id, spans)
   lowest = @lowest_during(id, spans, actor.now - 24h, unit.timeline.measured_until)
   Indoor { temperature: latest.temperature, measured_at: latest.until, lowest }
+}
+
+spec fn State.is_during(self, id: Str, spans: [Span], reading: Reading) -> Bool {
+  @has_reported(id, reading) and any own in spans { own.covers(reading.span()) }
 }
 
 // Only the readings that end after `after` count. None ends later than `last`.
@@ -563,6 +612,12 @@ fn State.lowest_during(
   after: Moment,
   last: Moment,
 ) -> RoomTemperature? {
+  proved require timeline.are_in_order(spans)
+  proved require @thermostats.row(id)?.timeline.measured_until == some(last)
+  claim if @is_valid() {
+    usage.is_lowest(result, reading => @is_during(id, spans, reading) and reading.until > after)
+  }
+
   starts = Span { from: after - 1h, until: last }  // A reading covers an hour at most.
   @readings_during(id, spans, starts, system.no_limit)
     .filter(reading => reading.until > after)
@@ -571,7 +626,20 @@ fn State.lowest_during(
 }
 
 fn State.latest_during(self, id: Str, spans: [Span]) -> Reading? {
-  for own in reverse spans {
+  proved require timeline.are_in_order(spans)
+  claim if @is_valid() {
+    usage.is_latest(result, reading => @is_during(id, spans, reading))
+  }
+
+  for position, own in reverse spans {
+    invariant if @is_valid() {
+      every reading: Reading {
+        if @has_reported(id, reading) {
+          every i in position..spans.size { not spans[i].covers(reading.span()) }
+        }
+      }
+    }
+
     if @latest_inside(id, own) is some(latest) { return latest }
   }
 
@@ -580,11 +648,51 @@ fn State.latest_during(self, id: Str, spans: [Span]) -> Reading? {
 
 // Readings don't overlap, so this passes over one at most.
 fn State.latest_inside(self, id: Str, own: Span) -> Reading? {
+  claim if @is_valid() {
+    usage.is_latest(result, reading => @has_reported(id, reading) and own.covers(reading.span()))
+  }
+
   if own.from >= own.until { return none }
   for row in @readings.all().under(id).from((id, own.from)).before((id, own.until)).reversed() {
+    invariant every other: Reading {
+      if @has_reported(id, other) and own.covers(other.span()) {
+        _rest.rows_left().has((id, other.from))
+      }
+    }
+
     reading = row.value()
+    prove if @is_valid() { @has_reported(id, reading) and own.from <= reading.from }
     if reading.until <= own.until { return reading }
   }
 
   none
+}
+
+// No reading that counts has any time in a finished period of someone else's.
+pub proof fn indoor_hides_other_periods(saved: State, actor: Actor, id: Str, reading: Reading) {
+  require saved.counts(actor, id, reading)
+  claim saved.thermostat(id) is some(unit) and every period in unit.timeline.past {
+    period.holder.is_account(actor.id)
+      or period.span.until <= reading.from
+      or reading.until <= period.span.from
+  }
+}
+
+// Nothing calls this. It isn't a lemma, since a claim can't make an upload.
+pub fn older_upload_keeps_temperature(
+  edit saved: State,
+  tx: Tx,
+  batch: [Reading],
+  actor: Actor,
+  id: Str,
+  latest: Reading,
+) -> Bool {
+  proved require saved.is_valid(), saved.is_latest(actor, id, latest)
+  proved require every sent in batch { sent.from <= latest.from }
+  claim if succeeds { result }
+
+  saved.record(tx, batch)
+  saved.indoor_for(actor, id) is some(shown)
+    and shown.temperature == latest.temperature
+    and shown.measured_at == latest.until
 }

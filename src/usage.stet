@@ -49,6 +49,23 @@ pub proof fn none_comes_twice(readings: [Reading]) {
 pub data Indoor { temperature: RoomTemperature, measured_at: Moment, lowest: RoomTemperature? }
 pub Indoor is Json
 
+// Whether this is the latest of the wanted readings, or none if there aren't any.
+pub spec fn is_latest(found: Reading?, is_wanted: fn(Reading) -> Bool) -> Bool {
+  latest = found else return every other: Reading { not is_wanted(other) }
+  is_wanted(latest) and every other: Reading {
+    if is_wanted(other) { other.from <= latest.from }
+  }
+}
+
+// The same, for their lowest temperature.
+pub spec fn is_lowest(found: RoomTemperature?, is_wanted: fn(Reading) -> Bool) -> Bool {
+  lowest = found else return every other: Reading { not is_wanted(other) }
+  (any coldest: Reading { is_wanted(coldest) and coldest.temperature == lowest })
+    and every other: Reading {
+      if is_wanted(other) { lowest <= other.temperature }
+    }
+}
+
 pub type Unit = day | month
 
 pub spec fn Unit.starts_on(self, date: Date) -> Bool { self is :day or date.day == 1 }

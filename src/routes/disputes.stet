@@ -16,7 +16,7 @@ pub fn add_routes(edit router: http.Router<Text>) {
 
 // The dispute that the caller would open now.
 pub fn draft(tx: Tx, kind: Kind) -> Dispute {
-  claim result.kind == kind
+  claim result.kind == kind and result.account == tx.user_id and result.opened_at == tx.now
 
   member = tx.members.get(tx.user_id) else panic("only a member's session reaches these routes")
   Dispute {

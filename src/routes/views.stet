@@ -37,6 +37,11 @@ pub data View {
 pub View is Json
 
 pub fn of(saved: State, actor: Actor, id: Str) -> View {
+  claim if succeeds { result.comfort is not none or result.indoor is none }
+  claim if succeeds and saved.is_valid() and result.comfort is not none {
+    saved.is_indoor(actor, id, result.indoor)
+  }
+
   var view = describe(saved.find(actor, id, :see), actor, id)
   if view.comfort is not none { view.indoor = saved.indoor_for(actor, id) }
   view
