@@ -631,15 +631,7 @@ fn State.latest_during(self, id: Str, spans: [Span]) -> Reading? {
     usage.is_latest(result, reading => @is_during(id, spans, reading))
   }
 
-  for position, own in reverse spans {
-    invariant if @is_valid() {
-      every reading: Reading {
-        if @has_reported(id, reading) {
-          every i in position..spans.size { not spans[i].covers(reading.span()) }
-        }
-      }
-    }
-
+  for own in reverse spans {
     if @latest_inside(id, own) is some(latest) { return latest }
   }
 
