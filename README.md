@@ -49,6 +49,20 @@ or the date is before commissioning, the ruling gets 409 `bad_date` and the requ
 Readings and totals follow the new dates, and each period whose dates changed shows `corrected_at`.
 Controls, endings, disputes, waits and the thermostat's `period` stay as they were.
 
+### How warm it is
+Wherever a reply shows `comfort`, it has `indoor` beside it, unless there's no reading to show. So
+guests and integrations with `may_control` get it too, though it opens no readings or usage to them.
+
+| Field | Value |
+|-|-|
+| `temperature` | That of the reading which covers the latest time, however old it is |
+| `measured_at` | That reading's `until` |
+| `lowest` | The lowest of the readings that ended less than 24 hours ago. It's left out if there are none |
+
+A reading counts only if it's wholly inside the present period or an earlier one of the caller's own,
+and isn't held back. So a newcomer starts with no `indoor`, it stops at the time that a dispute opens,
+and it follows a correction. A guest may notice those last two.
+
 ## Running it
 
     stet build
@@ -208,6 +222,12 @@ These are proved of the functions that the routes call:
 - A page of readings has only the caller's own, oldest first, and leaves out none before `next`.
 - A daily or monthly total is the sum of exactly the caller's own readings that begin in it. Each day
   or month that has any gets one total, and the others get none.
+- `indoor` is shown just when `comfort` is and some reading counts. Its `temperature` and
+  `measured_at` come from one stored reading of that thermostat, the last to begin of those that
+  count. `lowest` is the lowest of those that ended in the last 24 hours, if there are any. None of
+  them has any time in someone else's finished period.
+- Uploading readings that begin no later than the one that's shown never changes `temperature` or
+  `measured_at`.
 - A household's settings, guests, integrations and visit make no difference to what
   `GET /thermostats/:id` shows or refuses to the landlord of an occupied home, or to anyone else
   who's outside that household. A visiting installer can tell only that they're booked.
@@ -219,22 +239,24 @@ These are proved of the functions that the routes call:
   until the handover nobody is. The landlord of a vacant home is always allowed the controls, and a
   resident or former holder their history.
 
-The proofs about pages and totals rely on each reading being stored under its start, and being known
-to its timeline. A new store is like that, and every change is proved to keep it so. The two routes are
-proved to pass on the request's caller and dates, and the home's time zone. It's only tested that the
-dates default to this month, and that the result is sent as JSON.
+The proofs about pages, totals and `indoor` rely on each reading being stored under its start, and
+being known to its timeline. A new store is like that, and every change is proved to keep it so. The
+routes for readings and usage are proved to pass on the request's caller and dates, and the home's
+time zone. It's only tested that the dates default to this month, that the routes with `indoor` pass
+on their caller and the time, and that each result is sent as JSON.
 
 ### Only tested
 - That no other reply gives a secret away. Scenes are played twice, to hide an earlier resident's
   readings from later callers, a later household's from a former resident, the installer and the
   landlord, a disputed time's from both sides, and a household's settings and guests from the
   landlord, a former resident and the operator. Another hides a resident's notice and corrections
-  from a former resident who is their guest. They don't compare how long a reply takes.
+  from a former resident who is their guest. A guest is tried only with secrets that leave `indoor`
+  as it was. The scenes don't compare how long a reply takes.
 - Exactly when a ruling gets `bad_date`, that a correction replaces the request for the same end,
   that periods keep their ids, and what the lists of periods and requests show.
 - That a valid request to each route succeeds, the status of each refusal, and the other limits.
 - That the routes save the controls and schedule that were sent, and what the thermostat cools to.
-- That readings don't overlap.
+- That readings don't overlap, so that the last to begin is also the last to end.
 - Races, and crashes and disk faults during a handover.
 
 The proofs trust the server library's sign-in and store. The service trusts the operator, a

@@ -4,6 +4,8 @@
 // rules that must always hold, and this is where they're enforced:
 // - Nobody sees another's readings: the claims on `State.readings_for`, and in timeline.stet and
 //   routes/history.stet.
+// - `indoor` has the latest and the lowest of just the readings that count: the claims on
+//   `State.indoor_for`, and the two proofs at the end of state.stet.
 // - Equipment survives a handover and the household doesn't, each caller has only their own
 //   period's controls, and nobody ends another's stay or dispute: rules.stet, for every change.
 // - A household's settings and guests are its own: privacy.stet.
