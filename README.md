@@ -144,6 +144,9 @@ that the account they named as the next landlord is the resident's or the instal
 `too_many_disputes` tells a claimant or a landlord that at least 20 disputes of their kind are open.
 
 ## What's proved
+A handover ends one period and starts the next, and a stay is a resident's period. The operator
+counts as an approved installer.
+
 ### Changes
 These are proved for every route and job, and are checked again before each change is saved:
 - **Controls.** Between handovers, only the holder changes the schedule, and only the holder, a
@@ -166,13 +169,13 @@ These are proved for every route and job, and are checked again before each chan
   time until the handover, nobody changes the equipment, guests, integrations or visit, and only the
   thermostat changes the controls. That the handover then comes is only tested.
 - **A stay's only rival claim** wins the home when the stay ends, unless the claimant has become the
-  landlord, the move would have to wait, or a vacancy report is open and the stay ends by a concession
-  or a ruling.
+  landlord or the wait after 1,000 periods applies. If a vacancy report is open too, the resident or
+  the operator can accept that instead.
 - **Other periods** end only when the caller commissions the thermostat or moves in, the installer
   signs off or has had 24 hours, or the landlord changes. An installer's rights and readings end
   after those 24 hours in any case. That the home then becomes vacant is only tested.
-- **After 1,000 periods,** a move waits an hour after the last, unless it's someone leaving or the
-  operator's doing.
+- **After 1,000 periods,** a handover has to come an hour after the last, unless it's the operator's
+  doing, or a resident or installer is leaving the home vacant.
 - **A dispute** is opened only in the caller's own name, and isn't backdated. While the stay lasts,
   it's closed only by whoever opened it, by the operator or, for a vacancy report, by the resident.
 - **After a report is dismissed,** no other opens on that stay for 168 hours. Only the resident's or
@@ -206,14 +209,14 @@ These are proved of the functions that the routes call:
 - A concession or an upheld ruling gives the home to that dispute's claimant, or makes it vacant if
   it was a report. A dismissal closes just that dispute.
 - Moving out always ends the stay. With one rival claim open it ends as `conceded`, and the claimant
-  gets the home even if a report is open, unless they've become the landlord or the move would have
-  to wait. This takes it that disputes' random ids differ.
+  gets the home even if a report is open, unless they've become the landlord or the wait after 1,000
+  periods applies. This assumes that no two disputes get the same random id.
 - A resident's notice is refused just when its time isn't within the next 366 days, and is saved with
   the time that they sent. `GET /thermostats/:id` has `notice_at` only for the resident or landlord.
-- A resident's correction gets `bad_date` in just the cases in the table above, none of which depends
-  on another period. Otherwise the date that they sent is set, or is requested if it would lengthen
-  the stay. A request is upheld only by a ruling that names it and says `upheld`, and every other
-  stay that had any time keeps some.
+- A resident's correction gets `bad_date` in just the cases in the table under Corrections, none of
+  which depends on another period. Otherwise the date that they sent is set, or is requested if it
+  would lengthen the stay. A request is upheld only by a ruling that names it and says `upheld`, and
+  upholding it never takes all of another stay's time.
 - Every reset sets `reset_at`, every code that the resident enters sets `reconnected_at`, and the
   operator's record has each as it's stored. That the two routes send that record is only tested.
 - A caller's own readings are those wholly inside their periods, or for an integration the current
@@ -222,10 +225,10 @@ These are proved of the functions that the routes call:
 - A page of readings has only the caller's own, oldest first, and leaves out none before `next`.
 - A daily or monthly total is the sum of exactly the caller's own readings that begin in it. Each day
   or month that has any gets one total, and the others get none.
-- `indoor` is shown just when `comfort` is and some reading counts. Its `temperature` and
-  `measured_at` come from one stored reading of that thermostat, the last to begin of those that
-  count. `lowest` is the lowest of those that ended in the last 24 hours, if there are any. None of
-  them has any time in someone else's finished period.
+- `indoor` uses only that thermostat's stored readings that count, as "How warm it is" defines them,
+  so none overlaps someone else's finished period. If there are any, it's shown wherever `comfort`
+  is, and nowhere else. `temperature` and `measured_at` both come from the one that began last.
+  `lowest` is the lowest of those that ended in the last 24 hours, if any did.
 - Uploading readings that begin no later than the one that's shown never changes `temperature` or
   `measured_at`.
 - A household's settings, guests, integrations and visit make no difference to what
@@ -239,23 +242,31 @@ These are proved of the functions that the routes call:
   until the handover nobody is. The landlord of a vacant home is always allowed the controls, and a
   resident or former holder their history.
 
-The proofs about pages, totals and `indoor` rely on each reading being stored under its start, and
-being known to its timeline. A new store is like that, and every change is proved to keep it so. The
-routes for readings and usage are proved to pass on the request's caller and dates, and the home's
-time zone. It's only tested that the dates default to this month, that the routes with `indoor` pass
-on their caller and the time, and that each result is sent as JSON.
+The routes for readings and usage are also proved to pass on the request's caller and dates.
 
 ### Only tested
-- That no other reply gives a secret away. Scenes are played twice, to hide an earlier resident's
-  readings from later callers, a later household's from a former resident, the installer and the
-  landlord, a disputed time's from both sides, and a household's settings and guests from the
-  landlord, a former resident and the operator. Another hides a resident's notice and corrections
-  from a former resident who is their guest. A guest is tried only with secrets that leave `indoor`
-  as it was. The scenes don't compare how long a reply takes.
+- That an upload stores just the readings that were sent, under the thermostat that sent them. The
+  proofs about readings, totals and `indoor` start from what's stored.
+- That a wrong code doesn't match. The proofs compare the codes' hashes, and say nothing of how a
+  code is made or hashed.
+- That local time is that of the zone which the installer chose, for both schedules and totals.
+- That the routes save the equipment, controls and schedule that were sent, that a handover or a
+  reset leaves an occupied home at 19 °C, and what the thermostat cools to.
+- That the routes with `indoor`, and the one for the thermostat's settings, pass on their caller and
+  the present time. Also that usage defaults to this month, and that each result is sent as JSON.
+- That an integration with only `may_read_usage` gets no `comfort` or `indoor`.
+- That no other reply gives a secret away. Each of these tests runs twice, with different secrets,
+  and compares the replies, though not how long they take. A guest is tried only with secrets that
+  leave `indoor` as it was. They hide:
+  - an earlier resident's readings from later callers
+  - a later household's readings from a former resident, the installer and the landlord
+  - a disputed time's readings from both sides
+  - a household's settings and guests from the landlord, a former resident and the operator
+  - a resident's notice and corrections from a former resident who is their guest
 - Exactly when a ruling gets `bad_date`, that a correction replaces the request for the same end,
   that periods keep their ids, and what the lists of periods and requests show.
 - That a valid request to each route succeeds, the status of each refusal, and the other limits.
-- That the routes save the controls and schedule that were sent, and what the thermostat cools to.
+  REVIEWS.md has two known failures: names that are email addresses, and the limit on wrong codes.
 - That readings don't overlap, so that the last to begin is also the last to end.
 - Races, and crashes and disk faults during a handover.
 
