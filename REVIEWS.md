@@ -62,3 +62,68 @@ All of it was on the built server over HTTP, with its clock shifted from outside
 - The limits on guests, integrations and claims. With 1,000 periods and about 1,000 open requests, a
   write took 6 ms at most. Totals for a year of one-minute readings took 0.13 s.
 - Data from the first saved layout opened correctly. With its journal cut short, it refused to start.
+
+## 2027-01-08, a second review, at e43807f
+Two more bugs. The first shows one household's readings to another, but only after the server's clock
+has been wrong. The second is minor. The bugs above are still open, and the first of them applies to
+names such as `Heat@Home` too, and not only to email addresses.
+
+### Bugs
+**1. Once a handover has happened with the clock ahead, later residents' readings go to someone else,
+even after the clock is put right.**
+- Input: on January 8, Ann lives in the home and has given notice for 30 days ahead. The server runs
+  for three seconds with its clock 60 days ahead, which carries out her notice, and is restarted with
+  the right time. Bo moves in, and the thermostat uploads 23 °C. Bo asks for his real `from`, and the
+  operator upholds it. He moves out, Cat moves in, and the thermostat uploads 24 °C.
+- Right answer: only Bo gets the 23, and only Cat the 24, by rules 1 and 8. README.md trusts the clock
+  at a handover, which excuses ending Ann's stay. But it was right at each of Bo's and Cat's moves.
+  NOTES.md says that a move counts from when the service hears of it or, if the clock has been set
+  back, from the end of the latest stored reading. No reading was later than January 8.
+- What it did: each of those three moves succeeded, and was dated March 9. Ann got the 23 and Bo got
+  nothing, until the correction. Then Bo got Cat's 24 after he had moved out, and Cat got nothing.
+- It needs no notice. In another home, Ann moved in with the clock a week ahead. With it put right,
+  she moved out and Bo moved in. The landlord got the readings of both stays, and they got none.
+
+**2. `measured_seconds` comes up short when readings' times have fractions of a second.**
+- Input: upload readings for 10:00:00 to 10:05:00.500 and for 10:05:00.500 to 10:10:00, and ask for
+  that day's usage. Both are accepted, and listed with those times.
+- Right answer: 600. README.md says that a total is the sum of exactly the caller's own readings.
+- What it did: 599. A whole day of five-minute readings, with milliseconds and no gaps, gave 86,263 in
+  place of 86,400, as if the thermostat had been silent for over two minutes.
+
+### For the owner to decide
+Each was seen, and could hurt someone. The numbers go on from the list above.
+
+12. **Should an operator's account be able to lose its rights?** After a restart with a new
+    `OPERATOR_PASSWORD`, only the old password worked. A second operator got `is_operator` for
+    demoting the first. The first then replaced a thermostat's key, fetched a code, claimed the home
+    and upheld their own claim, all without being there.
+13. **Should a resident be able to shut out someone who has their password?** No route changes a
+    password, and logging out left the other session working. An account can't be deleted either.
+14. **Should taking away an installer's approval end their installation?** The home went on heating
+    to the 35 °C that Ivy had set. The landlord got 403 for the controls, and the operator 404 for
+    signing off. A day later, Ivy could see a reading from after she had lost her approval.
+15. **Should a resident be told who their landlord is?** An installer can name anyone. The resident's
+    view doesn't show that there's a landlord, and she got 403 for removing one. That account can
+    report her home vacant, and gets the controls when she leaves.
+16. **Should `cool` follow a schedule that was saved for heating?** With a step of 12 °C, choosing
+    `cool` with no target told the thermostat to cool the home to 12 °C.
+17. **Should a one-minute reading have any leeway?** One of 59.999 seconds refused its whole batch, and
+    so did a temperature of 20.25. This is like question 9.
+
+### What was tried
+All of it was on the built server over HTTP, with its clock shifted from outside. Nothing else failed.
+- 10,000 notices due at the same moment, a third of them with a rival claim, and a kill partway. Each
+  home changed hands once, to the right holder, within three seconds of the restart.
+- 25 kills in the course of 1,600 full uploads. No accepted batch was lost, and none was saved in part.
+- Files of readings that were cut short, missing or had a bit changed, a missing journal, a failed
+  write, a second server on the same data, and a folder reached by a link or replaced while in use.
+  None gave a wrong answer, though `/healthz` still said `ok` with the changed bit, as usage got 500.
+- An upgrade from e762249 with an open claim, a dismissed report, a guest, a key and an installation.
+- 7 million readings. A list of 200 homes, each with a day of one-minute readings, took under 0.2 s.
+  Sixty callers at once asking for a year's totals all got them, and didn't hold up a thermostat.
+- Months of using the hourly allowances in one home. A write there took about 0.1 s with 10,000
+  periods, and 0.2 to 0.3 s with 6,000 open claims. Another home's took about 0.1 s at worst.
+- Odd names in paths and bodies, odd zones, labels, ids and JSON, 250 replaced keys, and three
+  households of 50 integrations, whose keys all got 401 after the move.
+- Repeats of the writes that return a key or a code. Each gets 409 `already_done`, without the secret.
