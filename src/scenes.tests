@@ -4,7 +4,7 @@ import json
 import time
 import server/scenarios { Reply, TestClient, anonymous, as_user, move_clock, wait }
 import ./main
-import ./usage { Reading, RunSeconds }
+import ./usage { Reading, RoomTemperature, RunSeconds }
 
 pub fn with_server(scene: fn()) {
   settings = ["OPERATOR_NAME=operator", "OPERATOR_PASSWORD=operator password"]
@@ -211,4 +211,45 @@ pub fn Home.correct(self, person: TestClient, end: Str, clock: Str) -> Reply {
 pub fn Home.rule_on(self, request_id: Str, upheld: Bool) -> Reply {
   ruling = json.object().put("upheld", upheld).finish()
   @operator.post("/operator{@path}/corrections/{request_id}/ruling", ruling)
+}
+
+// ## The same moves on a Monday, with only the readings that a test uploads
+
+pub fn monday(clock: Str) -> Moment { march(8, clock) }
+
+pub fn measured(temperature: RoomTemperature, from: Str, until: Str) -> Reading {
+  Reading { from: monday(from), until: monday(until), temperature }
+}
+
+pub fn Home.upload_at(self, clock: Str, readings: List<Reading>) {
+  set_clock(monday(clock))
+  expect @upload(readings).status() == 204
+}
+
+// Returns the home, Ivy who has just commissioned it at 06:00, and its landlord Lee.
+pub fn installed() -> (Home, TestClient, TestClient) {
+  set_clock(monday("05:00"))
+  home = registered("T-1")
+  (ivy, lee) = (home.installer("ivy"), sign_up("lee"))
+  set_clock(monday("06:00"))
+  form = installation(home.code()).replace("Europe/Berlin", "UTC")
+  expect ivy.post("/installations", form).status() == 201
+  expect ivy.put("{home.path}/landlord", named("lee")).status() == 204
+  (home, ivy, lee)
+}
+
+// Returns the home and Lee, who has it from 07:00.
+pub fn vacant() -> (Home, TestClient) {
+  (home, ivy, lee) = installed()
+  set_clock(monday("07:00"))
+  expect ivy.post("{home.path}/sign-off", "").status() == 204
+  (home, lee)
+}
+
+// Returns the home, Lee, and Ann who has just moved in at 08:00.
+pub fn occupied() -> (Home, TestClient, TestClient) {
+  (home, lee) = vacant()
+  set_clock(monday("08:00"))
+  ann = home.move_in("ann")
+  (home, lee, ann)
 }

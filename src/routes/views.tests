@@ -1,23 +1,12 @@
 import json
 import server/scenarios { TestClient, move_clock }
 import /src/scenes {
-  Home, dated, enter_code, installation, log_in, march, named, registered, set_clock, sign_up,
-  with_server,
+  Home, dated, enter_code, installed, log_in, march, measured, monday, named, occupied, registered,
+  set_clock, sign_up, vacant, with_server,
 }
 import /src/usage { Reading, RoomTemperature }
 
 with scenarios
-
-fn monday(clock: Str) -> Moment { march(8, clock) }
-
-fn measured(temperature: RoomTemperature, from: Str, until: Str) -> Reading {
-  Reading { from: monday(from), until: monday(until), temperature }
-}
-
-fn Home.upload_at(self, clock: Str, readings: List<Reading>) {
-  set_clock(monday(clock))
-  expect @upload(readings).status() == 204
-}
 
 fn showing(temperature: RoomTemperature, clock: Str, lowest: RoomTemperature?) -> Indoor? {
   Indoor { temperature, measured_at: monday(clock), lowest }
@@ -25,34 +14,6 @@ fn showing(temperature: RoomTemperature, clock: Str, lowest: RoomTemperature?) -
 
 fn Home.indoor(self, person: TestClient) -> Indoor? {
   json.decode<View>(person.get(@path).body).indoor
-}
-
-// Returns the home, Ivy who has just commissioned it at 06:00, and its landlord Lee.
-fn installed() -> (Home, TestClient, TestClient) {
-  set_clock(monday("05:00"))
-  home = registered("T-1")
-  (ivy, lee) = (home.installer("ivy"), sign_up("lee"))
-  set_clock(monday("06:00"))
-  form = installation(home.code()).replace("Europe/Berlin", "UTC")
-  expect ivy.post("/installations", form).status() == 201
-  expect ivy.put("{home.path}/landlord", named("lee")).status() == 204
-  (home, ivy, lee)
-}
-
-// Returns the home and Lee, who has it from 07:00.
-fn vacant() -> (Home, TestClient) {
-  (home, ivy, lee) = installed()
-  set_clock(monday("07:00"))
-  expect ivy.post("{home.path}/sign-off", "").status() == 204
-  (home, lee)
-}
-
-// Returns the home, Lee, and Ann who has just moved in at 08:00.
-fn occupied() -> (Home, TestClient, TestClient) {
-  (home, lee) = vacant()
-  set_clock(monday("08:00"))
-  ann = home.move_in("ann")
-  (home, lee, ann)
 }
 
 fn Home.upload_morning(self) {
