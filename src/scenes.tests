@@ -253,3 +253,8 @@ pub fn occupied() -> (Home, TestClient, TestClient) {
   ann = home.move_in("ann")
   (home, lee, ann)
 }
+
+pub fn Home.temperatures_seen_by(self, person: TestClient) -> List<RoomTemperature> {
+  json.decode<List<Reading>>(person.get("{@path}/readings").json_at("readings"))
+    .map(seen => seen.temperature)
+}

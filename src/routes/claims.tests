@@ -1,8 +1,8 @@
 import tasks
 import server/scenarios { wait }
 import /src/scenes {
-  boiler, enter_code, march, minute_at, named, reading, registered, rental, set_clock, sign_up,
-  with_server,
+  Home, boiler, dated, enter_code, march, measured, minute_at, monday, named, occupied, reading,
+  registered, rental, set_clock, sign_up, vacant, with_server,
 }
 
 with scenarios
@@ -206,5 +206,110 @@ test "when a claim races a move-out, the newcomer gets the home unless their cod
     expect statuses == [200, 204] or statuses == [403, 204]
     expect [bob, lee].map(person => home.turn_up(person))
       == if statuses[0] == 200 { [204, 403] } else { [404, 204] }
+  })
+}
+
+// ## A clock that has been wrong
+// A reading that follows a move begins a minute late, since the move takes a moment to arrive.
+
+data Dates is Json { holder: Text?, from: Moment, until: Moment?, corrected_at: Moment? }
+
+fn held(holder: Str, from: Str, until: Str?, corrected_at: Str? = none) -> Dates {
+  Dates {
+    holder,
+    from: monday(from),
+    until: until.map(monday),
+    corrected_at: corrected_at.map(monday),
+  }
+}
+
+// The periods since the installation, to the minute.
+fn Home.dates(self) -> List<Dates> {
+  json.decode<List<Dates>>(@record().json_at("periods"))[2..].map(period => Dates {
+    holder: period.holder,
+    from: period.from.round_down(1m),
+    until: period.until.map(at => at.round_down(1m)),
+    corrected_at: period.corrected_at.map(at => at.round_down(1m)),
+  })
+}
+
+test "moves count from now, though a notice was carried out with the clock ahead" {
+  with_server(() => {
+    (home, lee, ann) = occupied()
+    expect home.give_notice(ann, march(10, "00:00")).status() == 204
+    set_clock(march(15, "09:00"))
+    wait(3s)
+    expect home.record().text_at("status") == "vacant"
+
+    set_clock(monday("10:00"))
+    bo = home.move_in("bo")
+    home.upload_at("11:00", [measured(23.0, "10:01", "11:00")])
+    set_clock(monday("12:00"))
+    expect bo.post("{home.path}/move-out", "").status() == 204
+    set_clock(monday("13:00"))
+    cat = home.move_in("cat")
+    home.upload_at("14:00", [measured(24.0, "13:01", "14:00")])
+
+    for is_restarted in [false, true] {
+      if is_restarted { scenarios.start([]) }
+      expect home.temperatures_seen_by(bo) == [23.0] and home.temperatures_seen_by(cat) == [24.0]
+      for other in [ann, lee] { expect home.temperatures_seen_by(other).is_empty() }
+      expect home.periods(ann).text_at("periods.0.ending") == "moved_out"
+      expect home.dates() == [
+        held("lee", "07:00", "08:00"),
+        held("ann", "08:00", "10:00", corrected_at: "10:00"),
+        held("lee", "10:00", "10:00", corrected_at: "10:00"),
+        held("bo", "10:00", "12:00"),
+        held("lee", "12:00", "13:00"),
+        held("cat", "13:00", none),
+      ]
+    }
+  })
+}
+
+test "a stay that began with the clock ahead is brought back when it ends, and can be corrected" {
+  with_server(() => {
+    (home, lee) = vacant()
+    set_clock(march(15, "08:00"))
+    ann = home.move_in("ann")
+    home.upload_at("10:00", [measured(18.0, "09:00", "10:00")])
+    set_clock(monday("11:00"))
+    expect ann.post("{home.path}/move-out", "").status() == 204
+    set_clock(monday("12:00"))
+    bo = home.move_in("bo")
+    home.upload_at("13:00", [measured(21.0, "12:01", "13:00")])
+
+    expect home.temperatures_seen_by(lee) == [18.0] and home.temperatures_seen_by(bo) == [21.0]
+    expect home.temperatures_seen_by(ann).is_empty()
+    expect home.dates() == [
+      held("lee", "07:00", "11:00", corrected_at: "11:00"),
+      held("ann", "11:00", "11:00", corrected_at: "11:00"),
+      held("lee", "11:00", "12:00"),
+      held("bo", "12:00", none),
+    ]
+
+    asked = ann.post(home.corrections_path(ann), dated("from", monday("08:00")))
+    expect home.rule_on(asked.text_at("id"), true).status() == 204
+    expect home.temperatures_seen_by(ann) == [18.0] and home.temperatures_seen_by(bo) == [21.0]
+    expect home.temperatures_seen_by(lee).is_empty()
+  })
+}
+
+test "with the clock behind, moves count from the latest reading and correct nothing" {
+  with_server(() => {
+    (home, lee, ann) = occupied()
+    home.upload_at("10:00", [measured(20.0, "09:00", "10:00")])
+    set_clock(monday("09:30"))
+    expect ann.post("{home.path}/move-out", "").status() == 204
+    bo = home.move_in("bo")
+
+    expect home.temperatures_seen_by(ann) == [20.0]
+    for other in [bo, lee] { expect home.temperatures_seen_by(other).is_empty() }
+    expect home.dates() == [
+      held("lee", "07:00", "08:00"),
+      held("ann", "08:00", "10:00"),
+      held("lee", "10:00", "10:00"),
+      held("bo", "10:00", none),
+    ]
   })
 }
