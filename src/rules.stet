@@ -295,9 +295,10 @@ pub fn is_blank(unit: Thermostat) -> Bool {
     and unit.household == Household { comfort: household.default_comfort(:nobody) }
 }
 
-// A handover leaves the earlier periods as they were. The next one begins now, or after every
-// stored reading if the clock was set back. The last one runs up to that, to its first dispute, to
-// its notice or to the end of an installer's day. Between handovers, `protects_dates` applies.
+// At a handover, the next period begins now, or after every stored reading if the clock was set
+// back. Any later date is brought back to that, and the others stay as they were. The last period
+// runs up to the handover, to its first dispute, to its notice or to the end of an installer's day.
+// Between handovers, `protects_dates` applies.
 pub fn keeps_history(before: Thermostat, after: Thermostat, now: Moment) -> Bool {
   (earlier, later) = (before.timeline, after.timeline)
   latest = max(now, earlier.measured_until)
@@ -305,20 +306,30 @@ pub fn keeps_history(before: Thermostat, after: Thermostat, now: Moment) -> Bool
   if not is_handover(before, after) { return later.since == earlier.since }
 
   count = earlier.past.size
-  if later.past.size != count + 1 or later.past[..count] != earlier.past[..] { return false }
-  (ended, from) = (later.past[count], earlier.held_from())
+  if later.past.size != count + 1 { return false }
+  keeps_past = every position in 0..count {
+    later.entry(position) == brought_back(earlier.entry(position), latest, now)
+  }
+
+  present = brought_back(earlier.entry(count), latest, now)
+  (ended, from) = (later.past[count], present.from)
   noticed = max(from, earlier.notice?.readings_until else later.since)
-  ended.holder == earlier.holder
+  keeps_past
+    and ended.holder == earlier.holder
     and ended.span.from == from
-    and ended.corrected_at == earlier.new_start?.corrected_at
+    and ended.corrected_at == present.corrected_at
     and ended.span.until <= min(later.since, noticed)
     and (earlier.holder is not :installer(_) or ended.span.until <= earlier.since + 24h)
     and earlier.disputes.all(open => ended.span.until <= max(from, open.opened_at))
     and (ended.span.until == min(later.since, noticed)
       or (earlier.holder is :installer(_) and ended.span.until == earlier.since + 24h)
       or earlier.disputes.any(open => open.opened_at <= ended.span.until))
-    and later.since == max(max(earlier.since, from), latest)
+    and later.since == latest
     and later.new_start is none
+}
+
+fn brought_back(was: Entry, handover: Moment, now: Moment) -> Entry {
+  redated(was, min(was.from, handover), was.until.map(until => min(until, handover)), now)
 }
 
 pub fn is_correction(before: Thermostat, after: Thermostat) -> Bool {

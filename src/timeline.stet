@@ -206,9 +206,19 @@ pub fn Timeline.give_notice(edit self, at: Moment) {
 pub fn Timeline.cancel_notice(edit self) { @notice = none }
 
 pub fn Timeline.pass_to(edit self, take next: Holder, ending: Ending, now: Moment) {
-  // The next holder gets nothing from before now, and no reading that's already stored, even if
-  // the clock has been set back.
-  claim @since >= now and @since >= @measured_until
+  // Whatever the clock said before, a move counts from now or from the latest stored reading, and
+  // leaves earlier periods no time after that.
+  claim @since == max(now, @measured_until) and @held_from() == @since
+  claim every period in @past { period.span.from <= @since and period.span.until <= @since }
+
+  // No stored reading changes hands.
+  claim every account: Text {
+    every span: Span {
+      if span.from < span.until <= @measured_until {
+        @belongs_to(account, span) == (old self).belongs_to(account, span)
+      }
+    }
+  }
 
   // Nobody loses a reading that they could see, or one from their time that's yet to be uploaded.
   claim every account: Text {
