@@ -27,8 +27,9 @@
     19 °C, and never to less than frost protection.
 12. Once a vacancy report is dismissed, no landlord can open another on my stay for seven days, and a
     newcomer's claim is still heard.
-13. My period's recorded dates change only if I shorten my stay, or the operator upholds the very
-    date that a resident asked for. No time ever belongs to two accounts.
+13. My period's recorded dates change only if I shorten my stay, the operator upholds the very date
+    that a resident asked for, or a handover brings a later date back to its own time. No time ever
+    belongs to two accounts.
 14. Correcting a date never changes who has the controls, or what the thermostat does.
 15. Only I can give or cancel my notice. It takes nothing from me before its time, and leaves my
     household no controls after it.
@@ -36,6 +37,8 @@
     `measured_at` is the end of the reading that gave `temperature`.
 17. Uploading a reading that's older than the one I'm shown never changes `temperature` or
     `measured_at`.
+18. Whatever the clock said before, my move counts from when I make it, or from the latest stored
+    reading, and leaves earlier periods no time after that.
 
 ## Other rules
 - The operator decides a dispute that nobody concedes or withdraws. Silence never ends a stay.
@@ -87,9 +90,11 @@
   those claimants have to enter a new code.
 - A reading covers a minute to an hour, between registration and now, and overlaps no other. An exact
   repeat is ignored. One bad reading refuses its whole batch.
-- If the server's clock has been set back, a handover or a dispute takes effect at the end of the
-  latest stored reading, so the holder keeps all of theirs. A notice still ends their rights at its
-  time, but leaves them the readings that were stored when they gave it.
+- If a stored reading ends after now, a dispute takes effect at its end, as a handover does, so the
+  holder keeps all of theirs. A notice still ends their rights at its time, but leaves them the
+  readings that were stored when they gave it.
+- When a handover brings a date back, `corrected_at` is the clock's time, even if the handover counts
+  from a later reading.
 - A reading counts toward the local day on which it begins. A day or month with none is left out.
 - The limits are 300 readings in a batch, 366 days in a usage request, 48 steps in a schedule, and 50
   guests, 50 integrations and 20 open vacancy reports in a stay. While 20 or more rival claims are

@@ -49,6 +49,15 @@ or the date is before commissioning, the ruling gets 409 `bad_date` and the requ
 Readings and totals follow the new dates, and each period whose dates changed shows `corrected_at`.
 Controls, endings, disputes, waits and the thermostat's `period` stay as they were.
 
+### A wrong clock
+A handover takes effect now, or at the end of the latest stored reading if that's later, and never
+before registration. Any period's `from` or `until` that's later is brought back to that time, and
+the period shows `corrected_at`. One that's left with no time stays listed. No stored reading changes
+hands by this.
+
+Until the next handover, a wrong date stands unless it's corrected. So someone who moved in while the
+clock was ahead gets no readings from before that date, unless the operator upholds an earlier `from`.
+
 ### How warm it is
 Wherever a reply shows `comfort`, it has `indoor` beside it, unless there's no reading to show. So
 guests and integrations with `may_control` get it too, though it opens no readings or usage to them.
@@ -190,9 +199,13 @@ These are proved for every route and job, and are checked again before each chan
 - **History.** Readings never change, and nor does a period's holder or ending. Until it's corrected,
   a period runs right up to its handover, to the first dispute that was still open, to its notice, or
   to the end of an installer's 24 hours. The next one starts at the handover.
-- **Recorded dates** change only when a resident shortens their own stay, or the operator closes a
-  request and sets its very date. The other periods then lose just the time that was in the way.
-  `corrected_at` is set on exactly the periods whose dates changed.
+- **A handover's time** is now, or the recorded end of the latest reading if that's later, whatever
+  dates the periods had. No reading that's already stored ends after it. That this record starts at
+  registration, and moves only to a reading's end, is only tested.
+- **Recorded dates** that are later than a handover are brought back to it. Otherwise they change
+  only when a resident shortens their own stay, or the operator closes a request and sets its very
+  date. The other periods then lose just the time that was in the way. `corrected_at` is set on
+  exactly the periods whose dates changed.
 - **A request** is opened only by that stay's resident, and closed only by them or the operator. It
   outlasts handovers.
 - **A correction** leaves the holder, landlord, household, equipment, disputes, notice and waits as
@@ -221,7 +234,8 @@ These are proved of the functions that the routes call:
   operator's record has each as it's stored. That the two routes send that record is only tested.
 - A caller's own readings are those wholly inside their periods, or for an integration the current
   one, and from before any open dispute or notice's time. No time belongs to two accounts, and no
-  handover, dispute or notice takes from an account a reading that it could already see.
+  handover, dispute or notice takes from an account a reading that it could already see. Nor does a
+  handover give anyone a reading that's already stored.
 - A page of readings has only the caller's own, oldest first, and leaves out none before `next`.
 - A daily or monthly total is the sum of exactly the caller's own readings that begin in it. Each day
   or month that has any gets one total, and the others get none.

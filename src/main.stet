@@ -17,8 +17,10 @@
 //   `rules.limits_reports`, `rules.dates_dismissal` and the claims on `Thermostat.take_claim`.
 // - A notice is the resident's own, and ends their rights on time: `rules.protects_notice`,
 //   `rules.ends_rights` and the claims on `Actor.is_allowed`.
-// - Dates change only by a correction, which changes nothing else: `rules.protects_dates` and the
-//   rules after it.
+// - A move counts from when it's made, whatever the clock said before: `rules.keeps_history` and
+//   the claims on `Timeline.pass_to`.
+// - Otherwise dates change only by a correction, which changes nothing else: `rules.protects_dates`
+//   and the rules after it.
 // - A claim needs the code on the screen: `rules.needs_code`, and the claims in this file.
 
 import cores

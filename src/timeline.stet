@@ -29,6 +29,10 @@ pub data Span { from: Moment, until: Moment }
 
 pub spec fn Span.covers(self, inner: Span) -> Bool { @from <= inner.from and inner.until <= @until }
 
+fn Span.no_later_than(self, latest: Moment) -> Span {
+  Span { from: min(@from, latest), until: min(@until, latest) }
+}
+
 pub spec fn are_in_order(spans: [Span]) -> Bool {
   every later in 0..spans.size {
     every earlier in 0..later { spans[earlier].until <= spans[later].from }
@@ -229,12 +233,17 @@ pub fn Timeline.pass_to(edit self, take next: Holder, ending: Ending, now: Momen
     }
   }
 
-  from = @held_from()
-  handover = max(max(@since, from), max(now, @measured_until))
+  // `measured_until` starts at registration, so no handover comes before that.
+  handover = max(now, @measured_until)
+
+  // A later date was recorded while the clock was ahead of where it is now.
+  @past = @past.map(period => period.with_span(period.span.no_later_than(handover), now))
+  from = min(@held_from(), handover)
+  corrected_at = if from < @held_from() { some(now) } else { @new_start?.corrected_at }
 
   // Nobody knows who lived there while it was disputed or overdue, so neither period has that time.
   span = Span { from, until: max(from, @held_until(handover)) }
-  @past.push(Period { holder: @holder, span, ending, corrected_at: @new_start?.corrected_at })
+  @past.push(Period { holder: @holder, span, ending, corrected_at })
   @holder = next
   @disputes = []
   @notice = none

@@ -30,6 +30,16 @@ test "a clock that's set back takes no readings from the resident who leaves" {
   expect timeline.spans_of("ann") == [hours(2, 9)]
 }
 
+test "a handover brings back a corrected date too, but never to before registration" {
+  var timeline = Timeline(at(3))
+  timeline.pass_to(:resident("ann"), :claimed, at(5))
+  timeline.set_date(Correction { position: 1, end: :from, date: at(6) }, at(7))
+  timeline.pass_to(:resident("bo"), :moved_out, at(1))
+  expect timeline.past.map(period => period.span) == [hours(3, 3), hours(3, 3)]
+  expect timeline.past.all(period => period.corrected_at == some(at(1)))
+  expect timeline.held_from() == at(3)
+}
+
 test "an installer's time stops after a day, before and after they're signed off" {
   var timeline = Timeline(at(0))
   timeline.pass_to(:installer("ivy"), :commissioned, at(1))
