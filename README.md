@@ -44,7 +44,8 @@ Either of the last two replaces an open request for the same end of that stay.
 
 Upholding a request sets its date, and cuts back the periods in its way. A vacancy or installation
 that's wholly covered stays listed, with both ends at that date. If another stay would have no time,
-or the date is before commissioning, the ruling gets 409 `bad_date` and the request stays open.
+or the date is before commissioning, the ruling gets 409 `bad_date` and the request stays open. The
+same goes for a `from` that's no longer before its own stay's end, as can happen after a wrong clock.
 
 Readings and totals follow the new dates, and each period whose dates changed shows `corrected_at`.
 Controls, endings, disputes, waits and the thermostat's `period` stay as they were.

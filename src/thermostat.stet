@@ -553,6 +553,13 @@ pub fn Thermostat.uphold_request(edit self, upheld: OpenRequest, now: Moment) {
       and not @timeline.requests.has(upheld)
   }
 
+  // A finished stay is never given a start that leaves it no time.
+  claim if succeeds
+      and upheld.wanted.end is :from
+      and upheld.wanted.position < @timeline.past.size {
+    upheld.wanted.date < @timeline.past[upheld.wanted.position].span.until
+  }
+
   // Nobody else's stay is wiped out.
   claim @timeline.past.size == old @timeline.past.size
     and every position in 0..=@timeline.past.size {
@@ -565,6 +572,13 @@ pub fn Thermostat.uphold_request(edit self, upheld: OpenRequest, now: Moment) {
   commissioned_at = @timeline.past[0].span.until
   if wanted.date < commissioned_at {
     fail error.conflict("That date is before commissioning.", code: "bad_date")
+  }
+
+  // Since the request was made, a handover may have brought the whole stay back past its date.
+  if wanted.end is :from
+      and @timeline.past.get(wanted.position) is some(stay)
+      and wanted.date >= stay.span.until {
+    fail error.conflict("That date would leave the stay no time.", code: "bad_date")
   }
 
   if @timeline.would_empty_a_stay(wanted, now) {

@@ -1,8 +1,8 @@
 import tasks
 import server/scenarios { Reply, TestClient }
 import /src/scenes {
-  Home, case_day, dated, enter_code, log_in, minute_at, on_case_day, rental, sign_up, time_at,
-  with_server,
+  Home, case_day, dated, enter_code, log_in, march, minute_at, monday, on_case_day, rental,
+  set_clock, sign_up, time_at, vacant, with_server,
 }
 
 with scenarios
@@ -214,6 +214,21 @@ test "a later end cuts into the present stay, but leaves its controls and its di
     expect time_at(home.periods(bob), "periods.0.from") == on_case_day("12:00")
     expect time_at(home.record(), "held_since") == on_case_day("12:00")
     expect time_at(bob.get(home.path), "disputes.0.opened_at") == claimed_at
+  })
+}
+
+test "a start that was requested with the clock ahead can't be upheld past the stay's end" {
+  with_server(() => {
+    (home, _) = vacant()
+    set_clock(march(15, "08:00"))
+    ann = home.move_in("ann")
+    id = ann.post(home.corrections_path(ann), dated("from", march(14, "08:00"))).text_at("id")
+    set_clock(monday("11:00"))
+    expect ann.post("{home.path}/move-out", "").status() == 204
+
+    record = home.record().body
+    expect is_bad_date(home.rule_on(id, true)) and home.record().body == record
+    expect queued(home) == [id] and home.rule_on(id, false).status() == 204
   })
 }
 
