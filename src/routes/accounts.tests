@@ -69,3 +69,32 @@ test "an account whose name has an @ already still works, but nobody can name it
     expect zed.put("/operator/installers/ann@example.com", `{"approved":true}`).status() == 403
   })
 }
+
+// Characters that may be special in an address, a path or a comparison of names.
+table Piece | text: Str {
+  letter    | "x"
+  at        | "@"
+  capital   | "É"
+  wide_at   | "＠"
+  dot       | "."
+  space     | " "
+  percent   | "%"
+  question  | "?"
+  slash     | "/"
+}
+
+type Spelling = List<Piece> where 1 <= it.size <= 4
+type Spellings = List<Spelling> where 20 <= it.size <= 40
+
+test "any name that can join can be made a landlord, a guest or an installer" (drawn: Spellings) {
+  set_time_limit(5m)
+  with_server(() => {
+    (home, lee, ann) = occupied()
+    for name in Set.of(drawn.map(pieces => pieces.map(piece => piece.text).join(""))) {
+      joined = send_login("/join", name)
+      if is_bad_name(joined) { continue }
+      expect joined.status() == 200
+      expect give_each_role(home, lee, ann, name).map(reply => reply.status()) == each_role_given
+    }
+  })
+}
