@@ -39,6 +39,7 @@
     `measured_at`.
 18. Whatever the clock said before, my move counts from when I make it, or from the latest stored
     reading, and leaves earlier periods no time after that.
+19. Any name that `/join` accepts can be made a landlord, a guest or an installer.
 
 ## Other rules
 - The operator decides a dispute that nobody concedes or withdraws. Silence never ends a stay.

@@ -142,6 +142,11 @@ retried under an `Idempotency-Key` header. Below, `…` stands for `/thermostats
 | `POST /operator…/disputes/:id/ruling`, `POST /operator…/corrections/:id/ruling` | Operator | `upheld` |
 | `GET /healthz` | Anyone | |
 
+A name can't have `@` after its first character, since the service can't check whose an address is.
+`/join` refuses one with 400 `bad_name`. So does every route that names an account, after checking
+the caller's rights, and whether or not the account exists. An account that already has such a name,
+even an operator's, still logs in and keeps its stays and history.
+
 A wiring's `system` is `conventional` or `heat_pump`. Its `terminals` are any of `r`, `rc`, `c`, `w`,
 `w2`, `y`, `y2`, `g`, `ob` and `aux`.
 
@@ -281,7 +286,7 @@ The routes for readings and usage are also proved to pass on the request's calle
 - Exactly when a ruling gets `bad_date`, that a correction replaces the request for the same end,
   that periods keep their ids, and what the lists of periods and requests show.
 - That a valid request to each route succeeds, the status of each refusal, and the other limits.
-  REVIEWS.md has two known failures: names that are email addresses, and the limit on wrong codes.
+- That any name which `/join` accepts can be made a landlord, a guest or an installer.
 - That readings don't overlap, so that the last to begin is also the last to end.
 - Races, and crashes and disk faults during a handover.
 

@@ -22,6 +22,7 @@
 // - Otherwise dates change only by a correction, which changes nothing else: `rules.protects_dates`
 //   and the rules after it.
 // - A claim needs the code on the screen: `rules.needs_code`, and the claims in this file.
+// - Any name that can join can be given a role: `accounts.refuse_address`, and its tests.
 
 import cores
 import settings

@@ -1,5 +1,6 @@
 // Signing up and logging in.
 import error
+import server/account
 import server/http { Anyone, NoLimit, Request, Response, SignedIn }
 import server/members
 import server/saved_state { Tx }
@@ -19,6 +20,7 @@ pub fn add_routes(edit router: http.Router<Text>) {
 
 // server/members limits the rate of these two itself.
 fn join(_: Anyone<NoLimit>, request: Request) -> Response {
+  refuse_address(account.text_in(request, "name"))
   members.sign_up_by_name(request, database)
 }
 
@@ -30,7 +32,19 @@ fn log_out(caller: SignedIn<Text>, request: Request) -> Response {
   members.log_out(request, caller, database)
 }
 
+// server/members doesn't find an account by an address until that's confirmed, and this service has
+// no way to confirm one.
+fn refuse_address(name: Str) {
+  if name.find_last('@') is some(at) and at > 0 {
+    fail error.bad_request(
+      "A name can't have @ after its first character, since we can't check whose an address is.",
+      code: "bad_name",
+    )
+  }
+}
+
 pub fn named(tx: Tx, name: Str) -> members.Member {
+  refuse_address(name)
   tx.members.by_name(name)
     else fail error.new(404, "Nobody has that name.", code: "no_such_account")
 }
