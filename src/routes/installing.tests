@@ -1,6 +1,8 @@
+import tasks
 import server/scenarios { kill, move_clock, start, wait }
 import /src/scenes {
-  boiler, heat_pump, installation, named, reading, registered, rental, sign_up, with_server,
+  Home, boiler, enter_code, heat_pump, installation, installed, measured, minute_at, monday, named,
+  reading, registered, rental, set_clock, sign_up, with_server,
 }
 
 with scenarios
@@ -45,6 +47,66 @@ test "an installer who loses approval loses the work in hand" {
       == 204
     expect ivy.put("{home.path}/equipment", heat_pump).status() == 404
     expect home.operator.put("/operator/installers/operator", withdrawn).status() == 409
+  })
+}
+
+fn Home.set_approval(self, name: Str, approved: Bool) -> Int {
+  @operator.put("/operator/installers/{name}", json.encode(Approval { approved })).status()
+}
+
+test "losing approval ends each installation under way, for good, and nothing else" {
+  with_server(() => {
+    (home, ivy, lee) = installed()
+    (unlet, hers, others) = (registered("T-2"), rental("T-3").0, registered("T-4"))
+    expect ivy.post("/installations", installation(unlet.code())).status() == 201
+    expect enter_code(ivy, hers.code()).text_at("outcome") == "moved_in"
+    expect others.turn_up(others.commission()) == 204
+    for held in [home, unlet, hers] {
+      expect ivy.put("{held.path}/controls", `{"mode":"heat","target":35}`).status() == 204
+    }
+
+    home.upload_at("06:20", [measured(20.0, "06:10", "06:20")])
+    expect home.set_approval("ivy", true) == 204 and home.heats_to() == "35.0"
+    records = [hers.record().body, others.record().body]
+    set_clock(monday("06:30"))
+    expect home.set_approval("ivy", false) == 204
+    for ended in [home, unlet] {
+      record = ended.record()
+      expect record.text_at("status") == "vacant" and ended.heats_to() == "7.0"
+      expect minute_at(record, "periods.1.until") == monday("06:30")
+      expect record.text_at("periods.1.ending") == "signed_off"
+    }
+
+    expect home.turn_up(lee) == 204
+    expect [hers.record().body, others.record().body] == records
+    expect hers.heats_to() == "35.0" and others.heats_to() == "23.5"
+
+    home.upload_at("06:50", [measured(21.0, "06:40", "06:50")])
+    for (approved, pause) in [(false, 0h), (true, 0h), (true, 48h)] {
+      expect home.set_approval("ivy", approved) == 204
+      move_clock(pause)
+      wait(3s)
+      expect home.temperatures_seen_by(ivy) == [20.0] and home.temperatures_seen_by(lee) == [21.0]
+      expect home.turn_up(ivy) == 403
+    }
+  })
+}
+
+test "commissioning that races the loss of approval leaves no installation under way" {
+  with_server(() => {
+    home = registered("T-1")
+    (ivy, form) = (home.installer("ivy"), installation(home.code()))
+    statuses = simulate(only: [], () => {
+      tasks.map_index(2, i => if i == 0 {
+        ivy.post("/installations", form).status()
+      } else {
+        home.set_approval("ivy", false)
+      })
+    })
+
+    expect statuses == [201, 204] or statuses == [403, 204]
+    expect home.record().text_at("status")
+      == if statuses[0] == 201 { "vacant" } else { "uncommissioned" }
   })
 }
 
