@@ -27,6 +27,7 @@ pub data ThermostatIndexes {
   device: store.Index<Text>,
   code: store.Index<Text>,
   party: store.Index<Text>,
+  installer: store.Index<Text>,  // while the installation is under way
   disputed_since: store.Index<Moment>,
   request: store.Index<Text>,  // Requests' ids sort by age.
   period_end: store.Due,
@@ -38,6 +39,7 @@ pub ThermostatIndexes is store.Indexes<Text, Thermostat> {
     @device.add_unique(unit.device)
     if unit.code is some(code) { @code.add_unique(code.hash) }
     for id in access.parties(unit) { @party.add(id) }
+    if unit.timeline.holder is :installer(id) { @installer.add(id) }
     if unit.timeline.disputes.first() is some(open) { @disputed_since.add(open.opened_at) }
     for open in unit.timeline.requests { @request.add(open.id) }
     @period_end.add(unit.timeline.end_due())
@@ -72,7 +74,8 @@ pub State is saved_state.Stored {
     })
   }
 
-  // Each is proved for every route and job, and is also checked before a change is saved.
+  // Each is checked before a change is saved. All but the `guard_rule` are also proved for every
+  // route and job.
   fn rules(before: State, after: State, edit tx: Tx) {
     State { thermostats, readings } = after  // A new table won't compile until it's listed here.
     by = Author {
@@ -138,6 +141,13 @@ pub State is saved_state.Stored {
     handovers = after.all_edits(before, (was, unit) => limits_other_handovers(was, unit, by))
     kept_handovers = tx.keeps_rule("no other period ends without a reason", handovers)
     proved require kept_handovers
+
+    // By the rule above, an installation can't begin without approval either.
+    approved = tx.members.new_roles().all(given => {
+      given.role >= access.installer_rank or thermostats.count_by(it => it.installer, given.id) == 0
+    })
+
+    tx.guard_rule("no installation outlasts its installer's approval", approved)
 
     periods = after.all_edits(before, (was, unit) => limits_periods(was, unit, by))
     kept_periods = tx.keeps_rule("after 1,000 periods, there's one move an hour at most", periods)
