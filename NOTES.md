@@ -40,6 +40,8 @@
 18. Whatever the clock said before, my move counts from when I make it, or from the latest stored
     reading, and leaves earlier periods no time after that.
 19. Any name that `/join` accepts can be made a landlord, a guest or an installer.
+20. Once an installer's approval is taken away, they hold no home as its installer, and get no later
+    reading from that installation.
 
 ## Other rules
 - The operator decides a dispute that nobody concedes or withdraws. Silence never ends a stay.
@@ -77,9 +79,12 @@
 - Wiring has to be able to heat, by `w`, or by `y` on a heat pump. Cooling takes `y`, or `ob` on a
   heat pump.
 - The time zone is set once, at commissioning. Schedules and totals use it.
-- An installation ends at sign-off, at the first claim or after 24 hours. A visit lasts 24 hours, and
-  gives no controls or history. If the server is down when an installation falls due, the readings
-  from then until it's back go to nobody.
+- An installation ends at sign-off, at the first claim, with its installer's approval or after 24
+  hours. If the server is down when it falls due, the readings from then until it's back go to nobody.
+- If an earlier build took the approval away, an installation that's still within its 24 hours goes
+  on until the operator takes it away again.
+- A visit lasts 24 hours, and gives no controls or history. It stays booked if its installer loses
+  approval, but gives them nothing unless they're approved again.
 - The landlord of an occupied home sees only its status and equipment. They can't be its resident,
   guest or installer, so one who moves in first gives up being the landlord.
 - Changing the landlord of a vacant home is a handover. Nobody has to accept being named a landlord

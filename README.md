@@ -25,6 +25,9 @@ For 168 hours after the resident's code or the operator dismisses a vacancy repo
 stay gets 409 `report_answered`, whoever is the landlord by then. Withdrawing a report starts no
 wait, and rival claims never wait for it.
 
+Taking an installer's approval away at once ends every installation that they have under way, just as
+signing off would. Approving them again brings none back.
+
 ### Notice
 A resident can give notice of the time at which they'll move out. They, the landlord and the operator
 see it as `notice_at`. It survives resets and restarts, answers no dispute, and ends at any handover.
@@ -187,8 +190,10 @@ These are proved for every route and job, and are checked again before each chan
   landlord or the wait after 1,000 periods applies. If a vacancy report is open too, the resident or
   the operator can accept that instead.
 - **Other periods** end only when the caller commissions the thermostat or moves in, the installer
-  signs off or has had 24 hours, or the landlord changes. An installer's rights and readings end
-  after those 24 hours in any case. That the home then becomes vacant is only tested.
+  signs off or has had 24 hours, the operator takes that installer's approval away, or the landlord
+  changes. An installer's rights and readings end after those 24 hours in any case. That the home
+  then becomes vacant is only tested. That taking approval away leaves them no installation is
+  checked before each change is saved, but isn't proved.
 - **After 1,000 periods,** a handover has to come an hour after the last, unless it's the operator's
   doing, or a resident or installer is leaving the home vacant.
 - **A dispute** is opened only in the caller's own name, and isn't backdated. While the stay lasts,

@@ -23,6 +23,7 @@
 //   and the rules after it.
 // - A claim needs the code on the screen: `rules.needs_code`, and the claims in this file.
 // - Any name that can join can be given a role: `accounts.refuse_address`, and its tests.
+// - No installation outlasts its installer's approval: the rule of that name in state.stet.
 
 import cores
 import settings

@@ -7,7 +7,13 @@ import ./thermostat { Thermostat }
 import ./timeline { Entry, Timeline }
 
 // Who is making a change, and when. A job's id is "", which is nobody's.
-pub data Author { id: Text, is_approved_installer: Bool, is_operator: Bool, now: Moment }
+pub data Author {
+  id: Text,
+  is_approved_installer: Bool,
+  is_operator: Bool,
+  unapproves: List<Text>,  // the accounts whose approval they take away in this change
+  now: Moment,
+}
 
 fn Author.is_resident(self, unit: Thermostat) -> Bool {
   unit.timeline.holder is :resident(id) and id == @id
@@ -174,7 +180,9 @@ pub fn limits_other_handovers(before: Thermostat, after: Thermostat, by: Author)
     (:resident(_), _) => true
     (_, :resident(_)) => by.is_resident(after) and after.landlord == before.landlord
     (_, :installer(_)) => by.is_installer(after) and before.equipment is none
-    (:installer(_), _) => by.is_installer(before) or by.now >= before.timeline.since + 24h
+    (:installer(id), _) => by.is_installer(before)
+      or by.now >= before.timeline.since + 24h
+      or (by.is_operator and by.unapproves.has(id))
     else => after.landlord != before.landlord
   }
 }

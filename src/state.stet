@@ -82,6 +82,9 @@ pub State is saved_state.Stored {
       id: tx.user_id,
       is_approved_installer: tx.role >= access.installer_rank,
       is_operator: tx.role >= access.operator_rank,
+      unapproves: tx.members.new_roles()
+        .filter(given => given.role < access.installer_rank)
+        .map(given => given.id),
       now: tx.now,
     }
 
@@ -357,6 +360,30 @@ pub fn State.change_as_operator(
   var unit = error.found(@thermostats.get(id))
   change(edit unit)
   @thermostats.put(id, unit)
+}
+
+// The operator signs off each installation that this account has under way.
+pub fn State.end_installations(edit self, tx: Tx, account: Str) {
+  for id in @thermostats.all_with_key(it => it.installer, account).keys() {
+    // The proof of the store's rules needs this step.
+    invariant every key: Text {
+      identical(@thermostats.row(key), (old @thermostats).row(key))
+        or (tx.role >= access.operator_rank
+          and (old @thermostats).row(key) is some(was)
+          and was.timeline.holder == :installer(account)
+          and @thermostats.row(key) is some(ended)
+          and ended.timeline.holder is (:nobody | :landlord(_))
+          and keeps_history(was, ended, tx.now))
+    }
+
+    @change_as_operator(tx, id, unit => {
+      if unit.timeline.holder != :installer(account) {
+        panic("the index finds their installations")
+      }
+
+      unit.vacate(:signed_off, tx.now)
+    })
+  }
 }
 
 pub fn State.change_as_device(edit self, tx: Tx, change: fn(edit Thermostat)) {

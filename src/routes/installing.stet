@@ -26,13 +26,14 @@ data Approval is Json { approved: Bool }
 
 fn approve(operator: Staff<Text>, request: Request, name: Str, approval: Approval) -> Response {
   rank = if approval.approved { installer_rank } else { 0 }
-  database.write(request, operator, (_, tx) => {
+  database.write(request, operator, (state, tx) => {
     account = accounts.named(tx, name)
     if account.role >= access.operator_rank {
       fail error.conflict("That account is an operator's.", code: "is_operator")
     }
 
     members.set_role(edit tx, account.id, rank, members.as_staff(operator), database)
+    if not approval.approved { state.end_installations(tx, account.id) }
     http.empty(204)
   })
 }

@@ -45,7 +45,7 @@ test "an installer who loses approval loses the work in hand" {
     withdrawn = `{"approved":false}`
     expect home.operator.put("/operator/installers/{home.serial}-installer", withdrawn).status()
       == 204
-    expect ivy.put("{home.path}/equipment", heat_pump).status() == 404
+    expect ivy.put("{home.path}/equipment", heat_pump).status() == 403
     expect home.operator.put("/operator/installers/operator", withdrawn).status() == 409
   })
 }
