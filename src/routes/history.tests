@@ -1,7 +1,7 @@
 import server/scenarios { day, move_clock, wait }
 import /src/scenes {
-  case_day, enter_code, log_in, minute_at, named, on_case_day, reading, registered, rental, sign_up,
-  with_server,
+  case_day, enter_code, log_in, march, minute_at, monday, named, occupied, on_case_day, reading,
+  registered, rental, set_clock, sign_up, with_server,
 }
 
 with scenarios
@@ -83,6 +83,23 @@ test "totals follow the home's calendar through a clock change, and readings com
     second = ann.get("{home.path}/readings?limit=50&from={first.text_at("next")}")
     expect second.text_at("readings.0.from") == first.text_at("readings.49.until")
     expect second.int_at("readings.size") == 50 and not second.contains("next")
+  })
+}
+
+test "measured_seconds is rounded down once, for the whole day or month" {
+  with_server(() => {
+    (home, _, ann) = occupied()
+    set_clock(march(10, "11:00"))
+    expect home.upload([
+      reading(monday("10:00"), 5m + 500ms, 0),
+      reading(monday("10:05") + 500ms, 5m - 500ms, 0),
+      reading(march(9, "10:00"), 1m + 900ms, 0),
+      reading(march(10, "10:00"), 1m + 900ms, 0),
+    ]).status() == 204
+
+    days = ann.get("{home.path}/usage")
+    expect List.filled_by(3, i => days.int_at("totals.{i}.measured_seconds")) == [600, 60, 60]
+    expect ann.get("{home.path}/usage?per=month").int_at("totals.0.measured_seconds") == 721
   })
 }
 
