@@ -90,7 +90,8 @@ pub data Total { from: Date, measured_seconds: Int, heating_seconds: Int, coolin
 pub Total is Json
 
 pub spec fn Total.adds_up(self, readings: [Reading]) -> Bool {
-  @measured_seconds == readings.sum(reading => (reading.until - reading.from).seconds())
+  covered_micros = readings.sum(reading => (reading.until - reading.from).micros())
+  0 <= covered_micros - @measured_seconds * 1_000_000 < 1_000_000
     and @heating_seconds == readings.sum(reading => reading.heating_seconds)
     and @cooling_seconds == readings.sum(reading => reading.cooling_seconds)
 }
