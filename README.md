@@ -249,7 +249,8 @@ These are proved of the functions that the routes call:
   handover give anyone a reading that's already stored.
 - A page of readings has only the caller's own, oldest first, and leaves out none before `next`.
 - A daily or monthly total is the sum of exactly the caller's own readings that begin in it. Each day
-  or month that has any gets one total, and the others get none.
+  or month that has any gets one total, and the others get none. `measured_seconds` is the exact time
+  that those readings cover, rounded down to a whole second once, at the end.
 - `indoor` uses only that thermostat's stored readings that count, as "How warm it is" defines them,
   so none overlaps someone else's finished period. If there are any, it's shown wherever `comfort`
   is, and nowhere else. `temperature` and `measured_at` both come from the one that began last.

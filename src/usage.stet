@@ -101,7 +101,7 @@ pub fn total(from: Date, readings: [Reading]) -> Total {
 
   Total {
     from,
-    measured_seconds: readings.sum(reading => (reading.until - reading.from).seconds()),
+    measured_seconds: readings.sum(reading => (reading.until - reading.from).micros()) / 1_000_000,
     heating_seconds: readings.sum(reading => reading.heating_seconds),
     cooling_seconds: readings.sum(reading => reading.cooling_seconds),
   }
