@@ -91,6 +91,27 @@ test "sending the date that a stay already has corrects nothing" {
   })
 }
 
+test "a date before 1970 is refused, and replaces no request" {
+  with_server(() => {
+    (home, _, _, ann) = case_day()
+    home.run_until("09:00")
+    (first, path) = (ask(home, ann, "from", "07:30"), home.corrections_path(ann))
+    for date in [
+      "0000-01-01T00:00:00+23:59",
+      "1969-12-31T23:59:59Z",
+      "1969-12-31T23:59:59.9999999Z",
+      "1970-01-01T00:00:00+01:00",
+    ] {
+      expect is_bad_date(ann.post(path, json.object().put("from", date).finish()))
+      expect queued(home) == [first]
+    }
+
+    earliest = ann.post(path, `{"from":"1970-01-01T00:00:00Z"}`)
+    expect earliest.status() == 201 and queued(home) == [earliest.text_at("id")]
+    expect is_bad_date(home.rule_on(earliest.text_at("id"), true))
+  })
+}
+
 test "each end of a stay has one request at most, which only its resident withdraws" {
   with_server(() => {
     (home, _, lee, ann) = case_day()
