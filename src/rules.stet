@@ -413,6 +413,14 @@ pub fn protects_requests(before: Thermostat, after: Thermostat, by: Author) -> B
         or earlier.all(open => by.has_stay(before, open.wanted.position) or later.has(open))))
 }
 
+// Replies show a request's date, so it has to be one that RFC 3339 can write. An earlier build may
+// have saved one that isn't, and that mustn't block other changes.
+pub fn limits_requested_dates(before: Thermostat, after: Thermostat, now: Moment) -> Bool {
+  (earlier, later) = (before.timeline.requests, after.timeline.requests)
+  later == earlier
+    or later.all(open => Moment.epoch() <= open.wanted.date <= now or earlier.has(open))
+}
+
 fn Author.has_stay(self, unit: Thermostat, position: Int) -> Bool {
   0 <= position <= unit.timeline.past.size
     and unit.timeline.entry(position).holder == :resident(@id)

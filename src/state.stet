@@ -17,9 +17,9 @@ import ./rules {
   Author, dates_dismissal, dates_reconnection, dates_reset, ends_rights, is_blank, is_handover,
   keeps_equipment, keeps_history, keeps_time_zone, limits_closing, limits_comfort,
   limits_corrections, limits_landlord, limits_opening, limits_other_handovers, limits_periods,
-  limits_reports, limits_sharing, limits_visits, needs_code, passes_stay_on, protects_code,
-  protects_dates, protects_landlord, protects_newcomer, protects_notice, protects_requests,
-  protects_stay, wipes_household,
+  limits_reports, limits_requested_dates, limits_sharing, limits_visits, needs_code, passes_stay_on,
+  protects_code, protects_dates, protects_landlord, protects_newcomer, protects_notice,
+  protects_requests, protects_stay, wipes_household,
 }
 
 pub data ThermostatIndexes {
@@ -206,6 +206,10 @@ pub State is saved_state.Stored {
     requests = after.all_edits(before, (was, unit) => protects_requests(was, unit, by))
     kept_requests = tx.keeps_rule("a request is its own resident's", requests)
     proved require kept_requests
+
+    requested = after.all_edits(before, (was, unit) => limits_requested_dates(was, unit, by.now))
+    kept_requested = tx.keeps_rule("a new request is for a date from 1970 until now", requested)
+    proved require kept_requested
 
     corrections = after.all_edits(before, (was, unit) => limits_corrections(was, unit))
     kept_corrections = tx.keeps_rule("a correction changes only dates", corrections)

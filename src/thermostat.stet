@@ -495,7 +495,7 @@ pub fn Thermostat.cancel_notice(edit self) { @timeline.cancel_notice() }
 // This doesn't look at any other period, so a refusal tells nothing of them.
 spec fn Thermostat.is_bad_date(self, wanted: Correction, now: Moment) -> Bool {
   Correction { position, end, date } = wanted
-  if date > now { return true }
+  if date < Moment.epoch() or date > now { return true }
   if @timeline.past.get(position) is some(stay) {
     return if end is :from { date >= stay.span.until } else { date <= stay.span.from }
   }
