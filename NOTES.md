@@ -60,6 +60,8 @@
 - Sending the date that a stay already has gets 200 and closes the request for that end, but doesn't
   set `corrected_at`.
 - A correction can't reach past another stay, even one that already has no time.
+- A request for a date before 1970 that an earlier build saved is listed as it was, until it's
+  withdrawn, dismissed or replaced.
 - One account holds a stay. The others in the home are its guests, who can't see its history.
 - For `indoor`, the present period counts as its guests' and integrations' own, even the part before
   they were added. Their resident's earlier stays don't.

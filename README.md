@@ -39,7 +39,7 @@ A present or former resident can correct the `from` or the `until` of their own 
 
 | The date | Reply | What happens |
 |-|-|-|
-| Is in the future, is an unfinished stay's `until`, or leaves the stay no time | 409 `bad_date` | Nothing. An unfinished stay counts as running until now, its first open dispute or its notice, whichever is first |
+| Is before 1970 in UTC, is in the future, is an unfinished stay's `until`, or leaves the stay no time | 409 `bad_date` | Nothing. An unfinished stay counts as running until now, its first open dispute or its notice, whichever is first |
 | Doesn't lengthen the stay | 200, with the period | It takes effect, and the time given up goes to nobody |
 | Lengthens it | 201, with a request | It waits for the operator in that period's `requests`, even through handovers |
 
@@ -217,8 +217,8 @@ These are proved for every route and job, and are checked again before each chan
   only when a resident shortens their own stay, or the operator closes a request and sets its very
   date. The other periods then lose just the time that was in the way. `corrected_at` is set on
   exactly the periods whose dates changed.
-- **A request** is opened only by that stay's resident, and closed only by them or the operator. It
-  outlasts handovers.
+- **A request** is opened only by that stay's resident, for a date from 1970 until now, and closed
+  only by them or the operator. It outlasts handovers.
 - **A correction** leaves the holder, landlord, household, equipment, disputes, notice and waits as
   they were, so the same people have the controls.
 

@@ -18,7 +18,7 @@ fn at(hour: Int) -> Moment { Moment.epoch() + 1h * hour }
 
 data Asked { id: Text, stay: Int, end: End, hour: Int }
 
-// The first hour is before commissioning.
+// The hours start with 1970, and the first is before commissioning.
 data Model {
   hours: List<Int?> = [0, 1, 1],
   present: Int = 1,
@@ -42,7 +42,7 @@ fn Model.begin_period(edit self, is_stay: Bool) {
 fn Model.correct(edit self, asked: Asked) -> Bool {
   (from, until) = @bounds(asked.stay)
   (first, end) = if asked.end is :from { (asked.hour, until) } else { (from, asked.hour) }
-  if asked.hour > @hours.size or first >= end { return false }
+  if asked.hour < 0 or asked.hour > @hours.size or first >= end { return false }
   if asked.end is :until and asked.stay == @present { return false }
 
   @requests.retain(open => open.stay != asked.stay or open.end != asked.end)

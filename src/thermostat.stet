@@ -526,7 +526,7 @@ pub fn Thermostat.correct(edit self, wanted: Correction, id: Str, now: Moment) {
     :until => (stay.from < date and position < @timeline.past.size, date > stay.until)
   }
 
-  if date > now or not is_possible {
+  if not (Moment.epoch() <= date <= now and is_possible) {
     fail error.conflict("Your stay can't have that date.", code: "bad_date")
   }
 
