@@ -1,10 +1,14 @@
 # Notes
 
 ## Open questions
-- **Should `indoor` ever use a reading that's someone else's, nobody's or held back?** The ticket says
-  "the latest reading", but rules 1 and 8 outrank it, so it doesn't. A newcomer has no `indoor` until
-  their first whole reading, a landlord starts with the last one from an earlier vacancy of theirs,
-  and during a dispute the thermostat looks as if it had gone quiet.
+- **Should the operator be able to take approval away from a name like `@ivy@work`?** Earlier builds
+  could approve a name that begins with `@` and has another. Every route now refuses that name, as the
+  ticket says, so such an installer, if there is one, stays approved.
+- **Should a ruling refuse an `until` that was requested with the clock ahead, and is now in the
+  future?** It doesn't, unless another stay is in the way. That resident then gets the vacant home's
+  readings until that date or the next handover.
+- **Should the wait after 1,000 periods ignore a handover that's dated in the future?** It doesn't, so
+  nobody can move in there until an hour after that date, unless another handover comes first.
 
 ## Rules that must always hold
 1. Nobody sees a reading from someone else's period, even inside a daily or monthly total.
@@ -63,13 +67,15 @@
 - A request for a date before 1970 that an earlier build saved is listed as it was, until it's
   withdrawn, dismissed or replaced.
 - One account holds a stay. The others in the home are its guests, who can't see its history.
+- `indoor` never uses a reading that's someone else's, nobody's or held back. So a landlord starts
+  with the last one from an earlier vacancy of theirs, and during a dispute the thermostat looks as if
+  it had gone quiet.
 - For `indoor`, the present period counts as its guests' and integrations' own, even the part before
   they were added. Their resident's earlier stays don't.
 - If the server's clock has been set back, a stored reading that ends after now counts in `indoor`,
   for `lowest` too.
 - History is kept for good, and accounts can't be deleted.
-- A screen code lasts ten minutes, and ends at its use, a newer code, a reset or a handover. An
-  account may have 20 tries refused in an hour.
+- A screen code lasts ten minutes, and ends at its use, a newer code, a reset or a handover.
 - A stranger to a thermostat gets 404, and someone with the wrong role gets 403.
 - After a handover or a reset, an occupied home heats to 19 °C, and any other has only frost
   protection.

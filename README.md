@@ -83,7 +83,7 @@ and it follows a correction. A guest may notice those last two.
 
 Those two settings create the operator's account. It listens at `HOST` and `PORT` (127.0.0.1:8080),
 and keeps its data in `DATA` (data/). Before other machines call it, set `HOSTS` to its names, and
-put TLS in front of it.
+put TLS in front of it. No password can be changed, and no operator can be removed.
 
 This takes a thermostat from the factory to its first resident, with curl and jq:
 
@@ -157,9 +157,13 @@ In the operator's record of a thermostat, `reset_at` is its last reset in this p
 `reconnected_at` is when the resident last entered the code again. `held_since` is the present
 period's `from`, and so follows a correction.
 
-Two refusals are allowed to tell a caller what they can't otherwise see. `is_holder` tells a landlord
+Three refusals are allowed to tell a caller what they can't otherwise see. `is_holder` tells a landlord
 that the account they named as the next landlord is the resident's or the installer's.
 `too_many_disputes` tells a claimant or a landlord that at least 20 disputes of their kind are open.
+`is_landlord` tells a caller which account is the landlord's.
+
+An account may have 20 codes refused at once, and then one more every three minutes. Past that it
+gets 429. A restart renews the 20.
 
 ## What's proved
 A handover ends one period and starts the next, and a stay is a resident's period. The operator

@@ -1,5 +1,9 @@
 # Reviews
 
+Both reviews below have been answered. Their bugs are fixed, except that the limit on wrong codes
+stays as it was, and README.md now gives it. The answer to question 14 is yes. The owner kept the
+behavior that each of the other questions describes.
+
 ## 2027-01-08, at 7ba4b61
 Two bugs. Neither loses data or shows anyone another household's readings.
 

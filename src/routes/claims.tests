@@ -59,6 +59,20 @@ test "someone who keeps guessing has to wait" {
   })
 }
 
+test "a guesser gets one more try every three minutes, and 20 after a restart" {
+  with_server(() => {
+    eve = sign_up("eve")
+    for _ in 0..2 {
+      for guess in 0..20 { expect enter_code(eve, "{guess}").status() == 403 }
+      wait(170s)
+      expect enter_code(eve, "early").status() == 429
+      wait(15s)
+      expect ["one", "two"].map(guess => enter_code(eve, guess).status()) == [403, 429]
+      scenarios.start([])
+    }
+  })
+}
+
 test "after 1,000 periods, moves slow to one an hour, but anyone can still leave or move in" {
   set_time_limit(5m)
   with_server(() => {
