@@ -1,6 +1,5 @@
 // Signing up and logging in.
 import error
-import server/account
 import server/http { Anyone, NoLimit, Request, Response, SignedIn }
 import server/members
 import server/saved_state { Tx }
@@ -20,7 +19,7 @@ pub fn add_routes(edit router: http.Router<Text>) {
 
 // server/members limits the rate of these two itself.
 fn join(_: Anyone<NoLimit>, request: Request) -> Response {
-  refuse_address(account.text_in(request, "name"))
+  refuse_address(members.login_in(request, "name").name)
   members.sign_up_by_name(request, database)
 }
 

@@ -47,6 +47,14 @@ test "a name may have an @ only at its start" {
   })
 }
 
+test "joining without a name gets bad_name" {
+  with_server(() => {
+    for body in [`{}`, `[]`, `{"name":3,"password":"a long password"}`] {
+      expect is_bad_name(anonymous().post("/join", body))
+    }
+  })
+}
+
 test "an account whose name has an @ already still works, but nobody can name it" {
   with_server(() => {
     (home, lee) = scenes.vacant()
