@@ -89,6 +89,8 @@
 - The time zone is set once, at commissioning. Schedules and totals use it.
 - An installation ends at sign-off, at the first claim, with its installer's approval or after 24
   hours. If the server is down when it falls due, the readings from then until it's back go to nobody.
+- Taking approval away is one change, so it ends all of the account's installations or none. With
+  tens of thousands under way, it runs out of time and gets 422.
 - If an earlier build took the approval away, an installation that's still within its 24 hours goes
   on until the operator takes it away again.
 - A visit lasts 24 hours, and gives no controls or history. It stays booked if its installer loses
