@@ -14,9 +14,14 @@ afterward.
 | **A reset,** after which the resident may enter the code again | No change | Wiped | Kept | Kept |
 | **A dispute:** someone else enters the code, or the landlord reports the home vacant | No change | Kept | Kept | Kept |
 
-A dispute becomes a move if the resident concedes it or the service's operator upholds it. Readings
-are held back while it's open. They go to the resident if it's withdrawn or dismissed, and to nobody
-if the stay ends. A reading that spans a handover goes to nobody too.
+A dispute becomes a move if the resident concedes it or the service's operator upholds it. Silence
+never ends a stay. When the resident enters the screen code, that dismisses a vacancy report, but not
+a rival claim. Readings are held back while a dispute is open. They go to the resident if it's
+withdrawn or dismissed. If the stay ends, they go to nobody, unless a correction for that time is
+upheld. A reading that spans a handover goes to nobody too.
+
+Without notice, a move counts from when the service hears of it, by its own clock. Readings until
+then stay with the recorded holder, unless the date is corrected.
 
 Moving out with exactly one rival claim open concedes that claim. With none or several, or where the
 concession would be refused, it leaves the home vacant.
