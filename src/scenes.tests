@@ -25,6 +25,10 @@ pub fn time_at(reply: Reply, path: Str) -> Moment {
 
 pub fn minute_at(reply: Reply, path: Str) -> Moment { time_at(reply, path).round_down(1m) }
 
+pub fn is_refused(reply: Reply, status: Int, error_code: Str) -> Bool {
+  reply.status() == status and reply.text_at("error") == error_code
+}
+
 pub fn sign_up(name: Str) -> TestClient {
   as_user(name).with_login(anonymous().post("/join", "name={name}&password={name}+password", :form))
 }
@@ -226,15 +230,19 @@ pub fn Home.upload_at(self, clock: Str, readings: List<Reading>) {
   expect @upload(readings).status() == 204
 }
 
+fn Home.install_for_lee(self, installer: TestClient) {
+  form = installation(@code()).replace("Europe/Berlin", "UTC")
+  expect installer.post("/installations", form).status() == 201
+  expect installer.put("{@path}/landlord", named("lee")).status() == 204
+}
+
 // Returns the home, Ivy who has just commissioned it at 06:00, and its landlord Lee.
 pub fn installed() -> (Home, TestClient, TestClient) {
   set_clock(monday("05:00"))
   home = registered("T-1")
   (ivy, lee) = (home.installer("ivy"), sign_up("lee"))
   set_clock(monday("06:00"))
-  form = installation(home.code()).replace("Europe/Berlin", "UTC")
-  expect ivy.post("/installations", form).status() == 201
-  expect ivy.put("{home.path}/landlord", named("lee")).status() == 204
+  home.install_for_lee(ivy)
   (home, ivy, lee)
 }
 
@@ -252,6 +260,32 @@ pub fn occupied() -> (Home, TestClient, TestClient) {
   set_clock(monday("08:00"))
   ann = home.move_in("ann")
   (home, lee, ann)
+}
+
+// Returns 51 homes that Ann rents, in the order of their registration, and their landlord Lee.
+pub fn occupied_street() -> (List<Home>, TestClient) {
+  (first, lee, ann) = occupied()
+  ivy = log_in("ivy")
+  var homes: List<Home> = [first]
+  for number in 2..=51 {
+    home = registered("T-{number}")
+    home.install_for_lee(ivy)
+    expect enter_code(ann, home.code()).text_at("outcome") == "moved_in"
+    homes.push(home)
+  }
+
+  (homes, lee)
+}
+
+// The serial numbers on each page of a list of thermostats. `path` ends in ? or &.
+pub fn serials_by_page(person: TestClient, path: Str) -> List<List<Text>> {
+  var pages = List<List<Text>>(), reply = person.get(path)
+  loop {
+    count = reply.int_at("thermostats.size")
+    pages.push(List.filled_by(count, i => reply.text_at("thermostats.{i}.serial")))
+    if not reply.contains(`"next"`) { return pages }
+    reply = person.get("{path}cursor={reply.text_at("next").percent_encode()}")
+  }
 }
 
 pub fn Home.temperatures_seen_by(self, person: TestClient) -> List<RoomTemperature> {

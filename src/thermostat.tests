@@ -1,7 +1,8 @@
 // Generated histories of one rented home, run on the server and on a plain model of README.md's
 // rules. The model has no times: it labels each reading with its owner as the reading is taken.
+import json
 import server/scenarios { TestClient, kill, move_clock, start, wait }
-import ./scenes { Home, boiler, enter_code, reading, rental, sign_up, with_server }
+import ./scenes { Home, boiler, enter_code, monday, reading, rental, sign_up, with_server }
 import ./usage { Reading, RunSeconds }
 
 type Who = ann | bo | cy | landlord
@@ -150,4 +151,29 @@ test "controls and history are divided as in a plain model" (events: Events) wit
 
     expect home.device.get("/device/settings").json_at("equipment") == boiler
   })
+}
+
+test "two claims between a notice's time and its handover leave the home vacant" {
+  var home = Thermostat("T-1", "key:1", monday("05:00"))
+  home.commission("ivy", "UTC", json.decode<Equipment>(boiler), monday("06:00"))
+  home.set_landlord("lee", monday("06:00"))
+  entered = Dispute {
+    id: "a",
+    kind: :rival_claim,
+    account: "ann",
+    name: "ann",
+    opened_at: monday("08:00"),
+  }
+
+  expect home.take_claim(entered) == :moved_in
+  home.give_notice(monday("10:00"), monday("09:00"))
+  for name in ["bo", "cat"] {
+    rival = Dispute { ..entered, id: name, account: name, name, opened_at: monday("10:00") + 1s }
+    expect home.take_claim(rival) == :disputed
+  }
+
+  home.move_out(monday("10:01"))
+  stay = home.timeline.past.last() else panic("a stay has just ended")
+  expect home.timeline.holder == :landlord("lee") and stay.holder == :resident("ann")
+  expect stay.span.until == monday("10:00") and stay.ending == :moved_out
 }

@@ -1,5 +1,7 @@
 import server/scenarios { wait }
-import /src/scenes { march, registered, rental, set_clock, with_server }
+import /src/scenes {
+  Home, boiler, march, named, occupied, registered, rental, set_clock, with_server,
+}
 
 with scenarios
 
@@ -97,5 +99,27 @@ test "a schedule leaves the mode alone, and anyone's heating is 19 degrees by de
     expect home.heats_to() == "7.0"
     expect lee.put(path, `{"mode":"heat"}`).status() == 204
     expect home.heats_to() == "19.0"
+  })
+}
+
+fn Home.setpoints(self) -> Text { @device.get("/device/settings").json_at("setpoints") }
+
+test "cooling follows the target or the schedule, stops above frost, and needs its wire" {
+  with_server(() => {
+    (home, _, ann) = occupied()
+    vic = home.installer("vic")
+    expect ann.put("{home.path}/visit", named("vic")).status() == 200
+    expect vic.put("{home.path}/equipment", boiler.replace(`"w"`, `"w","y"`)).status() == 204
+
+    expect ann.put("{home.path}/controls", `{"mode":"cool"}`).status() == 204
+    expect home.setpoints() == `{"heat_to":7.0}`
+    expect ann.put("{home.path}/schedule", `{"steps":[{"at":"00:00","target":24}]}`).status() == 204
+    expect home.setpoints() == `{"heat_to":7.0,"cool_to":24.0}`
+    expect ann.put("{home.path}/controls", `{"mode":"cool","target":5}`).status() == 204
+    expect home.setpoints() == `{"heat_to":7.0,"cool_to":9.0}`
+
+    expect vic.put("{home.path}/equipment", boiler).status() == 204
+    expect home.setpoints() == `{"heat_to":7.0}`
+    expect ann.get(home.path).json_at("comfort.controls") == `{"mode":"cool","target":5.0}`
   })
 }

@@ -1,8 +1,8 @@
 import tasks
 import server/scenarios { Reply, TestClient }
 import /src/scenes {
-  Home, case_day, dated, enter_code, log_in, march, minute_at, monday, on_case_day, rental,
-  set_clock, sign_up, time_at, vacant, with_server,
+  Home, case_day, dated, enter_code, log_in, march, minute_at, monday, occupied, on_case_day,
+  rental, set_clock, sign_up, time_at, vacant, with_server,
 }
 
 with scenarios
@@ -88,6 +88,20 @@ test "sending the date that a stay already has corrects nothing" {
     from = time_at(home.periods(ann), "periods.0.from")
     reply = ann.post(home.corrections_path(ann), dated("from", from))
     expect reply.status() == 200 and reply.body == period
+  })
+}
+
+test "sending the date that a stay already has closes the request for that end" {
+  with_server(() => {
+    (home, _, ann) = occupied()
+    asked = ann.post(home.corrections_path(ann), dated("from", monday("07:30")))
+    expect asked.status() == 201
+
+    from = time_at(home.periods(ann), "periods.0.from")
+    reply = ann.post(home.corrections_path(ann), dated("from", from))
+    expect reply.status() == 200 and ids_in(reply, "requests").is_empty()
+    expect not reply.contains("corrected_at") and queued(home).is_empty()
+    expect home.rule_on(asked.text_at("id"), true).status() == 404
   })
 }
 

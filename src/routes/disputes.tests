@@ -2,8 +2,8 @@ import json
 import tasks
 import server/scenarios { Reply, TestClient, day, kill, move_clock, start, wait }
 import /src/scenes {
-  Home, boiler, enter_code, log_in, march, minute_at, named, reading, rental, set_clock, sign_up,
-  with_server,
+  Home, boiler, enter_code, log_in, march, minute_at, named, occupied_street, reading, rental,
+  serials_by_page, set_clock, sign_up, with_server,
 }
 
 with scenarios
@@ -141,6 +141,20 @@ fn disputed_record(home: Home) -> Reply {
   record = home.operator.get("/operator/serials/{home.serial}")
   expect home.operator.get("/operator/disputes").json_at("thermostats.0") == without_periods(record)
   record
+}
+
+test "the operator's list has each disputed home once, longest waiting first and 50 to a page" {
+  set_time_limit(5m)
+  with_server(() => {
+    (homes, lee) = occupied_street()
+    reported = homes.reversed()
+    for home in reported { _ = open_report(home, lee) }
+    _ = reported[0].contest(sign_up("bo"))
+
+    serials = reported.map(home => home.serial)
+    pages = serials_by_page(log_in("operator"), "/operator/disputes?")
+    expect pages == [copy serials[..50], copy serials[50..]]
+  })
 }
 
 fn has_no_evidence(record: Reply) -> Bool {

@@ -86,6 +86,29 @@ test "totals follow the home's calendar through a clock change, and readings com
   })
 }
 
+test "a reading counts toward the day and the month in which it begins" {
+  with_server(() => {
+    (home, _, _) = occupied()
+    start = march(31, "23:30")
+    set_clock(start + 2h)
+    cooled = Reading { ..reading(start + 1h, 30m, 0), cooling_seconds: 120 }
+    expect home.upload([reading(start, 1h, 600), cooled]).status() == 204
+
+    ann = log_in("ann")
+    first =
+      `{"from":"2027-03-31","measured_seconds":3600,"heating_seconds":600,"cooling_seconds":0}`
+    second =
+      `{"from":"2027-04-01","measured_seconds":1800,"heating_seconds":0,"cooling_seconds":120}`
+    path = "{home.path}/usage?through=2027-04-01"
+    expect ann.get("{path}&per=day&from=2027-03-15").json_at("totals") == "[{first},{second}]"
+    expect ann.get("{path}&per=month&from=2027-03-15").json_at("totals")
+      == "[{first.replace("03-31", "03-15")},{second}]"
+    for per in ["day", "month"] {
+      expect ann.get("{path}&per={per}&from=2027-04-01").json_at("totals") == "[{second}]"
+    }
+  })
+}
+
 test "measured_seconds is rounded down once, for the whole day or month" {
   with_server(() => {
     (home, _, ann) = occupied()

@@ -2,7 +2,7 @@ import tasks
 import server/scenarios { kill, move_clock, start, wait }
 import /src/scenes {
   Home, boiler, enter_code, heat_pump, installation, installed, measured, minute_at, monday, named,
-  reading, registered, rental, set_clock, sign_up, with_server,
+  occupied, reading, registered, rental, set_clock, sign_up, with_server,
 }
 
 with scenarios
@@ -173,5 +173,23 @@ test "a visiting installer can change the equipment until the visit ends" {
     expect vic.put("{home.path}/equipment", boiler).status() == 404
     expect vic.get("/thermostats").int_at("thermostats.size") == 0
     expect lee.get(home.path).json_at("equipment") == heat_pump
+  })
+}
+
+test "a visit stays booked, but gives nothing, while its installer isn't approved" {
+  with_server(() => {
+    (home, _, ann) = occupied()
+    vic = home.installer("vic")
+    visit = ann.put("{home.path}/visit", named("vic")).body
+    expect ann.get(home.path).json_at("visit") == visit
+
+    expect home.set_approval("vic", false) == 204
+    expect vic.put("{home.path}/equipment", heat_pump).status() == 404
+    expect vic.get("/thermostats").int_at("thermostats.size") == 0
+    expect ann.get(home.path).json_at("visit") == visit
+
+    expect home.set_approval("vic", true) == 204
+    expect vic.put("{home.path}/equipment", heat_pump).status() == 204
+    expect ann.get(home.path).json_at("visit") == visit
   })
 }

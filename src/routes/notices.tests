@@ -1,7 +1,8 @@
 import tasks
 import server/scenarios { kill, start, wait }
 import /src/scenes {
-  boiler, case_day, enter_code, minute_at, named, on_case_day, set_clock, sign_up, with_server,
+  boiler, case_day, enter_code, minute_at, monday, named, occupied, on_case_day, set_clock, sign_up,
+  time_at, with_server,
 }
 
 with scenarios
@@ -133,6 +134,24 @@ test "the household has nothing after the notice's time, even before the job has
     }
 
     expect home.record().text_at("status") == "occupied"
+  })
+}
+
+// Only one request can get in ahead of the job, so thermostat.tests has the case of two claims.
+test "a claim between a notice's time and its handover wins the home" {
+  with_server(() => {
+    (home, _, ann) = occupied()
+    bo = sign_up("bo")
+    expect home.give_notice(ann, monday("10:00")).status() == 204
+    set_clock(monday("09:57"))
+    code = home.code()
+    set_clock(monday("10:00"))
+    expect enter_code(bo, code).text_at("outcome") == "disputed"
+
+    wait(2m)
+    expect bo.get(home.path).json_at("roles") == `["resident"]`
+    expect time_at(home.periods(ann), "periods.0.until") == monday("10:00")
+    expect home.periods(ann).text_at("periods.0.ending") == "conceded"
   })
 }
 

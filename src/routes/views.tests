@@ -1,8 +1,8 @@
 import json
 import server/scenarios { TestClient, move_clock }
 import /src/scenes {
-  Home, dated, enter_code, installed, log_in, march, measured, monday, named, occupied, registered,
-  set_clock, sign_up, vacant, with_server,
+  Home, dated, enter_code, installed, log_in, march, measured, monday, named, occupied,
+  occupied_street, registered, serials_by_page, set_clock, sign_up, vacant, with_server,
 }
 import /src/usage { Reading, RoomTemperature }
 
@@ -22,6 +22,25 @@ fn Home.upload_morning(self) {
     measured(16.0, "10:00", "11:00"),
     measured(20.5, "11:00", "12:00"),
   ])
+}
+
+test "a landlord's list has each home once, in pages of 50 or of the size that they ask for" {
+  set_time_limit(5m)
+  with_server(() => {
+    (homes, lee) = occupied_street()
+    serials = homes.map(home => home.serial).sorted()
+    usual_pages = serials_by_page(lee, "/thermostats?")
+    small_pages = serials_by_page(lee, "/thermostats?limit=20&")
+    large_pages = serials_by_page(lee, "/thermostats?limit=200&")
+    expect usual_pages.map(page => page.size) == [50, 1]
+    expect small_pages.map(page => page.size) == [20, 20, 11]
+    expect large_pages.map(page => page.size) == [51]
+    for pages in [usual_pages, small_pages, large_pages] {
+      expect pages.flat_map(page => copy page).sorted() == serials
+    }
+
+    for limit in [0, 201] { expect lee.get("/thermostats?limit={limit}").status() == 400 }
+  })
 }
 
 test "indoor is the same in the view, the list and the reply to a code" {
