@@ -5,7 +5,7 @@
 // - Nobody sees another's readings: the claims on `State.readings_for`, and in timeline.stet and
 //   routes/history.stet.
 // - `indoor` has the latest and the lowest of just the readings that count: the claims on
-//   `State.indoor_for`, and the two proofs at the end of state.stet.
+//   `State.indoor_for`, and state/indoor_proofs.stet.
 // - Equipment survives a handover and the household doesn't, each caller has only their own
 //   period's controls, and nobody ends another's stay or dispute: rules.stet, for every change.
 // - A household's settings and guests are its own: privacy.stet.
@@ -23,7 +23,7 @@
 //   and the rules after it.
 // - A claim needs the code on the screen: `rules.needs_code`, and the claims in this file.
 // - Any name that can join can be given a role: `accounts.refuse_address`, and its tests.
-// - No installation outlasts its installer's approval: the rule of that name in state.stet.
+// - No installation outlasts its installer's approval: the rule of that name in state/stored.stet.
 
 import cores
 import settings
