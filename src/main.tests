@@ -4,7 +4,7 @@ import server/request_search
 import server/scenarios { TestClient, anonymous, wait }
 import server/two_worlds
 import ./scenes {
-  Home, boiler, dated, log_in, named, reading, registered, rental, sign_up, time_at, with_server,
+  Home, boiler, log_in, named, reading, registered, rental, sign_up, time_at, with_server,
 }
 
 with scenarios
@@ -12,7 +12,7 @@ with scenarios
 // Returns the request's path.
 fn ask_for_earlier_start(home: Home, person: TestClient) -> Text {
   from = time_at(home.periods(person), "periods.0.from")
-  reply = person.post(home.corrections_path(person), dated("from", from - 1ms))
+  reply = home.correct(person, "from", from - 1ms)
   "{home.path}/corrections/{reply.text_at("id")}"
 }
 
@@ -36,7 +36,7 @@ fn set_up_customer(name: Str) -> Customer {
   home.heat_for(30)
   _ = home.contest(former)
   _ = home.give_notice(resident, Clock.now() + 48h)
-  _ = resident.post(home.corrections_path(resident), dated("from", Clock.now() - 100s))
+  _ = home.correct(resident, "from", Clock.now() - 100s)
   _ = resident.delete(ask_for_earlier_start(home, resident))
   upheld = ask_for_earlier_start(home, resident)
   _ = home.operator.post("/operator{upheld}/ruling", `{"upheld":true}`)

@@ -3,7 +3,7 @@
 import server/scenarios { TestClient, wait }
 import server/two_worlds { Worlds }
 import ./scenes {
-  Home, boiler, case_day, march, named, reading, registered, rental, sign_up, with_server,
+  Home, boiler, march, monday, named, occupied, reading, registered, rental, sign_up, with_server,
 }
 
 with scenarios
@@ -109,7 +109,7 @@ test "the landlord can't tell a household's settings, guests or integrations" {
 test "a former resident who's now a guest can't tell of Bo's notice or corrections" {
   set_time_limit(5m)
   two_worlds.run(with_server, worlds => {
-    (home, _, _, ann) = case_day()
+    (home, _, ann) = occupied()
     home.run_until("10:00")
     expect ann.post("{home.path}/move-out", "").status() == 204
     bo = home.move_in("bo")
@@ -117,10 +117,10 @@ test "a former resident who's now a guest can't tell of Bo's notice or correctio
     home.run_until("15:00")
     _ = worlds.secretly(bo, [ann], () => {
       expect home.give_notice(bo, march(30, "12:00")).status() == 204
-      expect home.correct(bo, "from", "13:00").status() == 200
-      home.correct(bo, "from", "11:00")
+      expect home.correct(bo, "from", monday("13:00")).status() == 200
+      home.correct(bo, "from", monday("11:00"))
     })
 
-    expect home.correct(ann, "until", "12:00").status() == 201
+    expect home.correct(ann, "until", monday("12:00")).status() == 201
   })
 }

@@ -166,41 +166,6 @@ pub fn Home.give_notice(self, person: TestClient, at: Moment) -> Reply {
   person.put("{@path}/notice", json.object().put("at", at).finish())
 }
 
-// ## A day of moves, in a home on UTC
-
-pub fn on_case_day(clock: Str) -> Moment { march(2, clock) }
-
-// Returns the home, Ivy who installed it at 06:00, Lee who had it vacant from 07:00, and Ann who
-// has just moved in at 08:00.
-pub fn case_day() -> (Home, TestClient, TestClient, TestClient) {
-  set_clock(on_case_day("05:00"))
-  home = registered("T-1")
-  (ivy, lee) = (home.installer("ivy"), sign_up("lee"))
-  set_clock(on_case_day("06:00"))
-  form = installation(home.code()).replace("Europe/Berlin", "UTC")
-  expect ivy.post("/installations", form).status() == 201
-  expect ivy.put("{home.path}/landlord", named("lee")).status() == 204
-  home.run_until("07:00")
-  expect ivy.post("{home.path}/sign-off", "").status() == 204
-  home.run_until("08:00")
-  ann = home.move_in("ann")
-  (home, ivy, lee, ann)
-}
-
-pub fn Home.run_until(self, clock: Str) {
-  set_clock(on_case_day(clock))
-  @upload_hours()
-}
-
-// Each whole hour since 06:00 has 600 seconds of heating. Its reading begins a second late, since
-// a move that's made on the hour takes a few milliseconds to reach the server.
-pub fn Home.upload_hours(self) {
-  first = on_case_day("06:00")
-  hours = (Clock.now() - first).seconds() / 3_600
-  readings = List.filled_by(hours, hour => reading(first + 1h * hour + 1s, 1h - 1s, 600))
-  expect @upload(readings).status() == 204
-}
-
 pub fn dated(end: Str, date: Moment) -> Text { json.object().put(end, date).finish() }
 
 // Where this person corrects their first period.
@@ -208,8 +173,8 @@ pub fn Home.corrections_path(self, person: TestClient) -> Text {
   "{@path}/periods/{@periods(person).text_at("periods.0.id")}/corrections"
 }
 
-pub fn Home.correct(self, person: TestClient, end: Str, clock: Str) -> Reply {
-  person.post(@corrections_path(person), dated(end, on_case_day(clock)))
+pub fn Home.correct(self, person: TestClient, end: Str, date: Moment) -> Reply {
+  person.post(@corrections_path(person), dated(end, date))
 }
 
 pub fn Home.rule_on(self, request_id: Str, upheld: Bool) -> Reply {
@@ -217,7 +182,7 @@ pub fn Home.rule_on(self, request_id: Str, upheld: Bool) -> Reply {
   @operator.post("/operator{@path}/corrections/{request_id}/ruling", ruling)
 }
 
-// ## The same moves on a Monday, with only the readings that a test uploads
+// ## A Monday of moves, in a home on UTC
 
 pub fn monday(clock: Str) -> Moment { march(8, clock) }
 
@@ -227,6 +192,21 @@ pub fn measured(temperature: RoomTemperature, from: Str, until: Str) -> Reading 
 
 pub fn Home.upload_at(self, clock: Str, readings: List<Reading>) {
   set_clock(monday(clock))
+  expect @upload(readings).status() == 204
+}
+
+// Lets time pass, and uploads the day's readings so far.
+pub fn Home.run_until(self, clock: Str) {
+  set_clock(monday(clock))
+  @upload_hours()
+}
+
+// Each whole hour since 06:00 has 600 seconds of heating. Its reading begins a second late, since
+// a move that's made on the hour takes a few milliseconds to reach the server.
+pub fn Home.upload_hours(self) {
+  first = monday("06:00")
+  hours = (Clock.now() - first).seconds() / 3_600
+  readings = List.filled_by(hours, hour => reading(first + 1h * hour + 1s, 1h - 1s, 600))
   expect @upload(readings).status() == 204
 }
 

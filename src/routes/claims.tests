@@ -1,7 +1,7 @@
 import tasks
 import server/scenarios { wait }
 import /src/scenes {
-  Home, boiler, dated, enter_code, march, measured, minute_at, monday, named, occupied, reading,
+  Home, boiler, enter_code, march, measured, minute_at, monday, named, occupied, reading,
   registered, rental, set_clock, sign_up, vacant, with_server,
 }
 
@@ -302,7 +302,7 @@ test "a stay that began with the clock ahead is brought back when it ends, and c
       held("bo", "12:00", none),
     ]
 
-    asked = ann.post(home.corrections_path(ann), dated("from", monday("08:00")))
+    asked = home.correct(ann, "from", monday("08:00"))
     expect home.rule_on(asked.text_at("id"), true).status() == 204
     expect home.temperatures_seen_by(ann) == [18.0] and home.temperatures_seen_by(bo) == [21.0]
     expect home.temperatures_seen_by(lee).is_empty()

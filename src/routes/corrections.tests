@@ -1,8 +1,8 @@
 import tasks
 import server/scenarios { Reply, TestClient }
 import /src/scenes {
-  Home, case_day, dated, enter_code, log_in, march, minute_at, monday, occupied, on_case_day,
-  rental, set_clock, sign_up, time_at, vacant, with_server,
+  Home, dated, enter_code, log_in, march, minute_at, monday, occupied, rental, set_clock, sign_up,
+  time_at, vacant, with_server,
 }
 
 with scenarios
@@ -13,7 +13,7 @@ fn is_bad_date(reply: Reply) -> Bool {
 
 // Returns the id of the request that this opens.
 fn ask(home: Home, person: TestClient, end: Str, clock: Str) -> Text {
-  reply = home.correct(person, end, clock)
+  reply = home.correct(person, end, monday(clock))
   expect reply.status() == 201
   reply.text_at("id")
 }
@@ -37,56 +37,62 @@ fn concede_to_bob(home: Home, ann: TestClient) -> TestClient {
 
 test "a former resident shortens their own stay at once, and nobody else can" {
   with_server(() => {
-    (home, ivy, lee, ann) = case_day()
+    (home, lee, ann) = occupied()
+    ivy = log_in("ivy")
     bob = concede_to_bob(home, ann)
     home.run_until("15:00")
-    shortened = home.correct(ann, "until", "10:00")
+    shortened = home.correct(ann, "until", monday("10:00"))
     expect shortened.status() == 200 and shortened.body == home.periods(ann).json_at("periods.0")
-    expect minute_at(shortened, "corrected_at") == on_case_day("15:00")
+    expect minute_at(shortened, "corrected_at") == monday("15:00")
     expect [ann, bob, lee].map(person => home.heating_seen_by(person)) == [1_200, 1_200, 600]
 
-    asked = home.correct(ann, "until", "11:00")
-    expect asked.status() == 201 and minute_at(asked, "until") == on_case_day("11:00")
+    asked = home.correct(ann, "until", monday("11:00"))
+    expect asked.status() == 201 and minute_at(asked, "until") == monday("11:00")
     expect home.heating_seen_by(ann) == 1_200
-    for clock in ["08:00", "16:00"] { expect is_bad_date(home.correct(ann, "until", clock)) }
+    for clock in ["08:00", "16:00"] {
+      expect is_bad_date(home.correct(ann, "until", monday(clock)))
+    }
+
     expect home.periods(ann).json_at("periods.0.requests") == "[{asked.body}]"
 
     hers = home.corrections_path(ann)
-    both = json.object().put("from", on_case_day("09:00")).put("until", on_case_day("09:30"))
+    both = json.object().put("from", monday("09:00")).put("until", monday("09:30"))
     expect ann.post(hers, both.finish()).status() == 400 and ann.post(hers, `{}`).status() == 400
-    expect is_bad_date(home.correct(bob, "until", "14:00"))
+    expect is_bad_date(home.correct(bob, "until", monday("14:00")))
     others = [bob, lee, sign_up("zed"), home.invite(bob, "gus")]
-    expect others.map(person => person.post(hers, dated("until", on_case_day("09:00"))).status())
+    expect others.map(person => person.post(hers, dated("until", monday("09:00"))).status())
       == [404, 404, 404, 403]
-    for person in [lee, ivy] { expect home.correct(person, "from", "06:30").status() == 403 }
+    for person in [lee, ivy] {
+      expect home.correct(person, "from", monday("06:30")).status() == 403
+    }
   })
 }
 
 test "an unfinished stay can be shortened up to its first dispute, and stays so once it ends" {
   with_server(() => {
-    (home, _, lee, ann) = case_day()
+    (home, lee, ann) = occupied()
     meter = home.connect(ann, "may_read_usage")
     home.run_until("12:00")
     dispute = home.contest(sign_up("bob"))
     home.run_until("15:00")
-    expect is_bad_date(home.correct(ann, "from", "12:01"))
-    expect home.correct(ann, "from", "11:00").status() == 200
+    expect is_bad_date(home.correct(ann, "from", monday("12:01")))
+    expect home.correct(ann, "from", monday("11:00")).status() == 200
     expect [ann, meter, lee].map(person => home.heating_seen_by(person)) == [600, 600, 600]
 
     expect ann.post("{dispute}/concession", "").status() == 204
     expect home.heating_seen_by(ann) == 600
-    expect minute_at(home.record(), "periods.3.corrected_at") == on_case_day("15:00")
+    expect minute_at(home.record(), "periods.3.corrected_at") == monday("15:00")
     expect not home.record().json_at("periods.4").contains("corrected_at")
   })
 }
 
 test "sending the date that a stay already has corrects nothing" {
   with_server(() => {
-    (home, _, _, ann) = case_day()
+    (home, _, ann) = occupied()
     home.run_until("09:00")
     period = home.periods(ann).json_at("periods.0")
     from = time_at(home.periods(ann), "periods.0.from")
-    reply = ann.post(home.corrections_path(ann), dated("from", from))
+    reply = home.correct(ann, "from", from)
     expect reply.status() == 200 and reply.body == period
   })
 }
@@ -94,11 +100,11 @@ test "sending the date that a stay already has corrects nothing" {
 test "sending the date that a stay already has closes the request for that end" {
   with_server(() => {
     (home, _, ann) = occupied()
-    asked = ann.post(home.corrections_path(ann), dated("from", monday("07:30")))
+    asked = home.correct(ann, "from", monday("07:30"))
     expect asked.status() == 201
 
     from = time_at(home.periods(ann), "periods.0.from")
-    reply = ann.post(home.corrections_path(ann), dated("from", from))
+    reply = home.correct(ann, "from", from)
     expect reply.status() == 200 and ids_in(reply, "requests").is_empty()
     expect not reply.contains("corrected_at") and queued(home).is_empty()
     expect home.rule_on(asked.text_at("id"), true).status() == 404
@@ -107,7 +113,7 @@ test "sending the date that a stay already has closes the request for that end" 
 
 test "a date before 1970 is refused, and replaces no request" {
   with_server(() => {
-    (home, _, _, ann) = case_day()
+    (home, _, ann) = occupied()
     home.run_until("09:00")
     (first, path) = (ask(home, ann, "from", "07:30"), home.corrections_path(ann))
     for date in [
@@ -128,13 +134,13 @@ test "a date before 1970 is refused, and replaces no request" {
 
 test "each end of a stay has one request at most, which only its resident withdraws" {
   with_server(() => {
-    (home, _, lee, ann) = case_day()
+    (home, lee, ann) = occupied()
     from = ask(home, ann, "from", "07:30")
     bob = concede_to_bob(home, ann)
     (first, second) = (ask(home, ann, "until", "12:30"), ask(home, ann, "until", "12:30"))
     expect first != second and ids_in(home.periods(ann), "periods.0.requests") == [from, second]
     expect ids_in(home.periods(bob), "periods.0.requests").is_empty()
-    expect ids_in(home.correct(ann, "until", "11:00"), "requests") == [from]
+    expect ids_in(home.correct(ann, "until", monday("11:00")), "requests") == [from]
 
     expect [bob, lee, ann, ann].map(
       person => person.delete("{home.path}/corrections/{from}").status()
@@ -146,7 +152,7 @@ test "each end of a stay has one request at most, which only its resident withdr
 test "an upheld start moves the readings in between, and nothing else" {
   (clock, bobs_total) = each(("10:00", 3_000), ("10:30", 2_400))
   with_server(() => {
-    (home, _, _, ann) = case_day()
+    (home, _, ann) = occupied()
     bob = concede_to_bob(home, ann)
     expect bob.put("{home.path}/controls", `{"mode":"heat","target":23}`).status() == 204
     (gus, meter) = (home.invite(bob, "gus"), home.connect(bob, "may_read_usage"))
@@ -159,10 +165,10 @@ test "an upheld start moves the readings in between, and nothing else" {
     expect [ann, bob, meter].map(person => home.heating_seen_by(person))
       == [1_200, bobs_total, bobs_total]
     for person in [ann, bob] {
-      expect minute_at(home.periods(person), "periods.0.corrected_at") == on_case_day("15:00")
+      expect minute_at(home.periods(person), "periods.0.corrected_at") == monday("15:00")
     }
 
-    expect time_at(home.periods(ann), "periods.0.until") == on_case_day(clock)
+    expect time_at(home.periods(ann), "periods.0.until") == monday(clock)
     expect home.periods(ann).text_at("periods.0.ending") == "conceded"
     expect bob.get(home.path).body == view and home.device.get("/device/settings").body == settings
     expect home.turn_up(gus) == 204 and home.rule_on(id, true).status() == 404
@@ -178,12 +184,13 @@ fn leave_for_bob(home: Home, ann: TestClient, clock: Str) -> TestClient {
 }
 
 fn is_empty_at(periods: Reply, path: Str, clock: Str) -> Bool {
-  ["from", "until"].all(end => time_at(periods, "{path}.{end}") == on_case_day(clock))
+  ["from", "until"].all(end => time_at(periods, "{path}.{end}") == monday(clock))
 }
 
 test "an earlier start may cover a vacancy, but not a stay or the time before commissioning" {
   with_server(() => {
-    (home, ivy, lee, ann) = case_day()
+    (home, lee, ann) = occupied()
+    ivy = log_in("ivy")
     bob = leave_for_bob(home, ann, "12:00")
     home.run_until("15:00")
     first = ask(home, bob, "from", "08:00")
@@ -197,7 +204,7 @@ test "an earlier start may cover a vacancy, but not a stay or the time before co
 
     expect is_bad_date(home.rule_on(ask(home, ann, "from", "05:30"), true))
     expect home.rule_on(ask(home, ann, "from", "06:30"), true).status() == 204
-    expect time_at(home.periods(ivy), "periods.0.until") == on_case_day("06:30")
+    expect time_at(home.periods(ivy), "periods.0.until") == monday("06:30")
     expect [ivy, lee, ann].map(person => home.heating_seen_by(person)) == [0, 0, 1_200]
   })
 }
@@ -205,7 +212,7 @@ test "an earlier start may cover a vacancy, but not a stay or the time before co
 test "a request for time that a report held back outlasts a handover and a restart" {
   answer = each("upheld", "turned down", "withdrawn")
   with_server(() => {
-    (home, _, lee, ann) = case_day()
+    (home, lee, ann) = occupied()
     home.run_until("10:00")
     expect lee.post("{home.path}/vacancy-reports", "").status() == 201
     home.run_until("12:00")
@@ -233,21 +240,21 @@ test "a request for time that a report held back outlasts a handover and a resta
 
 test "a later end cuts into the present stay, but leaves its controls and its dispute" {
   with_server(() => {
-    (home, _, lee, ann) = case_day()
+    (home, lee, ann) = occupied()
     bob = leave_for_bob(home, ann, "11:00")
     home.run_until("13:00")
     _ = home.contest(sign_up("cat"))
     home.run_until("15:00")
     claimed_at = time_at(bob.get(home.path), "disputes.0.opened_at")
-    asked = ann.post(home.corrections_path(ann), dated("until", claimed_at))
+    asked = home.correct(ann, "until", claimed_at)
     expect asked.status() == 201 and is_bad_date(home.rule_on(asked.text_at("id"), true))
 
     expect home.rule_on(ask(home, ann, "until", "12:00"), true).status() == 204
     expect [ann, bob].map(person => home.heating_seen_by(person)) == [2_400, 600]
     expect [ann, bob].map(person => home.turn_up(person)) == [403, 204]
     expect is_empty_at(home.periods(lee), "periods.1", "12:00")
-    expect time_at(home.periods(bob), "periods.0.from") == on_case_day("12:00")
-    expect time_at(home.record(), "held_since") == on_case_day("12:00")
+    expect time_at(home.periods(bob), "periods.0.from") == monday("12:00")
+    expect time_at(home.record(), "held_since") == monday("12:00")
     expect time_at(bob.get(home.path), "disputes.0.opened_at") == claimed_at
   })
 }
@@ -257,7 +264,7 @@ test "a start that was requested with the clock ahead can't be upheld past the s
     (home, _) = vacant()
     set_clock(march(15, "08:00"))
     ann = home.move_in("ann")
-    id = ann.post(home.corrections_path(ann), dated("from", march(14, "08:00"))).text_at("id")
+    id = home.correct(ann, "from", march(14, "08:00")).text_at("id")
     set_clock(monday("11:00"))
     expect ann.post("{home.path}/move-out", "").status() == 204
 
@@ -269,27 +276,27 @@ test "a start that was requested with the clock ahead can't be upheld past the s
 
 test "when a ruling races a replacement, only the date that the operator saw can be upheld" {
   with_server(() => {
-    (home, _, _, ann) = case_day()
+    (home, _, ann) = occupied()
     bob = leave_for_bob(home, ann, "12:00")
     (id, path) = (ask(home, bob, "from", "11:00"), home.corrections_path(bob))
     statuses = simulate(only: [], () => {
       tasks.map_index(2, i => if i == 0 {
         home.rule_on(id, true).status()
       } else {
-        bob.post(path, dated("from", on_case_day("09:00"))).status()
+        bob.post(path, dated("from", monday("09:00"))).status()
       })
     })
 
     expect statuses == [204, 201] or statuses == [404, 201]
     expect minute_at(home.periods(bob), "periods.0.from")
-      == on_case_day(if statuses[0] == 204 { "11:00" } else { "12:00" })
+      == monday(if statuses[0] == 204 { "11:00" } else { "12:00" })
     expect home.heating_seen_by(ann) == 1_200
   })
 }
 
 test "the operator's list has each request once, oldest first and 50 to a page" {
   with_server(() => {
-    (home, _, _, ann) = case_day()
+    (home, _, ann) = occupied()
     homes = [copy home, rental("T-2").0]
     var asked: List<Text> = [ask(home, ann, "from", "07:30")]
     expect ann.post("{home.path}/move-out", "").status() == 204
@@ -297,7 +304,7 @@ test "the operator's list has each request once, oldest first and 50 to a page" 
       next = homes[turn % 2]
       expect enter_code(ann, next.code()).status() == 200
       path = "{next.path}/periods/{ids_in(next.periods(ann), "periods").reversed()[0]}/corrections"
-      asked.push(ann.post(path, dated("from", on_case_day("07:00"))).text_at("id"))
+      asked.push(ann.post(path, dated("from", monday("07:00"))).text_at("id"))
       expect ann.post("{next.path}/move-out", "").status() == 204
     }
 
@@ -311,6 +318,6 @@ test "the operator's list has each request once, oldest first and 50 to a page" 
     expect "/thermostats/{first.text_at("corrections.1.thermostat")}" == home.path
     expect first.text_at("corrections.1.resident") == "ann"
     expect first.text_at("corrections.1.period") == home.periods(ann).text_at("periods.1.id")
-    expect time_at(first, "corrections.1.from") == on_case_day("07:00")
+    expect time_at(first, "corrections.1.from") == monday("07:00")
   })
 }

@@ -1,7 +1,7 @@
 import server/scenarios { day, move_clock, wait }
 import /src/scenes {
-  case_day, enter_code, log_in, march, minute_at, monday, named, occupied, on_case_day, reading,
-  registered, rental, set_clock, sign_up, with_server,
+  enter_code, log_in, march, minute_at, monday, named, occupied, reading, registered, rental,
+  set_clock, sign_up, with_server,
 }
 
 with scenarios
@@ -155,7 +155,7 @@ test "a page still has the latest readings after the clock was set back" {
 
 test "each period keeps its id, and the operator sees them all with their holders" {
   with_server(() => {
-    (home, _, lee, ann) = case_day()
+    (home, lee, ann) = occupied()
     id = home.periods(ann).text_at("periods.0.id")
     home.run_until("10:00")
     expect ann.post("{home.path}/move-out", "").status() == 204
@@ -167,8 +167,8 @@ test "each period keeps its id, and the operator sees them all with their holder
     expect ids.size == 6 and Set.of(ids).size == 6 and ids[3] == id
     expect List.filled_by(5, i => record.text_at("periods.{i + 1}.holder"))
       == ["ivy", "lee", "ann", "lee", "ann"]
-    expect minute_at(record, "periods.3.from") == on_case_day("08:00")
-    expect minute_at(record, "periods.3.until") == on_case_day("10:00")
+    expect minute_at(record, "periods.3.from") == monday("08:00")
+    expect minute_at(record, "periods.3.until") == monday("10:00")
     for i in 0..2 {
       expect home.periods(lee).text_at("periods.{i}.id") == ids[2 + 2 * i]
       expect home.periods(ann).text_at("periods.{i}.id") == ids[3 + 2 * i]

@@ -1,33 +1,31 @@
 import tasks
 import server/scenarios { kill, start, wait }
 import /src/scenes {
-  boiler, case_day, enter_code, minute_at, monday, named, occupied, on_case_day, set_clock, sign_up,
-  time_at, with_server,
+  boiler, enter_code, log_in, minute_at, monday, named, occupied, set_clock, sign_up, time_at,
+  with_server,
 }
 
 with scenarios
 
 test "a stay ends at the time of its latest notice" {
   with_server(() => {
-    (home, _, lee, ann) = case_day()
+    (home, lee, ann) = occupied()
     (gus, speaker) = (home.invite(ann, "gus"), home.connect(ann, "may_control"))
     home.run_until("09:00")
-    for clock in ["12:00", "13:00"] {
-      expect home.give_notice(ann, on_case_day(clock)).status() == 204
-    }
+    for clock in ["12:00", "13:00"] { expect home.give_notice(ann, monday(clock)).status() == 204 }
 
-    for wrong in [on_case_day("08:30"), on_case_day("09:00") + 24h * 367] {
+    for wrong in [monday("08:30"), monday("09:00") + 24h * 367] {
       refusal = home.give_notice(ann, wrong)
       expect refusal.status() == 409 and refusal.text_at("error") == "bad_date"
     }
 
     for person in [lee, gus] {
-      expect home.give_notice(person, on_case_day("14:00")).status() == 403
+      expect home.give_notice(person, monday("14:00")).status() == 403
       expect person.delete("{home.path}/notice").status() == 403
     }
 
     for view in [ann.get(home.path), lee.get(home.path), home.record()] {
-      expect minute_at(view, "notice_at") == on_case_day("13:00")
+      expect minute_at(view, "notice_at") == monday("13:00")
     }
 
     for person in [gus, speaker] {
@@ -47,7 +45,7 @@ test "a stay ends at the time of its latest notice" {
     expect view.text_at("status") == "vacant" and not view.contains("notice_at")
     expect home.heats_to() == "7.0" and home.turn_up(speaker) == 401
     periods = ann.get("{home.path}/periods")
-    expect periods.json_at("periods.0.until") == json.encode(on_case_day("13:00"))
+    expect periods.json_at("periods.0.until") == json.encode(monday("13:00"))
     expect periods.text_at("periods.0.ending") == "moved_out"
     home.run_until("15:00")
     expect home.heating_seen_by(ann) == 3_000
@@ -57,9 +55,9 @@ test "a stay ends at the time of its latest notice" {
 test "a notice that falls due while the service is stopped gives the time since to nobody" {
   is_claimed = each(false, true)
   with_server(() => {
-    (home, _, lee, ann) = case_day()
+    (home, lee, ann) = occupied()
     bob = sign_up("bob")
-    expect home.give_notice(ann, on_case_day("12:00")).status() == 204
+    expect home.give_notice(ann, monday("12:00")).status() == 204
     home.run_until("11:00")
     if is_claimed { _ = home.contest(bob) }
     home.run_until("11:30")
@@ -78,7 +76,7 @@ test "a notice that falls due while the service is stopped gives the time since 
     wait(2m)
     expect home.turn_up(if is_claimed { bob } else { lee }) == 204
     periods = ann.get("{home.path}/periods")
-    expect minute_at(periods, "periods.0.until") == on_case_day(until)
+    expect minute_at(periods, "periods.0.until") == monday(until)
     expect periods.text_at("periods.0.ending") == ending
 
     home.run_until("15:00")
@@ -89,8 +87,8 @@ test "a notice that falls due while the service is stopped gives the time since 
 
 test "a notice that's canceled does nothing" {
   with_server(() => {
-    (home, _, _, ann) = case_day()
-    expect home.give_notice(ann, on_case_day("12:00")).status() == 204
+    (home, _, ann) = occupied()
+    expect home.give_notice(ann, monday("12:00")).status() == 204
     home.run_until("10:00")
     for _ in 0..2 { expect ann.delete("{home.path}/notice").status() == 204 }
     home.run_until("15:00")
@@ -101,8 +99,8 @@ test "a notice that's canceled does nothing" {
 
 test "a notice doesn't end the next resident's stay" {
   with_server(() => {
-    (home, _, _, ann) = case_day()
-    expect home.give_notice(ann, on_case_day("12:00")).status() == 204
+    (home, _, ann) = occupied()
+    expect home.give_notice(ann, monday("12:00")).status() == 204
     home.run_until("10:00")
     expect ann.post("{home.path}/move-out", "").status() == 204
     home.run_until("11:00")
@@ -117,13 +115,14 @@ test "the household has nothing after the notice's time, even before the job has
   // The job runs within milliseconds, so each request needs a scene of its own to come first.
   attempt = each(0..6)
   with_server(() => {
-    (home, ivy, _, ann) = case_day()
+    (home, _, ann) = occupied()
+    ivy = log_in("ivy")
     (gus, speaker) = (home.invite(ann, "gus"), home.connect(ann, "may_control"))
     expect ann.put("{home.path}/visit", named("ivy")).status() == 200
-    expect home.give_notice(ann, on_case_day("10:00")).status() == 204
+    expect home.give_notice(ann, monday("10:00")).status() == 204
     home.run_until("09:57")
     code = home.code()
-    set_clock(on_case_day("10:00"))
+    set_clock(monday("10:00"))
     match attempt {
       0 => expect home.turn_up(ann) == 403
       1 => expect ann.delete("{home.path}/notice").status() == 403
@@ -157,10 +156,10 @@ test "a claim between a notice's time and its handover wins the home" {
 
 test "a notice answers no dispute" {
   with_server(() => {
-    (home, _, lee, ann) = case_day()
+    (home, lee, ann) = occupied()
     home.run_until("09:00")
     expect lee.post("{home.path}/vacancy-reports", "").status() == 201
-    expect home.give_notice(ann, on_case_day("12:00")).status() == 204
+    expect home.give_notice(ann, monday("12:00")).status() == 204
     expect lee.get(home.path).int_at("disputes.size") == 1
     home.run_until("15:00")
     wait(2m)
@@ -171,7 +170,7 @@ test "a notice answers no dispute" {
 test "when canceling races the notice's time, the stay goes on only if that succeeded" {
   lead = each(0ms, 1ms, 5ms)
   with_server(() => {
-    (home, _, lee, ann) = case_day()
+    (home, lee, ann) = occupied()
     at = Clock.now() + 1s
     expect home.give_notice(ann, at).status() == 204
     wait(at - Clock.now() - lead)

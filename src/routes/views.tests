@@ -1,8 +1,8 @@
 import json
 import server/scenarios { TestClient, move_clock }
 import /src/scenes {
-  Home, dated, enter_code, installed, log_in, march, measured, monday, named, occupied,
-  occupied_street, registered, serials_by_page, set_clock, sign_up, vacant, with_server,
+  Home, enter_code, installed, log_in, march, measured, monday, named, occupied, occupied_street,
+  registered, serials_by_page, set_clock, sign_up, vacant, with_server,
 }
 import /src/usage { Reading, RoomTemperature }
 
@@ -214,11 +214,10 @@ test "indoor follows a corrected date" {
     (home, _, ann) = occupied()
     gus = home.invite(ann, "gus")
     home.upload_morning()
-    path = home.corrections_path(ann)
-    expect ann.post(path, dated("from", monday("11:00"))).status() == 200
+    expect home.correct(ann, "from", monday("11:00")).status() == 200
     for person in [ann, gus] { expect home.indoor(person) == showing(20.5, "12:00", 20.5) }
-    expect ann.post(path, dated("from", monday("11:01"))).status() == 200
-    asked = ann.post(path, dated("from", monday("10:00")))
+    expect home.correct(ann, "from", monday("11:01")).status() == 200
+    asked = home.correct(ann, "from", monday("10:00"))
     for person in [ann, gus] { expect home.indoor(person) is none }
     expect home.rule_on(asked.text_at("id"), true).status() == 204
     for person in [ann, gus] { expect home.indoor(person) == showing(20.5, "12:00", 16.0) }
