@@ -12,8 +12,7 @@ with scenarios
 // Returns the request's path.
 fn ask_for_earlier_start(home: Home, person: TestClient) -> Text {
   from = time_at(home.periods(person), "periods.0.from")
-  reply = home.correct(person, "from", from - 1ms)
-  "{home.path}/corrections/{reply.text_at("id")}"
+  home.request_path(home.correct(person, "from", from - 1ms))
 }
 
 // A customer is one home, with everyone who has a part in it. The set-up passes through each kind
@@ -27,7 +26,7 @@ fn set_up_customer(name: Str) -> Customer {
   (former, resident) = (home.move_in("{name}-former"), sign_up(name))
   _ = former.post("{home.contest(resident)}/concession", "")
   _ = former.delete(home.contest(former))
-  _ = home.operator.post("/operator{home.contest(former)}/ruling", `{"upheld":false}`)
+  _ = home.rule_on(home.contest(former), false)
   _ = home.device.post("/device/reset", "")
   _ = resident.put("{home.path}/schedule", `{"steps":[{"at":"07:00","target":21}]}`)
   _ = resident.put("{home.path}/visit", named("{name}-installer"))
@@ -38,8 +37,7 @@ fn set_up_customer(name: Str) -> Customer {
   _ = home.give_notice(resident, Clock.now() + 48h)
   _ = home.correct(resident, "from", Clock.now() - 100s)
   _ = resident.delete(ask_for_earlier_start(home, resident))
-  upheld = ask_for_earlier_start(home, resident)
-  _ = home.operator.post("/operator{upheld}/ruling", `{"upheld":true}`)
+  _ = home.rule_on(ask_for_earlier_start(home, resident), true)
   for person in [former, resident] { _ = ask_for_earlier_start(home, person) }
 
   // The search may have the resident move out, so guests who leave are tested in sharing.tests.

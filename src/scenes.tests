@@ -2,7 +2,7 @@
 // and clock.
 import json
 import time
-import server/scenarios { Reply, TestClient, anonymous, as_user, move_clock, wait }
+import server/scenarios { Call, Reply, TestClient, anonymous, as_user, move_clock, wait }
 import ./main
 import ./usage { Reading, RoomTemperature, RunSeconds }
 
@@ -177,9 +177,24 @@ pub fn Home.correct(self, person: TestClient, end: Str, date: Moment) -> Reply {
   person.post(@corrections_path(person), dated(end, date))
 }
 
-pub fn Home.rule_on(self, request_id: Str, upheld: Bool) -> Reply {
-  ruling = json.object().put("upheld", upheld).finish()
-  @operator.post("/operator{@path}/corrections/{request_id}/ruling", ruling)
+// Returns the path of the request that this opens.
+pub fn Home.ask(self, person: TestClient, end: Str, date: Moment) -> Text {
+  reply = @correct(person, end, date)
+  expect reply.status() == 201
+  @request_path(reply)
+}
+
+pub fn Home.request_path(self, opened: Reply) -> Text {
+  "{@path}/corrections/{opened.text_at("id")}"
+}
+
+// `path` is that of a dispute or of a request for a correction.
+pub fn ruling(by: TestClient, path: Str, upheld: Bool) -> Call {
+  by.new_request("POST", "/operator{path}/ruling", json.object().put("upheld", upheld).finish())
+}
+
+pub fn Home.rule_on(self, path: Str, upheld: Bool) -> Reply {
+  ruling(@operator, path, upheld).send()
 }
 
 // ## A Monday of moves, in a home on UTC

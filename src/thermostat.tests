@@ -73,8 +73,8 @@ fn settle(edit model: Model, home: Home, people: [TestClient], open: Open, answe
   reply = match answer {
     :concede => people[Int(model.holder)].post("{open.path}/concession", "")
     :withdraw => people[Int(open.by)].delete(open.path)
-    :uphold => home.operator.post("/operator{open.path}/ruling", `{"upheld":true}`)
-    :dismiss => home.operator.post("/operator{open.path}/ruling", `{"upheld":false}`)
+    :uphold => home.rule_on(open.path, true)
+    :dismiss => home.rule_on(open.path, false)
   }
 
   is_refused = answer is :concede and model.disputes.count(other => other.by is not :landlord) > 1

@@ -1,6 +1,6 @@
 import json
 import server/scenarios { Reply, TestClient, anonymous }
-import /src/scenes { Home, enter_code, measured, occupied, sign_up, with_server }
+import /src/scenes { Home, enter_code, is_refused, measured, occupied, sign_up, with_server }
 
 with scenarios
 
@@ -9,9 +9,7 @@ fn send_login(path: Str, name: Str) -> Reply {
     .post(path, json.object().put("name", name).put("password", "a long password").finish())
 }
 
-fn is_bad_name(reply: Reply) -> Bool {
-  reply.status() == 400 and reply.text_at("error") == "bad_name"
-}
+fn is_bad_name(reply: Reply) -> Bool { is_refused(reply, 400, "bad_name") }
 
 // Names the account as an approved installer, a visiting one, a guest and the landlord, which has
 // two routes. Lee is the landlord again afterward.

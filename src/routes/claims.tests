@@ -302,8 +302,7 @@ test "a stay that began with the clock ahead is brought back when it ends, and c
       held("bo", "12:00", none),
     ]
 
-    asked = home.correct(ann, "from", monday("08:00"))
-    expect home.rule_on(asked.text_at("id"), true).status() == 204
+    expect home.rule_on(home.ask(ann, "from", monday("08:00")), true).status() == 204
     expect home.temperatures_seen_by(ann) == [18.0] and home.temperatures_seen_by(bo) == [21.0]
     expect home.temperatures_seen_by(lee).is_empty()
   })

@@ -1,29 +1,29 @@
 import tasks
 import server/scenarios { Reply, TestClient }
 import /src/scenes {
-  Home, dated, enter_code, log_in, march, minute_at, monday, occupied, rental, set_clock, sign_up,
-  time_at, vacant, with_server,
+  Home, dated, enter_code, is_refused, log_in, march, minute_at, monday, occupied, rental,
+  set_clock, sign_up, time_at, vacant, with_server,
 }
 
 with scenarios
 
-fn is_bad_date(reply: Reply) -> Bool {
-  reply.status() == 409 and reply.text_at("error") == "bad_date"
-}
-
-// Returns the id of the request that this opens.
-fn ask(home: Home, person: TestClient, end: Str, clock: Str) -> Text {
-  reply = home.correct(person, end, monday(clock))
-  expect reply.status() == 201
-  reply.text_at("id")
-}
+fn is_bad_date(reply: Reply) -> Bool { is_refused(reply, 409, "bad_date") }
 
 fn ids_in(reply: Reply, list: Str) -> List<Text> {
   List.filled_by(reply.int_at("{list}.size"), i => reply.text_at("{list}.{i}.id"))
 }
 
-fn queued(home: Home) -> List<Text> {
-  ids_in(home.operator.get("/operator/corrections"), "corrections")
+// The paths of the requests in a list that's all from this home.
+fn Home.requests_in(self, reply: Reply, list: Str) -> List<Text> {
+  ids_in(reply, list).map(id => "{@path}/corrections/{id}")
+}
+
+fn Home.requests_of(self, person: TestClient) -> List<Text> {
+  @requests_in(@periods(person), "periods.0.requests")
+}
+
+fn Home.queued(self) -> List<Text> {
+  @requests_in(@operator.get("/operator/corrections"), "corrections")
 }
 
 // Bob enters the code at 12:00, and Ann concedes at 13:00.
@@ -100,14 +100,13 @@ test "sending the date that a stay already has corrects nothing" {
 test "sending the date that a stay already has closes the request for that end" {
   with_server(() => {
     (home, _, ann) = occupied()
-    asked = home.correct(ann, "from", monday("07:30"))
-    expect asked.status() == 201
+    asked = home.ask(ann, "from", monday("07:30"))
 
     from = time_at(home.periods(ann), "periods.0.from")
     reply = home.correct(ann, "from", from)
     expect reply.status() == 200 and ids_in(reply, "requests").is_empty()
-    expect not reply.contains("corrected_at") and queued(home).is_empty()
-    expect home.rule_on(asked.text_at("id"), true).status() == 404
+    expect not reply.contains("corrected_at") and home.queued().is_empty()
+    expect home.rule_on(asked, true).status() == 404
   })
 }
 
@@ -115,7 +114,7 @@ test "a date before 1970 is refused, and replaces no request" {
   with_server(() => {
     (home, _, ann) = occupied()
     home.run_until("09:00")
-    (first, path) = (ask(home, ann, "from", "07:30"), home.corrections_path(ann))
+    (first, path) = (home.ask(ann, "from", monday("07:30")), home.corrections_path(ann))
     for date in [
       "0000-01-01T00:00:00+23:59",
       "1969-12-31T23:59:59Z",
@@ -123,29 +122,28 @@ test "a date before 1970 is refused, and replaces no request" {
       "1970-01-01T00:00:00+01:00",
     ] {
       expect is_bad_date(ann.post(path, json.object().put("from", date).finish()))
-      expect queued(home) == [first]
+      expect home.queued() == [first]
     }
 
     earliest = ann.post(path, `{"from":"1970-01-01T00:00:00Z"}`)
-    expect earliest.status() == 201 and queued(home) == [earliest.text_at("id")]
-    expect is_bad_date(home.rule_on(earliest.text_at("id"), true))
+    expect earliest.status() == 201 and home.queued() == [home.request_path(earliest)]
+    expect is_bad_date(home.rule_on(home.request_path(earliest), true))
   })
 }
 
 test "each end of a stay has one request at most, which only its resident withdraws" {
   with_server(() => {
     (home, lee, ann) = occupied()
-    from = ask(home, ann, "from", "07:30")
+    from = home.ask(ann, "from", monday("07:30"))
     bob = concede_to_bob(home, ann)
-    (first, second) = (ask(home, ann, "until", "12:30"), ask(home, ann, "until", "12:30"))
-    expect first != second and ids_in(home.periods(ann), "periods.0.requests") == [from, second]
-    expect ids_in(home.periods(bob), "periods.0.requests").is_empty()
-    expect ids_in(home.correct(ann, "until", monday("11:00")), "requests") == [from]
+    (first, second) =
+      (home.ask(ann, "until", monday("12:30")), home.ask(ann, "until", monday("12:30")))
+    expect first != second and home.requests_of(ann) == [from, second]
+    expect home.requests_of(bob).is_empty()
+    expect home.requests_in(home.correct(ann, "until", monday("11:00")), "requests") == [from]
 
-    expect [bob, lee, ann, ann].map(
-      person => person.delete("{home.path}/corrections/{from}").status()
-    ) == [404, 404, 204, 404]
-    expect ids_in(home.periods(ann), "periods.0.requests").is_empty()
+    expect [bob, lee, ann, ann].map(person => person.delete(from).status()) == [404, 404, 204, 404]
+    expect home.requests_of(ann).is_empty()
   })
 }
 
@@ -158,10 +156,10 @@ test "an upheld start moves the readings in between, and nothing else" {
     (gus, meter) = (home.invite(bob, "gus"), home.connect(bob, "may_read_usage"))
     home.run_until("15:00")
     (view, settings) = (bob.get(home.path).body, home.device.get("/device/settings").body)
-    id = ask(home, bob, "from", clock)
+    asked = home.ask(bob, "from", monday(clock))
     expect [ann, bob].map(person => home.heating_seen_by(person)) == [2_400, 1_200]
 
-    expect home.rule_on(id, true).status() == 204
+    expect home.rule_on(asked, true).status() == 204
     expect [ann, bob, meter].map(person => home.heating_seen_by(person))
       == [1_200, bobs_total, bobs_total]
     for person in [ann, bob] {
@@ -171,7 +169,7 @@ test "an upheld start moves the readings in between, and nothing else" {
     expect time_at(home.periods(ann), "periods.0.until") == monday(clock)
     expect home.periods(ann).text_at("periods.0.ending") == "conceded"
     expect bob.get(home.path).body == view and home.device.get("/device/settings").body == settings
-    expect home.turn_up(gus) == 204 and home.rule_on(id, true).status() == 404
+    expect home.turn_up(gus) == 204 and home.rule_on(asked, true).status() == 404
   })
 }
 
@@ -193,17 +191,17 @@ test "an earlier start may cover a vacancy, but not a stay or the time before co
     ivy = log_in("ivy")
     bob = leave_for_bob(home, ann, "12:00")
     home.run_until("15:00")
-    first = ask(home, bob, "from", "08:00")
+    first = home.ask(bob, "from", monday("08:00"))
     expect is_bad_date(home.rule_on(first, true))
-    expect ids_in(home.periods(bob), "periods.0.requests") == [first] and queued(home) == [first]
+    expect home.requests_of(bob) == [first] and home.queued() == [first]
 
-    second = ask(home, bob, "from", "09:00")
-    expect [first, second].map(id => home.rule_on(id, true).status()) == [404, 204]
+    second = home.ask(bob, "from", monday("09:00"))
+    expect [first, second].map(path => home.rule_on(path, true).status()) == [404, 204]
     expect is_empty_at(home.periods(lee), "periods.1", "09:00")
     expect [ann, lee, bob].map(person => home.heating_seen_by(person)) == [600, 600, 3_600]
 
-    expect is_bad_date(home.rule_on(ask(home, ann, "from", "05:30"), true))
-    expect home.rule_on(ask(home, ann, "from", "06:30"), true).status() == 204
+    expect is_bad_date(home.rule_on(home.ask(ann, "from", monday("05:30")), true))
+    expect home.rule_on(home.ask(ann, "from", monday("06:30")), true).status() == 204
     expect time_at(home.periods(ivy), "periods.0.until") == monday("06:30")
     expect [ivy, lee, ann].map(person => home.heating_seen_by(person)) == [0, 0, 1_200]
   })
@@ -218,21 +216,21 @@ test "a request for time that a report held back outlasts a handover and a resta
     home.run_until("12:00")
     expect ann.post("{home.path}/move-out", "").status() == 204
     home.run_until("13:00")
-    id = ask(home, ann, "until", "12:00")
+    asked = home.ask(ann, "until", monday("12:00"))
     home.run_until("14:00")
     _ = home.move_in("bob")
     scenarios.start([])
-    expect queued(home) == [id]
+    expect home.queued() == [asked]
 
     home.run_until("15:00")
     reply = if answer == "withdrawn" {
-      ann.delete("{home.path}/corrections/{id}")
+      ann.delete(asked)
     } else {
-      home.rule_on(id, answer == "upheld")
+      home.rule_on(asked, answer == "upheld")
     }
 
-    expect reply.status() == 204 and ids_in(home.periods(ann), "periods.0.requests").is_empty()
-    expect queued(home).is_empty()
+    expect reply.status() == 204 and home.requests_of(ann).is_empty()
+    expect home.queued().is_empty()
     expect home.heating_seen_by(ann) == if answer == "upheld" { 2_400 } else { 1_200 }
     expect home.heating_seen_by(lee) == 1_800 and not home.periods(lee).contains("corrected_at")
   })
@@ -246,10 +244,10 @@ test "a later end cuts into the present stay, but leaves its controls and its di
     _ = home.contest(sign_up("cat"))
     home.run_until("15:00")
     claimed_at = time_at(bob.get(home.path), "disputes.0.opened_at")
-    asked = home.correct(ann, "until", claimed_at)
-    expect asked.status() == 201 and is_bad_date(home.rule_on(asked.text_at("id"), true))
+    asked = home.ask(ann, "until", claimed_at)
+    expect is_bad_date(home.rule_on(asked, true))
 
-    expect home.rule_on(ask(home, ann, "until", "12:00"), true).status() == 204
+    expect home.rule_on(home.ask(ann, "until", monday("12:00")), true).status() == 204
     expect [ann, bob].map(person => home.heating_seen_by(person)) == [2_400, 600]
     expect [ann, bob].map(person => home.turn_up(person)) == [403, 204]
     expect is_empty_at(home.periods(lee), "periods.1", "12:00")
@@ -264,13 +262,13 @@ test "a start that was requested with the clock ahead can't be upheld past the s
     (home, _) = vacant()
     set_clock(march(15, "08:00"))
     ann = home.move_in("ann")
-    id = home.correct(ann, "from", march(14, "08:00")).text_at("id")
+    asked = home.ask(ann, "from", march(14, "08:00"))
     set_clock(monday("11:00"))
     expect ann.post("{home.path}/move-out", "").status() == 204
 
     record = home.record().body
-    expect is_bad_date(home.rule_on(id, true)) and home.record().body == record
-    expect queued(home) == [id] and home.rule_on(id, false).status() == 204
+    expect is_bad_date(home.rule_on(asked, true)) and home.record().body == record
+    expect home.queued() == [asked] and home.rule_on(asked, false).status() == 204
   })
 }
 
@@ -278,10 +276,10 @@ test "when a ruling races a replacement, only the date that the operator saw can
   with_server(() => {
     (home, _, ann) = occupied()
     bob = leave_for_bob(home, ann, "12:00")
-    (id, path) = (ask(home, bob, "from", "11:00"), home.corrections_path(bob))
+    (asked, path) = (home.ask(bob, "from", monday("11:00")), home.corrections_path(bob))
     statuses = simulate(only: [], () => {
       tasks.map_index(2, i => if i == 0 {
-        home.rule_on(id, true).status()
+        home.rule_on(asked, true).status()
       } else {
         bob.post(path, dated("from", monday("09:00"))).status()
       })
@@ -298,7 +296,7 @@ test "the operator's list has each request once, oldest first and 50 to a page" 
   with_server(() => {
     (home, _, ann) = occupied()
     homes = [copy home, rental("T-2").0]
-    var asked: List<Text> = [ask(home, ann, "from", "07:30")]
+    var asked: List<Text> = [home.correct(ann, "from", monday("07:30")).text_at("id")]
     expect ann.post("{home.path}/move-out", "").status() == 204
     for turn in 0..52 {
       next = homes[turn % 2]

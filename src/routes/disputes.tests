@@ -2,8 +2,8 @@ import json
 import tasks
 import server/scenarios { Reply, TestClient, day, kill, move_clock, start, wait }
 import /src/scenes {
-  Home, boiler, enter_code, log_in, march, minute_at, named, occupied_street, reading, rental,
-  serials_by_page, set_clock, sign_up, with_server,
+  Home, boiler, enter_code, is_refused, log_in, march, minute_at, named, occupied_street, reading,
+  rental, ruling, serials_by_page, set_clock, sign_up, with_server,
 }
 
 with scenarios
@@ -60,11 +60,6 @@ test "a landlord's report doesn't make a home vacant, and the resident's code an
   })
 }
 
-fn rule(home: Home, path: Str, upheld: Bool) -> Int {
-  home.operator.post("/operator{path}/ruling", json.object().put("upheld", upheld).finish())
-    .status()
-}
-
 test "a claim that wins is a move, and neither household gets the disputed readings" {
   ending = each("conceded", "overruled")
   with_server(() => {
@@ -76,13 +71,13 @@ test "a claim that wins is a move, and neither household gets the disputed readi
     home.heat_for(2)
     for other in [bo, lee, gus] {
       expect other.post("{path}/concession", "").status() == 403
-      expect other.post("/operator{path}/ruling", `{"upheld":true}`).status() == 403
+      expect ruling(other, path, true).send().status() == 403
     }
 
     status = if ending == "conceded" {
       ann.post("{path}/concession", "").status()
     } else {
-      rule(home, path, true)
+      home.rule_on(path, true).status()
     }
 
     expect status == 204
@@ -101,7 +96,7 @@ test "a disputed reading that arrives after the ruling goes to nobody" {
     path = home.contest(bo)
     late = reading(Clock.now() + 1m, 5m, 1)
     wait(10m)
-    expect rule(home, path, true) == 204
+    expect home.rule_on(path, true).status() == 204
     expect home.upload([late]).status() == 204
     expect home.heating_seen_by(ann) == 0 and home.heating_seen_by(bo) == 0
   })
@@ -123,8 +118,8 @@ test "the operator sees the evidence, and decides between claims" {
     expect queue.json_at("thermostats.0")
       == without_periods(home.operator.get("/operator/serials/t-1"))
 
-    expect [rule(home, first, false), rule(home, second, false), rule(home, first, true)]
-      == [204, 204, 404]
+    for path in [first, second] { expect home.rule_on(path, false).status() == 204 }
+    expect home.rule_on(first, true).status() == 404
     expect home.heating_seen_by(ann) == 1 and home.turn_up(bo) == 404
     expect home.operator.get("/operator/disputes").int_at("thermostats.size") == 0
   })
@@ -196,8 +191,8 @@ test "an upheld report makes the home vacant, and ends the other disputes" {
     rival = home.contest(bo)
     home.heat_for(1)
     report = lee.post("{home.path}/vacancy-reports", "").text_at("disputes.0.id")
-    expect rule(home, "{home.path}/disputes/{report}", true) == 204
-    expect home.turn_up(lee) == 204 and rule(home, rival, true) == 404
+    expect home.rule_on("{home.path}/disputes/{report}", true).status() == 204
+    expect home.turn_up(lee) == 204 and home.rule_on(rival, true).status() == 404
     expect home.heating_seen_by(ann) == 0 and home.heating_seen_by(lee) == 0
   })
 }
@@ -208,7 +203,7 @@ test "a claimant who has become the landlord can't win" {
     _ = home.move_in("ann")
     path = home.contest(sign_up("bo"))
     expect lee.put("{home.path}/landlord", named("bo")).status() == 204
-    expect rule(home, path, true) == 409
+    expect home.rule_on(path, true).status() == 409
   })
 }
 
@@ -220,7 +215,7 @@ test "when a dispute is conceded, withdrawn and dismissed at once, only one of t
     calls = [
       ann.new_request("POST", "{path}/concession", ""),
       bo.new_request("DELETE", path, ""),
-      home.operator.new_request("POST", "/operator{path}/ruling", `{"upheld":false}`),
+      ruling(home.operator, path, false),
     ]
 
     statuses = simulate(only: [], () => tasks.map(calls, call => call.send().status()))
@@ -301,8 +296,7 @@ fn open_report(home: Home, landlord: TestClient) -> Text {
 }
 
 fn has_to_wait(home: Home, landlord: TestClient) -> Bool {
-  reply = report_vacant(home, landlord)
-  reply.status() == 409 and reply.text_at("error") == "report_answered"
+  is_refused(report_vacant(home, landlord), 409, "report_answered")
 }
 
 test "once a report is answered, the next waits a week, through a reset, a restart and a sale" {
@@ -336,10 +330,10 @@ test "only a dismissed report starts the wait, which a claim skips and a handove
   with_server(() => {
     (home, lee) = rental("T-1")
     (ann, bob) = (home.move_in("ann"), sign_up("bob"))
-    expect rule(home, home.contest(bob), false) == 204
+    expect home.rule_on(home.contest(bob), false).status() == 204
     expect enter_code(ann, home.code()).text_at("outcome") == "reconnected"
     expect lee.delete(open_report(home, lee)).status() == 204
-    expect rule(home, open_report(home, lee), false) == 204
+    expect home.rule_on(open_report(home, lee), false).status() == 204
     expect has_to_wait(home, lee)
 
     expect ann.post("{home.contest(bob)}/concession", "").status() == 204
@@ -354,7 +348,7 @@ test "a report that's already open stands during the wait, and can be repeated b
     first = open_report(home, lee)
     expect lee.put("{home.path}/landlord", named("mia")).status() == 204
     second = open_report(home, mia)
-    expect rule(home, first, false) == 204
+    expect home.rule_on(first, false).status() == 204
     expect open_report(home, mia) == second
     expect mia.delete(second).status() == 204
     expect has_to_wait(home, mia)

@@ -1,8 +1,8 @@
 import tasks
 import server/scenarios { kill, start, wait }
 import /src/scenes {
-  boiler, enter_code, log_in, minute_at, monday, named, occupied, set_clock, sign_up, time_at,
-  with_server,
+  boiler, enter_code, is_refused, log_in, minute_at, monday, named, occupied, set_clock, sign_up,
+  time_at, with_server,
 }
 
 with scenarios
@@ -15,8 +15,7 @@ test "a stay ends at the time of its latest notice" {
     for clock in ["12:00", "13:00"] { expect home.give_notice(ann, monday(clock)).status() == 204 }
 
     for wrong in [monday("08:30"), monday("09:00") + 24h * 367] {
-      refusal = home.give_notice(ann, wrong)
-      expect refusal.status() == 409 and refusal.text_at("error") == "bad_date"
+      expect is_refused(home.give_notice(ann, wrong), 409, "bad_date")
     }
 
     for person in [lee, gus] {

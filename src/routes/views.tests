@@ -217,9 +217,9 @@ test "indoor follows a corrected date" {
     expect home.correct(ann, "from", monday("11:00")).status() == 200
     for person in [ann, gus] { expect home.indoor(person) == showing(20.5, "12:00", 20.5) }
     expect home.correct(ann, "from", monday("11:01")).status() == 200
-    asked = home.correct(ann, "from", monday("10:00"))
+    asked = home.ask(ann, "from", monday("10:00"))
     for person in [ann, gus] { expect home.indoor(person) is none }
-    expect home.rule_on(asked.text_at("id"), true).status() == 204
+    expect home.rule_on(asked, true).status() == 204
     for person in [ann, gus] { expect home.indoor(person) == showing(20.5, "12:00", 16.0) }
   })
 }
