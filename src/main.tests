@@ -84,7 +84,7 @@ test "nobody else can tell how much heating Ann used" {
     ann = home.move_in("ann")
     start = Clock.now() + 1m
     wait(10m)
-    expect ann.post("{home.path}/move-out", "").status() == 204
+    home.move_out(ann)
     bo = home.move_in("bo")
     meter = home.connect(bo, "may_read_usage")
     home.heat_for(30)

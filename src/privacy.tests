@@ -44,7 +44,7 @@ test "a former resident, the installer and the landlord can't tell that Bo has a
     home.heat_for(1)
     ann = home.move_in("ann")
     home.heat_for(2)
-    expect ann.post("{home.path}/move-out", "").status() == 204
+    home.move_out(ann)
     home.heat_for(4)
 
     // Being let back in gives them no more history.
@@ -70,7 +70,7 @@ test "neither side of a dispute can tell what was measured during it" {
     // Bo has lived here before, so he may read history.
     bo = home.move_in("bo")
     home.heat_for(1)
-    expect bo.post("{home.path}/move-out", "").status() == 204
+    home.move_out(bo)
     ann = home.move_in("ann")
     meter = home.connect(ann, "may_read_usage")
     home.heat_for(2)
@@ -90,7 +90,7 @@ test "the landlord can't tell a household's settings, guests or integrations" {
   two_worlds.run(with_server, worlds => {
     (home, lee) = rental("T-1")
     fay = home.move_in("fay")
-    expect fay.post("{home.path}/move-out", "").status() == 204
+    home.move_out(fay)
     (ann, _, _) = (home.move_in("ann"), sign_up("gus"), home.installer("vic"))
     outsiders = [lee, fay, home.operator]
     _ = worlds.secretly(ann, outsiders, () => {
@@ -111,7 +111,7 @@ test "a former resident who's now a guest can't tell of Bo's notice or correctio
   two_worlds.run(with_server, worlds => {
     (home, _, ann) = occupied()
     home.run_until("10:00")
-    expect ann.post("{home.path}/move-out", "").status() == 204
+    home.move_out(ann)
     bo = home.move_in("bo")
     expect bo.post("{home.path}/guests", named("ann")).status() == 201
     home.run_until("15:00")

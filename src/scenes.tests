@@ -1,6 +1,7 @@
 // Steps that the tests of the routes share. They run the real server on a simulated network, disk
 // and clock.
 import json
+import tasks
 import time
 import server/scenarios { Call, Reply, TestClient, anonymous, as_user, move_clock, wait }
 import ./main
@@ -27,6 +28,12 @@ pub fn minute_at(reply: Reply, path: Str) -> Moment { time_at(reply, path).round
 
 pub fn is_refused(reply: Reply, status: Int, error_code: Str) -> Bool {
   reply.status() == status and reply.text_at("error") == error_code
+}
+
+// Sends two requests at once, in each order that the server could take them. Returns their
+// statuses.
+pub fn race(first: concurrent fn() -> Int, second: concurrent fn() -> Int) -> List<Int> {
+  simulate(only: [], () => tasks.map_index(2, i => if i == 0 { first() } else { second() }))
 }
 
 pub fn sign_up(name: Str) -> TestClient {
@@ -89,6 +96,13 @@ pub fn Home.move_in(self, name: Str) -> TestClient {
   expect enter_code(resident, @code()).text_at("outcome") == "moved_in"
   resident
 }
+
+// Returns the reply's status.
+pub fn Home.try_moving_out(self, person: TestClient) -> Int {
+  person.post("{@path}/move-out", "").status()
+}
+
+pub fn Home.move_out(self, resident: TestClient) { expect @try_moving_out(resident) == 204 }
 
 // Asks for 23.5 degrees, and returns the reply's status.
 pub fn Home.turn_up(self, person: TestClient) -> Int {
@@ -156,6 +170,10 @@ pub fn Home.contest(self, person: TestClient) -> Text {
   reply = enter_code(person, @code())
   expect reply.text_at("outcome") == "disputed"
   "{@path}/disputes/{reply.text_at("thermostat.disputes.0.id")}"
+}
+
+pub fn Home.report_vacant(self, landlord: TestClient) -> Reply {
+  landlord.post("{@path}/vacancy-reports", "")
 }
 
 pub fn Home.record(self) -> Reply { @operator.get("/operator/serials/{@serial}") }

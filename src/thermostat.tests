@@ -51,7 +51,7 @@ fn Model.move_out(edit self) {
 
 fn contest(edit model: Model, home: Home, person: TestClient, who: Who) {
   if who is :landlord {
-    status = person.post("{home.path}/vacancy-reports", "").status()
+    status = home.report_vacant(person).status()
     expect status == if model.holder is :landlord or model.is_report_answered { 409 } else { 201 }
     if model.is_report_answered { return }
   } else {
@@ -103,7 +103,7 @@ test "controls and history are divided as in a plain model" (events: Events) wit
           if chosen is some(open) { settle(edit model, home, people, copy open, answer) }
         }
         :move_out => if model.holder is not :landlord {
-          expect people[Int(model.holder)].post("{home.path}/move-out", "").status() == 204
+          home.move_out(people[Int(model.holder)])
           model.move_out()
         }
         :notice(is_soon) => if model.holder is not :landlord {

@@ -1,7 +1,6 @@
-import tasks
 import server/scenarios { wait }
 import /src/scenes {
-  Home, boiler, enter_code, march, measured, minute_at, monday, named, occupied, reading,
+  Home, boiler, enter_code, march, measured, minute_at, monday, named, occupied, race, reading,
   registered, rental, set_clock, sign_up, vacant, with_server,
 }
 
@@ -14,13 +13,13 @@ test "residents follow each other, and the wiring and frost protection stay" {
     ann = home.move_in("ann")
     expect ivy.put("{home.path}/equipment", boiler).status() == 403
     expect ann.put("{home.path}/equipment", boiler).status() == 403
-    expect ann.post("{home.path}/move-out", "").status() == 204
+    home.move_out(ann)
 
     bo = home.move_in("bo")
     expect bo.get(home.path).json_at("equipment") == boiler
     expect bo.get("/thermostats").text_at("thermostats.0.status") == "occupied"
     expect ann.get("/thermostats").json_at("thermostats.0.roles") == `["former_holder"]`
-    expect ann.post("{home.path}/move-out", "").status() == 403
+    expect home.try_moving_out(ann) == 403
   })
 }
 
@@ -41,7 +40,7 @@ test "a code works once, and can't be carried past a move" {
     expect enter_code(ann, used).text_at("error") == "wrong_code"
 
     carried = home.code()
-    expect ann.post("{home.path}/move-out", "").status() == 204
+    home.move_out(ann)
     expect enter_code(ann, carried).text_at("error") == "wrong_code"
   })
 }
@@ -80,7 +79,7 @@ test "after 1,000 periods, moves slow to one an hour, but anyone can still leave
     (ann, bo) = (sign_up("ann"), sign_up("bo"))
     for _ in 0..499 {
       expect enter_code(ann, home.code()).status() == 200
-      expect ann.post("{home.path}/move-out", "").status() == 204
+      home.move_out(ann)
     }
 
     expect enter_code(ann, home.code()).status() == 409
@@ -91,7 +90,7 @@ test "after 1,000 periods, moves slow to one an hour, but anyone can still leave
     expect ann.post(concession, "").text_at("error") == "too_many_periods"
     wait(1h)
     expect ann.post(concession, "").status() == 204
-    expect bo.post("{home.path}/move-out", "").status() == 204
+    home.move_out(bo)
   })
 }
 
@@ -99,9 +98,8 @@ test "when two people enter one code at once, only one moves in" {
   with_server(() => {
     home = registered("T-1")
     _ = home.commission()
-    (people, code) = ([sign_up("ann"), sign_up("bo")], home.code())
-    statuses =
-      simulate(only: [], () => tasks.map(people, person => enter_code(person, code).status()))
+    (ann, bo, code) = (sign_up("ann"), sign_up("bo"), home.code())
+    statuses = race(() => enter_code(ann, code).status(), () => enter_code(bo, code).status())
     expect statuses.sorted() == [200, 403]
   })
 }
@@ -123,7 +121,7 @@ test "a reset clears the comfort settings, but isn't a move" {
     expect enter_code(ann, home.code()).text_at("outcome") == "reconnected"
     home.heat_for(2)
     expect home.heating_seen_by(ann) == 3
-    expect ann.get("{home.path}/periods").int_at("periods.size") == 1
+    expect home.periods(ann).int_at("periods.size") == 1
   })
 }
 
@@ -136,15 +134,15 @@ test "moving out with one claim open concedes it, even if a vacancy report is op
     set_clock(march(2, "10:00"))
     _ = home.contest(bob)
     set_clock(march(2, "10:30"))
-    expect lee.post("{home.path}/vacancy-reports", "").status() == 201
+    expect home.report_vacant(lee).status() == 201
     set_clock(march(2, "11:00"))
-    expect ann.post("{home.path}/move-out", "").status() == 204
+    home.move_out(ann)
 
     view = bob.get(home.path)
     expect view.status() == 200 and view.json_at("roles") == `["resident"]`
     expect view.int_at("guests.size") == 0 and view.int_at("disputes.size") == 0
     expect home.heats_to() == "19.0"
-    periods = ann.get("{home.path}/periods")
+    periods = home.periods(ann)
     expect minute_at(periods, "periods.0.until") == march(2, "10:00")
     expect periods.text_at("periods.0.ending") == "conceded"
     expect home.turn_up(lee) == 403 and home.turn_up(gus) == 404
@@ -166,9 +164,9 @@ test "moving out with two claims open leaves the home vacant" {
     (home, lee) = rental("T-1")
     ann = home.move_in("ann")
     for name in ["bob", "cat"] { _ = home.contest(sign_up(name)) }
-    expect ann.post("{home.path}/move-out", "").status() == 204
+    home.move_out(ann)
     expect lee.get(home.path).text_at("status") == "vacant"
-    expect ann.get("{home.path}/periods").text_at("periods.0.ending") == "moved_out"
+    expect home.periods(ann).text_at("periods.0.ending") == "moved_out"
   })
 }
 
@@ -178,7 +176,7 @@ test "moving out leaves the home vacant if its one claimant has become the landl
     (ann, bob) = (home.move_in("ann"), sign_up("bob"))
     _ = home.contest(bob)
     expect lee.put("{home.path}/landlord", named("bob")).status() == 204
-    expect ann.post("{home.path}/move-out", "").status() == 204
+    home.move_out(ann)
     expect bob.get(home.path).json_at("roles") == `["landlord","landlord_of_vacant_home"]`
   })
 }
@@ -199,7 +197,7 @@ test "moving out leaves the home vacant if a concession would have to wait" {
     expect home.device.get("/device/settings").int_at("period") == 1_000
     wait(10m)
     _ = home.contest(bob)
-    expect ann.post("{home.path}/move-out", "").status() == 204
+    home.move_out(ann)
     expect mia.get(home.path).text_at("status") == "vacant"
   })
 }
@@ -209,13 +207,7 @@ test "when a claim races a move-out, the newcomer gets the home unless their cod
     (home, lee) = rental("T-1")
     (ann, bob) = (home.move_in("ann"), sign_up("bob"))
     code = home.code()
-    statuses = simulate(only: [], () => {
-      tasks.map_index(2, i => if i == 0 {
-        enter_code(bob, code).status()
-      } else {
-        ann.post("{home.path}/move-out", "").status()
-      })
-    })
+    statuses = race(() => enter_code(bob, code).status(), () => home.try_moving_out(ann))
 
     expect statuses == [200, 204] or statuses == [403, 204]
     expect [bob, lee].map(person => home.turn_up(person))
@@ -259,7 +251,7 @@ test "moves count from now, though a notice was carried out with the clock ahead
     bo = home.move_in("bo")
     home.upload_at("11:00", [measured(23.0, "10:01", "11:00")])
     set_clock(monday("12:00"))
-    expect bo.post("{home.path}/move-out", "").status() == 204
+    home.move_out(bo)
     set_clock(monday("13:00"))
     cat = home.move_in("cat")
     home.upload_at("14:00", [measured(24.0, "13:01", "14:00")])
@@ -288,7 +280,7 @@ test "a stay that began with the clock ahead is brought back when it ends, and c
     ann = home.move_in("ann")
     home.upload_at("10:00", [measured(18.0, "09:00", "10:00")])
     set_clock(monday("11:00"))
-    expect ann.post("{home.path}/move-out", "").status() == 204
+    home.move_out(ann)
     set_clock(monday("12:00"))
     bo = home.move_in("bo")
     home.upload_at("13:00", [measured(21.0, "12:01", "13:00")])
@@ -313,7 +305,7 @@ test "with the clock behind, moves count from the latest reading and correct not
     (home, lee, ann) = occupied()
     home.upload_at("10:00", [measured(20.0, "09:00", "10:00")])
     set_clock(monday("09:30"))
-    expect ann.post("{home.path}/move-out", "").status() == 204
+    home.move_out(ann)
     bo = home.move_in("bo")
 
     expect home.temperatures_seen_by(ann) == [20.0]

@@ -46,7 +46,7 @@ test "a move wipes the household's settings, and ends their control" {
     expect ann.put("{home.path}/schedule", schedule).status() == 204
     period = home.device.get("/device/settings").int_at("period")
 
-    expect ann.post("{home.path}/move-out", "").status() == 204
+    home.move_out(ann)
     expect home.heats_to() == "7.0"
     expect home.device.get("/device/settings").int_at("period") == period + 1
 
@@ -95,7 +95,7 @@ test "a schedule leaves the mode alone, and anyone's heating is 19 degrees by de
     expect ann.put(path, `{"mode":"heat"}`).status() == 204
     expect home.heats_to() == "22.0"
 
-    expect ann.post("{home.path}/move-out", "").status() == 204
+    home.move_out(ann)
     expect home.heats_to() == "7.0"
     expect lee.put(path, `{"mode":"heat"}`).status() == 204
     expect home.heats_to() == "19.0"

@@ -1,7 +1,6 @@
-import tasks
 import server/scenarios { Reply, TestClient }
 import /src/scenes {
-  Home, dated, enter_code, is_refused, log_in, march, minute_at, monday, occupied, rental,
+  Home, dated, enter_code, is_refused, log_in, march, minute_at, monday, occupied, race, rental,
   set_clock, sign_up, time_at, vacant, with_server,
 }
 
@@ -176,7 +175,7 @@ test "an upheld start moves the readings in between, and nothing else" {
 // Ann moves out at 10:00, and Bob moves in at this time.
 fn leave_for_bob(home: Home, ann: TestClient, clock: Str) -> TestClient {
   home.run_until("10:00")
-  expect ann.post("{home.path}/move-out", "").status() == 204
+  home.move_out(ann)
   home.run_until(clock)
   home.move_in("bob")
 }
@@ -212,9 +211,9 @@ test "a request for time that a report held back outlasts a handover and a resta
   with_server(() => {
     (home, lee, ann) = occupied()
     home.run_until("10:00")
-    expect lee.post("{home.path}/vacancy-reports", "").status() == 201
+    expect home.report_vacant(lee).status() == 201
     home.run_until("12:00")
-    expect ann.post("{home.path}/move-out", "").status() == 204
+    home.move_out(ann)
     home.run_until("13:00")
     asked = home.ask(ann, "until", monday("12:00"))
     home.run_until("14:00")
@@ -264,7 +263,7 @@ test "a start that was requested with the clock ahead can't be upheld past the s
     ann = home.move_in("ann")
     asked = home.ask(ann, "from", march(14, "08:00"))
     set_clock(monday("11:00"))
-    expect ann.post("{home.path}/move-out", "").status() == 204
+    home.move_out(ann)
 
     record = home.record().body
     expect is_bad_date(home.rule_on(asked, true)) and home.record().body == record
@@ -277,13 +276,10 @@ test "when a ruling races a replacement, only the date that the operator saw can
     (home, _, ann) = occupied()
     bob = leave_for_bob(home, ann, "12:00")
     (asked, path) = (home.ask(bob, "from", monday("11:00")), home.corrections_path(bob))
-    statuses = simulate(only: [], () => {
-      tasks.map_index(2, i => if i == 0 {
-        home.rule_on(asked, true).status()
-      } else {
-        bob.post(path, dated("from", monday("09:00"))).status()
-      })
-    })
+    statuses = race(
+      () => home.rule_on(asked, true).status(),
+      () => bob.post(path, dated("from", monday("09:00"))).status(),
+    )
 
     expect statuses == [204, 201] or statuses == [404, 201]
     expect minute_at(home.periods(bob), "periods.0.from")
@@ -297,13 +293,13 @@ test "the operator's list has each request once, oldest first and 50 to a page" 
     (home, _, ann) = occupied()
     homes = [copy home, rental("T-2").0]
     var asked: List<Text> = [home.correct(ann, "from", monday("07:30")).text_at("id")]
-    expect ann.post("{home.path}/move-out", "").status() == 204
+    home.move_out(ann)
     for turn in 0..52 {
       next = homes[turn % 2]
       expect enter_code(ann, next.code()).status() == 200
       path = "{next.path}/periods/{ids_in(next.periods(ann), "periods").reversed()[0]}/corrections"
       asked.push(ann.post(path, dated("from", monday("07:00"))).text_at("id"))
-      expect ann.post("{next.path}/move-out", "").status() == 204
+      next.move_out(ann)
     }
 
     first = home.operator.get("/operator/corrections")

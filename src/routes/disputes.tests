@@ -2,8 +2,8 @@ import json
 import tasks
 import server/scenarios { Reply, TestClient, day, kill, move_clock, start, wait }
 import /src/scenes {
-  Home, boiler, enter_code, is_refused, log_in, march, minute_at, named, occupied_street, reading,
-  rental, ruling, serials_by_page, set_clock, sign_up, with_server,
+  Home, boiler, enter_code, is_refused, log_in, march, minute_at, named, occupied_street, race,
+  reading, rental, ruling, serials_by_page, set_clock, sign_up, with_server,
 }
 
 with scenarios
@@ -46,10 +46,9 @@ test "readings are held back during a dispute, and released when it's withdrawn"
 test "a landlord's report doesn't make a home vacant, and the resident's code answers it" {
   with_server(() => {
     (home, lee) = rental("T-1")
-    expect lee.post("{home.path}/vacancy-reports", "").text_at("error") == "not_occupied"
+    expect home.report_vacant(lee).text_at("error") == "not_occupied"
     ann = home.move_in("ann")
-    expect lee.post("{home.path}/vacancy-reports", "").text_at("disputes.0.kind")
-      == "vacancy_report"
+    expect home.report_vacant(lee).text_at("disputes.0.kind") == "vacancy_report"
     expect home.turn_up(lee) == 403
 
     // Both of them can reach the screen, so Ann's code doesn't answer Bo's.
@@ -84,7 +83,7 @@ test "a claim that wins is a move, and neither household gets the disputed readi
     home.heat_for(4)
     expect [ann, lee, bo].map(person => home.heating_seen_by(person)) == [1, 0, 4]
     expect [ann, gus, speaker, bo].map(person => home.turn_up(person)) == [403, 404, 401, 204]
-    expect ann.get("{home.path}/periods").text_at("periods.0.ending") == ending
+    expect home.periods(ann).text_at("periods.0.ending") == ending
     expect bo.get(home.path).json_at("equipment") == boiler
   })
 }
@@ -115,8 +114,8 @@ test "the operator sees the evidence, and decides between claims" {
     queue = home.operator.get("/operator/disputes")
     expect queue.text_at("thermostats.0.holder") == "ann"
     expect queue.contains("reset_at") and queue.contains("reconnected_at")
-    expect queue.json_at("thermostats.0")
-      == without_periods(home.operator.get("/operator/serials/t-1"))
+    in_lower_case = home.operator.get("/operator/serials/t-1")
+    expect queue.json_at("thermostats.0") == without_periods(in_lower_case)
 
     for path in [first, second] { expect home.rule_on(path, false).status() == 204 }
     expect home.rule_on(first, true).status() == 404
@@ -133,7 +132,7 @@ fn without_periods(record: Reply) -> Text {
 
 // The operator's record of the only disputed home. The list has all of it but the periods.
 fn disputed_record(home: Home) -> Reply {
-  record = home.operator.get("/operator/serials/{home.serial}")
+  record = home.record()
   expect home.operator.get("/operator/disputes").json_at("thermostats.0") == without_periods(record)
   record
 }
@@ -180,7 +179,7 @@ test "the operator sees this period's last reset, and when the resident last ent
     }
 
     expect ann.post("{path}/concession", "").status() == 204
-    expect has_no_evidence(home.operator.get("/operator/serials/T-1"))
+    expect has_no_evidence(home.record())
   })
 }
 
@@ -190,7 +189,7 @@ test "an upheld report makes the home vacant, and ends the other disputes" {
     (ann, bo) = (home.move_in("ann"), sign_up("bo"))
     rival = home.contest(bo)
     home.heat_for(1)
-    report = lee.post("{home.path}/vacancy-reports", "").text_at("disputes.0.id")
+    report = home.report_vacant(lee).text_at("disputes.0.id")
     expect home.rule_on("{home.path}/disputes/{report}", true).status() == 204
     expect home.turn_up(lee) == 204 and home.rule_on(rival, true).status() == 404
     expect home.heating_seen_by(ann) == 0 and home.heating_seen_by(lee) == 0
@@ -232,7 +231,7 @@ test "someone who leaves 20 claims behind can't shut the newcomer out and get th
     aliases = List.filled_by(20, i => sign_up("ann{i}"))
     paths = aliases.map(alias => home.contest(alias))
     expect enter_code(bo, home.code()).text_at("error") == "too_many_disputes"
-    report = lee.post("{home.path}/vacancy-reports", "")
+    report = home.report_vacant(lee)
     expect report.status() == 201
     expect lee.delete("{home.path}/disputes/{report.text_at("disputes.0.id")}").status() == 204
 
@@ -252,14 +251,14 @@ test "a landlord can't shut the newcomer out with reports from 20 accounts" {
     var landlord = lee
     for i in 0..20 {
       alias = sign_up("lee{i}")
-      expect landlord.post("{home.path}/vacancy-reports", "").status() == 201
+      expect home.report_vacant(landlord).status() == 201
       expect landlord.put("{home.path}/landlord", named("lee{i}")).status() == 204
       landlord = alias
     }
 
     expect enter_code(sign_up("bo"), home.code()).status() == 200
     wait(2h)
-    expect landlord.post("{home.path}/vacancy-reports", "").text_at("error") == "too_many_disputes"
+    expect home.report_vacant(landlord).text_at("error") == "too_many_disputes"
   })
 }
 
@@ -271,32 +270,24 @@ test "a dispute after the clock was set back takes no stored reading from the re
     wait(1h)
     home.heat_for(1)
     move_clock(-30m)
-    if is_report {
-      expect lee.post("{home.path}/vacancy-reports", "").status() == 201
-    } else {
-      _ = home.contest(bo)
-    }
+    if is_report { expect home.report_vacant(lee).status() == 201 } else { _ = home.contest(bo) }
 
     wait(1h)
     home.heat_for(2)
-    expect ann.post("{home.path}/move-out", "").status() == 204
+    home.move_out(ann)
     expect home.heating_seen_by(ann) == 1
   })
 }
 
-fn report_vacant(home: Home, landlord: TestClient) -> Reply {
-  landlord.post("{home.path}/vacancy-reports", "")
-}
-
 // Returns the path of the landlord's report.
 fn open_report(home: Home, landlord: TestClient) -> Text {
-  reply = report_vacant(home, landlord)
+  reply = home.report_vacant(landlord)
   expect reply.status() == 201
   "{home.path}/disputes/{reply.text_at("disputes.0.id")}"
 }
 
 fn has_to_wait(home: Home, landlord: TestClient) -> Bool {
-  is_refused(report_vacant(home, landlord), 409, "report_answered")
+  is_refused(home.report_vacant(landlord), 409, "report_answered")
 }
 
 test "once a report is answered, the next waits a week, through a reset, a restart and a sale" {
@@ -322,7 +313,7 @@ test "once a report is answered, the next waits a week, through a reset, a resta
     set_clock(march(15, "08:59"))
     expect has_to_wait(home, mia)
     set_clock(march(15, "09:00"))
-    expect report_vacant(home, mia).status() == 201
+    expect home.report_vacant(mia).status() == 201
   })
 }
 
@@ -337,7 +328,7 @@ test "only a dismissed report starts the wait, which a claim skips and a handove
     expect has_to_wait(home, lee)
 
     expect ann.post("{home.contest(bob)}/concession", "").status() == 204
-    expect report_vacant(home, lee).status() == 201
+    expect home.report_vacant(lee).status() == 201
   })
 }
 
@@ -361,13 +352,7 @@ test "a report that races the resident's answer doesn't stay open" {
     ann = home.move_in("ann")
     _ = open_report(home, lee)
     code = home.code()
-    statuses = simulate(only: [], () => {
-      tasks.map_index(2, i => if i == 0 {
-        enter_code(ann, code).status()
-      } else {
-        report_vacant(home, lee).status()
-      })
-    })
+    statuses = race(() => enter_code(ann, code).status(), () => home.report_vacant(lee).status())
 
     expect statuses == [200, 201] or statuses == [200, 409]
     expect ann.get(home.path).int_at("disputes.size") == 0

@@ -16,14 +16,14 @@ test "a day and a month with a move in them are divided among their holders" {
     home.heat_for(2)
     ann = home.move_in("ann")
     home.heat_for(4)
-    expect ann.post("{home.path}/move-out", "").status() == 204
+    home.move_out(ann)
     home.heat_for(8)
     bo = home.move_in("bo")
     home.heat_for(16)
 
     expect [ivy, lee, ann, bo].map(person => home.heating_seen_by(person)) == [1, 10, 4, 16]
-    expect lee.get("{home.path}/periods").int_at("periods.size") == 2
-    expect ann.get("{home.path}/periods").text_at("periods.0.ending") == "moved_out"
+    expect home.periods(lee).int_at("periods.size") == 2
+    expect home.periods(ann).text_at("periods.0.ending") == "moved_out"
     expect home.invite(bo, "gus").get("{home.path}/readings").status() == 403
     expect home.operator.get("{home.path}/readings").status() == 404
 
@@ -38,7 +38,7 @@ test "a late reading goes to whoever lived there then, and one that spans a move
     ann = home.move_in("ann")
     start = Clock.now()
     wait(15m)
-    expect ann.post("{home.path}/move-out", "").status() == 204
+    home.move_out(ann)
     bo = home.move_in("bo")
     wait(16m)
     late = [reading(start, 10m, 1), reading(start + 10m, 10m, 2), reading(start + 20m, 10m, 4)]
@@ -52,7 +52,7 @@ test "an integration reads only the stay in which it was connected" {
     (home, _) = rental("T-1")
     ann = home.move_in("ann")
     home.heat_for(1)
-    expect ann.post("{home.path}/move-out", "").status() == 204
+    home.move_out(ann)
     expect enter_code(ann, home.code()).text_at("outcome") == "moved_in"
     (meter, speaker) = (home.connect(ann, "may_read_usage"), home.connect(ann, "may_control"))
     home.heat_for(2)
@@ -158,7 +158,7 @@ test "each period keeps its id, and the operator sees them all with their holder
     (home, lee, ann) = occupied()
     id = home.periods(ann).text_at("periods.0.id")
     home.run_until("10:00")
-    expect ann.post("{home.path}/move-out", "").status() == 204
+    home.move_out(ann)
     expect enter_code(ann, home.code()).status() == 200
     scenarios.start([])
 

@@ -1,8 +1,7 @@
-import tasks
 import server/scenarios { kill, move_clock, start, wait }
 import /src/scenes {
   Home, boiler, enter_code, heat_pump, installation, installed, measured, minute_at, monday, named,
-  occupied, reading, registered, rental, set_clock, sign_up, with_server,
+  occupied, race, reading, registered, rental, set_clock, sign_up, with_server,
 }
 
 with scenarios
@@ -96,13 +95,8 @@ test "commissioning that races the loss of approval leaves no installation under
   with_server(() => {
     home = registered("T-1")
     (ivy, form) = (home.installer("ivy"), installation(home.code()))
-    statuses = simulate(only: [], () => {
-      tasks.map_index(2, i => if i == 0 {
-        ivy.post("/installations", form).status()
-      } else {
-        home.set_approval("ivy", false)
-      })
-    })
+    statuses =
+      race(() => ivy.post("/installations", form).status(), () => home.set_approval("ivy", false))
 
     expect statuses == [201, 204] or statuses == [403, 204]
     expect home.record().text_at("status")
@@ -144,7 +138,7 @@ test "an installer has nothing more after their day, even before the job has sig
     (ivy, _) = (home.commission(), sign_up("lee"))
     move_clock(25h)
     expect ivy.put("{home.path}/{route}", body).status() == 403
-    expect home.operator.get("/operator/serials/T-1").text_at("status") == "installing"
+    expect home.record().text_at("status") == "installing"
     expect home.upload([reading(Clock.now() - 40m, 30m, 1)]).status() == 204
     expect home.heating_seen_by(ivy) == 0
   })
@@ -167,7 +161,7 @@ test "a visiting installer can change the equipment until the visit ends" {
     match ending {
       "canceled" => expect ann.delete("{home.path}/visit").status() == 204
       "expired" => wait(24h)
-      else => expect ann.post("{home.path}/move-out", "").status() == 204
+      else => home.move_out(ann)
     }
 
     expect vic.put("{home.path}/equipment", boiler).status() == 404

@@ -1,6 +1,5 @@
-import tasks
 import server/scenarios
-import /src/scenes { boiler, enter_code, named, rental, sign_up, with_server }
+import /src/scenes { boiler, enter_code, named, race, rental, sign_up, with_server }
 
 with scenarios
 
@@ -14,12 +13,12 @@ test "a landlord controls the temperature only while the home is vacant" {
     expect home.turn_up(lee) == 403
     expect lee.put("{home.path}/schedule", `{"steps":[]}`).status() == 403
     expect lee.put("{home.path}/equipment", boiler).status() == 403
-    expect lee.post("{home.path}/move-out", "").status() == 403
+    expect home.try_moving_out(lee) == 403
     expect lee.get(home.path).text_at("status") == "occupied"
     expect not lee.get(home.path).contains("comfort")
     expect home.heats_to() == "19.0"
 
-    expect ann.post("{home.path}/move-out", "").status() == 204
+    home.move_out(ann)
     expect home.turn_up(lee) == 204
   })
 }
@@ -47,7 +46,7 @@ test "selling a vacant home hands it over, and selling an occupied one leaves th
     expect home.operator.put("/operator{home.path}/landlord", `{"name":null}`).status() == 204
     expect home.heats_to() == "23.5"
 
-    expect ann.post("{home.path}/move-out", "").status() == 204
+    home.move_out(ann)
     expect home.turn_up(meg) == 403
   })
 }
@@ -56,13 +55,7 @@ test "a landlord's setting that races a move never reaches the new resident" {
   with_server(() => {
     (home, lee) = rental("T-1")
     (ann, code) = (sign_up("ann"), home.code())
-    _ = simulate(only: [], () => {
-      tasks.map_index(2, i => if i == 0 {
-        enter_code(ann, code).status()
-      } else {
-        home.turn_up(lee)
-      })
-    })
+    _ = race(() => enter_code(ann, code).status(), () => home.turn_up(lee))
 
     expect home.heats_to() == "19.0"
   })

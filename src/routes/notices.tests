@@ -1,8 +1,7 @@
-import tasks
 import server/scenarios { kill, start, wait }
 import /src/scenes {
-  boiler, enter_code, is_refused, log_in, minute_at, monday, named, occupied, set_clock, sign_up,
-  time_at, with_server,
+  boiler, enter_code, is_refused, log_in, minute_at, monday, named, occupied, race, set_clock,
+  sign_up, time_at, with_server,
 }
 
 with scenarios
@@ -43,7 +42,7 @@ test "a stay ends at the time of its latest notice" {
     view = lee.get(home.path)
     expect view.text_at("status") == "vacant" and not view.contains("notice_at")
     expect home.heats_to() == "7.0" and home.turn_up(speaker) == 401
-    periods = ann.get("{home.path}/periods")
+    periods = home.periods(ann)
     expect periods.json_at("periods.0.until") == json.encode(monday("13:00"))
     expect periods.text_at("periods.0.ending") == "moved_out"
     home.run_until("15:00")
@@ -74,7 +73,7 @@ test "a notice that falls due while the service is stopped gives the time since 
 
     wait(2m)
     expect home.turn_up(if is_claimed { bob } else { lee }) == 204
-    periods = ann.get("{home.path}/periods")
+    periods = home.periods(ann)
     expect minute_at(periods, "periods.0.until") == monday(until)
     expect periods.text_at("periods.0.ending") == ending
 
@@ -101,7 +100,7 @@ test "a notice doesn't end the next resident's stay" {
     (home, _, ann) = occupied()
     expect home.give_notice(ann, monday("12:00")).status() == 204
     home.run_until("10:00")
-    expect ann.post("{home.path}/move-out", "").status() == 204
+    home.move_out(ann)
     home.run_until("11:00")
     bob = home.move_in("bob")
     home.run_until("15:00")
@@ -157,7 +156,7 @@ test "a notice answers no dispute" {
   with_server(() => {
     (home, lee, ann) = occupied()
     home.run_until("09:00")
-    expect lee.post("{home.path}/vacancy-reports", "").status() == 201
+    expect home.report_vacant(lee).status() == 201
     expect home.give_notice(ann, monday("12:00")).status() == 204
     expect lee.get(home.path).int_at("disputes.size") == 1
     home.run_until("15:00")
@@ -170,12 +169,10 @@ test "when canceling races the notice's time, the stay goes on only if that succ
   lead = each(0ms, 1ms, 5ms)
   with_server(() => {
     (home, lee, ann) = occupied()
-    at = Clock.now() + 1s
+    (at, path) = (Clock.now() + 1s, "{home.path}/notice")
     expect home.give_notice(ann, at).status() == 204
     wait(at - Clock.now() - lead)
-    statuses = simulate(only: [], () => {
-      tasks.map_index(2, _ => ann.delete("{home.path}/notice").status())
-    })
+    statuses = race(() => ann.delete(path).status(), () => ann.delete(path).status())
 
     wait(1m)
     expect statuses.all(status => status is (204 | 403))

@@ -75,7 +75,7 @@ test "a move ends guests and integrations for good, even if the same resident co
     (gus, speaker) = (home.invite(ann, "gus"), home.connect(ann, "may_control"))
     expect gus.get("/thermostats").int_at("thermostats.size") == 1
     expect speaker.get("/thermostats").int_at("thermostats.size") == 1
-    expect ann.post("{home.path}/move-out", "").status() == 204
+    home.move_out(ann)
 
     back = enter_code(ann, home.code())
     expect back.int_at("thermostat.guests.size") == 0

@@ -157,7 +157,7 @@ test "indoor leaves out other people's periods, and a reading that spans a move"
     (home, lee, ann) = occupied()
     home.upload_at("08:05", [measured(18.0, "07:10", "07:50")])
     home.upload_morning()
-    expect ann.post("{home.path}/move-out", "").status() == 204
+    home.move_out(ann)
     home.upload_at("12:30", [measured(5.0, "12:00", "12:10"), measured(6.0, "08:10", "09:00")])
     expect home.indoor(lee) == showing(18.0, "07:50", 18.0) and home.indoor(ann) is none
     home.upload_at("12:40", [measured(19.0, "12:10", "12:40")])
@@ -175,7 +175,7 @@ test "a guest's or an integration's indoor has nothing from their resident's ear
   with_server(() => {
     (home, _, ann) = occupied()
     home.upload_morning()
-    expect ann.post("{home.path}/move-out", "").status() == 204
+    home.move_out(ann)
     expect enter_code(ann, home.code()).text_at("outcome") == "moved_in"
     others = [home.invite(ann, "gus"), home.connect(log_in("ann"), "may_control")]
     expect home.indoor(ann) == showing(20.5, "12:00", 16.0)
@@ -255,7 +255,7 @@ test "a holder's indoor is what they could work out from their readings" (events
           _ = home.upload([Reading { from: until - 1h, until, temperature }])
         }
         :enter(tenant) => _ = enter_code(tenants[Int(tenant)], home.code())
-        :leave(tenant) => _ = tenants[Int(tenant)].post("{home.path}/move-out", "")
+        :leave(tenant) => _ = home.try_moving_out(tenants[Int(tenant)])
       }
 
       for person in [lee, tenants[0], tenants[1]] {
