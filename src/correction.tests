@@ -4,6 +4,7 @@ import error
 import json
 import ./dispute { Dispute }
 import ./equipment { Equipment }
+import ./fixtures { at }
 import ./scenes { boiler }
 import ./thermostat { Thermostat }
 
@@ -13,8 +14,6 @@ type Shift = Int where -8 <= it <= 8
 type Event = arrive | leave | correct(stay: u8, End, Shift, is_upheld: Bool) | uphold(request: u8)
 
 type Events = List<Event> where 10 <= it.size <= 40
-
-fn at(hour: Int) -> Moment { Moment.epoch() + 1h * hour }
 
 data Asked { id: Text, stay: Int, end: End, hour: Int }
 

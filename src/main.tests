@@ -1,11 +1,8 @@
 // Tests of the whole server, most of which find each route by themselves.
 import server/access_test { Customer }
 import server/request_search
-import server/scenarios { TestClient, anonymous, wait }
-import server/two_worlds
-import ./scenes {
-  Home, boiler, log_in, named, reading, registered, rental, sign_up, time_at, with_server,
-}
+import server/scenarios { TestClient }
+import ./scenes { Home, boiler, log_in, named, registered, rental, sign_up, time_at, with_server }
 
 with scenarios
 
@@ -75,29 +72,6 @@ test "each route keeps homes apart" {
 test "no sequence of requests breaks a rule or gets a 500" (seed: request_search.Seed) {
   set_time_limit(10m)
   request_search.run(with_server, seed, set_up_customer)
-}
-
-test "nobody else can tell how much heating Ann used" {
-  set_time_limit(5m)
-  two_worlds.run(with_server, worlds => {
-    (home, lee) = rental("T-1")
-    ann = home.move_in("ann")
-    start = Clock.now() + 1m
-    wait(10m)
-    home.move_out(ann)
-    bo = home.move_in("bo")
-    meter = home.connect(bo, "may_read_usage")
-    home.heat_for(30)
-    _ = worlds.secretly_either(
-      owner: ann,
-      outsiders: [bo, lee, meter, home.operator, anonymous()],
-      () => home.upload([reading(start, 5m, 100)]),
-      () => home.upload([reading(start, 6m, 200)]),
-    )
-
-    usage = "{home.path}/usage?from=2027-03-01&through=2027-03-31"
-    worlds.also_get([copy usage, "{usage}&per=month", "{home.path}/readings?limit=1"])
-  })
 }
 
 // This runs many times, with a crash, a power loss or a disk fault at each write and sync in turn.

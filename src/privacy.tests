@@ -1,6 +1,5 @@
 // Each scene is played twice, with a different secret, and outsiders have to get the same replies.
-// main.tests has the one that hides an earlier resident's readings.
-import server/scenarios { TestClient, wait }
+import server/scenarios { TestClient, anonymous, wait }
 import server/two_worlds { Worlds }
 import ./scenes {
   Home, boiler, march, monday, named, occupied, reading, registered, rental, sign_up, with_server,
@@ -18,6 +17,12 @@ fn try_writes(home: Home, outsiders: [TestClient]) {
   }
 }
 
+// Nor would it try these queries.
+fn compare_history(edit worlds: Worlds, home: Home) {
+  usage = "{home.path}/usage?from=2027-03-01&through=2027-03-31"
+  worlds.also_get([copy usage, "{usage}&per=month", "{home.path}/readings?limit=1"])
+}
+
 // The secret is a reading that began at `start`. In the second world there is none at that time.
 fn hide_reading(
   edit worlds: Worlds,
@@ -29,9 +34,29 @@ fn hide_reading(
   upload = worlds.secretly(owner, outsiders, () => home.upload([reading(start, 5m, 100)]))
   expect upload.status() == 204
   try_writes(home, outsiders)
+  compare_history(edit worlds, home)
+}
 
-  usage = "{home.path}/usage?from=2027-03-01&through=2027-03-31"
-  worlds.also_get([copy usage, "{usage}&per=month", "{home.path}/readings?limit=1"])
+test "nobody else can tell how much heating Ann used" {
+  set_time_limit(5m)
+  two_worlds.run(with_server, worlds => {
+    (home, lee) = rental("T-1")
+    ann = home.move_in("ann")
+    start = Clock.now() + 1m
+    wait(10m)
+    home.move_out(ann)
+    bo = home.move_in("bo")
+    meter = home.connect(bo, "may_read_usage")
+    home.heat_for(30)
+    _ = worlds.secretly_either(
+      owner: ann,
+      outsiders: [bo, lee, meter, home.operator, anonymous()],
+      () => home.upload([reading(start, 5m, 100)]),
+      () => home.upload([reading(start, 6m, 200)]),
+    )
+
+    compare_history(edit worlds, home)
+  })
 }
 
 test "a former resident, the installer and the landlord can't tell that Bo has a reading" {

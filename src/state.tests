@@ -4,55 +4,10 @@ import time
 import ./codes { ScreenCode }
 import ./comfort { Controls, Schedule, Step }
 import ./correction { Correction }
-import ./dispute { Dispute }
 import ./equipment { Equipment }
-import ./household { Integration, Label, Person, Visit }
+import ./fixtures { at, claim_by, integration, let_home, new_home, person, report_by, vacant_home }
+import ./household { Person, Visit }
 import ./scenes { boiler, heat_pump, reading }
-
-fn at(hour: Int) -> Moment { Moment.epoch() + 1h * hour }
-
-fn claim_by(name: Str, hour: Int) -> Dispute {
-  Dispute { id: name, kind: :rival_claim, account: name, name, opened_at: at(hour) }
-}
-
-fn report_by(name: Str, hour: Int) -> Dispute {
-  Dispute { ..claim_by(name, hour), kind: :vacancy_report }
-}
-
-fn person(name: Str) -> Person { Person { id: name, name } }
-
-fn integration(id: Label, may_control: Bool) -> Integration {
-  Integration { id, label: id, may_control, may_read_usage: not may_control }
-}
-
-// Ivy is installing it for Lee.
-fn new_home() -> Thermostat {
-  var unit = Thermostat("T-1", "key:1", at(0))
-  unit.commission("ivy", "UTC", json.decode<Equipment>(boiler), at(1))
-  unit.set_landlord("lee", at(1))
-  unit
-}
-
-// Fay has left, and so have her guest Eve and her integration.
-fn vacant_home() -> Thermostat {
-  var unit = new_home()
-  _ = unit.take_claim(claim_by("fay", 1))
-  unit.add_guest(person("eve"))
-  unit.connect(integration("ended", true))
-  unit.vacate(:moved_out, at(2))
-  unit
-}
-
-// Ann rents from Lee. She has a guest and two integrations, and has booked Vic for a visit.
-fn let_home() -> Thermostat {
-  var unit = vacant_home()
-  _ = unit.take_claim(claim_by("ann", 2))
-  unit.add_guest(person("gus"))
-  unit.connect(integration("speaker", true))
-  unit.connect(integration("meter", false))
-  unit.book_visit(Visit { installer: person("vic"), until: at(24) })
-  unit
-}
 
 table rank_of(caller: Str) -> Int {
   "operator"     => access.operator_rank
@@ -298,17 +253,12 @@ test "the resident can't close a rival claim" {
   expect who_may_with_code(home, unit => unit.withdraw("lee", "lee")) == ["lee"]
 }
 
-test "a dismissal can't be misdated, and the next report waits exactly 168 hours" {
+test "a dismissal can't be misdated" {
   var home = let_home()
   home.open_dispute(report_by("lee", 3))
   for hour in [8, 10] {
     expect who_may(home, unit => unit.dismiss("lee", at(hour))).is_empty()
   }
-
-  home.dismiss("lee", at(4))
-  too_soon = Dispute { ..report_by("lee", 4), opened_at: at(4 + 168) - 1us }
-  expect home.open_dispute(too_soon) fails error.Error { status: 409, .. }
-  home.open_dispute(report_by("lee", 4 + 168))
 }
 
 test "the rules refuse a report in the week after a dismissal" {
@@ -415,18 +365,6 @@ test "only the operator upholds a request, and only for the date that was asked"
   })
 }
 
-test "correcting a stay's start doesn't move the wait after 1,000 periods" {
-  var home = vacant_home()
-  while home.timeline.past.size < 1_000 { home.vacate(:moved_out, at(3)) }
-  _ = home.take_claim(claim_by("ann", 6))
-  now = at(6) + 30m
-  home.correct(Correction { position: 1_001, end: :from, date: each(at(4), at(6) + 20m) }, "r", now)
-  for open in copy home.timeline.requests { home.uphold_request(open, now) }
-  home.open_dispute(Dispute { ..claim_by("bo", 6), opened_at: now })
-  expect home.concede("bo", at(7) - 1us) fails error.Error { status: 409, .. }
-  home.concede("bo", at(7))
-}
-
 test "a thermostat can't be removed, or given a reading that its timeline doesn't know of" {
   expect broken_in(let_home(), "operator", state => state.thermostats.remove("t")) != ""
   expect "a timeline knows of its latest reading" == broken_in(let_home(), "key:1", state => {
@@ -437,14 +375,4 @@ test "a thermostat can't be removed, or given a reading that its timeline doesn'
 test "a reading can't be removed" {
   expect "a reading never changes"
     == broken_in(let_home(), "key:1", state => state.readings.remove(("t", at(0))))
-}
-
-test "a stay has at most 50 guests, and 20 claims at once" {
-  var home = let_home()
-  home.remove_guest("gus")
-  for i in 0..50 { home.add_guest(Person { id: "{i}", name: "guest" }) }
-  expect home.add_guest(Person { id: "50", name: "guest" }) fails error.Error { status: 409, .. }
-
-  for i in 0..20 { home.open_dispute(claim_by("{i}", 3)) }
-  expect home.open_dispute(claim_by("20", 3)) fails error.Error { status: 409, .. }
 }

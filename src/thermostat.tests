@@ -1,9 +1,12 @@
+// Tests of how a thermostat changes hands, and of its own limits.
+import server/scenarios { TestClient, kill, move_clock, start, wait }
+import ./fixtures { at, claim_by, let_home, report_by, vacant_home }
+import ./scenes { Home, boiler, enter_code, reading, rental, sign_up, with_server }
+import ./usage { Reading, RunSeconds }
+
+// ## Against a plain model
 // Generated histories of one rented home, run on the server and on a plain model of README.md's
 // rules. The model has no times: it labels each reading with its owner as the reading is taken.
-import json
-import server/scenarios { TestClient, kill, move_clock, start, wait }
-import ./scenes { Home, boiler, enter_code, monday, reading, rental, sign_up, with_server }
-import ./usage { Reading, RunSeconds }
 
 type Who = ann | bo | cy | landlord
 type Answer = concede | withdraw | uphold | dismiss
@@ -108,8 +111,8 @@ test "controls and history are divided as in a plain model" (events: Events) wit
         }
         :notice(is_soon) => if model.holder is not :landlord {
           turns = if is_soon { 1 } else { 2 }
-          at = Clock.now() + 42m * turns - 10s
-          expect home.give_notice(people[Int(model.holder)], at).status() == 204
+          due = Clock.now() + 42m * turns - 10s
+          expect home.give_notice(people[Int(model.holder)], due).status() == 204
           model.readings_until_notice = turns
         }
         :cancel_notice => if model.holder is not :landlord {
@@ -153,27 +156,48 @@ test "controls and history are divided as in a plain model" (events: Events) wit
   })
 }
 
+// ## A late handover
+
 test "two claims between a notice's time and its handover leave the home vacant" {
-  var home = Thermostat("T-1", "key:1", monday("05:00"))
-  home.commission("ivy", "UTC", json.decode<Equipment>(boiler), monday("06:00"))
-  home.set_landlord("lee", monday("06:00"))
-  entered = Dispute {
-    id: "a",
-    kind: :rival_claim,
-    account: "ann",
-    name: "ann",
-    opened_at: monday("08:00"),
-  }
+  var home = let_home()
+  home.give_notice(at(10), at(9))
+  for name in ["bo", "cat"] { expect home.take_claim(claim_by(name, 11)) == :disputed }
 
-  expect home.take_claim(entered) == :moved_in
-  home.give_notice(monday("10:00"), monday("09:00"))
-  for name in ["bo", "cat"] {
-    rival = Dispute { ..entered, id: name, account: name, name, opened_at: monday("10:00") + 1s }
-    expect home.take_claim(rival) == :disputed
-  }
-
-  home.move_out(monday("10:01"))
+  home.move_out(at(12))
   stay = home.timeline.past.last() else panic("a stay has just ended")
   expect home.timeline.holder == :landlord("lee") and stay.holder == :resident("ann")
-  expect stay.span.until == monday("10:00") and stay.ending == :moved_out
+  expect stay.span.until == at(10) and stay.ending == :moved_out
+}
+
+// ## Limits and waits
+
+test "a stay has at most 50 guests, and 20 claims at once" {
+  var home = let_home()
+  home.remove_guest("gus")
+  for i in 0..50 { home.add_guest(Person { id: "{i}", name: "guest" }) }
+  expect home.add_guest(Person { id: "50", name: "guest" }) fails error.Error { status: 409, .. }
+
+  for i in 0..20 { home.open_dispute(claim_by("{i}", 3)) }
+  expect home.open_dispute(claim_by("20", 3)) fails error.Error { status: 409, .. }
+}
+
+test "after a dismissal, the next report waits exactly 168 hours" {
+  var home = let_home()
+  home.open_dispute(report_by("lee", 3))
+  home.dismiss("lee", at(4))
+  too_soon = Dispute { ..report_by("lee", 4), opened_at: at(4 + 168) - 1us }
+  expect home.open_dispute(too_soon) fails error.Error { status: 409, .. }
+  home.open_dispute(report_by("lee", 4 + 168))
+}
+
+test "correcting a stay's start doesn't move the wait after 1,000 periods" {
+  var home = vacant_home()
+  while home.timeline.past.size < 1_000 { home.vacate(:moved_out, at(3)) }
+  _ = home.take_claim(claim_by("ann", 6))
+  now = at(6) + 30m
+  home.correct(Correction { position: 1_001, end: :from, date: each(at(4), at(6) + 20m) }, "r", now)
+  for open in copy home.timeline.requests { home.uphold_request(open, now) }
+  home.open_dispute(Dispute { ..claim_by("bo", 6), opened_at: now })
+  expect home.concede("bo", at(7) - 1us) fails error.Error { status: 409, .. }
+  home.concede("bo", at(7))
 }

@@ -1,4 +1,4 @@
-fn at(hour: Int) -> Moment { Moment.epoch() + 1h * hour }
+import ./fixtures { at }
 
 fn hours(from: Int, until: Int) -> Span { Span { from: at(from), until: at(until) } }
 
