@@ -12,6 +12,8 @@ import ./correction { Correction, OpenRequest }
 import ./dispute { Dispute }
 import ./rules
 
+part correction/requests
+
 pub type Serial = Text
   where 1 <= it.size <= 64 and it.bytes.all(c => c.is_letter() or c.is_digit() or c == '-'),
     "must be 1 to 64 letters, digits or hyphens"
@@ -489,103 +491,3 @@ pub fn Thermostat.give_notice(edit self, at: Moment, now: Moment) {
 }
 
 pub fn Thermostat.cancel_notice(edit self) { @timeline.cancel_notice() }
-
-// ## Corrections
-
-// This doesn't look at any other period, so a refusal tells nothing of them.
-spec fn Thermostat.is_bad_date(self, wanted: Correction, now: Moment) -> Bool {
-  Correction { position, end, date } = wanted
-  if date < Moment.epoch() or date > now { return true }
-  if @timeline.past.get(position) is some(stay) {
-    return if end is :from { date >= stay.span.until } else { date <= stay.span.from }
-  }
-
-  end is :until
-    or date == now
-    or (@timeline.notice is some(given) and date >= given.readings_until)
-    or any open in @timeline.disputes { date >= open.opened_at }
-}
-
-// A date that would lengthen the stay only opens a request, under this id.
-pub fn Thermostat.correct(edit self, wanted: Correction, id: Str, now: Moment) {
-  require 0 <= wanted.position <= @timeline.past.size
-  require @timeline.entry(wanted.position).holder is :resident(_)
-  claim fails == (old self).is_bad_date(wanted, now)
-  claim if succeeds {
-    if (old @timeline).entry(wanted.position).is_lengthened_by(wanted) {
-      @timeline.requests.last()?.wanted == some(wanted)
-    } else {
-      @timeline.entry(wanted.position).has_date(wanted)
-    }
-  }
-
-  Correction { position, end, date } = wanted
-  stay = @timeline.span_at(position, now)
-  (is_possible, is_longer) = match end {
-    :from => (date < stay.until, date < stay.from)
-    :until => (stay.from < date and position < @timeline.past.size, date > stay.until)
-  }
-
-  if not (Moment.epoch() <= date <= now and is_possible) {
-    fail error.conflict("Your stay can't have that date.", code: "bad_date")
-  }
-
-  @timeline.close_requests(open => open.wanted.position == position and open.wanted.end == end)
-  if is_longer {
-    @timeline.open_request(OpenRequest { wanted, id, requested_at: now })
-  } else {
-    @timeline.set_date(wanted, now)
-  }
-}
-
-pub fn Thermostat.find_request(self, id: Str) -> OpenRequest {
-  @timeline.requests.first_where(open => open.id == id) else fail error.not_found()
-}
-
-pub fn Thermostat.close_request(edit self, closed: OpenRequest) {
-  @timeline.close_requests(open => open == closed)
-}
-
-pub fn Thermostat.uphold_request(edit self, upheld: OpenRequest, now: Moment) {
-  claim if succeeds {
-    0 <= upheld.wanted.position <= @timeline.past.size
-      and @timeline.entry(upheld.wanted.position).has_date(upheld.wanted)
-      and not @timeline.requests.has(upheld)
-  }
-
-  // A finished stay is never given a start that leaves it no time.
-  claim if succeeds
-      and upheld.wanted.end is :from
-      and upheld.wanted.position < @timeline.past.size {
-    upheld.wanted.date < @timeline.past[upheld.wanted.position].span.until
-  }
-
-  // Nobody else's stay is wiped out.
-  claim @timeline.past.size == old @timeline.past.size
-    and every position in 0..=@timeline.past.size {
-      if position != upheld.wanted.position and (old @timeline).is_stay_with_time(position, now) {
-        @timeline.is_stay_with_time(position, now)
-      }
-    }
-
-  wanted = upheld.wanted
-  commissioned_at = @timeline.past[0].span.until
-  if wanted.date < commissioned_at {
-    fail error.conflict("That date is before commissioning.", code: "bad_date")
-  }
-
-  // Since the request was made, a handover may have brought the whole stay back past its date.
-  if wanted.end is :from
-      and @timeline.past.get(wanted.position) is some(stay)
-      and wanted.date >= stay.span.until {
-    fail error.conflict("That date would leave the stay no time.", code: "bad_date")
-  }
-
-  if @timeline.would_empty_a_stay(wanted, now) {
-    fail error.conflict("That date would leave another stay no time.", code: "bad_date")
-  }
-
-  @timeline.cut_back(wanted, now)
-  @timeline.set_date(wanted, now)
-  @close_request(upheld)
-}

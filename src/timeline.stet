@@ -4,6 +4,8 @@ import server/store
 import ./correction { Correction, OpenRequest }
 import ./dispute { Dispute }
 
+part correction/dates
+
 // Each case has an account's id. A landlord holds a thermostat only while the home is vacant.
 pub type Holder = nobody | installer(Text) | landlord(Text) | resident(Text)
 
@@ -50,6 +52,10 @@ pub type Ending =
   | landlord_changed
 
 pub data Period { holder: Holder, span: Span, ending: Ending, corrected_at: Moment? = none }
+
+fn Period.with_span(self, span: Span, now: Moment) -> Period {
+  if span == @span { self } else { Period { ..self, span, corrected_at: now } }
+}
 
 // A period that may not have finished yet.
 pub data Entry {
@@ -103,6 +109,9 @@ pub Timeline is store.Row
 pub fn Timeline.new(now: Moment) -> Timeline { Timeline { since: now, measured_until: now } }
 
 pub fn Timeline.start(self) -> Moment { @past.first()?.span.from else @since }
+
+// The first period is nobody's, and lasts from registration until an installer commissions it.
+pub fn Timeline.commissioned_at(self) -> Moment { @past[0].span.until }
 
 pub fn Timeline.held_from(self) -> Moment { @new_start?.from else @since }
 
@@ -163,6 +172,12 @@ fn Timeline.undisputed_until(self, latest: Moment) -> Moment {
 
   earliest = @disputes.map(open => open.opened_at).min() else return latest
   min(earliest, latest)
+}
+
+// An unfinished period runs until now, unless a dispute or a notice has stopped it.
+pub fn Timeline.span_at(self, position: Int, now: Moment) -> Span {
+  if position < @past.size { return @past[position].span }
+  Span { from: @held_from(), until: @held_until(now) }
 }
 
 pub fn Timeline.current_span(self) -> Span {
@@ -249,119 +264,4 @@ pub fn Timeline.pass_to(edit self, take next: Holder, ending: Ending, now: Momen
   @notice = none
   @since = handover
   @new_start = none
-}
-
-// ## Corrections
-
-// An unfinished period runs until now, unless a dispute or a notice has stopped it.
-pub fn Timeline.span_at(self, position: Int, now: Moment) -> Span {
-  if position < @past.size { return @past[position].span }
-  Span { from: @held_from(), until: @held_until(now) }
-}
-
-pub spec fn Timeline.is_stay_with_time(self, position: Int, now: Moment) -> Bool {
-  0 <= position <= @past.size
-    and @entry(position).holder is :resident(_)
-    and @span_at(position, now).from < @span_at(position, now).until
-}
-
-pub spec fn Entry.has_date(self, wanted: Correction) -> Bool {
-  if wanted.end is :from { @from == wanted.date } else { @until == some(wanted.date) }
-}
-
-pub spec fn Entry.is_lengthened_by(self, wanted: Correction) -> Bool {
-  if wanted.end is :from { return wanted.date < @from }
-  @until is some(until) and wanted.date > until
-}
-
-// Whether no other period is in the way.
-pub spec fn Timeline.has_room_for(self, wanted: Correction) -> Bool {
-  Correction { position, end, date } = wanted
-  match end {
-    :from => every i in 0..@past.size { i >= position or @past[i].span.until <= date }
-    :until => date <= @held_from()
-      and every i in 0..@past.size { i <= position or date <= @past[i].span.from }
-  }
-}
-
-// What a correction leaves of another period, which is at `position`.
-fn Span.left_by(self, wanted: Correction, position: Int) -> Span {
-  date = wanted.date
-  match wanted.end {
-    :from if position < wanted.position and @until > date => Span {
-      from: min(@from, date),
-      until: date,
-    }
-    :until if position > wanted.position and @from < date => Span {
-      from: date,
-      until: max(@until, date),
-    }
-    else => self
-  }
-}
-
-fn Span.is_emptied_by(self, wanted: Correction, position: Int) -> Bool {
-  left = @left_by(wanted, position)
-  left != self and left.from == left.until
-}
-
-pub fn Timeline.would_empty_a_stay(self, wanted: Correction, now: Moment) -> Bool {
-  claim result or every position in 0..@past.size {
-    not (@past[position].span.is_emptied_by(wanted, position)
-      and @past[position].holder is :resident(_))
-  }
-
-  claim result
-    or not (@span_at(@past.size, now).is_emptied_by(wanted, @past.size) and @holder is :resident(_))
-
-  any position in 0..=@past.size {
-    @span_at(position, now).is_emptied_by(wanted, position)
-      and @entry(position).holder is :resident(_)
-  }
-}
-
-pub fn Timeline.cut_back(edit self, wanted: Correction, now: Moment) {
-  require wanted.end is :from or (wanted.position < @past.size and @holder is not :installer(_))
-  claim @has_room_for(wanted)
-  claim every position in 0..@past.size {
-    @past[position].span == (old @past)[position].span.left_by(wanted, position)
-  }
-
-  @past = List.filled_by(@past.size, position => {
-    period = @past[position]
-    period.with_span(period.span.left_by(wanted, position), now)
-  })
-
-  if wanted.end is :until and (@new_start?.from else @since) < wanted.date {
-    @new_start = NewStart { from: wanted.date, corrected_at: now }
-  }
-}
-
-fn Period.with_span(self, span: Span, now: Moment) -> Period {
-  if span == @span { self } else { Period { ..self, span, corrected_at: now } }
-}
-
-pub fn Timeline.set_date(edit self, wanted: Correction, now: Moment) {
-  require wanted.position < @past.size
-    or (wanted.position == @past.size and wanted.end is :from and @holder is :resident(_))
-  proved require @has_room_for(wanted)
-
-  Correction { position, end, date } = wanted
-  was = @span_at(position, now)
-  span = match end {
-    :from => Span { ..was, from: date }
-    :until => Span { ..was, until: date }
-  }
-
-  if position < @past.size {
-    @past[position] = @past[position].with_span(span, now)
-  } else if span != was {
-    @new_start = NewStart { from: date, corrected_at: now }
-  }
-}
-
-pub fn Timeline.open_request(edit self, take opened: OpenRequest) { @requests.push(opened) }
-
-pub fn Timeline.close_requests(edit self, is_closed: pure fn(OpenRequest) -> Bool) {
-  @requests.retain(open => not is_closed(open))
 }

@@ -176,7 +176,8 @@ fn Edits.all(self, rule: fn(Thermostat, Thermostat, Author) -> Bool) -> Bool {
 }
 
 // Checks a rule as a change is saved, and has `stet prove` show that no route or job can break it.
-// Call it from `rules` itself, since the proof doesn't get through a second helper.
+// Call it from `rules` itself, since the proof doesn't get through a second helper. A
+// failed proof names the route, but not the rule. To find which, write these two lines out for it.
 inline fn prove_rule(edit tx: Tx, name: Literal, holds: Bool) {
   kept = tx.keeps_rule(name, holds)
   proved require kept
