@@ -4,7 +4,7 @@ import ./correction { Correction }
 import ./dispute { Dispute }
 import ./household { Household }
 import ./thermostat { Thermostat }
-import ./timeline { Entry, Timeline }
+import ./timeline { Entry, Span, Timeline }
 
 // Who is making a change, and when. A job's id is "", which is nobody's.
 pub data Author {
@@ -303,10 +303,8 @@ pub fn is_blank(unit: Thermostat) -> Bool {
     and unit.household == Household { comfort: household.default_comfort(:nobody) }
 }
 
-// At a handover, the next period begins now, or after every stored reading if the clock was set
-// back. Any later date is brought back to that, and the others stay as they were. The last period
-// runs up to the handover, to its first dispute, to its notice or to the end of an installer's day.
-// Between handovers, `protects_dates` applies.
+// A handover counts from now, or from the latest stored reading if the clock was set back. Between
+// handovers, `protects_dates` applies.
 pub fn keeps_history(before: Thermostat, after: Thermostat, now: Moment) -> Bool {
   (earlier, later) = (before.timeline, after.timeline)
   latest = max(now, earlier.measured_until)
@@ -315,27 +313,39 @@ pub fn keeps_history(before: Thermostat, after: Thermostat, now: Moment) -> Bool
 
   count = earlier.past.size
   if later.past.size != count + 1 { return false }
-  keeps_past = every position in 0..count {
+  keeps_earlier_periods = every position in 0..count {
     later.entry(position) == brought_back(earlier.entry(position), latest, now)
   }
 
-  present = brought_back(earlier.entry(count), latest, now)
-  (ended, from) = (later.past[count], present.from)
-  noticed = max(from, earlier.notice?.readings_until else later.since)
-  keeps_past
-    and ended.holder == earlier.holder
-    and ended.span.from == from
+  (present, ended) = (brought_back(earlier.entry(count), latest, now), later.past[count])
+  records_ended_period = ended.holder == earlier.holder
+    and ended.span.from == present.from
     and ended.corrected_at == present.corrected_at
-    and ended.span.until <= min(later.since, noticed)
-    and (earlier.holder is not :installer(_) or ended.span.until <= earlier.since + 24h)
-    and earlier.disputes.all(open => ended.span.until <= max(from, open.opened_at))
-    and (ended.span.until == min(later.since, noticed)
-      or (earlier.holder is :installer(_) and ended.span.until == earlier.since + 24h)
-      or earlier.disputes.any(open => open.opened_at <= ended.span.until))
-    and later.since == latest
-    and later.new_start is none
+    and ends_on_time(ended.span, earlier, latest)
+
+  starts_next_period = later.since == latest and later.new_start is none
+  keeps_earlier_periods and records_ended_period and starts_next_period
 }
 
+// A period runs up to the first of its handover, its notice, its disputes and the end of an
+// installer's day.
+fn ends_on_time(ended: Span, earlier: Timeline, handover: Moment) -> Bool {
+  Span { from, until } = ended
+  left_at = min(handover, max(from, earlier.notice?.readings_until else handover))
+  is_installation = earlier.holder is :installer(_)
+
+  passes_none = until <= left_at
+    and (not is_installation or until <= earlier.since + 24h)
+    and earlier.disputes.all(open => until <= max(from, open.opened_at))
+
+  reaches_one = until == left_at
+    or (is_installation and until == earlier.since + 24h)
+    or earlier.disputes.any(open => open.opened_at <= until)
+
+  passes_none and reaches_one
+}
+
+// A date that's later than the handover is brought back to it, and any other stays as it was.
 fn brought_back(was: Entry, handover: Moment, now: Moment) -> Entry {
   redated(was, min(was.from, handover), was.until.map(until => min(until, handover)), now)
 }
