@@ -25,7 +25,7 @@ pub fn reader(caller: SignedIn<Text>) -> Actor {
 
 pub fn writer(tx: Tx) -> Actor { Actor { id: tx.user_id, rank: tx.role, now: tx.now } }
 
-fn Actor.is_installer(self) -> Bool { @rank >= installer_rank }
+fn Actor.is_approved_installer(self) -> Bool { @rank >= installer_rank }
 
 pub type Role =
   | installer
@@ -86,11 +86,11 @@ pub fn Actor.has_role(self, unit: Thermostat, role: Role) -> Bool {
   }
 
   match role {
-    :installer => holder is :installer(id) and id == @id and @is_installer()
+    :installer => holder is :installer(id) and id == @id and @is_approved_installer()
     :visiting_installer => unit.household.visit is some(visit)
       and visit.installer.id == @id
       and @now < visit.until
-      and @is_installer()
+      and @is_approved_installer()
     :landlord => unit.is_landlord(@id)
     :landlord_of_vacant_home => holder is :landlord(id) and id == @id
     :resident => holder is :resident(id) and id == @id
@@ -178,7 +178,7 @@ pub fn Actor.permit(self, unit: Thermostat, action: Action) {
 
 // An installer has no role in a thermostat until they've commissioned it.
 pub fn Actor.permit_commissioning(self) {
-  if not @is_installer() { fail error.forbidden() }
+  if not @is_approved_installer() { fail error.forbidden() }
 }
 
 // The resident sees every dispute of their stay, and anyone else sees only their own.
@@ -195,15 +195,15 @@ pub fn Actor.visible_notice(self, unit: Thermostat) -> Moment? {
 
 // Whether the period at this position is the actor's own.
 pub fn Actor.holds(self, unit: Thermostat, position: Int) -> Bool {
-  unit.timeline.entry(position).holder.is_account(@id)
+  unit.timeline.period_at(position).holder.is_account(@id)
 }
 
 // Someone else's period gets 404, as if it didn't exist.
 pub fn Actor.permit_correcting(self, unit: Thermostat, position: Int) {
-  claim succeeds == (unit.timeline.entry(position).holder == :resident(@id))
+  claim succeeds == (unit.timeline.period_at(position).holder == :resident(@id))
 
   if not @holds(unit, position) { fail error.not_found() }
-  if unit.timeline.entry(position).holder is not :resident(_) {
+  if unit.timeline.period_at(position).holder is not :resident(_) {
     fail error.forbidden("Only a stay's dates can be corrected.", code: "not_allowed")
   }
 }

@@ -75,7 +75,8 @@ fn Correction.empties_another_stay(self, held: Timeline, now: Moment) -> Bool {
       and held.holder is :resident(_))
 
   any position in 0..=held.past.size {
-    @empties(held.span_at(position, now), position) and held.entry(position).holder is :resident(_)
+    @empties(held.span_at(position, now), position)
+      and held.period_at(position).holder is :resident(_)
   }
 }
 

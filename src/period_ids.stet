@@ -6,7 +6,7 @@ import ./thermostat { Thermostat }
 import ./timeline { Holder }
 
 pub fn of(unit: Thermostat, position: Int) -> Text {
-  account = account_of(unit.timeline.entry(position).holder)
+  account = account_of(unit.timeline.period_at(position).holder)
   earlier = unit.timeline.past[..position].count(period => account_of(period.holder) == account)
   hash(unit.serial, account, earlier)
 }
@@ -15,7 +15,7 @@ pub fn of(unit: Thermostat, position: Int) -> Text {
 pub fn all(unit: Thermostat) -> List<Text> {
   var ids = List<Text>(), counts = Map<Text, Int>()
   for position in 0..=unit.timeline.past.size {
-    account = account_of(unit.timeline.entry(position).holder)
+    account = account_of(unit.timeline.period_at(position).holder)
     edit earlier = counts.get_or_insert(account, 0)
     ids.push(hash(unit.serial, account, earlier))
     earlier += 1

@@ -4,7 +4,7 @@ import ./correction { Correction }
 import ./dispute { Dispute }
 import ./household { Household }
 import ./thermostat { Thermostat }
-import ./timeline { Entry, Span, Timeline }
+import ./timeline { Period, Span, Timeline }
 
 // Who is making a change, and when. A job's id is "", which is nobody's.
 pub data Author {
@@ -19,11 +19,11 @@ fn Author.is_resident(self, unit: Thermostat) -> Bool {
   unit.timeline.holder is :resident(id) and id == @id
 }
 
-fn Author.is_installer(self, unit: Thermostat) -> Bool {
+fn Author.is_installing(self, unit: Thermostat) -> Bool {
   unit.timeline.holder is :installer(id)
     and id == @id
     and @is_approved_installer
-    and @now < unit.timeline.since + 24h
+    and @now < unit.timeline.last_handover_at + 24h
 }
 
 fn Author.is_landlord(self, unit: Thermostat) -> Bool { unit.landlord is some(id) and id == @id }
@@ -43,7 +43,7 @@ pub fn keeps_equipment(before: Thermostat, after: Thermostat, by: Author) -> Boo
     and visit.installer.id == by.id
     and by.now < visit.until
     and by.is_approved_installer
-  (by.is_installer(before) or is_visiting)
+  (by.is_installing(before) or is_visiting)
     and after.equipment is not none
     and not is_handover(before, after)
 }
@@ -70,7 +70,9 @@ pub fn limits_landlord(before: Thermostat, after: Thermostat, by: Author) -> Boo
 pub fn limits_comfort(before: Thermostat, after: Thermostat, by: Author) -> Bool {
   (home, comfort) = (before.household, after.household.comfort)
   if is_handover(before, after) or comfort == home.comfort { return true }
-  if by.is_resident(before) or by.is_installer(before) or by.has_vacant_home(before) { return true }
+  if by.is_resident(before) or by.is_installing(before) or by.has_vacant_home(before) {
+    return true
+  }
 
   is_reset = by.id == before.device and comfort == household.default_comfort(before.timeline.holder)
   is_invited = home.guests.any(guest => guest.id == by.id)
@@ -95,7 +97,7 @@ pub fn limits_visits(before: Thermostat, after: Thermostat, by: Author) -> Bool 
 
 pub fn protects_landlord(before: Thermostat, after: Thermostat, by: Author) -> Bool {
   after.landlord == before.landlord
-    or by.is_installer(before)
+    or by.is_installing(before)
     or by.is_landlord(before)
     or by.is_operator
 }
@@ -162,7 +164,7 @@ pub fn protects_newcomer(before: Thermostat, after: Thermostat, now: Moment) -> 
   (earlier, later) = (before.timeline, after.timeline)
   if earlier.holder is not :resident(_) or not is_handover(before, after) { return true }
   if earlier.disputes.count(open => open.kind is :rival_claim) != 1 { return true }
-  if earlier.past.size >= 1_000 and now < earlier.since + 1h { return true }
+  if earlier.past.size >= 1_000 and now < earlier.last_handover_at + 1h { return true }
 
   is_settled = later.past.last() is some(stay) and stay.ending is (:conceded | :overruled)
   is_reported = earlier.disputes.any(open => open.kind is :vacancy_report)
@@ -179,9 +181,9 @@ pub fn limits_other_handovers(before: Thermostat, after: Thermostat, by: Author)
   match (before.timeline.holder, after.timeline.holder) {
     (:resident(_), _) => true
     (_, :resident(_)) => by.is_resident(after) and after.landlord == before.landlord
-    (_, :installer(_)) => by.is_installer(after) and before.equipment is none
-    (:installer(id), _) => by.is_installer(before)
-      or by.now >= before.timeline.since + 24h
+    (_, :installer(_)) => by.is_installing(after) and before.equipment is none
+    (:installer(id), _) => by.is_installing(before)
+      or by.now >= before.timeline.last_handover_at + 24h
       or (by.is_operator and by.unapproves.has(id))
     else => after.landlord != before.landlord
   }
@@ -194,7 +196,7 @@ pub fn limits_periods(before: Thermostat, after: Thermostat, by: Author) -> Bool
   if not is_handover(before, after) or earlier.past.size < 1_000 or by.is_operator { return true }
   is_leaving =
     earlier.holder is (:installer(_) | :resident(_)) and later.holder is (:nobody | :landlord(_))
-  is_leaving or before.equipment is none or by.now >= earlier.since + 1h
+  is_leaving or before.equipment is none or by.now >= earlier.last_handover_at + 1h
 }
 
 // Opening a dispute holds back the resident's readings, and lets the operator end their stay.
@@ -309,21 +311,21 @@ pub fn keeps_history(before: Thermostat, after: Thermostat, now: Moment) -> Bool
   (earlier, later) = (before.timeline, after.timeline)
   latest = max(now, earlier.measured_until)
   if not (earlier.measured_until <= later.measured_until <= latest) { return false }
-  if not is_handover(before, after) { return later.since == earlier.since }
+  if not is_handover(before, after) { return later.last_handover_at == earlier.last_handover_at }
 
   count = earlier.past.size
   if later.past.size != count + 1 { return false }
   keeps_earlier_periods = every position in 0..count {
-    later.entry(position) == brought_back(earlier.entry(position), latest, now)
+    later.period_at(position) == brought_back(earlier.period_at(position), latest, now)
   }
 
-  (present, ended) = (brought_back(earlier.entry(count), latest, now), later.past[count])
+  (present, ended) = (brought_back(earlier.period_at(count), latest, now), later.past[count])
   records_ended_period = ended.holder == earlier.holder
     and ended.span.from == present.from
     and ended.corrected_at == present.corrected_at
     and ends_on_time(ended.span, earlier, latest)
 
-  starts_next_period = later.since == latest and later.new_start is none
+  starts_next_period = later.last_handover_at == latest and later.new_start is none
   keeps_earlier_periods and records_ended_period and starts_next_period
 }
 
@@ -335,18 +337,18 @@ fn ends_on_time(ended: Span, earlier: Timeline, handover: Moment) -> Bool {
   is_installation = earlier.holder is :installer(_)
 
   passes_none = until <= left_at
-    and (not is_installation or until <= earlier.since + 24h)
+    and (not is_installation or until <= earlier.last_handover_at + 24h)
     and earlier.disputes.all(open => until <= max(from, open.opened_at))
 
   reaches_one = until == left_at
-    or (is_installation and until == earlier.since + 24h)
+    or (is_installation and until == earlier.last_handover_at + 24h)
     or earlier.disputes.any(open => open.opened_at <= until)
 
   passes_none and reaches_one
 }
 
 // A date that's later than the handover is brought back to it, and any other stays as it was.
-fn brought_back(was: Entry, handover: Moment, now: Moment) -> Entry {
+fn brought_back(was: Period, handover: Moment, now: Moment) -> Period {
   redated(was, min(was.from, handover), was.until.map(until => min(until, handover)), now)
 }
 
@@ -370,12 +372,12 @@ pub fn protects_dates(before: Thermostat, after: Thermostat, by: Author) -> Bool
 // Whether each period is as it was, or is the author's own stay and has been shortened.
 fn only_shortens(earlier: Timeline, later: Timeline, by: Author) -> Bool {
   later.past.size == earlier.past.size and every position in 0..=earlier.past.size {
-    later.entry(position) == earlier.entry(position)
-      or is_shortened(earlier.entry(position), later.entry(position), by)
+    later.period_at(position) == earlier.period_at(position)
+      or is_shortened(earlier.period_at(position), later.period_at(position), by)
   }
 }
 
-fn is_shortened(was: Entry, period: Entry, by: Author) -> Bool {
+fn is_shortened(was: Period, period: Period, by: Author) -> Bool {
   is_inside = was.from <= period.from and match (was.until, period.until) {
     (some(old_until), some(until)) => period.from < until <= old_until
     (old_until, until) => until == old_until
@@ -390,11 +392,11 @@ fn is_shortened(was: Entry, period: Entry, by: Author) -> Bool {
 // the way.
 fn only_upholds(earlier: Timeline, later: Timeline, wanted: Correction, now: Moment) -> Bool {
   later.past.size == earlier.past.size and every position in 0..=earlier.past.size {
-    later.entry(position) == as_upheld(earlier.entry(position), position, wanted, now)
+    later.period_at(position) == as_upheld(earlier.period_at(position), position, wanted, now)
   }
 }
 
-fn as_upheld(was: Entry, position: Int, wanted: Correction, now: Moment) -> Entry {
+fn as_upheld(was: Period, position: Int, wanted: Correction, now: Moment) -> Period {
   Correction { position: stay, end, date } = wanted
   match end {
     :from if position == stay => redated(was, date, was.until, now)
@@ -408,9 +410,9 @@ fn as_upheld(was: Entry, position: Int, wanted: Correction, now: Moment) -> Entr
 }
 
 // A period shows `corrected_at` only if its dates have changed.
-fn redated(was: Entry, from: Moment, until: Moment?, now: Moment) -> Entry {
+fn redated(was: Period, from: Moment, until: Moment?, now: Moment) -> Period {
   if from == was.from and until == was.until { return was }
-  Entry { ..was, from, until, corrected_at: now }
+  Period { ..was, from, until, corrected_at: now }
 }
 
 // The operator can uphold any open request, so only the stay's own resident may open or alter one.
@@ -433,10 +435,10 @@ pub fn limits_requested_dates(before: Thermostat, after: Thermostat, now: Moment
 
 fn Author.has_stay(self, unit: Thermostat, position: Int) -> Bool {
   0 <= position <= unit.timeline.past.size
-    and unit.timeline.entry(position).holder == :resident(@id)
+    and unit.timeline.period_at(position).holder == :resident(@id)
 }
 
-// With the holder and `since`, these are all that roles, waits and setpoints depend on.
+// With the holder and the last handover, these are all that roles, waits and setpoints depend on.
 pub fn limits_corrections(before: Thermostat, after: Thermostat) -> Bool {
   if not is_correction(before, after) { return true }
   after.household == before.household

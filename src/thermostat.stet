@@ -237,7 +237,7 @@ pub const many_periods = 1_000
 
 // This is a wait and not a cap, or whoever used up the periods could keep everyone out for good.
 fn Thermostat.pace_moves(self, now: Moment) {
-  if @timeline.past.size >= many_periods and now < @timeline.since + 1h {
+  if @timeline.past.size >= many_periods and now < @timeline.last_handover_at + 1h {
     fail error.conflict("It changes hands too often. Try in an hour.", code: "too_many_periods")
   }
 }
@@ -262,7 +262,8 @@ pub fn Thermostat.take_claim(edit self, entered: Dispute) -> ClaimOutcome {
 
   claim if (old self).status() is (:installing | :vacant)
       and old @landlord != some(entered.account)
-      and (old @timeline.past.size < 1_000 or entered.opened_at >= old @timeline.since + 1h) {
+      and (old @timeline.past.size < 1_000
+        or entered.opened_at >= old @timeline.last_handover_at + 1h) {
     succeeds
   }
 
@@ -319,7 +320,7 @@ pub fn Thermostat.take_claim(edit self, entered: Dispute) -> ClaimOutcome {
 const max_disputes_of_a_kind = 20
 
 // Whoever fills the list with claims mustn't keep a newcomer out, so it takes one more each hour.
-fn Thermostat.has_room_for(self, wanted: Dispute) -> Bool {
+fn Thermostat.is_within_dispute_limit(self, wanted: Dispute) -> Bool {
   alike = @timeline.disputes.filter(open => open.kind == wanted.kind)
   alike.size < max_disputes_of_a_kind
     or (wanted.kind is :rival_claim and alike.all(open => open.opened_at + 1h <= wanted.opened_at))
@@ -366,7 +367,7 @@ pub fn Thermostat.open_dispute(edit self, opened: Dispute) {
     fail error.conflict("A report was dismissed in the last seven days.", code: "report_answered")
   }
 
-  if not @has_room_for(opened) {
+  if not @is_within_dispute_limit(opened) {
     fail error.conflict("Too many disputes are open here.", code: "too_many_disputes")
   }
 
@@ -462,7 +463,7 @@ pub fn Thermostat.move_out(edit self, now: Moment) fails nothing {
   claim every rival in old @timeline.disputes {
     if (old self).has_only_claim(rival)
         and old @landlord != some(rival.account)
-        and (old @timeline.past.size < 1_000 or now >= old @timeline.since + 1h) {
+        and (old @timeline.past.size < 1_000 or now >= old @timeline.last_handover_at + 1h) {
       @timeline.holder == :resident(rival.account) and @timeline.past.last()?.ending == :conceded
     }
   }

@@ -51,14 +51,14 @@ pub type Ending =
   | overruled
   | landlord_changed
 
-pub data Period { holder: Holder, span: Span, ending: Ending, corrected_at: Moment? = none }
+pub data PastPeriod { holder: Holder, span: Span, ending: Ending, corrected_at: Moment? = none }
 
-fn Period.with_span(self, span: Span, now: Moment) -> Period {
-  if span == @span { self } else { Period { ..self, span, corrected_at: now } }
+fn PastPeriod.with_span(self, span: Span, now: Moment) -> PastPeriod {
+  if span == @span { self } else { PastPeriod { ..self, span, corrected_at: now } }
 }
 
 // A period that may not have finished yet.
-pub data Entry {
+pub data Period {
   holder: Holder,
   from: Moment,
   until: Moment? = none,
@@ -73,9 +73,9 @@ pub data NewStart { from: Moment, corrected_at: Moment }
 pub data Notice { at: Moment, readings_until: Moment }
 
 pub type Timeline {
-  pub readonly past: List<Period> = [],
+  pub readonly past: List<PastPeriod> = [],
   pub readonly holder: Holder = :nobody,
-  pub readonly since: Moment,                 // the last handover, from which waits are counted
+  pub readonly last_handover_at: Moment,      // Waits count from this, which is never corrected.
   pub readonly new_start: NewStart? = none,   // if the present period's has been corrected
   pub readonly measured_until: Moment,        // No stored reading ends later than this.
   pub readonly disputes: List<Dispute> = [],  // the open ones
@@ -88,7 +88,9 @@ pub type Timeline {
   // An installation comes before every stay, so no correction reaches it while it lasts.
   claim @new_start is none or @holder is not :installer(_)
   // Periods never overlap.
-  claim every period in @past { period.span.until <= (@new_start?.from else @since) }
+  claim every period in @past {
+    period.span.until <= (@new_start?.from else @last_handover_at)
+  }
   // allow(slow-guard): A thermostat changes hands a few dozen times in its life.
   claim every later in 0..@past.size {
     every earlier in 0..later { @past[earlier].span.until <= @past[later].span.from }
@@ -104,32 +106,35 @@ pub type Timeline {
     }
   }
 
-pub Timeline is store.Row
+pub Timeline is store.Row { last_handover_at as "since" }
 
-pub fn Timeline.new(now: Moment) -> Timeline { Timeline { since: now, measured_until: now } }
+pub fn Timeline.new(now: Moment) -> Timeline {
+  Timeline { last_handover_at: now, measured_until: now }
+}
 
-pub fn Timeline.start(self) -> Moment { @past.first()?.span.from else @since }
+pub fn Timeline.registered_at(self) -> Moment { @past.first()?.span.from else @last_handover_at }
 
 // The first period is nobody's, and lasts from registration until an installer commissions it.
 pub fn Timeline.commissioned_at(self) -> Moment { @past[0].span.until }
 
-pub fn Timeline.held_from(self) -> Moment { @new_start?.from else @since }
+// When the present period began.
+pub fn Timeline.held_from(self) -> Moment { @new_start?.from else @last_handover_at }
 
 // Positions count from the oldest period, so the present one's is `past.size`.
-pub fn Timeline.entry(self, position: Int) -> Entry {
+pub fn Timeline.period_at(self, position: Int) -> Period {
   require 0 <= position <= @past.size
 
   if position == @past.size {
-    return Entry { holder: @holder, from: @held_from(), corrected_at: @new_start?.corrected_at }
+    return Period { holder: @holder, from: @held_from(), corrected_at: @new_start?.corrected_at }
   }
 
-  Period { holder, span, ending, corrected_at } = @past[position]
-  Entry { holder, from: span.from, until: span.until, ending, corrected_at }
+  PastPeriod { holder, span, ending, corrected_at } = @past[position]
+  Period { holder, from: span.from, until: span.until, ending, corrected_at }
 }
 
 // An installer who never signs off mustn't go on watching the home.
 fn Timeline.sign_off_due(self) -> Moment? {
-  if @holder is :installer(_) { @since + 24h } else { none }
+  if @holder is :installer(_) { @last_handover_at + 24h } else { none }
 }
 
 // When the present period ends by itself.
@@ -141,7 +146,7 @@ pub fn Timeline.is_overdue(self, now: Moment) -> Bool { @end_due() is some(due) 
 // The same goes once an installer's day or a notice has run out, even before the handover.
 pub spec fn Timeline.is_current(self, span: Span) -> Bool {
   @held_from() <= span.from
-    and (@holder is not :installer(_) or span.until <= @since + 24h)
+    and (@holder is not :installer(_) or span.until <= @last_handover_at + 24h)
     and (if @notice is some(given) { span.until <= given.readings_until })
     and every open in @disputes { span.until <= open.opened_at }
 }
@@ -227,8 +232,10 @@ pub fn Timeline.cancel_notice(edit self) { @notice = none }
 pub fn Timeline.pass_to(edit self, take next: Holder, ending: Ending, now: Moment) {
   // Whatever the clock said before, a move counts from now or from the latest stored reading, and
   // leaves earlier periods no time after that.
-  claim @since == max(now, @measured_until) and @held_from() == @since
-  claim every period in @past { period.span.from <= @since and period.span.until <= @since }
+  claim @last_handover_at == max(now, @measured_until) and @held_from() == @last_handover_at
+  claim every period in @past {
+    period.span.from <= @last_handover_at and period.span.until <= @last_handover_at
+  }
 
   // No stored reading changes hands.
   claim every account: Text {
@@ -258,10 +265,10 @@ pub fn Timeline.pass_to(edit self, take next: Holder, ending: Ending, now: Momen
 
   // Nobody knows who lived there while it was disputed or overdue, so neither period has that time.
   span = Span { from, until: max(from, @held_until(handover)) }
-  @past.push(Period { holder: @holder, span, ending, corrected_at })
+  @past.push(PastPeriod { holder: @holder, span, ending, corrected_at })
   @holder = next
   @disputes = []
   @notice = none
-  @since = handover
+  @last_handover_at = handover
   @new_start = none
 }

@@ -66,12 +66,12 @@ pub spec fn is_lowest(found: RoomTemperature?, is_wanted: fn(Reading) -> Bool) -
     }
 }
 
-pub type Unit = day | month
+pub type DayOrMonth = day | month
 
-pub spec fn Unit.starts_on(self, date: Date) -> Bool { self is :day or date.day == 1 }
+pub spec fn DayOrMonth.starts_on(self, date: Date) -> Bool { self is :day or date.day == 1 }
 
 // The first date of the day or month after the one that `date` is in, or `end` if that's sooner.
-pub fn Unit.next_start(self, date: Date, end: Date) -> Date {
+pub fn DayOrMonth.next_start(self, date: Date, end: Date) -> Date {
   claim if date < end { date < result <= end }
   claim result == end or @starts_on(result)
   claim every between: Date {

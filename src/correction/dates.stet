@@ -3,21 +3,21 @@ part of timeline
 
 pub spec fn Timeline.is_stay_with_time(self, position: Int, now: Moment) -> Bool {
   0 <= position <= @past.size
-    and @entry(position).holder is :resident(_)
+    and @period_at(position).holder is :resident(_)
     and @span_at(position, now).from < @span_at(position, now).until
 }
 
-pub spec fn Entry.has_date(self, wanted: Correction) -> Bool {
+pub spec fn Period.has_date(self, wanted: Correction) -> Bool {
   if wanted.end is :from { @from == wanted.date } else { @until == some(wanted.date) }
 }
 
-pub spec fn Entry.is_lengthened_by(self, wanted: Correction) -> Bool {
+pub spec fn Period.is_lengthened_by(self, wanted: Correction) -> Bool {
   if wanted.end is :from { return wanted.date < @from }
   @until is some(until) and wanted.date > until
 }
 
 // Whether no other period is in the way.
-pub spec fn Timeline.has_room_for(self, wanted: Correction) -> Bool {
+pub spec fn Timeline.is_clear_for(self, wanted: Correction) -> Bool {
   Correction { position, end, date } = wanted
   match end {
     :from => every i in 0..@past.size { i >= position or @past[i].span.until <= date }
@@ -29,7 +29,7 @@ pub spec fn Timeline.has_room_for(self, wanted: Correction) -> Bool {
 // Takes the time that a stay is to gain from the other periods that have it.
 pub fn Timeline.cut_back(edit self, wanted: Correction, now: Moment) {
   require wanted.end is :from or (wanted.position < @past.size and @holder is not :installer(_))
-  claim @has_room_for(wanted)
+  claim @is_clear_for(wanted)
   claim every position in 0..@past.size {
     @past[position].span == wanted.leaves((old @past)[position].span, position)
   }
@@ -48,7 +48,7 @@ pub fn Timeline.cut_back(edit self, wanted: Correction, now: Moment) {
 pub fn Timeline.set_date(edit self, wanted: Correction, now: Moment) {
   require wanted.position < @past.size
     or (wanted.position == @past.size and wanted.end is :from and @holder is :resident(_))
-  proved require @has_room_for(wanted)
+  proved require @is_clear_for(wanted)
 
   Correction { position, end, date } = wanted
   was = @span_at(position, now)

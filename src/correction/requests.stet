@@ -18,13 +18,13 @@ spec fn Thermostat.is_bad_date(self, wanted: Correction, now: Moment) -> Bool {
 // A date that would lengthen the stay only opens a request, under this id.
 pub fn Thermostat.correct(edit self, wanted: Correction, id: Str, now: Moment) {
   require 0 <= wanted.position <= @timeline.past.size
-  require @timeline.entry(wanted.position).holder is :resident(_)
+  require @timeline.period_at(wanted.position).holder is :resident(_)
   claim fails == (old self).is_bad_date(wanted, now)
   claim if succeeds {
-    if (old @timeline).entry(wanted.position).is_lengthened_by(wanted) {
+    if (old @timeline).period_at(wanted.position).is_lengthened_by(wanted) {
       @timeline.requests.last()?.wanted == some(wanted)
     } else {
-      @timeline.entry(wanted.position).has_date(wanted)
+      @timeline.period_at(wanted.position).has_date(wanted)
     }
   }
 
@@ -52,7 +52,7 @@ pub fn Thermostat.close_request(edit self, closed: OpenRequest) {
 pub fn Thermostat.uphold_request(edit self, upheld: OpenRequest, now: Moment) {
   claim if succeeds {
     0 <= upheld.wanted.position <= @timeline.past.size
-      and @timeline.entry(upheld.wanted.position).has_date(upheld.wanted)
+      and @timeline.period_at(upheld.wanted.position).has_date(upheld.wanted)
       and not @timeline.requests.has(upheld)
   }
 

@@ -11,8 +11,8 @@ import /src/access { Actor }
 import /src/correction { OpenRequest }
 import /src/period_ids
 import /src/state { State, database }
-import /src/timeline { Ending, Entry, Span, Timeline }
-import /src/usage { Reading, Total, Unit }
+import /src/timeline { Ending, Period, Span, Timeline }
+import /src/usage { Reading, Total, DayOrMonth }
 
 pub fn add_routes(edit router: http.Router<Text>) {
   router.read("GET /thermostats/:id/periods", list_periods)
@@ -46,7 +46,7 @@ pub fn describe_request(open: OpenRequest) -> OwnRequest {
 data Periods is Json { periods: List<OwnPeriod> }
 
 pub fn describe(held: Timeline, position: Int, id: Str) -> OwnPeriod {
-  Entry { from, until, ending, corrected_at, .. } = held.entry(position)
+  Period { from, until, ending, corrected_at, .. } = held.period_at(position)
   requests = held.requests.filter(open => open.wanted.position == position).map(describe_request)
   OwnPeriod { id, from, until, ending, corrected_at, requests }
 }
@@ -115,7 +115,7 @@ fn page_for(saved: State, actor: Actor, id: Str, starts: Span, limit: PageSize) 
   Readings { readings, next }
 }
 
-data WantedTotals is http.Query { per: Unit = :day, from: Date?, through: Date? }
+data WantedTotals is http.Query { per: DayOrMonth = :day, from: Date?, through: Date? }
 data Totals is Json { totals: List<Total> }
 
 // Returns the first date, and the one after the last. The default is this month so far.
@@ -149,7 +149,7 @@ fn list_totals(caller: SignedIn<Text>, request: Request, id: Str, wanted: Wanted
 }
 
 // The dates from `start` up to `end`, in the home's time zone, cut into days or months.
-data Calendar { local: Zone, per: Unit, start: Date, end: Date }
+data Calendar { local: Zone, per: DayOrMonth, start: Date, end: Date }
 
 spec fn Calendar.has_cut(self, date: Date) -> Bool {
   @start <= date < @end and (date == @start or @per.starts_on(date))

@@ -9,7 +9,7 @@ import /src/dispute { Dispute }
 import /src/period_ids
 import /src/state { database }
 import /src/thermostat { Status, Thermostat }
-import /src/timeline { Ending, Entry }
+import /src/timeline { Ending, Period }
 
 pub fn add_routes(edit router: http.Router<Text>) {
   router.read("GET /operator/disputes", list_disputed)
@@ -65,7 +65,7 @@ fn record_of(id: Str, unit: Thermostat, people: members.Members) -> Record {
 fn periods_of(unit: Thermostat, people: members.Members) -> List<HeldPeriod> {
   ids = period_ids.all(unit)
   List.filled_by(ids.size, position => {
-    Entry { holder, from, until, ending, corrected_at } = unit.timeline.entry(position)
+    Period { holder, from, until, ending, corrected_at } = unit.timeline.period_at(position)
     HeldPeriod {
       id: ids[position],
       holder: name_of(people, holder.account()),
@@ -117,7 +117,7 @@ fn listing_of(
     id: open.id,
     thermostat: id,
     serial: unit.serial,
-    resident: name_of(people, unit.timeline.entry(position).holder.account()),
+    resident: name_of(people, unit.timeline.period_at(position).holder.account()),
     period: period_ids.of(unit, position),
     from: open.date_for(:from),
     until: open.date_for(:until),

@@ -32,7 +32,7 @@ pub fn State.record(edit self, tx: Tx, batch: [Reading]) {
 
 fn State.refusal(self, id: Str, unit: Thermostat, reading: Reading, now: Moment) -> error.Error? {
   // A reading that's dated ahead could fall in the next household's stay.
-  if reading.from < unit.timeline.start() or reading.until > now {
+  if reading.from < unit.timeline.registered_at() or reading.until > now {
     return error.conflict("A reading must lie between registration and now.", code: "wrong_clock")
   }
 
