@@ -2,9 +2,8 @@
 // dates: it labels each hour with the position of the period that has it.
 import error
 import json
-import ./dispute { Dispute }
 import ./equipment { Equipment }
-import ./fixtures { at }
+import ./fixtures { at, person }
 import ./scenes { boiler }
 import ./thermostat { Thermostat }
 
@@ -78,7 +77,7 @@ fn play(edit model: Model, edit unit: Thermostat, event: Event, id: Str) {
   now = at(model.hours.size)
   match event {
     :arrive => if not model.is_disputed {
-      _ = unit.take_claim(Dispute { id, kind: :rival_claim, account: id, name: id, opened_at: now })
+      _ = unit.take_claim(person(id), id, now)
       if model.stays.has(model.present) {
         model.is_disputed = true
       } else {

@@ -33,7 +33,7 @@ pub fn new_home() -> Thermostat {
 // Fay has left, and so have her guest Eve and her integration.
 pub fn vacant_home() -> Thermostat {
   var unit = new_home()
-  _ = unit.take_claim(claim_by("fay", 1))
+  _ = unit.take_claim(person("fay"), "fay", at(1))
   unit.add_guest(person("eve"))
   unit.connect(integration("ended", true))
   unit.vacate(:moved_out, at(2))
@@ -43,7 +43,7 @@ pub fn vacant_home() -> Thermostat {
 // Ann rents from Lee. She has a guest and two integrations, and has booked Vic for a visit.
 pub fn let_home() -> Thermostat {
   var unit = vacant_home()
-  _ = unit.take_claim(claim_by("ann", 2))
+  _ = unit.take_claim(person("ann"), "ann", at(2))
   unit.add_guest(person("gus"))
   unit.connect(integration("speaker", true))
   unit.connect(integration("meter", false))

@@ -22,7 +22,7 @@
 // - Otherwise dates change only by a correction, which changes nothing else: `rules.protects_dates`
 //   and the rules after it.
 // - A claim needs the code on the screen: `rules.needs_code`, and the claims in this file.
-// - Any name that can join can be given a role: `accounts.refuse_address`, and its tests.
+// - Any name that can join can be given a role: `people.refuse_address`, and its tests.
 // - No installation outlasts its installer's approval: the rule of that name in state/stored.stet.
 
 import cores
@@ -70,7 +70,7 @@ claim before Timeline.open_dispute(_, opened) inside State.change, State.change_
 }
 
 // The same goes for answering a vacancy report, which is the resident's only way to close one.
-claim before Thermostat.take_claim(_, _) inside State.change, State.change_by_code {
+claim before Thermostat.take_claim(_, _, _, _) inside State.change, State.change_by_code {
   last Thermostat.use_code returned true
 }
 

@@ -213,7 +213,8 @@ test "a vacancy report doesn't let a move-out drop the only claim" {
 test "an installation or a vacancy doesn't end without a reason" {
   expect who_may(new_home(), unit => unit.vacate(:signed_off, at(9))) == ["ivy"]
   expect who_may(vacant_home(), unit => unit.vacate(:moved_out, at(9))).is_empty()
-  expect who_may_with_code(vacant_home(), unit => _ = unit.take_claim(claim_by("bo", 9))) == ["bo"]
+  expect who_may_with_code(vacant_home(), unit => _ = unit.take_claim(person("bo"), "bo", at(9)))
+    == ["bo"]
 
   (boxed, fitted) = (Thermostat("T-1", "key:1", at(0)), json.decode<Equipment>(boiler))
   expect who_may_with_code(boxed, unit => unit.commission("ivy", "UTC", fitted, at(9))) == ["ivy"]
@@ -223,7 +224,7 @@ test "an installation or a vacancy doesn't end without a reason" {
 test "after 1,000 periods, a move has to wait an hour" {
   var home = vacant_home()
   while home.timeline.past.size < 1_000 { home.vacate(:moved_out, at(8)) }
-  expect broken(home, "bo", unit => _ = unit.take_claim(claim_by("bo", 9))) == ""
+  expect broken(home, "bo", unit => _ = unit.take_claim(person("bo"), "bo", at(9))) == ""
   home.vacate(:moved_out, at(8) + 1s)
   expect who_may(home, unit => unit.set_landlord("zed", at(9))) == ["operator"]
 }
@@ -272,7 +273,8 @@ test "the rules refuse a report in the week after a dismissal" {
 
 test "moving in, commissioning, a rival claim and answering a report each take a code" {
   rule = "a claim uses up the code on the screen"
-  expect broken(vacant_home(), "bo", unit => _ = unit.take_claim(claim_by("bo", 9)), 0s) == rule
+  expect broken(vacant_home(), "bo", unit => _ = unit.take_claim(person("bo"), "bo", at(9)), 0s)
+    == rule
   (boxed, fitted) = (Thermostat("T-1", "key:1", at(0)), json.decode<Equipment>(boiler))
   expect broken(boxed, "ivy", unit => unit.commission("ivy", "UTC", fitted, at(9)), 0s) == rule
 
@@ -292,12 +294,13 @@ test "only the thermostat gets a code, and only the operator replaces its key" {
 
 test "the operator's evidence can't be forged or misdated" {
   expect who_may(let_home(), unit => unit.reset(at(9))) == ["key:1"]
-  expect who_may_with_code(let_home(), unit => _ = unit.take_claim(claim_by("ann", 9))) == ["ann"]
-  expect who_may(let_home(), unit => _ = unit.take_claim(claim_by("ann", 9))).is_empty()
+  expect who_may_with_code(let_home(), unit => _ = unit.take_claim(person("ann"), "ann", at(9)))
+    == ["ann"]
+  expect who_may(let_home(), unit => _ = unit.take_claim(person("ann"), "ann", at(9))).is_empty()
 
   hour = each(8, 10)
   expect who_may(let_home(), unit => unit.reset(at(hour))).is_empty()
-  expect who_may_with_code(let_home(), unit => _ = unit.take_claim(claim_by("ann", hour)))
+  expect who_may_with_code(let_home(), unit => _ = unit.take_claim(person("ann"), "ann", at(hour)))
     .is_empty()
 }
 

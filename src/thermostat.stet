@@ -249,42 +249,44 @@ fn Thermostat.has_left(self, account: Str, now: Moment) -> Bool {
 
 pub type ClaimOutcome = moved_in | reconnected | disputed
 
-// Decides what it means that someone has entered the code on the screen. `entered` says who and
-// when, and is kept only if someone else is the resident.
-pub fn Thermostat.take_claim(edit self, entered: Dispute) -> ClaimOutcome {
+// Decides what it means that someone has entered the code on the screen. If someone else is the
+// resident, it opens a dispute under this id.
+pub fn Thermostat.take_claim(
+  edit self,
+  claimant: Person,
+  dispute_id: Str,
+  now: Moment,
+) -> ClaimOutcome {
   claim if succeeds {
     match old @timeline.holder {
       :resident(id) => @timeline.holder == old @timeline.holder
-        and result == if id == entered.account { :reconnected } else { :disputed }
-      else => result == :moved_in and @timeline.holder == :resident(entered.account)
+        and result == if id == claimant.id { :reconnected } else { :disputed }
+      else => result == :moved_in and @timeline.holder == :resident(claimant.id)
     }
   }
 
   claim if (old self).status() is (:installing | :vacant)
-      and old @landlord != some(entered.account)
-      and (old @timeline.past.size < 1_000
-        or entered.opened_at >= old @timeline.last_handover_at + 1h) {
+      and old @landlord != some(claimant.id)
+      and (old @timeline.past.size < 1_000 or now >= old @timeline.last_handover_at + 1h) {
     succeeds
   }
 
   // Whatever others left open, a newcomer is heard within an hour of the last of them.
   claim if (old self).status() is :occupied
-      and old @landlord != some(entered.account)
-      and not (old self).has_left(entered.account, entered.opened_at)
-      and (old self).is_owed_hearing(entered) {
+      and old @landlord != some(claimant.id)
+      and not (old self).has_left(claimant.id, now)
+      and (old self).is_owed_hearing(:rival_claim, now) {
     succeeds
   }
 
-  claim if succeeds and result is :disputed { @has_dispute(entered.account, entered.kind) }
-  claim if succeeds and result is :reconnected {
-    @household.reconnected_at == some(entered.opened_at)
-  }
+  claim if succeeds and result is :disputed { @has_dispute(claimant.id, :rival_claim) }
+  claim if succeeds and result is :reconnected { @household.reconnected_at == some(now) }
 
   // The proof of the store's rules needs these steps.
-  claim if succeeds { rules.keeps_history(old self, self, entered.opened_at) }
-  claim if succeeds and entered.kind is :rival_claim {
+  claim if succeeds { rules.keeps_history(old self, self, now) }
+  claim if succeeds {
     every by: rules.Author {
-      if by.id == entered.account and by.now == entered.opened_at {
+      if by.id == claimant.id and by.now == now {
         rules.limits_opening(old self, self, by)
           and rules.limits_closing(old self, self, by)
           and rules.dates_dismissal(old self, self, by)
@@ -292,7 +294,7 @@ pub fn Thermostat.take_claim(edit self, entered: Dispute) -> ClaimOutcome {
     }
   }
 
-  Dispute { account, opened_at: now, .. } = entered
+  account = claimant.id
   @refuse_landlord(account)
   match @status() {
     :uncommissioned => fail not_commissioned()
@@ -309,7 +311,7 @@ pub fn Thermostat.take_claim(edit self, entered: Dispute) -> ClaimOutcome {
       :reconnected
     }
     :occupied => {
-      @open_dispute(entered)
+      @open_dispute(Dispute(dispute_id, :rival_claim, claimant, now))
       :disputed
     }
   }
@@ -340,22 +342,25 @@ fn Thermostat.is_report_too_soon(self, now: Moment) -> Bool {
 // Only a dispute keeps the next household's readings from a resident who left without a word. So
 // nothing may stand in the way of a report but other reports, open or dismissed in the last week,
 // or of a claim but the last hour's claims.
-spec fn Thermostat.is_owed_hearing(self, wanted: Dispute) -> Bool {
-  if wanted.kind is :vacancy_report
+spec fn Thermostat.is_owed_hearing(self, kind: dispute.Kind, now: Moment) -> Bool {
+  if kind is :vacancy_report
       and @household.report_dismissed_at is some(dismissed_at)
-      and wanted.opened_at < dismissed_at + 168h {
+      and now < dismissed_at + 168h {
     return false
   }
 
   every open in @timeline.disputes {
-    open.kind != wanted.kind
-      or (wanted.kind is :rival_claim and open.opened_at + 1h <= wanted.opened_at)
+    open.kind != kind or (kind is :rival_claim and open.opened_at + 1h <= now)
   }
 }
 
 // A repeat leaves the first one standing.
 pub fn Thermostat.open_dispute(edit self, opened: Dispute) {
-  claim if (old self).status() is :occupied and (old self).is_owed_hearing(opened) { succeeds }
+  claim if (old self).status() is :occupied
+      and (old self).is_owed_hearing(opened.kind, opened.opened_at) {
+    succeeds
+  }
+
   claim if succeeds { @has_dispute(opened.account, opened.kind) }
 
   if @status() is not :occupied {

@@ -1,6 +1,6 @@
 // Tests of how a thermostat changes hands, and of its own limits.
 import server/scenarios { TestClient, kill, move_clock, start, wait }
-import ./fixtures { at, claim_by, let_home, report_by, vacant_home }
+import ./fixtures { at, claim_by, let_home, person, report_by, vacant_home }
 import ./scenes { Home, boiler, enter_code, reading, rental, sign_up, with_server }
 import ./usage { Reading, RunSeconds }
 
@@ -161,7 +161,9 @@ test "controls and history are divided as in a plain model" (events: Events) wit
 test "two claims between a notice's time and its handover leave the home vacant" {
   var home = let_home()
   home.give_notice(at(10), at(9))
-  for name in ["bo", "cat"] { expect home.take_claim(claim_by(name, 11)) == :disputed }
+  for name in ["bo", "cat"] {
+    expect home.take_claim(person(name), name, at(11)) == :disputed
+  }
 
   home.move_out(at(12))
   stay = home.timeline.past.last() else panic("a stay has just ended")
@@ -193,7 +195,7 @@ test "after a dismissal, the next report waits exactly 168 hours" {
 test "correcting a stay's start doesn't move the wait after 1,000 periods" {
   var home = vacant_home()
   while home.timeline.past.size < 1_000 { home.vacate(:moved_out, at(3)) }
-  _ = home.take_claim(claim_by("ann", 6))
+  _ = home.take_claim(person("ann"), "ann", at(6))
   now = at(6) + 30m
   home.correct(Correction { position: 1_001, end: :from, date: each(at(4), at(6) + 20m) }, "r", now)
   for open in copy home.timeline.requests { home.uphold_request(open, now) }

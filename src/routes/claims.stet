@@ -5,10 +5,11 @@ import server/http { Request, Response, SignedIn }
 import server/rate
 import server/verbs { Verbs }
 import /src/access
+import /src/dispute
+import /src/people
 import /src/state { State, database }
 import /src/thermostat { ClaimOutcome }
 import ./views { View }
-import ./disputes
 
 pub fn add_routes(edit router: http.Router<Text>) {
   router.write("POST /claims", make_claim)
@@ -23,8 +24,10 @@ fn make_claim(caller: SignedIn<Text>, request: Request, form: Claim) -> Response
 
   limiting_guesses(caller, () => {
     database.write(request, caller, (state, tx) => {
-      entered = disputes.draft(tx, :rival_claim)
-      (id, outcome) = state.change_by_code(tx, form.code, unit => unit.take_claim(entered))
+      (id, outcome) = state.change_by_code(tx, form.code, unit => {
+        unit.take_claim(people.caller(tx), dispute.new_id(), tx.now)
+      })
+
       http.json_of(200, Claimed { outcome, thermostat: views.of(state, access.writer(tx), id) })
     })
   })

@@ -6,9 +6,9 @@ import server/members
 import server/verbs { HasRole, Verbs }
 import /src/access { installer_rank }
 import /src/equipment { Equipment }
+import /src/people
 import /src/state { State, database }
 import /src/thermostat { ZoneName }
-import ./accounts
 import ./claims
 import ./views
 import /src/household { Visit }
@@ -27,7 +27,7 @@ data Approval is Json { approved: Bool }
 fn approve(operator: Staff<Text>, request: Request, name: Str, approval: Approval) -> Response {
   rank = if approval.approved { installer_rank } else { 0 }
   database.write(request, operator, (state, tx) => {
-    account = accounts.named(tx, name)
+    account = people.named(tx, name)
     if account.role >= access.operator_rank {
       fail error.conflict("That account is an operator's.", code: "is_operator")
     }
@@ -78,12 +78,12 @@ data Booking is Json { name: Text }
 fn book_visit(caller: SignedIn<Text>, request: Request, id: Str, booking: Booking) -> Response {
   database.write(request, caller, (state, tx) => {
     _ = state.find(access.writer(tx), id, :book_visit)  // Refuse the caller before the name.
-    installer = accounts.named(tx, booking.name)
+    installer = people.named(tx, booking.name)
     if installer.role < installer_rank {
       fail error.conflict("That isn't an approved installer.", code: "not_an_installer")
     }
 
-    visit = Visit { installer: accounts.person(installer), until: tx.now + thermostat.visit_time }
+    visit = Visit { installer: people.person(installer), until: tx.now + thermostat.visit_time }
     state.change(tx, id, :book_visit, unit => unit.book_visit(visit))
     http.json_of(200, visit)
   })

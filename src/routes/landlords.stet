@@ -5,9 +5,9 @@ import json { Json }
 import server/http { Request, Response, SignedIn, Staff }
 import server/saved_state { Tx }
 import server/verbs { Verbs }
+import /src/people
 import /src/state { database }
 import /src/thermostat
-import ./accounts
 
 pub fn add_routes(edit router: http.Router<Text>) {
   router.write("PUT /thermostats/:id/landlord", name_landlord)
@@ -19,7 +19,7 @@ data NewLandlord is Json { name: Text?? }
 
 fn NewLandlord.account(self, tx: Tx) -> Text? {
   name = try error.check_field("name", @name, "is needed")
-  accounts.named(tx, name).id
+  people.named(tx, name).id
 }
 
 fn name_landlord(caller: SignedIn<Text>, request: Request, id: Str, new: NewLandlord) -> Response {

@@ -7,9 +7,9 @@ import server/members
 import server/verbs { Verbs }
 import /src/access
 import /src/household { Integration, Label }
+import /src/people
 import /src/state { database, integration_team }
 import /src/thermostat
-import ./accounts
 
 pub fn add_routes(edit router: http.Router<Text>) {
   router.write("POST /thermostats/:id/guests", add_guest)
@@ -23,7 +23,7 @@ data NewGuest is Json { name: Text }
 fn add_guest(caller: SignedIn<Text>, request: Request, id: Str, new: NewGuest) -> Response {
   database.write(request, caller, (state, tx) => {
     _ = state.find(access.writer(tx), id, :share)  // Refuse the caller before the name.
-    guest = accounts.person(accounts.named(tx, new.name))
+    guest = people.person(people.named(tx, new.name))
     state.change(tx, id, :share, unit => unit.add_guest(guest))
     http.json_of(201, guest)
   })
