@@ -233,12 +233,19 @@ fn Thermostat.refuse_landlord(self, account: Str) {
 }
 
 // No real home has this many periods, and each one makes every write to its row slower.
-pub const many_periods = 1_000
+const many_periods = 1_000
 
 // This is a wait and not a cap, or whoever used up the periods could keep everyone out for good.
 fn Thermostat.pace_moves(self, now: Moment) {
   if @timeline.past.size >= many_periods and now < @timeline.last_handover_at + 1h {
     fail error.conflict("It changes hands too often. Try in an hour.", code: "too_many_periods")
+  }
+}
+
+// Each sale of a vacant home adds a period, so two accounts could grow its row without end.
+pub fn Thermostat.limit_landlord_changes(self) {
+  if @timeline.past.size >= many_periods {
+    fail error.conflict("Only the operator can change this landlord.", code: "too_many_periods")
   }
 }
 

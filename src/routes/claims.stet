@@ -1,11 +1,10 @@
 // Claiming a thermostat with the code on its screen, and leaving it.
-import error
 import json { Json }
 import server/http { Request, Response, SignedIn }
-import server/rate
 import server/verbs { Verbs }
 import /src/access
 import /src/dispute
+import /src/guesses
 import /src/people
 import /src/state { State, database }
 import /src/thermostat { ClaimOutcome }
@@ -22,7 +21,7 @@ data Claimed is Json { outcome: ClaimOutcome, thermostat: View }
 fn make_claim(caller: SignedIn<Text>, request: Request, form: Claim) -> Response {
   claim before State.change_by_code(typed: entered) { entered == form.code }
 
-  limiting_guesses(caller, () => {
+  guesses.limit(caller, () => {
     database.write(request, caller, (state, tx) => {
       (id, outcome) = state.change_by_code(tx, form.code, unit => {
         unit.take_claim(people.caller(tx), dispute.new_id(), tx.now)
@@ -38,23 +37,4 @@ fn move_out(caller: SignedIn<Text>, request: Request, id: Str) -> Response {
     state.change(tx, id, :move_out, unit => unit.move_out(tx.now))
     http.empty(204)
   })
-}
-
-const guesses = rate.Rate { name: "code_guesses", n: 20, per: 1h, burst: 20 }
-
-// Each try is charged first and refunded if it works, so that guesses which arrive together can't
-// all get in.
-pub fn limiting_guesses(
-  caller: SignedIn<Text>,
-  attempt: fn() -> Response fails error.Error,
-) -> Response {
-  receipt =
-    rate.try_charge(guesses, caller.id, 1) else fail rate.over_limit_error(guesses, caller.id)
-  response = attempt() catch failure {
-    rate.commit(take receipt)
-    fail failure
-  }
-
-  rate.refund(guesses, take receipt)
-  response
 }

@@ -5,10 +5,10 @@ import server/http { Request, Response, SignedIn }
 import server/verbs { Verbs }
 import /src/access
 import /src/correction { Correction }
+import /src/own_period { OwnPeriod, OwnRequest }
 import /src/period_ids
 import /src/state { database }
 import /src/thermostat { Thermostat }
-import ./history
 
 pub fn add_routes(edit router: http.Router<Text>) {
   router.write("POST /thermostats/:id/periods/:period_id/corrections", correct)
@@ -45,10 +45,10 @@ fn correct(
 
     held = state.find(actor, id, :read_history).timeline
     if held.requests.last() is some(opened) and opened.id == request_id {
-      return http.json_of(201, history.describe_request(opened))
+      return http.json_of(201, OwnRequest(opened))
     }
 
-    http.json_of(200, history.describe(held, position, period_id))
+    http.json_of(200, OwnPeriod(held, position, period_id))
   })
 }
 

@@ -8,10 +8,10 @@ import zone { Zone }
 import server/http { Request, SignedIn }
 import server/verbs { Verbs }
 import /src/access { Actor }
-import /src/correction { OpenRequest }
+import /src/own_period { OwnPeriod }
 import /src/period_ids
 import /src/state { State, database }
-import /src/timeline { Ending, Period, Span, Timeline }
+import /src/timeline { Span }
 import /src/usage { Reading, Total, DayOrMonth }
 
 pub fn add_routes(edit router: http.Router<Text>) {
@@ -20,36 +20,7 @@ pub fn add_routes(edit router: http.Router<Text>) {
   router.read("GET /thermostats/:id/usage", list_totals)
 }
 
-pub data OwnPeriod {
-  id: Text,
-  from: Moment,
-  until: Moment?,
-  ending: Ending?,
-  corrected_at: Moment?,
-  requests: List<OwnRequest>,
-}
-
-pub OwnPeriod is Json
-
-pub data OwnRequest { id: Text, from: Moment?, until: Moment?, requested_at: Moment }
-pub OwnRequest is Json
-
-pub fn describe_request(open: OpenRequest) -> OwnRequest {
-  OwnRequest {
-    id: open.id,
-    from: open.date_for(:from),
-    until: open.date_for(:until),
-    requested_at: open.requested_at,
-  }
-}
-
 data Periods is Json { periods: List<OwnPeriod> }
-
-pub fn describe(held: Timeline, position: Int, id: Str) -> OwnPeriod {
-  Period { from, until, ending, corrected_at, .. } = held.period_at(position)
-  requests = held.requests.filter(open => open.wanted.position == position).map(describe_request)
-  OwnPeriod { id, from, until, ending, corrected_at, requests }
-}
 
 fn list_periods(caller: SignedIn<Text>, request: Request, id: Str) -> Periods {
   actor = access.reader(caller)
@@ -57,7 +28,7 @@ fn list_periods(caller: SignedIn<Text>, request: Request, id: Str) -> Periods {
     unit = state.find(actor, id, :read_history)
     var periods = List<OwnPeriod>()
     for position, period_id in period_ids.all(unit) {
-      if actor.holds(unit, position) { periods.push(describe(unit.timeline, position, period_id)) }
+      if actor.holds(unit, position) { periods.push(OwnPeriod(unit.timeline, position, period_id)) }
     }
 
     Periods { periods }

@@ -6,12 +6,12 @@ import server/members
 import server/verbs { HasRole, Verbs }
 import /src/access { installer_rank }
 import /src/equipment { Equipment }
+import /src/guesses
+import /src/household { Visit }
 import /src/people
 import /src/state { State, database }
 import /src/thermostat { ZoneName }
-import ./claims
 import ./views
-import /src/household { Visit }
 
 pub fn add_routes(edit router: http.Router<Text>) {
   router.write("PUT /operator/installers/:name", approve)
@@ -47,7 +47,7 @@ fn commission(
 ) -> Response {
   claim before State.change_by_code(typed: entered) { entered == form.code }
 
-  claims.limiting_guesses(installer.caller, () => {
+  guesses.limit(installer.caller, () => {
     database.write(request, installer.caller, (state, tx) => {
       access.writer(tx).permit_commissioning()
       (id, _) = state.change_by_code(tx, form.code, unit => {

@@ -7,7 +7,6 @@ import server/saved_state { Tx }
 import server/verbs { Verbs }
 import /src/people
 import /src/state { database }
-import /src/thermostat
 
 pub fn add_routes(edit router: http.Router<Text>) {
   router.write("PUT /thermostats/:id/landlord", name_landlord)
@@ -25,11 +24,7 @@ fn NewLandlord.account(self, tx: Tx) -> Text? {
 fn name_landlord(caller: SignedIn<Text>, request: Request, id: Str, new: NewLandlord) -> Response {
   database.write(request, caller, (state, tx) => {
     state.change(tx, id, :name_landlord, unit => {
-      // Each sale of a vacant home adds a period, so two accounts could grow its row without end.
-      if unit.timeline.past.size >= thermostat.many_periods {
-        fail error.conflict("Only the operator can change this landlord.", code: "too_many_periods")
-      }
-
+      unit.limit_landlord_changes()  // This refusal comes before any about the name.
       unit.set_landlord(new.account(tx), tx.now)
     })
 
