@@ -1,11 +1,103 @@
 # Thermostat Changing Hands
 
-An HTTP service that passes a thermostat among installers, landlords and successive residents, and
-divides its controls and history at each move.
+A smart thermostat stays on the wall when the people around it change. This HTTP service passes it
+among installers, landlords and successive residents. At each move it gives the controls to whoever
+has the home next, wipes the last household's settings, and keeps the wiring and frost protection.
+Everyone sees only the readings from their own time in the home.
 
-A thermostat's life is cut into **periods**, each with one holder: the installer, a resident, or the
-landlord while the home is vacant. The holder has the controls, and keeps that period's history
-afterward.
+This page uses a few words in a fixed way:
+- The **operator** runs the service. They register thermostats, approve installers and rule on
+  disputes.
+- A thermostat's life is cut into **periods**. A period's **holder** is the installer, a resident, or
+  the landlord while the home is vacant. The holder has the controls, and keeps that period's history
+  afterward.
+- A **stay** is a resident's period.
+- A **handover** ends one period and starts the next.
+- A resident can share the controls with **guests**, who have accounts, and with **integrations**,
+  which are programs that have a key. They can also book an installer for a **visit**.
+
+You can [run it and try a move](#running-it), read [how it changes hands](#how-it-changes-hands),
+look up [the API](#api), or see [what's proved and what's only tested](#whats-proved). NOTES.md has
+the finer rules and the limits.
+
+## Running it
+Build the service and start it. The first build takes a few minutes.
+
+```sh
+stet build
+OPERATOR_NAME=operator OPERATOR_PASSWORD='a long password' tmp/main
+```
+
+Those two settings create the operator's account. The service listens at `HOST` and `PORT`
+(127.0.0.1:8080), and keeps its data in the folder `DATA` (data/). Before other machines call it, set
+`HOSTS` to its names, and put TLS in front of it. No password can be changed, and no operator can be
+removed.
+
+### A first move
+This example takes a thermostat from the factory to Ann, and then to Bo. Run its blocks in order in a
+second terminal, against a service that has no data yet. It needs bash, curl and jq. The comments
+that begin with `#>` show what it prints. Some versions of jq print 7 as 7.0.
+
+First, everyone gets an account. The operator registers the thermostat and approves Ivy as an
+installer. Ivy commissions it with the code on its screen, names Lee as the landlord, and signs off.
+
+```sh
+api() { curl -s -X "$2" "127.0.0.1:8080$3" -H "Authorization: Bearer $1" ${4:+--json} ${4:+"$4"}; }
+token() { curl -s "127.0.0.1:8080/$1" -d "name=$2&password=a+long+password" | jq -r .token; }
+code() { api "$device" POST /device/code | jq '{code}'; }
+heats_to() { api "$device" GET /device/settings | jq .setpoints.heat_to; }
+may_control() { api "$1" GET "$home" | jq '.may // [] | any(. == "set_temperature")'; }
+
+operator=$(token login operator)
+ivy=$(token join ivy); lee=$(token join lee); ann=$(token join ann)
+gus=$(token join gus); bo=$(token join bo)
+
+device=$(api "$operator" POST /operator/thermostats '{"serial":"T-1"}' | jq -r .key)
+api "$operator" PUT /operator/installers/ivy '{"approved":true}'
+form=$(code | jq '. + {time_zone: "Europe/Berlin",
+  equipment: {wiring: {system: "conventional", terminals: ["r", "w"]}, frost_protection: 7}}')
+home=/thermostats/$(api "$ivy" POST /installations "$form" | jq -r .id)
+api "$ivy" PUT "$home/landlord" '{"name":"lee"}'
+api "$ivy" POST "$home/sign-off"
+```
+
+Ann moves in by entering the code on the screen. She saves a schedule, and adds Gus as a guest. The
+two of them have the controls, and the landlord doesn't.
+
+```sh
+api "$ann" POST /claims "$(code)" | jq -r .outcome                        #> moved_in
+api "$ann" PUT "$home/schedule" '{"steps":[{"at":"07:00","target":22.5}]}'
+api "$ann" POST "$home/guests" '{"name":"gus"}' | jq -r .name             #> gus
+heats_to                                                                  #> 22.5
+echo $(may_control "$ann") $(may_control "$gus") $(may_control "$lee")    #> true true false
+```
+
+Ann moves out. The home is vacant, so it's only kept from freezing, and Lee has the controls.
+
+```sh
+api "$ann" POST "$home/move-out"
+heats_to                                                                  #> 7
+echo $(may_control "$ann") $(may_control "$gus") $(may_control "$lee")    #> false false true
+```
+
+Bo moves in, and now only he has the controls. Ann's schedule and her guest are gone, and the wiring
+and frost protection are as Ivy set them. Ann still has the history of her own stay.
+
+```sh
+api "$bo" POST /claims "$(code)" | jq -r .outcome                         #> moved_in
+echo $(may_control "$ann") $(may_control "$lee") $(may_control "$bo")     #> false false true
+heats_to                                                                  #> 19
+api "$bo" GET "$home" | jq -c '{schedule: .comfort.schedule, guests}, .equipment'
+#> {"schedule":[],"guests":[]}
+#> {"wiring":{"system":"conventional","terminals":["r","w"]},"frost_protection":7}
+api "$ann" PUT "$home/controls" '{"mode":"off"}' | jq -r .error           #> not_allowed
+api "$ann" GET "$home/periods" | jq -r '.periods[].ending'                #> moved_out
+```
+
+## How it changes hands
+The service tells a move from a reset or a dispute, and treats each as this table shows. A **rival
+claim** is the dispute that a newcomer opens by entering the code in an occupied home. A **vacancy
+report** is the one that a landlord opens.
 
 | What happens | Who holds it next | Mode, target and schedule | Guests, integrations and visits | Wiring and frost protection |
 |-|-|-|-|-|
@@ -14,7 +106,7 @@ afterward.
 | **A reset,** after which the resident may enter the code again | No change | Wiped | Kept | Kept |
 | **A dispute:** someone else enters the code, or the landlord reports the home vacant | No change | Kept | Kept | Kept |
 
-A dispute becomes a move if the resident concedes it or the service's operator upholds it. Silence
+A dispute becomes a move if the resident concedes it or the operator upholds it. Silence
 never ends a stay. When the resident enters the screen code, that dismisses a vacancy report, but not
 a rival claim. Readings are held back while a dispute is open. They go to the resident if it's
 withdrawn or dismissed. If the stay ends, they go to nobody, unless a correction for that time is
@@ -40,7 +132,8 @@ The handover may come a minute late, or wait for a stopped service. The househol
 on time, and the readings in between go to nobody.
 
 ### Corrections
-A present or former resident can correct the `from` or the `until` of their own stay.
+A present or former resident can correct the dates of their own stay, which are its `from` and its
+`until`.
 
 | The date | Reply | What happens |
 |-|-|-|
@@ -68,8 +161,9 @@ Until the next handover, a wrong date stands unless it's corrected. So someone w
 clock was ahead gets no readings from before that date, unless the operator upholds an earlier `from`.
 
 ### How warm it is
-Wherever a reply shows `comfort`, it has `indoor` beside it, unless there's no reading to show. So
-guests and integrations with `may_control` get it too, though it opens no readings or usage to them.
+Whoever has the controls is shown the home's settings as `comfort`. Beside that is `indoor`, which
+says how warm the home is, unless there's no reading to show. So guests and integrations with
+`may_control` get it too, though it opens no readings or usage to them.
 
 | Field | Value |
 |-|-|
@@ -81,38 +175,11 @@ A reading counts only if it's wholly inside the present period or an earlier one
 and isn't held back. So a newcomer starts with no `indoor`, it stops at the time that a dispute opens,
 and it follows a correction. A guest may notice those last two.
 
-## Running it
-
-    stet build
-    OPERATOR_NAME=operator OPERATOR_PASSWORD='a long password' tmp/main
-
-Those two settings create the operator's account. It listens at `HOST` and `PORT` (127.0.0.1:8080),
-and keeps its data in `DATA` (data/). Before other machines call it, set `HOSTS` to its names, and
-put TLS in front of it. No password can be changed, and no operator can be removed.
-
-This takes a thermostat from the factory to its first resident, with curl and jq:
-
-```sh
-api() { curl -s -X "$2" "127.0.0.1:8080$3" -H "Authorization: Bearer $1" ${4:+--json} ${4:+"$4"}; }
-token() { curl -s "127.0.0.1:8080/$1" -d "name=$2&password=a+long+password" | jq -r .token; }
-code() { api "$device" POST /device/code | jq '{code}'; }
-
-operator=$(token login operator); ivy=$(token join ivy); ann=$(token join ann)
-device=$(api "$operator" POST /operator/thermostats '{"serial":"T-1"}' | jq -r .key)
-api "$operator" PUT /operator/installers/ivy '{"approved":true}'
-
-id=$(api "$ivy" POST /installations "$(code | jq '. + {time_zone: "Europe/Berlin", equipment:
-  {wiring: {system: "conventional", terminals: ["r", "w"]}, frost_protection: 7}}')" | jq -r .id)
-
-api "$ann" POST /claims "$(code)" | jq .outcome           # "moved_in"
-api "$ann" PUT "/thermostats/$id/controls" '{"mode":"off"}'
-api "$device" GET /device/settings | jq .setpoints        # It still heats to 7 °C.
-```
-
 ## API
 Bodies are JSON, temperatures are in °C to one decimal place, and times are RFC 3339. Send a session
 token or a key as a bearer token. A refusal has an `error` code and a `message`. A write can be
-retried under an `Idempotency-Key` header. Below, `…` stands for `/thermostats/:id`.
+retried under an `Idempotency-Key` header. If its first reply had a key or a screen code, the repeat
+gets 409 `already_done` without it. Below, `…` stands for `/thermostats/:id`.
 
 | Route | Who | Body or query |
 |-|-|-|
@@ -171,10 +238,16 @@ An account may have 20 codes refused at once, and then one more every three minu
 gets 429. A restart renews the 20.
 
 ## What's proved
-A handover ends one period and starts the next, and a stay is a resident's period. The operator
-counts as an approved installer.
+`stet prove` shows that what's proved holds for every input. `stet test --scripts` runs the tests,
+which try particular cases and generated ones.
 
-### Changes
+In short, it's proved that the readings and totals which a caller asks for come only from their own
+periods, that wiring and frost protection survive every handover, and that a landlord can't set the
+temperature of an occupied home. Storing an upload correctly, local time, races and crashes are among
+the things that are [only tested](#only-tested). In the lists below, the operator counts as an
+approved installer.
+
+### Proved of every change
 These are proved for every route and job, and are checked again before each change is saved:
 - **Controls.** Between handovers, only the holder changes the schedule, and only the holder, a
   present guest or an integration with `may_control` changes the mode and target. The thermostat can
@@ -186,7 +259,6 @@ These are proved for every route and job, and are checked again before each chan
 - **Equipment.** No handover changes the wiring or frost protection once they're set. Only an
   approved installer can, during their installation or visit. Nobody can change the time zone.
 - **A handover** leaves no guest, integration, visit, comfort setting, dispute or screen code behind.
-  That the integrations' keys also stop signing in is only tested.
 - **A stay** is ended only by its resident, by the service once their notice is due, or by the
   operator while it's disputed. It passes to someone who has a rival claim open, or the home becomes
   vacant under the same landlord. Only the operator chooses between claimants, and they can't vacate
@@ -194,15 +266,13 @@ These are proved for every route and job, and are checked again before each chan
 - **A notice** is given, replaced or canceled only by the resident, before it's due, and for a time
   within 366 days. That leaves the household and the disputes alone. Any handover ends it. From its
   time until the handover, nobody changes the equipment, guests, integrations or visit, and only the
-  thermostat changes the controls. That the handover then comes is only tested.
+  thermostat changes the controls.
 - **A stay's only rival claim** wins the home when the stay ends, unless the claimant has become the
   landlord or the wait after 1,000 periods applies. If a vacancy report is open too, the resident or
   the operator can accept that instead.
 - **Other periods** end only when the caller commissions the thermostat or moves in, the installer
   signs off or has had 24 hours, the operator takes that installer's approval away, or the landlord
-  changes. An installer's rights and readings end after those 24 hours in any case. That the home
-  then becomes vacant is only tested. That taking approval away leaves them no installation is
-  checked before each change is saved, but isn't proved.
+  changes. An installer's rights and readings end after those 24 hours in any case.
 - **After 1,000 periods,** a handover has to come an hour after the last, unless it's the operator's
   doing, or a resident or installer is leaving the home vacant.
 - **A dispute** is opened only in the caller's own name, and isn't backdated. While the stay lasts,
@@ -220,8 +290,7 @@ These are proved for every route and job, and are checked again before each chan
   a period runs right up to its handover, to the first dispute that was still open, to its notice, or
   to the end of an installer's 24 hours. The next one starts at the handover.
 - **A handover's time** is now, or the recorded end of the latest reading if that's later, whatever
-  dates the periods had. No reading that's already stored ends after it. That this record starts at
-  registration, and moves only to a reading's end, is only tested.
+  dates the periods had. No reading that's already stored ends after it.
 - **Recorded dates** that are later than a handover are brought back to it. Otherwise they change
   only when a resident shortens their own stay, or the operator closes a request and sets its very
   date. The other periods then lose just the time that was in the way. `corrected_at` is set on
@@ -231,7 +300,7 @@ These are proved for every route and job, and are checked again before each chan
 - **A correction** leaves the holder, landlord, household, equipment, disputes, notice and waits as
   they were, so the same people have the controls.
 
-### Requests and replies
+### Proved of requests and replies
 These are proved of the functions that the routes call:
 - Commissioning, moving into a home with no resident, opening a rival claim and answering a vacancy
   report happen only after the code in that request has matched the one on the screen. Entering a
@@ -251,7 +320,7 @@ These are proved of the functions that the routes call:
   would lengthen the stay. A request is upheld only by a ruling that names it and says `upheld`, and
   upholding it never takes all of another stay's time.
 - Every reset sets `reset_at`, every code that the resident enters sets `reconnected_at`, and the
-  operator's record has each as it's stored. That the two routes send that record is only tested.
+  operator's record has each as it's stored.
 - A caller's own readings are those wholly inside their periods, or for an integration the current
   one, and from before any open dispute or notice's time. No time belongs to two accounts, and no
   handover, dispute or notice takes from an account a reading that it could already see. Nor does a
@@ -279,32 +348,44 @@ These are proved of the functions that the routes call:
 
 The routes for readings and usage are also proved to pass on the request's caller and dates.
 
+### Checked, but not proved
+Taking an installer's approval away leaves them no installation. The service checks this before it
+saves each change, and refuses a change that would break it.
+
 ### Only tested
-- That an upload stores just the readings that were sent, under the thermostat that sent them. The
-  proofs about readings, totals and `indoor` start from what's stored.
-- That a wrong code doesn't match. The proofs compare the codes' hashes, and say nothing of how a
-  code is made or hashed.
-- That local time is that of the zone which the installer chose, for both schedules and totals.
-- That the routes save the equipment, controls and schedule that were sent, that a handover or a
-  reset leaves an occupied home at 19 °C, and what the thermostat cools to.
-- That the routes with `indoor`, and the one for the thermostat's settings, pass on their caller and
-  the present time. Also that usage defaults to this month, and that each result is sent as JSON.
-- That an integration with only `may_read_usage` gets no `comfort` or `indoor`.
-- That no other reply gives a secret away. Each of these tests runs twice, with different secrets,
-  and compares the replies, though not how long they take. A guest is tried only with secrets that
-  leave `indoor` as it was. They hide:
+- An upload stores just the readings that were sent, under the thermostat that sent them. The proofs
+  about readings, totals and `indoor` start from what's stored.
+- Readings don't overlap, so the last to begin is also the last to end.
+- The recorded end of the latest reading starts at registration, and moves only to a reading's end.
+- A wrong code doesn't match. The proofs compare the codes' hashes, and say nothing of how a code is
+  made or hashed.
+- The handover comes once a notice is due, and the home becomes vacant after an installer's 24 hours.
+- Integrations' keys stop signing in at a handover.
+- Local time is that of the zone which the installer chose, for both schedules and totals.
+- The routes save the equipment, controls and schedule that were sent. A handover or a reset leaves an
+  occupied home at 19 °C, and the thermostat cools to the right temperature.
+- The routes with `indoor`, and the one for the thermostat's settings, pass on their caller and the
+  present time. Usage defaults to this month, and each result is sent as JSON.
+- The operator's two routes send the record that has `reset_at` and `reconnected_at`.
+- An integration with only `may_read_usage` gets no `comfort` or `indoor`.
+- No other reply gives a secret away. Each of these tests runs twice, with different secrets, and
+  compares the replies, though not how long they take. A guest is tried only with secrets that leave
+  `indoor` as it was. They hide:
   - an earlier resident's readings from later callers
   - a later household's readings from a former resident, the installer and the landlord
   - a disputed time's readings from both sides
   - a household's settings and guests from the landlord, a former resident and the operator
   - a resident's notice and corrections from a former resident who is their guest
-- Exactly when a ruling gets `bad_date`, that a correction replaces the request for the same end,
-  that periods keep their ids, and what the lists of periods and requests show.
-- That a valid request to each route succeeds, the status of each refusal, and the other limits.
-- That any name which `/join` accepts can be made a landlord, a guest or an installer.
-- That readings don't overlap, so that the last to begin is also the last to end.
-- Races, and crashes and disk faults during a handover.
+- A ruling gets `bad_date` in just the cases under Corrections, and a correction replaces the request
+  for the same end. Periods keep their ids.
+- The lists of thermostats, disputes, periods and requests show what they should, on the right pages.
+- A valid request to each route succeeds, each refusal has the right status, and the other limits
+  hold.
+- Any name which `/join` accepts can be made a landlord, a guest or an installer.
+- Requests that race each other keep the rules, and a crash or a disk fault leaves a handover either
+  done or not begun.
 
+### What's trusted
 The proofs trust the server library's sign-in and store. The service trusts the operator, a
 thermostat's clock, and its own clock at a handover. It knows accounts and not people, so it can't
 tell that a second account is the landlord's.
