@@ -1,29 +1,32 @@
 // A service that passes a thermostat among installers, landlords and successive residents.
 //
-// Start reading at thermostat.stet, which has the ways that one changes hands. NOTES.md lists the
-// rules that must always hold, and this is where they're enforced:
-// - Nobody sees another's readings: the claims on `State.readings_for`, and in timeline.stet and
-//   routes/history.stet.
-// - `indoor` has the latest and the lowest of just the readings that count: the claims on
-//   `State.indoor_for`, and state/indoor_proofs.stet.
-// - Equipment survives a handover and the household doesn't, each caller has only their own
-//   period's controls, and nobody ends another's stay or dispute: rules.stet, for every change.
-// - A household's settings and guests are its own: privacy.stet.
-// - The home heats as it's asked to, and doesn't freeze: the claims on `Comfort.setpoints` and
-//   `settings_at`.
-// - A resident can leave, and a lone claimant then gets the home: the claims on
-//   `Thermostat.move_out`, and `rules.protects_newcomer`.
-// - After a report is dismissed, the next waits a week, but a claim is still heard:
-//   `rules.limits_reports`, `rules.dates_dismissal` and the claims on `Thermostat.take_claim`.
-// - A notice is the resident's own, and ends their rights on time: `rules.protects_notice`,
-//   `rules.ends_rights` and the claims on `Actor.is_allowed`.
-// - A move counts from when it's made, whatever the clock said before: `rules.keeps_history` and
-//   the claims on `Timeline.pass_to`.
-// - Otherwise dates change only by a correction, which changes nothing else: `rules.protects_dates`
-//   and the rules after it.
-// - A claim needs the code on the screen: `rules.needs_code`, and the claims in this file.
-// - Any name that can join can be given a role: `people.refuse_address`, and its tests.
-// - No installation outlasts its installer's approval: the rule of that name in state/stored.stet.
+// Start reading at thermostat.stet, which has the ways that one changes hands. timeline.stet says
+// who held it when, correction.stet how those dates are corrected, and access.stet who may do what.
+// state.stet has the tables, with its parts in state/, and routes/ has the handlers.
+//
+// NOTES.md names the rules that must always hold, and this is where each is enforced. A name that
+// begins with `rules.` is applied to every change, by `State.rules` in state/stored.stet.
+// - Readings: the claims on `State.readings_for`, `Timeline.pass_to`, `history.page_for` and
+//   `history.totals_for`, the proof `timeline.no_time_belongs_to_two`, and `rules.limits_closing`.
+// - Indoor: the claims on `State.indoor_for`, `state.indoor_hides_other_periods` and
+//   `state.older_upload_keeps_temperature`.
+// - Handovers: `rules.keeps_equipment` and `rules.wipes_household`.
+// - Heating: the claims on `Comfort.setpoints` and `device.settings_at`.
+// - Controls: `rules.limits_comfort`, `rules.limits_landlord`, `rules.limits_sharing`,
+//   `rules.limits_visits` and `rules.protects_landlord`.
+// - Privacy: the claim on `privacy.household_is_hidden`, and privacy.tests.
+// - Codes: `rules.needs_code`, `rules.protects_code` and the claims in this file.
+// - Stays: `rules.protects_stay`, `rules.passes_stay_on` and `rules.limits_opening`.
+// - Leaving: `rules.protects_newcomer` and the claims on `Thermostat.move_out`.
+// - Notice: `rules.protects_notice`, `rules.ends_rights` and the claims on `Actor.is_allowed`.
+// - Reports: `rules.limits_reports`, `rules.dates_dismissal` and the claims on
+//   `Thermostat.take_claim`.
+// - Dates: `rules.keeps_history` and the claims on `Timeline.pass_to` for a handover. For a
+//   correction, `rules.protects_dates`, `rules.protects_requests`, `rules.limits_requested_dates`,
+//   `rules.limits_corrections` and the proof `access.correction_keeps_controls`.
+// - Names: `people.refuse_address`, which is tested in routes/accounts.tests.
+// - Approval: `State.end_installations`, and the rule "no installation outlasts its installer's
+//   approval" in `State.rules`, which is checked but not proved.
 
 import cores
 import settings
