@@ -16,6 +16,10 @@ pub State is saved_state.Stored {
   }
 
   // Each is checked before a change is saved, and all but the last are proved too.
+  //
+  // `keeps_rule` makes the check, and the `proved require` after it asks for the proof. The pair is
+  // written out each time on purpose. In a helper, a failed proof wouldn't say which rule it was,
+  // and `stet review` wouldn't notice that a rule had been deleted.
   fn rules(before: State, after: State, edit tx: Tx) {
     State { thermostats, readings } = after  // A new table won't compile until it's listed here.
 
@@ -23,112 +27,141 @@ pub State is saved_state.Stored {
     edits = Edits { before, after, by: author_of(tx) }
 
     // Settings and roles
-    prove_rule(edit tx, "only an installer changes the equipment", edits.all(keeps_equipment))
-    prove_rule(
-      edit tx,
+    var kept = tx.keeps_rule("only an installer changes the equipment", edits.all(keeps_equipment))
+    proved require kept
+
+    kept = tx.keeps_rule(
       "the time zone is set once",
       edits.all((was, unit, _) => keeps_time_zone(was, unit)),
     )
-    prove_rule(
-      edit tx,
+    proved require kept
+
+    kept = tx.keeps_rule(
       "a handover wipes the household",
       edits.all((was, unit, _) => wipes_household(was, unit)),
     )
-    prove_rule(edit tx, "a landlord controls only a vacant home", edits.all(limits_landlord))
-    prove_rule(edit tx, "only the present household has the controls", edits.all(limits_comfort))
-    prove_rule(
-      edit tx,
-      "only the resident changes guests and integrations",
-      edits.all(limits_sharing),
-    )
-    prove_rule(
-      edit tx,
-      "only whoever has the home books a visit, for a day",
-      edits.all(limits_visits),
-    )
-    prove_rule(
-      edit tx,
+    proved require kept
+
+    kept = tx.keeps_rule("a landlord controls only a vacant home", edits.all(limits_landlord))
+    proved require kept
+
+    kept = tx.keeps_rule("only the present household has the controls", edits.all(limits_comfort))
+    proved require kept
+
+    kept =
+      tx.keeps_rule("only the resident changes guests and integrations", edits.all(limits_sharing))
+    proved require kept
+
+    kept =
+      tx.keeps_rule("only whoever has the home books a visit, for a day", edits.all(limits_visits))
+    proved require kept
+
+    kept = tx.keeps_rule(
       "only the installer, landlord or operator names a landlord",
       edits.all(protects_landlord),
     )
+    proved require kept
 
     // Handovers
-    prove_rule(edit tx, "only its resident or a ruling ends a stay", edits.all(protects_stay))
-    prove_rule(edit tx, "only the resident gives or cancels notice", edits.all(protects_notice))
-    prove_rule(edit tx, "a household's rights end at its notice", edits.all(ends_rights))
-    prove_rule(
-      edit tx,
+    kept = tx.keeps_rule("only its resident or a ruling ends a stay", edits.all(protects_stay))
+    proved require kept
+
+    kept = tx.keeps_rule("only the resident gives or cancels notice", edits.all(protects_notice))
+    proved require kept
+
+    kept = tx.keeps_rule("a household's rights end at its notice", edits.all(ends_rights))
+    proved require kept
+
+    kept = tx.keeps_rule(
       "a stay passes to its claimant, or leaves the home vacant",
       edits.all(passes_stay_on),
     )
-    prove_rule(
-      edit tx,
+    proved require kept
+
+    kept = tx.keeps_rule(
       "a stay's only claim doesn't just lapse",
       edits.all((was, unit, by) => protects_newcomer(was, unit, by.now)),
     )
-    prove_rule(edit tx, "no other period ends without a reason", edits.all(limits_other_handovers))
-    prove_rule(
-      edit tx,
+    proved require kept
+
+    kept = tx.keeps_rule("no other period ends without a reason", edits.all(limits_other_handovers))
+    proved require kept
+
+    kept = tx.keeps_rule(
       "after 1,000 periods, there's one move an hour at most",
       edits.all(limits_periods),
     )
+    proved require kept
 
     // Disputes
-    prove_rule(
-      edit tx,
-      "a dispute is opened now, in the caller's own name",
-      edits.all(limits_opening),
-    )
-    prove_rule(edit tx, "a dispute is closed only by those who may", edits.all(limits_closing))
-    prove_rule(
-      edit tx,
+    kept =
+      tx.keeps_rule("a dispute is opened now, in the caller's own name", edits.all(limits_opening))
+    proved require kept
+
+    kept = tx.keeps_rule("a dispute is closed only by those who may", edits.all(limits_closing))
+    proved require kept
+
+    kept = tx.keeps_rule(
       "no report opens for a week after one is dismissed",
       edits.all((was, unit, by) => limits_reports(was, unit, by.now)),
     )
-    prove_rule(edit tx, "a stay knows when a report was last dismissed", edits.all(dates_dismissal))
+    proved require kept
+
+    kept =
+      tx.keeps_rule("a stay knows when a report was last dismissed", edits.all(dates_dismissal))
+    proved require kept
 
     // Screen codes, and the evidence for a ruling
-    prove_rule(edit tx, "a claim uses up the code on the screen", edits.all(needs_code))
-    prove_rule(
-      edit tx,
-      "only the thermostat gets a code, for ten minutes",
-      edits.all(protects_code),
-    )
-    prove_rule(edit tx, "only a reset sets reset_at", edits.all(dates_reset))
-    prove_rule(
-      edit tx,
-      "only the resident's code sets reconnected_at",
-      edits.all(dates_reconnection),
-    )
+    kept = tx.keeps_rule("a claim uses up the code on the screen", edits.all(needs_code))
+    proved require kept
+
+    kept =
+      tx.keeps_rule("only the thermostat gets a code, for ten minutes", edits.all(protects_code))
+    proved require kept
+
+    kept = tx.keeps_rule("only a reset sets reset_at", edits.all(dates_reset))
+    proved require kept
+
+    kept =
+      tx.keeps_rule("only the resident's code sets reconnected_at", edits.all(dates_reconnection))
+    proved require kept
 
     // Dates
-    prove_rule(
-      edit tx,
+    kept = tx.keeps_rule(
       "history is never lost or given to someone else",
       edits.all((was, unit, by) => keeps_history(was, unit, by.now)),
     )
-    prove_rule(edit tx, "dates change only as a resident asks", edits.all(protects_dates))
-    prove_rule(edit tx, "a request is its own resident's", edits.all(protects_requests))
-    prove_rule(
-      edit tx,
+    proved require kept
+
+    kept = tx.keeps_rule("dates change only as a resident asks", edits.all(protects_dates))
+    proved require kept
+
+    kept = tx.keeps_rule("a request is its own resident's", edits.all(protects_requests))
+    proved require kept
+
+    kept = tx.keeps_rule(
       "a new request is for a date from 1970 until now",
       edits.all((was, unit, by) => limits_requested_dates(was, unit, by.now)),
     )
-    prove_rule(
-      edit tx,
+    proved require kept
+
+    kept = tx.keeps_rule(
       "a correction changes only dates",
       edits.all((was, unit, _) => limits_corrections(was, unit)),
     )
+    proved require kept
 
     // New thermostats, and readings
     starts_blank = thermostats.all_changes(before.thermostats, (_, old_row, new_row) => {
       old_row is not none or (new_row is some(unit) and is_blank(unit))
     })
 
-    prove_rule(edit tx, "a new thermostat is nobody's", starts_blank)
+    kept = tx.keeps_rule("a new thermostat is nobody's", starts_blank)
+    proved require kept
 
     keeps_readings = readings.all_old_rows(before.readings, _ => false)
-    prove_rule(edit tx, "a reading never changes", keeps_readings)
+    kept = tx.keeps_rule("a reading never changes", keeps_readings)
+    proved require kept
 
     // `rules.keeps_history` relies on this one.
     notes_readings = readings.all_changes(before.readings, ((id, _), _, new_row) => {
@@ -136,7 +169,8 @@ pub State is saved_state.Stored {
       thermostats.get(id) is some(unit) and reading.until <= unit.timeline.measured_until
     })
 
-    prove_rule(edit tx, "a timeline knows of its latest reading", notes_readings)
+    kept = tx.keeps_rule("a timeline knows of its latest reading", notes_readings)
+    proved require kept
 
     if not tx.skips_proof {
       proved require if before.is_valid() { after.is_valid() }
@@ -173,12 +207,4 @@ fn Edits.all(self, rule: fn(Thermostat, Thermostat, Author) -> Bool) -> Bool {
     was = old_row else return true
     new_row is some(unit) and rule(was, unit, @by)
   })
-}
-
-// Checks a rule as a change is saved, and has `stet prove` show that no route or job can break it.
-// Call it from `rules` itself, since the proof doesn't get through a second helper. A
-// failed proof names the route, but not the rule. To find which, write these two lines out for it.
-inline fn prove_rule(edit tx: Tx, name: Literal, holds: Bool) {
-  kept = tx.keeps_rule(name, holds)
-  proved require kept
 }
